@@ -1,0 +1,29 @@
+// Who may do what. Handlers look inside rows only through these functions, and don't test the
+// caller themselves.
+import error
+import server/http { SignedIn }
+import server/private_rows { Private, Reader }
+import ./project { Project, Side }
+import ./state { State }
+
+// Someone who is on a project.
+pub check Viewer { reader: Reader, pub id: Text, pub side: Side, pub project: Project }
+
+// Anyone who isn't on the project gets 404, as if it didn't exist.
+pub fn viewer_for(state: State, caller: SignedIn<Text>, project_id: Str) -> Viewer {
+  claim if succeeds {
+    result.id == caller.id
+      and result.reader.owner == project_id
+      and state.projects.row(project_id) is some(stored)
+      and stored.read(result.reader) is some(project)
+      and project.people.has(caller.id)
+  }
+
+  reader = private_rows.read_as(project_id)
+  stored = error.found(state.projects.get(project_id))
+  project = stored.read(reader) else panic("a project owns its row")
+  side = error.found(project.side_of(caller.id))
+  Viewer { reader, id: caller.id, side, project }
+}
+
+pub fn Viewer.project_id(self) -> Str { @reader.owner }

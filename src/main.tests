@@ -1,0 +1,27 @@
+// These tests find every route by themselves.
+import server/access_test { Customer }
+import server/request_search
+import server/scenarios
+import ./scenes { log_in, new_deal, with_server }
+
+// A customer is one project, with the people of both its sides.
+fn set_up_customer(name: Str) -> Customer {
+  deal = new_deal(name)
+  spare = log_in("{name}-agency")
+  Customer {
+    people: [deal.agency, deal.client],
+    leavers: [(spare, spare.new_request("POST", "/logout", ""))],
+  }
+}
+
+test "each route keeps projects apart" with scenarios {
+  set_time_limit(5m)
+
+  // An account's name isn't a secret: anyone can be asked to join a project.
+  access_test.run(with_server, set_up_customer, [:shared_input("POST /projects", "client_sponsor")])
+}
+
+// This fails if a request breaks a rule in state.stet, causes a panic or gets a 500.
+test "no sequence of requests breaks a rule" (seed: request_search.Seed) with scenarios {
+  request_search.run(with_server, seed, set_up_customer)
+}

@@ -1,0 +1,42 @@
+// Steps for the tests that run the real server on a simulated network, disk and clock.
+import json
+import server/scenarios { Reply, TestClient, anonymous, as_user }
+import ./main
+
+pub fn with_server(scene: fn()) { scenarios.run(main.main, scene) }
+
+pub fn sign_up(name: Str) -> TestClient {
+  as_user(name).with_login(anonymous().post("/join", "name={name}&password={name}+password", :form))
+}
+
+pub fn log_in(name: Str) -> TestClient {
+  as_user(name)
+    .with_login(anonymous().post("/login", "name={name}&password={name}+password", :form))
+}
+
+pub fn is_refused(reply: Reply, status: Int, code: Str) -> Bool {
+  reply.status() == status and reply.text_at("error") == code
+}
+
+// Returns the path of what the reply created, such as /projects/ID.
+pub fn created(kind: Str, reply: Reply) -> Text {
+  expect reply.status() == 201
+  "/{kind}/{reply.text_at("id")}"
+}
+
+pub fn project_body(name: Str, client_sponsor: Str) -> Text {
+  json.object()
+    .put("name", name)
+    .put("currency", "EUR")
+    .put("client_sponsor", client_sponsor)
+    .finish()
+}
+
+// A project's path, and its two sponsors.
+pub data Deal { project: Text, agency: TestClient, client: TestClient }
+
+pub fn new_deal(name: Str = "shop") -> Deal {
+  (agency, client) = (sign_up("{name}-agency"), sign_up("{name}-client"))
+  project = created("projects", agency.post("/projects", project_body(name, "{name}-client")))
+  Deal { project, agency, client }
+}

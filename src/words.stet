@@ -1,0 +1,5 @@
+// The kinds of text that people send.
+import unicode
+
+pub type Title = Text
+  where not unicode.trim(it).is_empty() and it.size <= 200, "must have 1 to 200 bytes of text"
