@@ -16,7 +16,7 @@ pub fn viewer_for(state: State, caller: SignedIn<Text>, project_id: Str) -> View
       and result.reader.owner == project_id
       and state.projects.row(project_id) is some(stored)
       and stored.read(result.reader) is some(project)
-      and project.people.has(caller.id)
+      and project.side_of(caller.id) == result.side
   }
 
   reader = private_rows.read_as(project_id)
@@ -27,3 +27,17 @@ pub fn viewer_for(state: State, caller: SignedIn<Text>, project_id: Str) -> View
 }
 
 pub fn Viewer.project_id(self) -> Str { @reader.owner }
+
+type Rank = sponsor | member
+
+pub type Action = manage_team
+
+table may(side: Side, rank: Rank, action: Action) -> Bool {
+  _ | :sponsor | :manage_team => true
+  _ | _        | _            => false
+}
+
+pub fn Viewer.permit(self, action: Action) {
+  rank: Rank = if @project.sponsor(@side) == @id { :sponsor } else { :member }
+  if not may(@side, rank, action) { fail error.forbidden(code: "not_allowed") }
+}

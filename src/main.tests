@@ -2,15 +2,22 @@
 import server/access_test { Customer }
 import server/request_search
 import server/scenarios
-import ./scenes { log_in, new_deal, with_server }
+import ./scenes { log_in, named, new_deal, with_server }
 
 // A customer is one project, with the people of both its sides.
 fn set_up_customer(name: Str) -> Customer {
   deal = new_deal(name)
-  spare = log_in("{name}-agency")
+  (developer, tester) = (deal.hire(deal.agency, "{name}-dev"), deal.hire(deal.client, "{name}-qa"))
+  (spare, temp) = (log_in("{name}-agency"), deal.hire(deal.client, "{name}-temp"))
+  _ = deal.hire(deal.agency, "{name}-intern")
+  expect deal.agency.delete("{deal.project}/people/{name}-intern").status() == 200
+  expect deal.agency.put("{deal.project}/sponsor", named("{name}-agency")).status() == 200
   Customer {
-    people: [deal.agency, deal.client],
-    leavers: [(spare, spare.new_request("POST", "/logout", ""))],
+    people: [deal.agency, deal.client, developer, tester],
+    leavers: [
+      (spare, spare.new_request("POST", "/logout", "")),
+      (temp, deal.client.new_request("DELETE", "{deal.project}/people/{name}-temp", "")),
+    ],
   }
 }
 
@@ -18,7 +25,10 @@ test "each route keeps projects apart" with scenarios {
   set_time_limit(5m)
 
   // An account's name isn't a secret: anyone can be asked to join a project.
-  access_test.run(with_server, set_up_customer, [:shared_input("POST /projects", "client_sponsor")])
+  access_test.run(with_server, set_up_customer, [
+    :shared_input("POST /projects", "client_sponsor"),
+    :shared_input("POST /projects/:id/people", "name"),
+  ])
 }
 
 // This fails if a request breaks a rule in state.stet, causes a panic or gets a 500.

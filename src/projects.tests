@@ -1,5 +1,5 @@
 import server/scenarios
-import ./scenes { is_refused, new_deal, project_body, sign_up, with_server }
+import ./scenes { is_refused, named, new_deal, project_body, sign_up, with_server }
 
 test "a project is seen by its two sponsors and nobody else" with scenarios {
   with_server(() => {
@@ -21,5 +21,38 @@ test "the client's sponsor has to be someone else who has signed up" with scenar
     ann = sign_up("ann")
     expect is_refused(ann.post("/projects", project_body("App", "ANN")), 409, "other_side")
     expect is_refused(ann.post("/projects", project_body("App", "cy")), 400, "unknown_person")
+  })
+}
+
+test "a sponsor adds and removes the people of their own side" with scenarios {
+  with_server(() => {
+    deal = new_deal()
+    tester = deal.hire(deal.client, "tess")
+    expect tester.get(deal.project).text_at("people.2.side") == "client"
+    expect is_refused(tester.post("{deal.project}/people", named("tess")), 403, "not_allowed")
+    expect is_refused(deal.agency.delete("{deal.project}/people/tess"), 409, "not_on_side")
+
+    expect deal.client.delete("{deal.project}/people/tess").int_at("people.size") == 2
+    expect tester.get(deal.project).status() == 404
+    expect tester.get("/projects").int_at("items.size") == 0
+
+    // She may come back, but not for the agency.
+    expect is_refused(deal.agency.post("{deal.project}/people", named("tess")), 409, "other_side")
+    expect deal.client.post("{deal.project}/people", named("tess")).int_at("people.size") == 3
+  })
+}
+
+test "a sponsor can leave after handing over to someone on their side" with scenarios {
+  with_server(() => {
+    deal = new_deal()
+    heir = deal.hire(deal.agency, "al")
+    sponsor = "{deal.project}/sponsor"
+    expect is_refused(deal.agency.delete("{deal.project}/people/shop-agency"), 409, "is_sponsor")
+    expect is_refused(deal.agency.put(sponsor, named("shop-client")), 409, "not_on_side")
+    expect is_refused(heir.put(sponsor, named("al")), 403, "not_allowed")
+
+    expect deal.agency.put(sponsor, named("al")).json_at("people.2.sponsor") == "true"
+    expect is_refused(deal.agency.put(sponsor, named("shop-agency")), 403, "not_allowed")
+    expect heir.delete("{deal.project}/people/shop-agency").status() == 200
   })
 }

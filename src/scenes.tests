@@ -40,3 +40,12 @@ pub fn new_deal(name: Str = "shop") -> Deal {
   project = created("projects", agency.post("/projects", project_body(name, "{name}-client")))
   Deal { project, agency, client }
 }
+
+pub fn named(name: Str) -> Text { json.object().put("name", name).finish() }
+
+// Signs someone up, and puts them on the sponsor's side.
+pub fn Deal.hire(self, sponsor: TestClient, name: Str) -> TestClient {
+  person = sign_up(name)
+  expect sponsor.post("{@project}/people", named(name)).status() == 200
+  person
+}

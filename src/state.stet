@@ -17,7 +17,9 @@ pub data ProjectIndexes { person: store.Index<Text> }
 
 pub ProjectIndexes is store.Indexes<Text, Private<Project>> {
   fn add_keys(edit self, _id: Text, stored: Private<Project>) {
-    for id, _ in stored.read_for_index(@person).people { @person.add(id) }
+    for id, person in stored.read_for_index(@person).people {
+      if not person.has_left { @person.add(id) }
+    }
   }
 }
 
@@ -31,7 +33,7 @@ pub State is saved_state.Stored {
     by_sponsor = projects.all_changes(before.projects, (id, was, now) => {
       stored = was else now else return true
       project = stored.read(private_rows.read_as(id)) else return false
-      tx.user_id == project.agency_sponsor or tx.user_id == project.client_sponsor
+      tx.user_id == project.sponsor(:agency) or tx.user_id == project.sponsor(:client)
     })
 
     tx.guard_rule("only its sponsors change a project", by_sponsor)
