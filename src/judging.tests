@@ -1,0 +1,55 @@
+import error
+import json
+import ./terms { Terms }
+
+fn signed_terms() -> Terms {
+  json.decode<Terms>("""
+    \{"review_days": 10, "price": 9000, "requirements": \{
+      "login": \{"text": "Log in", "target": "works", "devices": ["iPhone 15"], "blocking": true},
+      "search": \{"text": "Search", "target": \{"at_most": \{"value": 300, "unit": "ms"}}, "blocking": true},
+      "scroll": \{"text": "Scroll", "target": \{"at_least": \{"value": 59.5, "unit": "fps"}}, "blocking": false}
+    }}
+    """)
+}
+
+fn judged(report: Str) -> (Verdict, Reason) {
+  judgment = judge(signed_terms(), json.decode<Report>(report))
+  (judgment.verdict, judgment.reason)
+}
+
+fn measured(key: Str, value: Str, unit: Str) -> (Verdict, Reason) {
+  quantity = "\{\"value\": {value}, \"unit\": \"{unit}\"}"
+  judged(
+    "\{\"requirement\": \"{key}\", \"device\": \"iPhone 15\", \"result\": \{\"measured\": {quantity}}}"
+  )
+}
+
+test "a failure is a defect only on a device that was signed for" {
+  expect judged(`{"requirement": "login", "device": " IPHONE 15", "result": "failed"}`)
+    == (:blocking_defect, :does_not_work)
+  expect judged(`{"requirement": "login", "device": "iPhone 1", "result": "failed"}`)
+    == (:extra_work, :device_not_covered)
+  expect judged(`{"requirement": "scroll", "device": "Nokia 3310", "result": "failed"}`)
+    == (:minor_defect, :does_not_work)
+}
+
+test "a result exactly at the limit meets it" {
+  expect measured("search", "300", "ms") == (:extra_work, :within_limit)
+  expect measured("search", "300.000001", "ms") == (:blocking_defect, :limit_missed)
+  expect measured("scroll", "59.5", "fps") == (:extra_work, :within_limit)
+  expect measured("scroll", "59.499999", "fps") == (:minor_defect, :limit_missed)
+}
+
+test "what nobody signed is extra work" {
+  expect judged(`{"result": "failed"}`) == (:extra_work, :not_in_terms)
+  expect judged(`{"requirement": "dark-mode", "result": "failed"}`) == (:extra_work, :not_in_terms)
+  expect measured("login", "9", "s") == (:extra_work, :no_limit_signed)
+}
+
+test "a report that can't be compared is refused" {
+  expect measured("search", "2", "s") fails error.Error(e) and e.code == "wrong_unit"
+  expect judged(`{"requirement": "login", "result": "failed"}`) fails error.Error(e)
+    and e.code == "device_needed"
+}
+
+expect Verdict.all.map(verdict => verdict.payer) == [:agency, :agency, :client]
