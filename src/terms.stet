@@ -1,8 +1,13 @@
 // What the two sides agree on for a milestone.
+import error
 import json { Json }
 import ./words { Prose, Title }
 
 pub type Amount = Decimal(2)
+
+pub type PriceChange = Amount
+  where -1_000_000_000_000 <= it <= 1_000_000_000_000, "must be within a trillion of 0"
+
 pub type Price = Amount where 0 <= it <= 1_000_000_000_000, "must be from 0 to a trillion"
 pub type ReviewDays = Int where 1 <= it <= 365
 
@@ -25,3 +30,51 @@ pub data Requirement { text: Prose, target: Target, devices: Devices = [], block
 // The price is that of the whole milestone.
 pub data Terms { requirements: Map<Key, Requirement>, review_days: ReviewDays, price: Price }
 pub Terms is Json
+
+// The price is added to the milestone's, so a negative one is a credit.
+pub data Change {
+  set: Map<Key, Requirement> = Map(),
+  remove: List<Key> = [],
+  review_days: ReviewDays?,
+  price: PriceChange,
+}
+
+// `current` is none for a milestone's first terms.
+pub fn amend(current: Terms?, change: Change) -> Terms {
+  claim if succeeds { result.price == (current?.price else 0) + change.price }
+  claim if succeeds {
+    result.review_days == (change.review_days else current?.review_days)
+  }
+
+  // A requirement changes only if the change names it.
+  claim if succeeds {
+    every key: Key {
+      result.requirements.get(key)
+        == if change.set.has(key) {
+          change.set.get(key)
+        } else if current is some(was) and not change.remove.has(key) {
+          was.requirements.get(key)
+        } else {
+          none
+        }
+    }
+  }
+
+  review_days = change.review_days
+    else current?.review_days
+    else fail error.bad_request("The first terms need review_days.", code: "review_days_needed")
+  price = Price.of((current?.price else 0) + change.price)
+    else fail error.conflict("The total would be below 0 or over a trillion.", code: "bad_total")
+
+  var requirements = current?.requirements else Map<Key, Requirement>()
+  if change.remove.any(key => not requirements.has(key) or change.set.has(key)) {
+    fail error.bad_request(
+      "Remove only what's in force, and don't also set it.",
+      code: "bad_removal",
+    )
+  }
+
+  requirements.retain((key, _) => not change.remove.has(key))
+  for key, requirement in change.set { requirements[key] = requirement }
+  Terms { requirements, review_days, price }
+}

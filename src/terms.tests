@@ -1,0 +1,30 @@
+import error
+
+fn requirement(text: Str) -> Requirement {
+  Requirement { text: Prose.of(text) else panic("it's short"), target: :works, blocking: true }
+}
+
+fn first_terms() -> Terms {
+  set = Map<Key, Requirement>.of_pairs([("a", requirement("A")), ("b", requirement("B"))])
+  amend(none, Change { set, review_days: 10, price: 100 })
+}
+
+test "a change keeps whatever it doesn't name" {
+  set = Map<Key, Requirement>.of_pairs([("c", requirement("C"))])
+  amended = amend(first_terms(), Change { set, remove: ["a"], review_days: none, price: -0.01 })
+  expect amended.requirements.keys() == ["b", "c"]
+  expect amended.review_days == 10 and amended.price == 99.99
+}
+
+test "a change that makes no sense is refused" {
+  free = Change { review_days: none, price: 0 }
+  expect amend(none, free) fails error.Error(e) and e.code == "review_days_needed"
+  expect amend(first_terms(), Change { ..free, price: -100.01 }) fails error.Error(e)
+    and e.code == "bad_total"
+  expect amend(first_terms(), Change { ..free, remove: ["c"] }) fails error.Error(e)
+    and e.code == "bad_removal"
+
+  set = first_terms().requirements
+  expect amend(first_terms(), Change { ..free, set, remove: ["a"] }) fails error.Error(e)
+    and e.code == "bad_removal"
+}
