@@ -3,6 +3,7 @@
 import error
 import server/http { SignedIn }
 import server/private_rows { Private, Reader }
+import ./order { Stamp }
 import ./project { Project, Side }
 import ./state { State }
 
@@ -28,13 +29,39 @@ pub fn viewer_for(state: State, caller: SignedIn<Text>, project_id: Str) -> View
 
 pub fn Viewer.project_id(self) -> Str { @reader.owner }
 
+// Opens a row that a request names by its id. That's 404 too, unless it's the caller's project's.
+pub fn open<T: Copy + Owned>(
+  state: State,
+  caller: SignedIn<Text>,
+  stored: Private<T>?,
+) -> (Viewer, T) {
+  viewer = viewer_for(state, caller, error.found(stored?.owner))
+  row = viewer.read(stored)
+  (viewer, row)
+}
+
+// Reads a row that another of the project's rows refers to.
+pub fn Viewer.read<T: Copy + Owned>(self, stored: Private<T>?) -> T {
+  stored?.read(@reader) else panic("a project's rows only refer to each other")
+}
+
+pub fn Viewer.own<T>(self, take row: T) -> Private<T> { Private(@reader.owner, row) }
+
+// A Stamp as replies show it, with the person's name in place of their id.
+pub data Byline { by: Text, at: Moment }
+
+pub fn Viewer.named(self, stamp: Stamp) -> Byline {
+  Byline { by: @project.name_of(stamp.by), at: stamp.at }
+}
+
 type Rank = sponsor | member
 
-pub type Action = manage_team
+pub type Action = manage_team | draft | sign
 
 table may(side: Side, rank: Rank, action: Action) -> Bool {
-  _ | :sponsor | :manage_team => true
-  _ | _        | _            => false
+  _ | :sponsor | :manage_team or :sign => true
+  _ | _        | :draft                => true
+  _ | _        | _                     => false
 }
 
 pub fn Viewer.permit(self, action: Action) {

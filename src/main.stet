@@ -12,6 +12,8 @@ import server/private_rows
 import server/saved_state
 import ./access
 import ./accounts
+import ./milestones
+import ./orders
 import ./projects
 import ./state { database }
 
@@ -22,6 +24,8 @@ claim never uses private_rows.read_as except [access.viewer_for, state.State.rul
 fn add_routes(edit router: http.Router<Text>) {
   accounts.add_routes(edit router)
   projects.add_routes(edit router)
+  milestones.add_routes(edit router)
+  orders.add_routes(edit router)
   router.health("/healthz", () => true)
 }
 

@@ -49,3 +49,32 @@ pub fn Deal.hire(self, sponsor: TestClient, name: Str) -> TestClient {
   expect sponsor.post("{@project}/people", named(name)).status() == 200
   person
 }
+
+pub const first_order = `
+  {"note": "Version 1", "change": {"review_days": 10, "price": 9000, "set": {
+    "login": {"text": "Log in", "target": "works", "devices": ["iPhone 15"], "blocking": true},
+    "search": {"text": "Search", "target": {"at_most": {"value": 300, "unit": "ms"}}, "blocking": true},
+    "logo": {"text": "Show the logo", "target": "works", "blocking": false}}}}
+  `
+
+pub const android_order = `
+  {"note": "Android too", "change": {"price": 2500.5, "set": {
+    "login": {"text": "Log in", "target": "works", "devices": ["iPhone 15", "Pixel 8"], "blocking": true}}}}
+  `
+
+pub fn Deal.new_milestone(self, title: Str = "Beta") -> Text {
+  body = json.object().put("title", title).finish()
+  created("milestones", @agency.post("{@project}/milestones", body))
+}
+
+pub fn Deal.draft(self, milestone: Str, body: Str) -> Text {
+  created("orders", @agency.post("{milestone}/orders", body))
+}
+
+// Drafts an order and has both sponsors sign it.
+pub fn Deal.agree(self, milestone: Str, body: Str) -> Text {
+  order = @draft(milestone, body)
+  expect @agency.post("{order}/sign", "").text_at("status") == "proposed"
+  expect @client.post("{order}/sign", "").text_at("status") == "signed"
+  order
+}

@@ -1,12 +1,17 @@
-// The stored data, and the rules that every change to it follows.
+// The stored data.
 import server/private_rows { Private }
 import server/saved_state { Tx }
 import server/store
+import ./order { Milestone, Order }
 import ./project { Project }
+import ./rules
 
 // Each row is private to its project, whose id is the row's owner.
 pub type State {
   pub projects: store.Table<Text, Private<Project>, store.InMemory, ProjectIndexes> = store.Table(),
+  pub milestones: store.Table<Text, Private<Milestone>, store.InMemory, MilestoneIndexes> =
+    store.Table(),
+  pub orders: store.Table<Text, Private<Order>, store.InMemory, OrderIndexes> = store.Table(),
 }
 
 pub State is store.Tables
@@ -23,19 +28,22 @@ pub ProjectIndexes is store.Indexes<Text, Private<Project>> {
   }
 }
 
+pub data MilestoneIndexes { project: store.Index<Text> }
+
+pub MilestoneIndexes is store.Indexes<Text, Private<Milestone>> {
+  fn add_keys(edit self, _id: Text, stored: Private<Milestone>) { @project.add(stored.owner) }
+}
+
+pub data OrderIndexes { milestone: store.Index<Text> }
+
+pub OrderIndexes is store.Indexes<Text, Private<Order>> {
+  fn add_keys(edit self, _id: Text, stored: Private<Order>) {
+    @milestone.add(stored.read_for_index(@milestone).proposal.milestone)
+  }
+}
+
 pub State is saved_state.Stored {
   keeps_members = true
 
-  // This runs after every change, whichever route made it. If a rule is broken, nothing is saved.
-  fn rules(before: State, after: State, edit tx: Tx) {
-    State { projects } = after  // A new table won't compile until it's listed here.
-
-    by_sponsor = projects.all_changes(before.projects, (id, was, now) => {
-      stored = was else now else return true
-      project = stored.read(private_rows.read_as(id)) else return false
-      tx.user_id == project.sponsor(:agency) or tx.user_id == project.sponsor(:client)
-    })
-
-    tx.guard_rule("only its sponsors change a project", by_sponsor)
-  }
+  fn rules(before: State, after: State, edit tx: Tx) { rules.guard(before, after, edit tx) }
 }

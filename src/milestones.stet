@@ -1,0 +1,56 @@
+// The routes for milestones.
+import json { Json }
+import server/http { Created, Reply, Request, Response, SignedIn }
+import server/verbs { Verbs }
+import ./access
+import ./order { Milestone }
+import ./paging { Page, Wanted }
+import ./state { database }
+import ./words { Title }
+
+pub fn add_routes(edit router: http.Router<Text>) {
+  router.write("POST /projects/:id/milestones", create)
+  router.read("GET /projects/:id/milestones", list)
+  router.read("GET /milestones/:id", show)
+}
+
+data MilestoneView { id: Text, project: Text, title: Text, order_in_force: Text? }
+MilestoneView is Json { writes_null = true }
+
+fn view(viewer: access.Viewer, id: Str, milestone: Milestone) -> MilestoneView {
+  MilestoneView {
+    id,
+    project: viewer.project_id(),
+    title: milestone.title,
+    order_in_force: milestone.in_force,
+  }
+}
+
+data NewMilestone is Json { title: Title }
+
+fn create(caller: SignedIn<Text>, request: Request, id: Str, new: NewMilestone) -> Response {
+  database.write(request, caller, (state, tx) => {
+    viewer = access.viewer_for(state, caller, id)
+    viewer.permit(:draft)
+    (milestone_id, milestone) = (tx.new_id(), Milestone { title: new.title })
+    state.milestones.insert(milestone_id, viewer.own(milestone))
+    Created(view(viewer, milestone_id, milestone)).respond()
+  })
+}
+
+fn list(caller: SignedIn<Text>, request: Request, id: Str, wanted: Wanted) -> Page<MilestoneView> {
+  database.read(request, state => {
+    viewer = access.viewer_for(state, caller, id)
+    rows = state.milestones.all_with_key(it => it.project, id)
+    paging.reply(
+      rows.page(wanted.from, wanted.limit, (key, row) => view(viewer, key, viewer.read(row)))
+    )
+  })
+}
+
+fn show(caller: SignedIn<Text>, request: Request, id: Str) -> MilestoneView {
+  database.read(request, state => {
+    (viewer, milestone) = access.open(state, caller, state.milestones.get(id))
+    view(viewer, id, milestone)
+  })
+}

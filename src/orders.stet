@@ -1,0 +1,128 @@
+// The routes for orders. A milestone's first order is its requirements, and the rest are change
+// orders.
+import error
+import json { Json }
+import server/http { Created, Reply, Request, Response, SignedIn }
+import server/verbs { Verbs }
+import ./access { Byline, Viewer }
+import ./order { Milestone, Order, Proposal, Stamp, Status }
+import ./paging { Page, Wanted }
+import ./state { State, database }
+import ./terms { Change, Terms, amend }
+import ./words { Prose }
+
+pub fn add_routes(edit router: http.Router<Text>) {
+  router.write("POST /milestones/:id/orders", draft)
+  router.read("GET /milestones/:id/orders", list)
+  router.read("GET /orders/:id", show)
+  router.write("POST /orders/:id/sign", sign)
+  router.write("POST /orders/:id/decline", decline)
+}
+
+const max_terms_bytes = 1_000_000
+
+// Terms can be long, so a list leaves them out.
+data OrderView {
+  id: Text,
+  milestone: Text,
+  status: Status,
+  amends: Text?,
+  note: Text,
+  change: Change,
+  drafted: Byline,
+  agency_signed: Byline?,
+  client_signed: Byline?,
+  declined: Byline?,
+  terms: Terms?? = none,
+}
+
+OrderView is Json { writes_null = true }
+
+fn summary(viewer: Viewer, id: Str, order: Order, milestone: Milestone) -> OrderView {
+  OrderView {
+    id,
+    milestone: order.proposal.milestone,
+    status: order.status(milestone),
+    amends: order.proposal.amends,
+    note: order.proposal.note,
+    change: order.proposal.change,
+    drafted: viewer.named(order.proposal.drafted),
+    agency_signed: order.signature(:agency).map(stamp => viewer.named(stamp)),
+    client_signed: order.signature(:client).map(stamp => viewer.named(stamp)),
+    declined: order.declined.map(stamp => viewer.named(stamp)),
+  }
+}
+
+fn view(viewer: Viewer, id: Str, order: Order, milestone: Milestone) -> OrderView {
+  OrderView { ..summary(viewer, id, order, milestone), terms: some(some(order.proposal.terms)) }
+}
+
+pub fn terms_of(state: State, viewer: Viewer, order_id: Str) -> Terms {
+  viewer.read(state.orders.get(order_id)).proposal.terms
+}
+
+data Draft is Json { note: Prose, change: Change }
+
+fn draft(caller: SignedIn<Text>, request: Request, id: Str, new: Draft) -> Response {
+  database.write(request, caller, (state, tx) => {
+    (viewer, milestone) = access.open(state, caller, state.milestones.get(id))
+    viewer.permit(:draft)
+    terms = amend(milestone.in_force.map(order_id => terms_of(state, viewer, order_id)), new.change)
+    if json.encode(terms).size > max_terms_bytes {
+      fail error.conflict("A milestone's terms may take up to 1 MB.", code: "quota")
+    }
+
+    order = Order(Proposal {
+      milestone: id,
+      amends: milestone.in_force,
+      note: new.note,
+      change: new.change,
+      terms,
+      drafted: Stamp { by: tx.user_id, at: tx.now },
+    })
+
+    order_id = tx.new_id()
+    state.orders.insert(order_id, viewer.own(order))
+    Created(view(viewer, order_id, order, milestone)).respond()
+  })
+}
+
+fn sign(caller: SignedIn<Text>, request: Request, id: Str) -> Response {
+  database.write(request, caller, (state, tx) => {
+    var (viewer, order) = access.open(state, caller, state.orders.get(id))
+    viewer.permit(:sign)
+    var milestone = viewer.read(state.milestones.get(order.proposal.milestone))
+    order.sign(id, edit milestone, viewer.side, Stamp { by: tx.user_id, at: tx.now })
+    state.orders.put(id, viewer.own(order))
+    state.milestones.put(order.proposal.milestone, viewer.own(milestone))
+    http.json_of(200, view(viewer, id, order, milestone))
+  })
+}
+
+fn decline(caller: SignedIn<Text>, request: Request, id: Str) -> Response {
+  database.write(request, caller, (state, tx) => {
+    var (viewer, order) = access.open(state, caller, state.orders.get(id))
+    viewer.permit(:sign)
+    milestone = viewer.read(state.milestones.get(order.proposal.milestone))
+    order.decline(milestone, Stamp { by: tx.user_id, at: tx.now })
+    state.orders.put(id, viewer.own(order))
+    http.json_of(200, view(viewer, id, order, milestone))
+  })
+}
+
+fn list(caller: SignedIn<Text>, request: Request, id: Str, wanted: Wanted) -> Page<OrderView> {
+  database.read(request, state => {
+    (viewer, milestone) = access.open(state, caller, state.milestones.get(id))
+    rows = state.orders.all_with_key(it => it.milestone, id)
+    paging.reply(rows.page(wanted.from, wanted.limit, (key, row) => {
+      summary(viewer, key, viewer.read(row), milestone)
+    }))
+  })
+}
+
+fn show(caller: SignedIn<Text>, request: Request, id: Str) -> OrderView {
+  database.read(request, state => {
+    (viewer, order) = access.open(state, caller, state.orders.get(id))
+    view(viewer, id, order, viewer.read(state.milestones.get(order.proposal.milestone)))
+  })
+}

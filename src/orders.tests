@@ -1,0 +1,51 @@
+import server/scenarios
+import ./scenes { android_order, first_order, is_refused, named, new_deal, with_server }
+
+test "an order binds only once both sponsors have signed it" with scenarios {
+  with_server(() => {
+    deal = new_deal()
+    milestone = deal.new_milestone()
+    order = deal.draft(milestone, first_order)
+    tester = deal.hire(deal.client, "tess")
+    expect is_refused(tester.post("{order}/sign", ""), 403, "not_allowed")
+    expect deal.agency.post("{order}/sign", "").text_at("agency_signed.by") == "shop-agency"
+    expect is_refused(deal.agency.post("{order}/sign", ""), 409, "already_signed")
+
+    // A new sponsor can't supply the other side's signature either.
+    heir = deal.hire(deal.agency, "al")
+    expect deal.agency.put("{deal.project}/sponsor", named("al")).status() == 200
+    expect is_refused(heir.post("{order}/sign", ""), 409, "already_signed")
+    expect tester.get(milestone).json_at("order_in_force") == "null"
+
+    expect deal.client.post("{order}/sign", "").text_at("status") == "signed"
+    expect "/orders/{tester.get(milestone).text_at("order_in_force")}" == order
+    expect is_refused(deal.client.post("{order}/decline", ""), 409, "already_signed")
+  })
+}
+
+test "a change order amends the terms, and the earlier ones stay on record" with scenarios {
+  with_server(() => {
+    deal = new_deal()
+    milestone = deal.new_milestone()
+    (first, second) = (deal.agree(milestone, first_order), deal.agree(milestone, android_order))
+    expect deal.client.get(first).json_at("terms.requirements.login.devices") == `["iPhone 15"]`
+    expect deal.client.get(second).int_at("terms.requirements.login.devices.size") == 2
+    expect deal.client.get(second).text_at("terms.requirements.search.text") == "Search"
+    expect deal.client.get(second).json_at("terms.price") == "11500.50"
+    expect "/orders/{deal.client.get("{milestone}/orders").text_at("items.1.amends")}" == first
+  })
+}
+
+test "a declined or overtaken order can't be signed" with scenarios {
+  with_server(() => {
+    deal = new_deal()
+    milestone = deal.new_milestone()
+    (withdrawn, rival) = (deal.draft(milestone, first_order), deal.draft(milestone, first_order))
+    for order in [withdrawn, rival] { expect deal.agency.post("{order}/sign", "").status() == 200 }
+    expect deal.agency.post("{withdrawn}/decline", "").text_at("status") == "declined"
+    expect is_refused(deal.client.post("{withdrawn}/sign", ""), 409, "declined")
+
+    _ = deal.agree(milestone, first_order)
+    expect is_refused(deal.client.post("{rival}/sign", ""), 409, "stale")
+  })
+}
