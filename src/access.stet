@@ -3,6 +3,7 @@
 import error
 import server/http { SignedIn }
 import server/private_rows { Private, Reader }
+import server/saved_state { Tx }
 import ./order { Stamp }
 import ./project { Project, Side }
 import ./state { State }
@@ -56,15 +57,26 @@ pub fn Viewer.named(self, stamp: Stamp) -> Byline {
 
 type Rank = sponsor | member
 
-pub type Action = manage_team | draft | sign
+pub type Action = manage_team | draft | sign | deliver | accept
 
 table may(side: Side, rank: Rank, action: Action) -> Bool {
-  _ | :sponsor | :manage_team or :sign => true
-  _ | _        | :draft                => true
-  _ | _        | _                     => false
+  _       | :sponsor | :manage_team or :sign => true
+  _       | _        | :draft                => true
+  :agency | _        | :deliver              => true
+  :client | :sponsor | :accept               => true
+  _       | _        | _                     => false
 }
 
 pub fn Viewer.permit(self, action: Action) {
   rank: Rank = if @project.sponsor(@side) == @id { :sponsor } else { :member }
   if not may(@side, rank, action) { fail error.forbidden(code: "not_allowed") }
+}
+
+// The step that runs at a delivery's deadline. It acts for nobody, and so it returns nothing.
+pub fn end_review(edit state: State, edit tx: Tx, id: Str) {
+  stored = state.deliveries.get(id) else panic("a row that's due is there")
+  found = stored.read(private_rows.read_as(stored.owner)) else panic("it has this owner")
+  var delivery = copy found
+  delivery.review.advance(tx.now)
+  state.deliveries.put(id, Private(stored.owner, delivery))
 }

@@ -12,20 +12,26 @@ import server/private_rows
 import server/saved_state
 import ./access
 import ./accounts
+import ./deliveries
 import ./milestones
 import ./orders
 import ./projects
 import ./state { database }
 
-// A project's rows can only be read for someone who is on it, or to check a change against the
-// rules.
-claim never uses private_rows.read_as except [access.viewer_for, state.State.rules]
+// A project's rows can only be read for someone who is on it, to end a review on time, or to check
+// a change against the rules.
+claim never uses private_rows.read_as except [
+  access.viewer_for,
+  access.end_review,
+  state.State.rules,
+]
 
 fn add_routes(edit router: http.Router<Text>) {
   accounts.add_routes(edit router)
   projects.add_routes(edit router)
   milestones.add_routes(edit router)
   orders.add_routes(edit router)
+  deliveries.add_routes(edit router)
   router.health("/healthz", () => true)
 }
 

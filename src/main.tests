@@ -2,7 +2,7 @@
 import server/access_test { Customer }
 import server/request_search
 import server/scenarios
-import ./scenes { android_order, first_order, log_in, named, new_deal, with_server }
+import ./scenes { android_order, log_in, named, new_deal, with_server }
 
 // A customer is one project, with the people of both its sides.
 fn set_up_customer(name: Str) -> Customer {
@@ -12,8 +12,10 @@ fn set_up_customer(name: Str) -> Customer {
   _ = deal.hire(deal.agency, "{name}-intern")
   expect deal.agency.delete("{deal.project}/people/{name}-intern").status() == 200
   expect deal.agency.put("{deal.project}/sponsor", named("{name}-agency")).status() == 200
-  milestone = deal.new_milestone("{name} beta")
-  _ = deal.agree(milestone, first_order)
+  (milestone, delivery) = deal.new_delivery("{name} beta")
+  expect deal.client.post("{delivery}/accept", "").status() == 200
+  _ = deal.agree(milestone, android_order)
+  _ = deal.deliver(milestone)
   expect deal.client.post("{deal.draft(milestone, android_order)}/decline", "").status() == 200
   _ = deal.draft(milestone, android_order)
   Customer {

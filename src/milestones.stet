@@ -14,7 +14,14 @@ pub fn add_routes(edit router: http.Router<Text>) {
   router.read("GET /milestones/:id", show)
 }
 
-data MilestoneView { id: Text, project: Text, title: Text, order_in_force: Text? }
+data MilestoneView {
+  id: Text,
+  project: Text,
+  title: Text,
+  order_in_force: Text?,
+  latest_delivery: Text?,
+}
+
 MilestoneView is Json { writes_null = true }
 
 fn view(viewer: access.Viewer, id: Str, milestone: Milestone) -> MilestoneView {
@@ -23,6 +30,7 @@ fn view(viewer: access.Viewer, id: Str, milestone: Milestone) -> MilestoneView {
     project: viewer.project_id(),
     title: milestone.title,
     order_in_force: milestone.in_force,
+    latest_delivery: milestone.latest_delivery,
   }
 }
 

@@ -2,11 +2,24 @@
 import error
 import server/store
 import ./project { Side }
-import ./terms { Change, Terms }
+import ./terms { Change, Price, Terms }
 import ./words { Prose, Title }
 
-// `in_force` is the id of the last order that both sponsors signed.
-pub data Milestone { title: Title, in_force: Text? = none }
+// `in_force` is the id of the last order that both sponsors signed. `delivered_price` is what its
+// deliveries so far come to.
+pub data Milestone {
+  title: Title,
+  in_force: Text? = none,
+  latest_delivery: Text? = none,
+  delivered_price: Price = 0,
+}
+
+// There are no refunds, so a credit can only offset what hasn't been delivered.
+pub fn Milestone.require_no_refund(self, terms: Terms) {
+  if terms.price < @delivered_price {
+    fail error.conflict("The total would be less than what's been delivered.", code: "refund")
+  }
+}
 
 // Who did something, by their account's id, and when.
 pub data Stamp { by: Text, at: Moment }
@@ -56,7 +69,9 @@ pub fn Order.status(self, milestone: Milestone) -> Status {
 pub fn Order.sign(edit self, id: Str, edit milestone: Milestone, side: Side, stamp: Stamp) {
   claim identical(@proposal, old @proposal)
   claim succeeds
-    == ((old self).status(old milestone) is :proposed and (old self).signature(side) is none)
+    == ((old self).status(old milestone) is :proposed
+      and (old self).signature(side) is none
+      and @proposal.terms.price >= milestone.delivered_price)
   claim if succeeds { @signature(side) == stamp }
   claim every other: Side {
     other == side or @signature(other) == (old self).signature(other)
@@ -66,6 +81,7 @@ pub fn Order.sign(edit self, id: Str, edit milestone: Milestone, side: Side, sta
     == if succeeds and @is_signed() { some(id) } else { old milestone.in_force }
 
   @require_proposed(milestone)
+  milestone.require_no_refund(@proposal.terms)
   if @signature(side) is not none {
     fail error.conflict("Your side has already signed this order.", code: "already_signed")
   }

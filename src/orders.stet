@@ -68,6 +68,7 @@ fn draft(caller: SignedIn<Text>, request: Request, id: Str, new: Draft) -> Respo
     (viewer, milestone) = access.open(state, caller, state.milestones.get(id))
     viewer.permit(:draft)
     terms = amend(milestone.in_force.map(order_id => terms_of(state, viewer, order_id)), new.change)
+    milestone.require_no_refund(terms)
     if json.encode(terms).size > max_terms_bytes {
       fail error.conflict("A milestone's terms may take up to 1 MB.", code: "quota")
     }

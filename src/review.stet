@@ -15,6 +15,13 @@ pub type Hold = open | fixed(Time)
 
 pub type Acceptance = by_silence(Moment) | by_sponsor(Stamp)
 
+pub fn Acceptance.at(self) -> Moment {
+  match self {
+    :by_silence(at) => at
+    :by_sponsor(stamp) => stamp.at
+  }
+}
+
 // The clock had run for `counted` at `as_of`, which is when the holds last changed. They're kept by
 // their complaint's id.
 pub type Review {

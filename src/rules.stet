@@ -2,21 +2,25 @@
 // broken, nothing is saved.
 import server/private_rows { Private }
 import server/saved_state { Tx }
+import ./delivery { Delivery }
 import ./project { Side }
 import ./state { State }
 
 pub fn guard(before: State, after: State, edit tx: Tx) {
   // A new table won't compile until it's listed here.
-  State { projects: _, milestones: _, orders: _ } = after
+  State { projects: _, milestones: _, orders: _, deliveries: _ } = after
 
   guard_projects(before, after, edit tx)
   guard_orders(before, after, edit tx)
+  guard_billing(before, after, edit tx)
+  guard_reviews(before, after, edit tx)
 }
 
-fn opened<T: Copy + Owned>(stored: Private<T>?) -> T? {
-  row = try stored
-  row.read(private_rows.read_as(row.owner))
+fn open<T: Copy + Owned>(stored: Private<T>) -> T {
+  stored.read(private_rows.read_as(stored.owner)) else panic("it has this owner")
 }
+
+fn opened<T: Copy + Owned>(stored: Private<T>?) -> T? { open(try stored) }
 
 fn is_sponsor(state: State, project_id: Str, side: Side, user: Str) -> Bool {
   opened(state.projects.get(project_id)) is some(project) and project.sponsor(side) == user
@@ -60,4 +64,51 @@ fn guard_orders(before: State, after: State, edit tx: Tx) {
   })
 
   tx.guard_rule("terms are only replaced by an order that both sides signed", is_agreed)
+}
+
+fn guard_billing(before: State, after: State, edit tx: Tx) {
+  is_pinned = after.deliveries.all_changes(before.deliveries, (_, was, now) => {
+    delivery = opened(now) else return false
+    if opened(was) is some(earlier) {
+      return delivery == Delivery { ..earlier, review: delivery.review }
+    }
+
+    milestone = opened(after.milestones.get(delivery.milestone)) else return false
+    milestone.in_force == delivery.order
+      and opened(after.orders.get(delivery.order)) is some(order)
+      and milestone.delivered_price == order.proposal.terms.price
+      and delivery.review.deadline() == tx.now + order.proposal.terms.review_days * 24h
+  })
+
+  tx.guard_rule("a delivery keeps the terms that were in force when it was made", is_pinned)
+
+  adds_up = after.deliveries.totals_match(
+    before.deliveries,
+    key: stored => open(stored).milestone,
+    amount: stored => open(stored).amount.units,
+    totals: after.milestones,
+    totals_before: before.milestones,
+    total: stored => open(stored).delivered_price.units,
+  )
+
+  tx.guard_rule("a milestone's deliveries add up to its delivered price", adds_up)
+}
+
+fn guard_reviews(before: State, after: State, edit tx: Tx) {
+  is_earned = after.deliveries.all_changes(before.deliveries, (_, was, now) => {
+    stored = was else return true
+    (earlier, later) = (open(stored).review, opened(now)?.review else return false)
+    if earlier.acceptance is not none { return later == earlier }
+    match later.acceptance {
+      none =>
+        later.period == earlier.period and later.counted_by(tx.now) == earlier.counted_by(tx.now)
+      some(:by_silence(at)) => earlier.deadline() == at and at <= tx.now
+      some(:by_sponsor(_)) => is_sponsor(before, stored.owner, :client, tx.user_id)
+    }
+  })
+
+  tx.guard_rule(
+    "only the client's sponsor or the full period accepts a delivery, for good",
+    is_earned,
+  )
 }

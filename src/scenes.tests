@@ -78,3 +78,20 @@ pub fn Deal.agree(self, milestone: Str, body: Str) -> Text {
   expect @client.post("{order}/sign", "").text_at("status") == "signed"
   order
 }
+
+pub const day = 24h
+
+pub fn note(text: Str) -> Text { json.object().put("note", text).finish() }
+
+pub fn Deal.deliver(self, milestone: Str) -> Text {
+  created("deliveries", @agency.post("{milestone}/deliveries", note("A new build")))
+}
+
+// Returns the paths of a milestone with `first_order`'s terms, and of its delivery.
+pub fn Deal.new_delivery(self, title: Str = "Beta") -> (Text, Text) {
+  milestone = @new_milestone(title)
+  _ = @agree(milestone, first_order)
+  (milestone, @deliver(milestone))
+}
+
+pub fn Deal.status(self, path: Str) -> Text { @client.get(path).text_at("status") }

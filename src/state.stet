@@ -2,6 +2,7 @@
 import server/private_rows { Private }
 import server/saved_state { Tx }
 import server/store
+import ./delivery { Delivery }
 import ./order { Milestone, Order }
 import ./project { Project }
 import ./rules
@@ -12,6 +13,8 @@ pub type State {
   pub milestones: store.Table<Text, Private<Milestone>, store.InMemory, MilestoneIndexes> =
     store.Table(),
   pub orders: store.Table<Text, Private<Order>, store.InMemory, OrderIndexes> = store.Table(),
+  pub deliveries: store.Table<Text, Private<Delivery>, store.InMemory, DeliveryIndexes> =
+    store.Table(),
 }
 
 pub State is store.Tables
@@ -39,6 +42,24 @@ pub data OrderIndexes { milestone: store.Index<Text> }
 pub OrderIndexes is store.Indexes<Text, Private<Order>> {
   fn add_keys(edit self, _id: Text, stored: Private<Order>) {
     @milestone.add(stored.read_for_index(@milestone).proposal.milestone)
+  }
+}
+
+// `accepted` is by project, and then by time.
+pub data DeliveryIndexes {
+  milestone: store.Index<Text>,
+  accepted: store.Index<(Text, Moment)>,
+  deadline: store.Due,
+}
+
+pub DeliveryIndexes is store.Indexes<Text, Private<Delivery>> {
+  fn add_keys(edit self, _id: Text, stored: Private<Delivery>) {
+    delivery = stored.read_for_index(@milestone)
+    @milestone.add(delivery.milestone)
+    @deadline.add(delivery.review.deadline())
+    if delivery.review.acceptance is some(acceptance) {
+      @accepted.add((stored.owner, acceptance.at()))
+    }
   }
 }
 

@@ -1,0 +1,143 @@
+// The routes for deliveries, their acceptance and what's billable.
+import json { Json }
+import time
+import server/http { Created, Reply, Request, Response, SignedIn }
+import server/jobs
+import server/verbs { Verbs }
+import ./access { Byline, Viewer }
+import ./delivery { Delivery, Status, charge, order_to_deliver, start_review }
+import ./order { Stamp }
+import ./orders
+import ./paging { Page, Wanted }
+import ./review { Acceptance }
+import ./state { database }
+import ./terms { Price }
+import ./words { Prose }
+
+pub fn add_routes(edit router: http.Router<Text>) {
+  router.write("POST /milestones/:id/deliveries", deliver)
+  router.read("GET /milestones/:id/deliveries", list)
+  router.read("GET /deliveries/:id", show)
+  router.write("POST /deliveries/:id/accept", accept)
+  router.read("GET /projects/:id/billable", list_billable)
+  router.background(() => {
+    jobs.when_due(database, s => s.deliveries.times(it => it.deadline), access.end_review)
+  })
+}
+
+// `by` is none if it was accepted by silence.
+data AcceptanceView { by: Text?, at: Moment }
+AcceptanceView is Json { writes_null = true }
+
+fn acceptance_view(viewer: Viewer, acceptance: Acceptance) -> AcceptanceView {
+  by = match acceptance {
+    :by_silence(_) => none
+    :by_sponsor(stamp) => some(viewer.named(stamp).by)
+  }
+
+  AcceptanceView { by, at: acceptance.at() }
+}
+
+data DeliveryView {
+  id: Text,
+  milestone: Text,
+  order: Text,
+  amount: Price,
+  currency: Text,
+  note: Text,
+  delivered: Byline,
+  status: Status,
+  seconds_left: time.Seconds?,
+  deadline: Moment?,
+  accepted: AcceptanceView?,
+}
+
+DeliveryView is Json { writes_null = true }
+
+fn view(viewer: Viewer, id: Str, delivery: Delivery, now: Moment) -> DeliveryView {
+  left = delivery.review.period - delivery.review.counted_by(now)
+  DeliveryView {
+    id,
+    milestone: delivery.milestone,
+    order: delivery.order,
+    amount: delivery.amount,
+    currency: viewer.project.currency,
+    note: delivery.note,
+    delivered: viewer.named(delivery.delivered),
+    status: delivery.status(now),
+    seconds_left: if delivery.review.acceptance is none { time.Seconds(left) } else { none },
+    deadline: delivery.review.deadline(),
+    accepted: delivery.review.acceptance.map(acceptance => acceptance_view(viewer, acceptance)),
+  }
+}
+
+data NewDelivery is Json { note: Prose }
+
+fn deliver(caller: SignedIn<Text>, request: Request, id: Str, new: NewDelivery) -> Response {
+  database.write(request, caller, (state, tx) => {
+    var (viewer, milestone) = access.open(state, caller, state.milestones.get(id))
+    viewer.permit(:deliver)
+    latest = milestone.latest_delivery.map(key => viewer.read(state.deliveries.get(key)))
+    order = order_to_deliver(milestone, latest)
+    terms = orders.terms_of(state, viewer, order)
+    delivery = Delivery {
+      milestone: id,
+      order,
+      amount: charge(edit milestone, terms),
+      note: new.note,
+      delivered: Stamp { by: tx.user_id, at: tx.now },
+      review: start_review(terms, tx.now),
+    }
+
+    delivery_id = tx.new_id()
+    milestone.latest_delivery = delivery_id
+    state.milestones.put(id, viewer.own(milestone))
+    state.deliveries.insert(delivery_id, viewer.own(delivery))
+    Created(view(viewer, delivery_id, delivery, tx.now)).respond()
+  })
+}
+
+fn accept(caller: SignedIn<Text>, request: Request, id: Str) -> Response {
+  database.write(request, caller, (state, tx) => {
+    var (viewer, delivery) = access.open(state, caller, state.deliveries.get(id))
+    viewer.permit(:accept)
+    delivery.review.accept(tx.user_id, tx.now)
+    state.deliveries.put(id, viewer.own(delivery))
+    http.json_of(200, view(viewer, id, delivery, tx.now))
+  })
+}
+
+fn show(caller: SignedIn<Text>, request: Request, id: Str) -> DeliveryView {
+  now = Clock.now()
+  database.read(request, state => {
+    (viewer, delivery) = access.open(state, caller, state.deliveries.get(id))
+    view(viewer, id, delivery, now)
+  })
+}
+
+fn list(caller: SignedIn<Text>, request: Request, id: Str, wanted: Wanted) -> Page<DeliveryView> {
+  now = Clock.now()
+  database.read(request, state => {
+    (viewer, _) = access.open(state, caller, state.milestones.get(id))
+    rows = state.deliveries.all_with_key(it => it.milestone, id)
+    paging.reply(
+      rows.page(wanted.from, wanted.limit, (key, row) => view(viewer, key, viewer.read(row), now))
+    )
+  })
+}
+
+fn list_billable(
+  caller: SignedIn<Text>,
+  request: Request,
+  id: Str,
+  wanted: Wanted,
+) -> Page<DeliveryView> {
+  now = Clock.now()
+  database.read(request, state => {
+    viewer = access.viewer_for(state, caller, id)
+    rows = state.deliveries.all_by(it => it.accepted).under(id)
+    paging.reply(
+      rows.page(wanted.from, wanted.limit, (key, row) => view(viewer, key, viewer.read(row), now))
+    )
+  })
+}

@@ -1,0 +1,63 @@
+// A delivery of a milestone, which is judged and billed by the terms in force when it was made.
+import error
+import ./order { Milestone, Stamp }
+import ./review { Review, Time }
+import ./terms { Price, Terms }
+import ./words { Prose }
+
+// `order` has the terms, and `amount` is the part of their price that no earlier delivery has.
+pub data Delivery {
+  milestone: Text,
+  order: Text,
+  amount: Price,
+  note: Prose,
+  delivered: Stamp,
+  review: Review,
+}
+
+// Returns the order whose terms the next delivery would have. `latest` is the one before it.
+pub fn order_to_deliver(milestone: Milestone, latest: Delivery?) -> Text {
+  claim succeeds
+    == (milestone.in_force is some(id)
+      and (latest is none
+        or (latest is some(last) and last.review.acceptance is not none and last.order != id)))
+  claim if succeeds { milestone.in_force == result }
+
+  order_id = milestone.in_force
+    else fail error.conflict("Both sponsors have to sign the requirements first.", code: "unsigned")
+  if latest is some(last) {
+    if last.review.acceptance is none {
+      fail error.conflict("The last delivery hasn't been accepted yet.", code: "in_review")
+    }
+
+    if last.order == order_id {
+      fail error.conflict("All that was signed has been delivered.", code: "nothing_to_deliver")
+    }
+  }
+
+  order_id
+}
+
+// Returns what's still to be billed under these terms, and counts it as delivered.
+pub fn charge(edit milestone: Milestone, terms: Terms) -> Price {
+  claim old milestone.delivered_price + result == terms.price
+  claim identical(milestone, Milestone { ..old milestone, delivered_price: terms.price })
+
+  amount = Price.of(terms.price - milestone.delivered_price)
+    else panic("no order takes the price below what's delivered")
+  milestone.delivered_price = terms.price
+  amount
+}
+
+pub fn start_review(terms: Terms, now: Time) -> Review {
+  claim result.deadline() == now + terms.review_days * 24h
+
+  Review(terms.review_days * 24h, now)
+}
+
+pub type Status = in_review | paused | accepted
+
+pub fn Delivery.status(self, now: Moment) -> Status {
+  if @review.acceptance is not none { return :accepted }
+  if @review.is_paused(now) { :paused } else { :in_review }
+}
