@@ -57,12 +57,13 @@ pub fn Viewer.named(self, stamp: Stamp) -> Byline {
 
 type Rank = sponsor | member
 
-pub type Action = manage_team | draft | sign | deliver | accept
+pub type Action = manage_team | draft | sign | deliver | accept | complain
 
 table may(side: Side, rank: Rank, action: Action) -> Bool {
   _       | :sponsor | :manage_team or :sign => true
   _       | _        | :draft                => true
   :agency | _        | :deliver              => true
+  :client | _        | :complain             => true
   :client | :sponsor | :accept               => true
   _       | _        | _                     => false
 }

@@ -12,6 +12,7 @@ import server/private_rows
 import server/saved_state
 import ./access
 import ./accounts
+import ./complaints
 import ./deliveries
 import ./milestones
 import ./orders
@@ -32,6 +33,7 @@ fn add_routes(edit router: http.Router<Text>) {
   milestones.add_routes(edit router)
   orders.add_routes(edit router)
   deliveries.add_routes(edit router)
+  complaints.add_routes(edit router)
   router.health("/healthz", () => true)
 }
 

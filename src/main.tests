@@ -2,7 +2,7 @@
 import server/access_test { Customer }
 import server/request_search
 import server/scenarios
-import ./scenes { android_order, log_in, named, new_deal, with_server }
+import ./scenes { android_order, log_in, named, new_deal, slow_search, with_server }
 
 // A customer is one project, with the people of both its sides.
 fn set_up_customer(name: Str) -> Customer {
@@ -15,7 +15,7 @@ fn set_up_customer(name: Str) -> Customer {
   (milestone, delivery) = deal.new_delivery("{name} beta")
   expect deal.client.post("{delivery}/accept", "").status() == 200
   _ = deal.agree(milestone, android_order)
-  _ = deal.deliver(milestone)
+  _ = deal.complain(deal.deliver(milestone), slow_search.replace("Slow", name))
   expect deal.client.post("{deal.draft(milestone, android_order)}/decline", "").status() == 200
   _ = deal.draft(milestone, android_order)
   Customer {

@@ -3,17 +3,20 @@
 import server/private_rows { Private }
 import server/saved_state { Tx }
 import ./delivery { Delivery }
+import ./judging { judge }
 import ./project { Side }
 import ./state { State }
 
 pub fn guard(before: State, after: State, edit tx: Tx) {
   // A new table won't compile until it's listed here.
-  State { projects: _, milestones: _, orders: _, deliveries: _ } = after
+  State { projects: _, milestones: _, orders: _, deliveries: _, complaints: _ } = after
 
   guard_projects(before, after, edit tx)
   guard_orders(before, after, edit tx)
   guard_billing(before, after, edit tx)
   guard_reviews(before, after, edit tx)
+  guard_verdicts(before, after, edit tx)
+  guard_holds(before, after, edit tx)
 }
 
 fn open<T: Copy + Owned>(stored: Private<T>) -> T {
@@ -111,4 +114,47 @@ fn guard_reviews(before: State, after: State, edit tx: Tx) {
     "only the client's sponsor or the full period accepts a delivery, for good",
     is_earned,
   )
+}
+
+fn guard_verdicts(before: State, after: State, edit tx: Tx) {
+  is_judged = after.complaints.all_changes(before.complaints, (_, was, now) => {
+    complaint = opened(now) else return false
+    if opened(was) is some(earlier) {
+      return complaint.filing == earlier.filing and complaint.proposed == earlier.proposed
+    }
+
+    delivery = opened(after.deliveries.get(complaint.filing.delivery)) else return false
+    order = opened(after.orders.get(delivery.order)) else return false
+    judgment = judge(order.proposal.terms, complaint.filing.report) catch _ { return false }
+    complaint.proposed == judgment and complaint.verdict == judgment.verdict
+  })
+
+  tx.guard_rule("a complaint is judged against its delivery's terms", is_judged)
+}
+
+// Until a delivery is accepted, its review has the same holds as its complaints.
+fn guard_holds(before: State, after: State, edit tx: Tx) {
+  complaints_hold =
+    after.complaints.all_changes(before.complaints, (id, _, _) => is_tracked(after, id))
+
+  holds_are_real = after.deliveries.all_changes(before.deliveries, (delivery_id, was, now) => {
+    later = opened(now)?.review.holds else return false
+    earlier = opened(was)?.review.holds else return later.is_empty()
+    (earlier.keys() + later.keys()).all(id => {
+      earlier.get(id) == later.get(id)
+        or (opened(after.complaints.get(id))?.filing.delivery == delivery_id
+          and is_tracked(after, id))
+    })
+  })
+
+  tx.guard_rule(
+    "the clock stops for open blocking defects, and for nothing else",
+    complaints_hold and holds_are_real,
+  )
+}
+
+fn is_tracked(state: State, complaint_id: Str) -> Bool {
+  complaint = opened(state.complaints.get(complaint_id)) else return false
+  review = opened(state.deliveries.get(complaint.filing.delivery))?.review else return false
+  review.acceptance is not none or review.holds.get(complaint_id) == complaint.hold()
 }

@@ -95,3 +95,18 @@ pub fn Deal.new_delivery(self, title: Str = "Beta") -> (Text, Text) {
 }
 
 pub fn Deal.status(self, path: Str) -> Text { @client.get(path).text_at("status") }
+
+// Under `first_order`, these are a blocking defect, a minor one and extra work.
+pub const slow_search =
+  `{"note": "Slow", "requirement": "search", "result": {"measured": {"value": 450, "unit": "ms"}}}`
+
+pub const no_logo = `{"note": "No logo", "requirement": "logo", "result": "failed"}`
+
+pub const android_crash =
+  `{"note": "Crash", "requirement": "login", "device": "Pixel 8", "result": "failed"}`
+
+pub fn Deal.complain(self, delivery: Str, body: Str) -> Text {
+  created("complaints", @client.post("{delivery}/complaints", body))
+}
+
+pub fn Deal.verdict(self, complaint: Str) -> Text { @agency.get(complaint).text_at("verdict") }

@@ -2,6 +2,7 @@
 import server/private_rows { Private }
 import server/saved_state { Tx }
 import server/store
+import ./complaint { Complaint }
 import ./delivery { Delivery }
 import ./order { Milestone, Order }
 import ./project { Project }
@@ -14,6 +15,8 @@ pub type State {
     store.Table(),
   pub orders: store.Table<Text, Private<Order>, store.InMemory, OrderIndexes> = store.Table(),
   pub deliveries: store.Table<Text, Private<Delivery>, store.InMemory, DeliveryIndexes> =
+    store.Table(),
+  pub complaints: store.Table<Text, Private<Complaint>, store.InMemory, ComplaintIndexes> =
     store.Table(),
 }
 
@@ -60,6 +63,14 @@ pub DeliveryIndexes is store.Indexes<Text, Private<Delivery>> {
     if delivery.review.acceptance is some(acceptance) {
       @accepted.add((stored.owner, acceptance.at()))
     }
+  }
+}
+
+pub data ComplaintIndexes { delivery: store.Index<Text> }
+
+pub ComplaintIndexes is store.Indexes<Text, Private<Complaint>> {
+  fn add_keys(edit self, _id: Text, stored: Private<Complaint>) {
+    @delivery.add(stored.read_for_index(@delivery).filing.delivery)
   }
 }
 
