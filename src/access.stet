@@ -57,12 +57,12 @@ pub fn Viewer.named(self, stamp: Stamp) -> Byline {
 
 type Rank = sponsor | member
 
-pub type Action = manage_team | draft | sign | deliver | accept | complain
+pub type Action = manage_team | draft | sign | deliver | accept | complain | fix
 
 table may(side: Side, rank: Rank, action: Action) -> Bool {
   _       | :sponsor | :manage_team or :sign => true
   _       | _        | :draft                => true
-  :agency | _        | :deliver              => true
+  :agency | _        | :deliver or :fix      => true
   :client | _        | :complain             => true
   :client | :sponsor | :accept               => true
   _       | _        | _                     => false

@@ -1,17 +1,21 @@
 // A complaint about a delivery, and what becomes of it.
+import error
 import server/store
-import ./judging { Judgment, Report, Verdict, judge }
+import ./judging { Judgment, Observed, Report, Verdict, judge }
 import ./order { Stamp }
-import ./review { Hold }
+import ./review { Hold, Period, Time }
 import ./terms { Terms }
 import ./words { Prose }
 
 pub data Filing { delivery: Text, note: Prose, report: Report, filed: Stamp }
 
+pub type Progress = open | fixed(Time) | closed
+
 pub type Complaint {
   pub readonly filing: Filing,
   pub readonly proposed: Judgment,
   pub readonly verdict: Verdict,
+  pub readonly progress: Progress = :open,
 }
 
 pub Complaint is store.Row
@@ -20,6 +24,7 @@ pub Complaint is Equal
 // `terms` are those of the filing's delivery.
 pub fn Complaint.new(take filing: Filing, terms: Terms) -> Complaint {
   claim if succeeds { result.verdict == judge(terms, result.filing.report).verdict }
+  claim if succeeds { result.progress is :open }
 
   proposed = judge(terms, filing.report)
   Complaint { filing, proposed, verdict: proposed.verdict }
@@ -27,7 +32,61 @@ pub fn Complaint.new(take filing: Filing, terms: Terms) -> Complaint {
 
 // What this complaint does to its delivery's review clock.
 pub fn Complaint.hold(self) -> Hold? {
-  claim (result is not none) == (@verdict is :blocking_defect)
+  claim if @verdict is not :blocking_defect { result is none }
+  claim if @verdict is :blocking_defect and @progress is :open { result == some(:open) }
 
-  if @verdict is :blocking_defect { :open } else { none }
+  if @verdict is not :blocking_defect { return none }
+  match @progress {
+    :open => :open
+    :fixed(at) => :fixed(at)
+    :closed => none
+  }
+}
+
+// A fix closes its complaint once the client has let a whole review period pass.
+pub fn Complaint.progress_at(self, now: Moment, period: Period) -> Progress {
+  if @progress is :fixed(at) and now >= at + period { :closed } else { @progress }
+}
+
+// What someone can do about a complaint. To reopen one, the client reports a new result.
+pub type Step = fix | reopen(Observed) | close
+
+// A step as the complaint's history keeps it.
+pub data Event { step: Step, note: Prose, stamp: Stamp }
+
+// `terms` are those of the complaint's delivery.
+pub fn Complaint.apply(edit self, step: Step, terms: Terms, now: Time) {
+  claim @filing == old @filing and @proposed == old @proposed and @verdict == old @verdict
+  claim if fails { identical(self, old self) }
+
+  progress = @progress_at(now, terms.review_period())
+  match step {
+    :fix => {
+      if progress is not :open { fail error.conflict("This isn't open.", code: "not_open") }
+      if @verdict is :extra_work {
+        fail error.conflict("Extra work needs a change order.", code: "not_a_defect")
+      }
+
+      @progress = :fixed(now)
+    }
+    :reopen(found) => {
+      if progress is not :fixed(_) {
+        fail error.conflict("This has no fix that's waiting to be tried.", code: "not_fixed")
+      }
+
+      retried = judge(terms, Report { ..@filing.report, result: found })
+      if @proposed.reason.is_breach and not retried.reason.is_breach {
+        fail error.conflict("That result meets the signed terms.", code: "meets_terms")
+      }
+
+      @progress = :open
+    }
+    :close => {
+      if progress is :closed {
+        fail error.conflict("This is closed already.", code: "closed")
+      }
+
+      @progress = :closed
+    }
+  }
 }

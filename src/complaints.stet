@@ -3,8 +3,8 @@ import error
 import json { Json }
 import server/http { Created, Reply, Request, Response, SignedIn }
 import server/verbs { Verbs }
-import ./access { Byline, Viewer }
-import ./complaint { Complaint, Filing }
+import ./access { Action, Byline, Viewer }
+import ./complaint { Complaint, Event, Filing, Step }
 import ./judging { Observed, Reason, Report, Verdict }
 import ./order { Stamp }
 import ./orders
@@ -19,12 +19,18 @@ pub fn add_routes(edit router: http.Router<Text>) {
   router.write("POST /deliveries/:id/complaints", file)
   router.read("GET /deliveries/:id/complaints", list)
   router.read("GET /complaints/:id", show)
+  router.read("GET /complaints/:id/history", list_history)
+  router.write("POST /complaints/:id/fix", fix)
+  router.write("POST /complaints/:id/reopen", reopen)
+  router.write("POST /complaints/:id/close", close)
 }
 
 const max_per_delivery = 2_000
 
 // `order` has the terms that the complaint was judged against.
 data ProposalView { verdict: Verdict, reason: Reason, explanation: Text, order: Text }
+
+type Status = open | fixed | closed
 
 data ComplaintView {
   id: Text,
@@ -35,12 +41,21 @@ data ComplaintView {
   proposed: ProposalView,
   verdict: Verdict,
   payer: Side,
+  status: Status,
+  reopen_by: Moment?,
 }
 
 ComplaintView is Json { writes_null = true }
 
-fn view(state: State, viewer: Viewer, id: Str, complaint: Complaint) -> ComplaintView {
+fn view(state: State, viewer: Viewer, id: Str, complaint: Complaint, now: Moment) -> ComplaintView {
   delivery = viewer.read(state.deliveries.get(complaint.filing.delivery))
+  progress = complaint.progress_at(now, delivery.review.period)
+  status: Status = match progress {
+    :open => :open
+    :fixed(_) => :fixed
+    :closed => :closed
+  }
+
   ComplaintView {
     id,
     delivery: complaint.filing.delivery,
@@ -55,6 +70,8 @@ fn view(state: State, viewer: Viewer, id: Str, complaint: Complaint) -> Complain
     },
     verdict: complaint.verdict,
     payer: complaint.verdict.payer,
+    status,
+    reopen_by: if progress is :fixed(at) { at + delivery.review.period } else { none },
   }
 }
 
@@ -88,23 +105,84 @@ fn file(caller: SignedIn<Text>, request: Request, id: Str, new: NewComplaint) ->
     complaint = Complaint(filing, orders.terms_of(state, viewer, delivery.order))
     complaint_id = tx.new_id()
     save(edit state, viewer, complaint_id, complaint, tx.now)
-    Created(view(state, viewer, complaint_id, complaint)).respond()
+    Created(view(state, viewer, complaint_id, complaint, tx.now)).respond()
   })
 }
 
+fn take_step(
+  caller: SignedIn<Text>,
+  request: Request,
+  id: Str,
+  step: Step,
+  note: Prose,
+) -> Response {
+  database.write(request, caller, (state, tx) => {
+    var (viewer, complaint) = access.open(state, caller, state.complaints.get(id))
+    viewer.permit(action_for(step))
+    order_id = viewer.read(state.deliveries.get(complaint.filing.delivery)).order
+    complaint.apply(step, orders.terms_of(state, viewer, order_id), tx.now)
+    save(edit state, viewer, id, complaint, tx.now)
+
+    event = Event { step, note, stamp: Stamp { by: tx.user_id, at: tx.now } }
+    state.events.insert((id, tx.new_id()), viewer.own(event))
+    http.json_of(200, view(state, viewer, id, complaint, tx.now))
+  })
+}
+
+fn action_for(step: Step) -> Action {
+  match step {
+    :fix => :fix
+    :reopen(_) | :close => :complain
+  }
+}
+
+data Noted is Json { note: Prose }
+data Retest is Json { note: Prose, result: Observed }
+
+fn fix(caller: SignedIn<Text>, request: Request, id: Str, body: Noted) -> Response {
+  take_step(caller, request, id, :fix, body.note)
+}
+
+fn reopen(caller: SignedIn<Text>, request: Request, id: Str, body: Retest) -> Response {
+  take_step(caller, request, id, :reopen(body.result), body.note)
+}
+
+fn close(caller: SignedIn<Text>, request: Request, id: Str, body: Noted) -> Response {
+  take_step(caller, request, id, :close, body.note)
+}
+
 fn list(caller: SignedIn<Text>, request: Request, id: Str, wanted: Wanted) -> Page<ComplaintView> {
+  now = Clock.now()
   database.read(request, state => {
     (viewer, _) = access.open(state, caller, state.deliveries.get(id))
     rows = state.complaints.all_with_key(it => it.delivery, id)
     paging.reply(rows.page(wanted.from, wanted.limit, (key, row) => {
-      view(state, viewer, key, viewer.read(row))
+      view(state, viewer, key, viewer.read(row), now)
     }))
   })
 }
 
 fn show(caller: SignedIn<Text>, request: Request, id: Str) -> ComplaintView {
+  now = Clock.now()
   database.read(request, state => {
     (viewer, complaint) = access.open(state, caller, state.complaints.get(id))
-    view(state, viewer, id, complaint)
+    view(state, viewer, id, complaint, now)
+  })
+}
+
+data EventView is Json { step: Step, note: Text, taken: Byline }
+
+fn list_history(
+  caller: SignedIn<Text>,
+  request: Request,
+  id: Str,
+  wanted: Wanted,
+) -> Page<EventView> {
+  database.read(request, state => {
+    (viewer, _) = access.open(state, caller, state.complaints.get(id))
+    paging.reply(state.events.all().under(id).page(wanted.from, wanted.limit, (_, row) => {
+      event = viewer.read(row)
+      EventView { step: event.step, note: event.note, taken: viewer.named(event.stamp) }
+    }))
   })
 }

@@ -1,7 +1,7 @@
 import server/scenarios { wait }
 import ./scenes {
-  android_crash, android_order, day, first_order, is_refused, new_deal, no_logo, slow_search,
-  with_server,
+  android_crash, android_order, day, first_order, is_refused, new_deal, no_logo, note, retest,
+  slow_search, with_server,
 }
 
 test "a complaint is judged by the terms that were signed before its delivery" with scenarios {
@@ -61,5 +61,66 @@ test "a blocking defect stops the clock for as long as it's open" with scenarios
     wait(15 * day)
     expect deal.status(delivery) == "paused"
       and deal.client.get(delivery).json_at("deadline") == "null"
+  })
+}
+
+test "the review resumes where it paused when the client closes a fix" with scenarios {
+  with_server(() => {
+    deal = new_deal()
+    (_, delivery) = deal.new_delivery()
+    wait(4 * day)
+    defect = deal.complain(delivery, slow_search)
+    expect is_refused(deal.client.post("{defect}/fix", note("Done")), 403, "not_allowed")
+    expect is_refused(deal.client.post("{defect}/reopen", retest(400)), 409, "not_fixed")
+    expect deal.agency.post("{defect}/fix", note("Added an index")).text_at("status") == "fixed"
+    expect is_refused(deal.agency.post("{defect}/close", note("Trust us")), 403, "not_allowed")
+
+    wait(9 * day)
+    expect is_refused(deal.client.post("{defect}/reopen", retest(300)), 409, "meets_terms")
+    expect deal.client.post("{defect}/reopen", retest(301)).text_at("status") == "open"
+    expect deal.agency.post("{defect}/fix", note("Added a cache")).status() == 200
+    expect deal.status(delivery) == "paused"
+    expect deal.client.post("{defect}/close", note("Fast now")).text_at("status") == "closed"
+    expect is_refused(deal.agency.post("{defect}/fix", note("Again")), 409, "not_open")
+
+    wait(6 * day - 1m)
+    expect deal.status(delivery) == "in_review"
+    wait(2m)
+    expect deal.status(delivery) == "accepted"
+
+    history = deal.agency.get("{defect}/history")
+    expect history.int_at("items.size") == 4 and history.text_at("items.2.note") == "Added a cache"
+    expect history.text_at("items.3.step") == "close"
+      and history.text_at("items.3.taken.by") == "shop-client"
+  })
+}
+
+test "a fix that the client ignores for a whole period lets the clock resume" with scenarios {
+  with_server(() => {
+    deal = new_deal()
+    (_, delivery) = deal.new_delivery()
+    wait(4 * day)
+    defect = deal.complain(delivery, slow_search)
+    expect deal.agency.post("{defect}/fix", note("Done")).status() == 200
+    wait(10 * day - 1m)
+    expect deal.status(delivery) == "paused" and deal.status(defect) == "fixed"
+    wait(6 * day)
+    expect deal.status(delivery) == "in_review" and deal.status(defect) == "closed"
+    expect is_refused(deal.client.post("{defect}/reopen", retest(400)), 409, "not_fixed")
+    wait(2m)
+    expect deal.status(delivery) == "accepted"
+  })
+}
+
+test "a defect is still fixed for free after acceptance, and extra work never is" with scenarios {
+  with_server(() => {
+    deal = new_deal()
+    (_, delivery) = deal.new_delivery()
+    (defect, extra) = (deal.complain(delivery, slow_search), deal.complain(delivery, android_crash))
+    accepted = deal.client.post("{delivery}/accept", "").json_at("accepted")
+    expect is_refused(deal.agency.post("{extra}/fix", note("Done")), 409, "not_a_defect")
+    expect deal.agency.post("{defect}/fix", note("Done")).text_at("payer") == "agency"
+    expect deal.client.post("{defect}/reopen", retest(400)).text_at("status") == "open"
+    expect deal.client.get(delivery).json_at("accepted") == accepted
   })
 }

@@ -5,11 +5,11 @@ import server/http { Created, Reply, Request, Response, SignedIn }
 import server/jobs
 import server/verbs { Verbs }
 import ./access { Byline, Viewer }
-import ./delivery { Delivery, Status, charge, order_to_deliver, start_review }
+import ./delivery { Delivery, Status, charge, order_to_deliver }
 import ./order { Stamp }
 import ./orders
 import ./paging { Page, Wanted }
-import ./review { Acceptance }
+import ./review { Acceptance, Review }
 import ./state { database }
 import ./terms { Price }
 import ./words { Prose }
@@ -86,7 +86,7 @@ fn deliver(caller: SignedIn<Text>, request: Request, id: Str, new: NewDelivery) 
       amount: charge(edit milestone, terms),
       note: new.note,
       delivered: Stamp { by: tx.user_id, at: tx.now },
-      review: start_review(terms, tx.now),
+      review: Review(terms.review_period(), tx.now),
     }
 
     delivery_id = tx.new_id()

@@ -1,7 +1,7 @@
 // A delivery of a milestone, which is judged and billed by the terms in force when it was made.
 import error
 import ./order { Milestone, Stamp }
-import ./review { Review, Time }
+import ./review { Review }
 import ./terms { Price, Terms }
 import ./words { Prose }
 
@@ -47,12 +47,6 @@ pub fn charge(edit milestone: Milestone, terms: Terms) -> Price {
     else panic("no order takes the price below what's delivered")
   milestone.delivered_price = terms.price
   amount
-}
-
-pub fn start_review(terms: Terms, now: Time) -> Review {
-  claim result.deadline() == now + terms.review_days * 24h
-
-  Review(terms.review_days * 24h, now)
 }
 
 pub type Status = in_review | paused | accepted

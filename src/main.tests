@@ -2,7 +2,9 @@
 import server/access_test { Customer }
 import server/request_search
 import server/scenarios
-import ./scenes { android_order, log_in, named, new_deal, slow_search, with_server }
+import ./scenes {
+  android_order, log_in, named, new_deal, no_logo, note, retest, slow_search, with_server,
+}
 
 // A customer is one project, with the people of both its sides.
 fn set_up_customer(name: Str) -> Customer {
@@ -13,9 +15,14 @@ fn set_up_customer(name: Str) -> Customer {
   expect deal.agency.delete("{deal.project}/people/{name}-intern").status() == 200
   expect deal.agency.put("{deal.project}/sponsor", named("{name}-agency")).status() == 200
   (milestone, delivery) = deal.new_delivery("{name} beta")
+  minor = deal.complain(delivery, no_logo.replace("No logo", name))
+  expect developer.post("{minor}/fix", note(name)).status() == 200
   expect deal.client.post("{delivery}/accept", "").status() == 200
   _ = deal.agree(milestone, android_order)
-  _ = deal.complain(deal.deliver(milestone), slow_search.replace("Slow", name))
+  second = deal.deliver(milestone)
+  defect = deal.complain(second, slow_search.replace("Slow", name))
+  expect developer.post("{defect}/fix", note(name)).status() == 200
+  expect tester.post("{defect}/reopen", retest(400)).status() == 200
   expect deal.client.post("{deal.draft(milestone, android_order)}/decline", "").status() == 200
   _ = deal.draft(milestone, android_order)
   Customer {

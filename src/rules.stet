@@ -9,7 +9,7 @@ import ./state { State }
 
 pub fn guard(before: State, after: State, edit tx: Tx) {
   // A new table won't compile until it's listed here.
-  State { projects: _, milestones: _, orders: _, deliveries: _, complaints: _ } = after
+  State { projects: _, milestones: _, orders: _, deliveries: _, complaints: _, events: _ } = after
 
   guard_projects(before, after, edit tx)
   guard_orders(before, after, edit tx)
@@ -17,6 +17,7 @@ pub fn guard(before: State, after: State, edit tx: Tx) {
   guard_reviews(before, after, edit tx)
   guard_verdicts(before, after, edit tx)
   guard_holds(before, after, edit tx)
+  guard_history(before, after, edit tx)
 }
 
 fn open<T: Copy + Owned>(stored: Private<T>) -> T {
@@ -151,10 +152,28 @@ fn guard_holds(before: State, after: State, edit tx: Tx) {
     "the clock stops for open blocking defects, and for nothing else",
     complaints_hold and holds_are_real,
   )
+
+  by_client = after.complaints.all_changes(before.complaints, (_, was, now) => {
+    stored = now else return false
+    open(stored).progress is not :closed
+      or opened(was)?.progress == some(:closed)
+      or opened(before.projects.get(stored.owner))?.side_of(tx.user_id) == some(:client)
+  })
+
+  tx.guard_rule("only the client closes a complaint", by_client)
 }
 
 fn is_tracked(state: State, complaint_id: Str) -> Bool {
   complaint = opened(state.complaints.get(complaint_id)) else return false
   review = opened(state.deliveries.get(complaint.filing.delivery))?.review else return false
   review.acceptance is not none or review.holds.get(complaint_id) == complaint.hold()
+}
+
+fn guard_history(before: State, after: State, edit tx: Tx) {
+  is_recorded = after.complaints.all_changes(before.complaints, (id, was, _) => {
+    was is none or after.events.count_under(id) > before.events.count_under(id)
+  })
+
+  is_kept = after.events.all_old_rows(before.events, _ => false)
+  tx.guard_rule("every change to a complaint stays in its history", is_recorded and is_kept)
 }

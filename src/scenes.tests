@@ -110,3 +110,7 @@ pub fn Deal.complain(self, delivery: Str, body: Str) -> Text {
 }
 
 pub fn Deal.verdict(self, complaint: Str) -> Text { @agency.get(complaint).text_at("verdict") }
+
+pub fn retest(ms: Int) -> Text {
+  "\{\"note\": \"Tried it\", \"result\": \{\"measured\": \{\"value\": {ms}, \"unit\": \"ms\"}}}"
+}

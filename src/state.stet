@@ -2,7 +2,7 @@
 import server/private_rows { Private }
 import server/saved_state { Tx }
 import server/store
-import ./complaint { Complaint }
+import ./complaint { Complaint, Event }
 import ./delivery { Delivery }
 import ./order { Milestone, Order }
 import ./project { Project }
@@ -18,6 +18,9 @@ pub type State {
     store.Table(),
   pub complaints: store.Table<Text, Private<Complaint>, store.InMemory, ComplaintIndexes> =
     store.Table(),
+
+  // By complaint, and then in the order that they happened.
+  pub events: store.Table<(Text, Text), Private<Event>> = store.Table(),
 }
 
 pub State is store.Tables

@@ -1,6 +1,7 @@
 // What the two sides agree on for a milestone.
 import error
 import json { Json }
+import ./review { Period }
 import ./words { Prose, Title }
 
 pub type Amount = Decimal(2)
@@ -30,6 +31,12 @@ pub data Requirement { text: Prose, target: Target, devices: Devices = [], block
 // The price is that of the whole milestone.
 pub data Terms { requirements: Map<Key, Requirement>, review_days: ReviewDays, price: Price }
 pub Terms is Json
+
+pub fn Terms.review_period(self) -> Period {
+  claim result.seconds() == @review_days * 86_400
+
+  @review_days * 24h
+}
 
 // The price is added to the milestone's, so a negative one is a credit.
 pub data Change {
