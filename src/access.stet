@@ -57,15 +57,15 @@ pub fn Viewer.named(self, stamp: Stamp) -> Byline {
 
 type Rank = sponsor | member
 
-pub type Action = manage_team | draft | sign | deliver | accept | complain | fix
+pub type Action = manage_team | draft | sign | deliver | accept | complain | fix | dispute | rule
 
 table may(side: Side, rank: Rank, action: Action) -> Bool {
-  _       | :sponsor | :manage_team or :sign => true
-  _       | _        | :draft                => true
-  :agency | _        | :deliver or :fix      => true
-  :client | _        | :complain             => true
-  :client | :sponsor | :accept               => true
-  _       | _        | _                     => false
+  _       | :sponsor | :manage_team or :sign or :rule => true
+  _       | _        | :draft or :dispute             => true
+  :agency | _        | :deliver or :fix               => true
+  :client | _        | :complain                      => true
+  :client | :sponsor | :accept                        => true
+  _       | _        | _                              => false
 }
 
 pub fn Viewer.permit(self, action: Action) {

@@ -3,6 +3,7 @@ import error
 import server/store
 import ./judging { Judgment, Observed, Report, Verdict, judge }
 import ./order { Stamp }
+import ./project { Side }
 import ./review { Hold, Period, Time }
 import ./terms { Terms }
 import ./words { Prose }
@@ -11,11 +12,15 @@ pub data Filing { delivery: Text, note: Prose, report: Report, filed: Stamp }
 
 pub type Progress = open | fixed(Time) | closed
 
+// The verdict that each side's sponsor has given so far.
+pub data Dispute { agency: Verdict? = none, client: Verdict? = none }
+
 pub type Complaint {
   pub readonly filing: Filing,
   pub readonly proposed: Judgment,
   pub readonly verdict: Verdict,
   pub readonly progress: Progress = :open,
+  pub readonly dispute: Dispute? = none,
 }
 
 pub Complaint is store.Row
@@ -28,6 +33,13 @@ pub fn Complaint.new(take filing: Filing, terms: Terms) -> Complaint {
 
   proposed = judge(terms, filing.report)
   Complaint { filing, proposed, verdict: proposed.verdict }
+}
+
+pub fn Complaint.ruling(self, side: Side) -> Verdict? {
+  match side {
+    :agency => @dispute?.agency
+    :client => @dispute?.client
+  }
 }
 
 // What this complaint does to its delivery's review clock.
@@ -49,15 +61,25 @@ pub fn Complaint.progress_at(self, now: Moment, period: Period) -> Progress {
 }
 
 // What someone can do about a complaint. To reopen one, the client reports a new result.
-pub type Step = fix | reopen(Observed) | close
+pub type Step = fix | reopen(Observed) | close | dispute | rule(Verdict)
 
 // A step as the complaint's history keeps it.
 pub data Event { step: Step, note: Prose, stamp: Stamp }
 
-// `terms` are those of the complaint's delivery.
-pub fn Complaint.apply(edit self, step: Step, terms: Terms, now: Time) {
-  claim @filing == old @filing and @proposed == old @proposed and @verdict == old @verdict
+// `side` takes the step, and `terms` are those of the complaint's delivery.
+pub fn Complaint.apply(edit self, step: Step, side: Side, terms: Terms, now: Time) {
+  claim @filing == old @filing and @proposed == old @proposed
   claim if fails { identical(self, old self) }
+
+  // The verdict changes when both sides have given the same one, and at no other time.
+  claim if step is :rule(given) and (old self).ruling(side.other()) == given {
+    succeeds and @verdict == given and @dispute is none
+  } else {
+    @verdict == old @verdict and @ruling(side.other()) == (old self).ruling(side.other())
+  }
+
+  // Neither side can stop or start the clock just by disagreeing.
+  claim if step is :dispute | :rule(_) and @verdict == old @verdict { @hold() == (old self).hold() }
 
   progress = @progress_at(now, terms.review_period())
   match step {
@@ -88,5 +110,28 @@ pub fn Complaint.apply(edit self, step: Step, terms: Terms, now: Time) {
 
       @progress = :closed
     }
+    :dispute => {
+      if @dispute is not none {
+        fail error.conflict("This is disputed already.", code: "disputed")
+      }
+
+      @dispute = Dispute {}
+    }
+    :rule(given) => @rule(side, given)
+  }
+}
+
+// A sponsor may change their ruling until the other's matches it.
+fn Complaint.rule(edit self, side: Side, given: Verdict) {
+  dispute = @dispute else fail error.conflict("Nobody disputes this.", code: "not_disputed")
+  if @ruling(side.other()) == given {
+    @verdict = given
+    @dispute = none
+    return
+  }
+
+  @dispute = match side {
+    :agency => Dispute { ..dispute, agency: given }
+    :client => Dispute { ..dispute, client: given }
   }
 }

@@ -23,6 +23,9 @@ pub fn add_routes(edit router: http.Router<Text>) {
   router.write("POST /complaints/:id/fix", fix)
   router.write("POST /complaints/:id/reopen", reopen)
   router.write("POST /complaints/:id/close", close)
+  router.write("POST /complaints/:id/dispute", dispute)
+  router.write("POST /complaints/:id/rule", rule)
+  router.read("GET /projects/:id/disputes", list_disputes)
 }
 
 const max_per_delivery = 2_000
@@ -31,6 +34,9 @@ const max_per_delivery = 2_000
 data ProposalView { verdict: Verdict, reason: Reason, explanation: Text, order: Text }
 
 type Status = open | fixed | closed
+
+data DisputeView { agency_ruling: Verdict?, client_ruling: Verdict? }
+DisputeView is Json { writes_null = true }
 
 data ComplaintView {
   id: Text,
@@ -43,6 +49,7 @@ data ComplaintView {
   payer: Side,
   status: Status,
   reopen_by: Moment?,
+  dispute: DisputeView?,
 }
 
 ComplaintView is Json { writes_null = true }
@@ -72,6 +79,10 @@ fn view(state: State, viewer: Viewer, id: Str, complaint: Complaint, now: Moment
     payer: complaint.verdict.payer,
     status,
     reopen_by: if progress is :fixed(at) { at + delivery.review.period } else { none },
+    dispute: complaint.dispute.map(rulings => DisputeView {
+      agency_ruling: rulings.agency,
+      client_ruling: rulings.client,
+    }),
   }
 }
 
@@ -120,7 +131,7 @@ fn take_step(
     var (viewer, complaint) = access.open(state, caller, state.complaints.get(id))
     viewer.permit(action_for(step))
     order_id = viewer.read(state.deliveries.get(complaint.filing.delivery)).order
-    complaint.apply(step, orders.terms_of(state, viewer, order_id), tx.now)
+    complaint.apply(step, viewer.side, orders.terms_of(state, viewer, order_id), tx.now)
     save(edit state, viewer, id, complaint, tx.now)
 
     event = Event { step, note, stamp: Stamp { by: tx.user_id, at: tx.now } }
@@ -133,11 +144,14 @@ fn action_for(step: Step) -> Action {
   match step {
     :fix => :fix
     :reopen(_) | :close => :complain
+    :dispute => :dispute
+    :rule(_) => :rule
   }
 }
 
 data Noted is Json { note: Prose }
 data Retest is Json { note: Prose, result: Observed }
+data Ruling is Json { note: Prose, verdict: Verdict }
 
 fn fix(caller: SignedIn<Text>, request: Request, id: Str, body: Noted) -> Response {
   take_step(caller, request, id, :fix, body.note)
@@ -151,11 +165,36 @@ fn close(caller: SignedIn<Text>, request: Request, id: Str, body: Noted) -> Resp
   take_step(caller, request, id, :close, body.note)
 }
 
+fn dispute(caller: SignedIn<Text>, request: Request, id: Str, body: Noted) -> Response {
+  take_step(caller, request, id, :dispute, body.note)
+}
+
+fn rule(caller: SignedIn<Text>, request: Request, id: Str, body: Ruling) -> Response {
+  take_step(caller, request, id, :rule(body.verdict), body.note)
+}
+
 fn list(caller: SignedIn<Text>, request: Request, id: Str, wanted: Wanted) -> Page<ComplaintView> {
   now = Clock.now()
   database.read(request, state => {
     (viewer, _) = access.open(state, caller, state.deliveries.get(id))
     rows = state.complaints.all_with_key(it => it.delivery, id)
+    paging.reply(rows.page(wanted.from, wanted.limit, (key, row) => {
+      view(state, viewer, key, viewer.read(row), now)
+    }))
+  })
+}
+
+// What's waiting for the sponsors.
+fn list_disputes(
+  caller: SignedIn<Text>,
+  request: Request,
+  id: Str,
+  wanted: Wanted,
+) -> Page<ComplaintView> {
+  now = Clock.now()
+  database.read(request, state => {
+    viewer = access.viewer_for(state, caller, id)
+    rows = state.complaints.all_with_key(it => it.disputed, id)
     paging.reply(rows.page(wanted.from, wanted.limit, (key, row) => {
       view(state, viewer, key, viewer.read(row), now)
     }))

@@ -3,7 +3,7 @@ import server/access_test { Customer }
 import server/request_search
 import server/scenarios
 import ./scenes {
-  android_order, log_in, named, new_deal, no_logo, note, retest, slow_search, with_server,
+  android_order, log_in, named, new_deal, no_logo, note, retest, ruling, slow_search, with_server,
 }
 
 // A customer is one project, with the people of both its sides.
@@ -23,6 +23,8 @@ fn set_up_customer(name: Str) -> Customer {
   defect = deal.complain(second, slow_search.replace("Slow", name))
   expect developer.post("{defect}/fix", note(name)).status() == 200
   expect tester.post("{defect}/reopen", retest(400)).status() == 200
+  expect developer.post("{defect}/dispute", note(name)).status() == 200
+  expect deal.agency.post("{defect}/rule", ruling("extra_work")).status() == 200
   expect deal.client.post("{deal.draft(milestone, android_order)}/decline", "").status() == 200
   _ = deal.draft(milestone, android_order)
   Customer {

@@ -7,6 +7,10 @@ import ./words { Title }
 pub type Side = agency | client
 pub Side is Json
 
+pub fn Side.other(self) -> Side {
+  if self is :agency { :client } else { :agency }
+}
+
 pub type Currency = Text
   where it.size == 3 and it.bytes.all(b => b is 'A'..='Z'), "must be three capitals, such as EUR"
 

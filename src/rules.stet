@@ -127,10 +127,27 @@ fn guard_verdicts(before: State, after: State, edit tx: Tx) {
     delivery = opened(after.deliveries.get(complaint.filing.delivery)) else return false
     order = opened(after.orders.get(delivery.order)) else return false
     judgment = judge(order.proposal.terms, complaint.filing.report) catch _ { return false }
-    complaint.proposed == judgment and complaint.verdict == judgment.verdict
+    complaint.proposed == judgment
   })
 
   tx.guard_rule("a complaint is judged against its delivery's terms", is_judged)
+
+  by_sponsors = after.complaints.all_changes(before.complaints, (_, was, now) => {
+    stored = now else return false
+    (earlier, later) = (opened(was), open(stored))
+    own_sides = Side.all.filter(side => is_sponsor(before, stored.owner, side, tx.user_id))
+    rulings_are_own = Side.all.all(side => {
+      later.ruling(side) is none
+        or later.ruling(side) == earlier?.ruling(side)
+        or own_sides.has(side)
+    })
+
+    rulings_are_own
+      and (later.verdict == (earlier?.verdict else later.proposed.verdict)
+        or own_sides.any(side => earlier?.ruling(side.other()) == later.verdict))
+  })
+
+  tx.guard_rule("only the two sponsors together overturn a verdict", by_sponsors)
 }
 
 // Until a delivery is accepted, its review has the same holds as its complaints.

@@ -114,3 +114,7 @@ pub fn Deal.verdict(self, complaint: Str) -> Text { @agency.get(complaint).text_
 pub fn retest(ms: Int) -> Text {
   "\{\"note\": \"Tried it\", \"result\": \{\"measured\": \{\"value\": {ms}, \"unit\": \"ms\"}}}"
 }
+
+pub fn ruling(verdict: Str) -> Text {
+  json.object().put("note", "My view").put("verdict", verdict).finish()
+}

@@ -69,11 +69,14 @@ pub DeliveryIndexes is store.Indexes<Text, Private<Delivery>> {
   }
 }
 
-pub data ComplaintIndexes { delivery: store.Index<Text> }
+// `disputed` is by project.
+pub data ComplaintIndexes { delivery: store.Index<Text>, disputed: store.Index<Text> }
 
 pub ComplaintIndexes is store.Indexes<Text, Private<Complaint>> {
   fn add_keys(edit self, _id: Text, stored: Private<Complaint>) {
-    @delivery.add(stored.read_for_index(@delivery).filing.delivery)
+    complaint = stored.read_for_index(@delivery)
+    @delivery.add(complaint.filing.delivery)
+    if complaint.dispute is not none { @disputed.add(stored.owner) }
   }
 }
 

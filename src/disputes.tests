@@ -1,0 +1,56 @@
+import server/scenarios { wait }
+import ./scenes { android_crash, day, is_refused, new_deal, note, ruling, slow_search, with_server }
+
+test "a verdict stands until both sponsors give the same one" with scenarios {
+  with_server(() => {
+    deal = new_deal()
+    (_, delivery) = deal.new_delivery()
+    (defect, developer) = (deal.complain(delivery, slow_search), deal.hire(deal.agency, "dev"))
+    rule = "{defect}/rule"
+    expect is_refused(deal.agency.post(rule, ruling("extra_work")), 409, "not_disputed")
+    expect developer.post("{defect}/dispute", note("That was on hotel wifi")).status() == 200
+    expect is_refused(developer.post(rule, ruling("extra_work")), 403, "not_allowed")
+    expect "/complaints/{deal.client.get("{deal.project}/disputes").text_at("items.0.id")}"
+      == defect
+
+    // Saying it twice doesn't count for both sides, and a new dispute can't wipe out a ruling.
+    for _ in 0..2 {
+      expect deal.agency.post(rule, ruling("extra_work")).status() == 200
+    }
+
+    expect is_refused(deal.client.post("{defect}/dispute", note("No")), 409, "disputed")
+    expect deal.client.post(rule, ruling("minor_defect")).json_at("dispute")
+      == `{"agency_ruling":"extra_work","client_ruling":"minor_defect"}`
+    wait(15 * day)
+    expect deal.verdict(defect) == "blocking_defect" and deal.status(delivery) == "paused"
+
+    settled = deal.agency.post(rule, ruling("minor_defect"))
+    expect settled.text_at("verdict") == "minor_defect" and settled.json_at("dispute") == "null"
+    expect settled.text_at("proposed.verdict") == "blocking_defect"
+    expect deal.client.get("{deal.project}/disputes").int_at("items.size") == 0
+    wait(10 * day - 1m)
+    expect deal.status(delivery) == "in_review"
+    wait(2m)
+    expect deal.status(delivery) == "accepted"
+  })
+}
+
+test "disputed extra work stops the clock only if it's ruled a blocking defect in time"
+    with scenarios {
+  with_server(() => {
+    is_in_time = each(true, false)
+    deal = new_deal()
+    (_, delivery) = deal.new_delivery()
+    deadline = deal.client.get(delivery).text_at("deadline")
+    request = deal.complain(delivery, android_crash)
+    expect deal.client.post("{request}/dispute", note("You promised Android")).status() == 200
+    expect deal.client.post("{request}/rule", ruling("blocking_defect")).status() == 200
+    expect deal.client.get(delivery).text_at("deadline") == deadline
+
+    wait(if is_in_time { 10 * day - 1m } else { 10 * day + 1m })
+    expect deal.agency.post("{request}/rule", ruling("blocking_defect")).text_at("payer")
+      == "agency"
+    wait(day)
+    expect deal.status(delivery) == if is_in_time { "paused" } else { "accepted" }
+  })
+}
