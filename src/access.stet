@@ -41,9 +41,12 @@ pub fn open<T: Copy + Owned>(
   (viewer, row)
 }
 
+// Returns none if there's no such row, or it's another project's.
+pub fn Viewer.find<T: Copy + Owned>(self, stored: Private<T>?) -> T? { stored?.read(@reader) }
+
 // Reads a row that another of the project's rows refers to.
 pub fn Viewer.read<T: Copy + Owned>(self, stored: Private<T>?) -> T {
-  stored?.read(@reader) else panic("a project's rows only refer to each other")
+  @find(stored) else panic("a project's rows only refer to each other")
 }
 
 pub fn Viewer.own<T>(self, take row: T) -> Private<T> { Private(@reader.owner, row) }

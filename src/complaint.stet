@@ -10,7 +10,8 @@ import ./words { Prose }
 
 pub data Filing { delivery: Text, note: Prose, report: Report, filed: Stamp }
 
-pub type Progress = open | fixed(Time) | closed
+// `ordered` has the id of the signed change order that pays for the work.
+pub type Progress = open | fixed(Time) | closed | ordered(Text)
 
 // The verdict that each side's sponsor has given so far.
 pub data Dispute { agency: Verdict? = none, client: Verdict? = none }
@@ -22,6 +23,8 @@ pub type Complaint {
   pub readonly progress: Progress = :open,
   pub readonly dispute: Dispute? = none,
 }
+  // The client never pays for a defect, and never gets for free what they've ordered.
+  claim if @progress is :ordered(_) { @verdict is :extra_work and @dispute is none }
 
 pub Complaint is store.Row
 pub Complaint is Equal
@@ -51,7 +54,7 @@ pub fn Complaint.hold(self) -> Hold? {
   match @progress {
     :open => :open
     :fixed(at) => :fixed(at)
-    :closed => none
+    :closed | :ordered(_) => none
   }
 }
 
@@ -60,8 +63,30 @@ pub fn Complaint.progress_at(self, now: Moment, period: Period) -> Progress {
   if @progress is :fixed(at) and now >= at + period { :closed } else { @progress }
 }
 
+// Fails unless a change order may charge for this.
+pub fn Complaint.require_chargeable(self) {
+  @require_unordered()
+  if @verdict is not :extra_work {
+    fail error.conflict("The agency fixes a defect for free.", code: "not_extra_work")
+  }
+
+  @require_undisputed()
+}
+
+fn Complaint.require_unordered(self) {
+  if @progress is :ordered(_) {
+    fail error.conflict("A change order has been signed for this.", code: "ordered")
+  }
+}
+
+fn Complaint.require_undisputed(self) {
+  if @dispute is not none {
+    fail error.conflict("This is with the sponsors.", code: "disputed")
+  }
+}
+
 // What someone can do about a complaint. To reopen one, the client reports a new result.
-pub type Step = fix | reopen(Observed) | close | dispute | rule(Verdict)
+pub type Step = fix | reopen(Observed) | close | dispute | rule(Verdict) | order(Text)
 
 // A step as the complaint's history keeps it.
 pub data Event { step: Step, note: Prose, stamp: Stamp }
@@ -81,6 +106,10 @@ pub fn Complaint.apply(edit self, step: Step, side: Side, terms: Terms, now: Tim
   // Neither side can stop or start the clock just by disagreeing.
   claim if step is :dispute | :rule(_) and @verdict == old @verdict { @hold() == (old self).hold() }
 
+  // The same work is never ordered twice.
+  claim if old @progress is :ordered(_) { fails }
+
+  @require_unordered()
   progress = @progress_at(now, terms.review_period())
   match step {
     :fix => {
@@ -111,13 +140,15 @@ pub fn Complaint.apply(edit self, step: Step, side: Side, terms: Terms, now: Tim
       @progress = :closed
     }
     :dispute => {
-      if @dispute is not none {
-        fail error.conflict("This is disputed already.", code: "disputed")
-      }
+      @require_undisputed()
 
       @dispute = Dispute {}
     }
     :rule(given) => @rule(side, given)
+    :order(id) => {
+      @require_chargeable()
+      @progress = :ordered(id)
+    }
   }
 }
 

@@ -2,6 +2,7 @@
 import error
 import json { Json }
 import server/http { Created, Reply, Request, Response, SignedIn }
+import server/saved_state { Tx }
 import server/verbs { Verbs }
 import ./access { Action, Byline, Viewer }
 import ./complaint { Complaint, Event, Filing, Step }
@@ -33,7 +34,7 @@ const max_per_delivery = 2_000
 // `order` has the terms that the complaint was judged against.
 data ProposalView { verdict: Verdict, reason: Reason, explanation: Text, order: Text }
 
-type Status = open | fixed | closed
+type Status = open | fixed | closed | ordered
 
 data DisputeView { agency_ruling: Verdict?, client_ruling: Verdict? }
 DisputeView is Json { writes_null = true }
@@ -50,6 +51,7 @@ data ComplaintView {
   status: Status,
   reopen_by: Moment?,
   dispute: DisputeView?,
+  change_order: Text?,
 }
 
 ComplaintView is Json { writes_null = true }
@@ -61,6 +63,7 @@ fn view(state: State, viewer: Viewer, id: Str, complaint: Complaint, now: Moment
     :open => :open
     :fixed(_) => :fixed
     :closed => :closed
+    :ordered(_) => :ordered
   }
 
   ComplaintView {
@@ -79,6 +82,7 @@ fn view(state: State, viewer: Viewer, id: Str, complaint: Complaint, now: Moment
     payer: complaint.verdict.payer,
     status,
     reopen_by: if progress is :fixed(at) { at + delivery.review.period } else { none },
+    change_order: if progress is :ordered(order_id) { order_id } else { none },
     dispute: complaint.dispute.map(rulings => DisputeView {
       agency_ruling: rulings.agency,
       client_ruling: rulings.client,
@@ -120,6 +124,26 @@ fn file(caller: SignedIn<Text>, request: Request, id: Str, new: NewComplaint) ->
   })
 }
 
+// Takes a step on one of the viewer's complaints, and adds it to the history.
+pub fn record(
+  edit state: State,
+  edit tx: Tx,
+  viewer: Viewer,
+  id: Str,
+  step: Step,
+  note: Prose,
+) -> Complaint {
+  viewer.permit(action_for(step))
+  var complaint = viewer.read(state.complaints.get(id))
+  order_id = viewer.read(state.deliveries.get(complaint.filing.delivery)).order
+  complaint.apply(step, viewer.side, orders.terms_of(state, viewer, order_id), tx.now)
+  save(edit state, viewer, id, complaint, tx.now)
+
+  event = Event { step, note, stamp: Stamp { by: tx.user_id, at: tx.now } }
+  state.events.insert((id, tx.new_id()), viewer.own(event))
+  complaint
+}
+
 fn take_step(
   caller: SignedIn<Text>,
   request: Request,
@@ -128,14 +152,8 @@ fn take_step(
   note: Prose,
 ) -> Response {
   database.write(request, caller, (state, tx) => {
-    var (viewer, complaint) = access.open(state, caller, state.complaints.get(id))
-    viewer.permit(action_for(step))
-    order_id = viewer.read(state.deliveries.get(complaint.filing.delivery)).order
-    complaint.apply(step, viewer.side, orders.terms_of(state, viewer, order_id), tx.now)
-    save(edit state, viewer, id, complaint, tx.now)
-
-    event = Event { step, note, stamp: Stamp { by: tx.user_id, at: tx.now } }
-    state.events.insert((id, tx.new_id()), viewer.own(event))
+    (viewer, _) = access.open(state, caller, state.complaints.get(id))
+    complaint = record(edit state, edit tx, viewer, id, step, note)
     http.json_of(200, view(state, viewer, id, complaint, tx.now))
   })
 }
@@ -146,6 +164,7 @@ fn action_for(step: Step) -> Action {
     :reopen(_) | :close => :complain
     :dispute => :dispute
     :rule(_) => :rule
+    :order(_) => :sign
   }
 }
 

@@ -3,7 +3,8 @@ import server/access_test { Customer }
 import server/request_search
 import server/scenarios
 import ./scenes {
-  android_order, log_in, named, new_deal, no_logo, note, retest, ruling, slow_search, with_server,
+  android_crash, android_order, order_for, log_in, named, new_deal, no_logo, note, retest, ruling,
+  slow_search, with_server,
 }
 
 // A customer is one project, with the people of both its sides.
@@ -17,6 +18,7 @@ fn set_up_customer(name: Str) -> Customer {
   (milestone, delivery) = deal.new_delivery("{name} beta")
   minor = deal.complain(delivery, no_logo.replace("No logo", name))
   expect developer.post("{minor}/fix", note(name)).status() == 200
+  extra = deal.complain(delivery, android_crash)
   expect deal.client.post("{delivery}/accept", "").status() == 200
   _ = deal.agree(milestone, android_order)
   second = deal.deliver(milestone)
@@ -26,7 +28,7 @@ fn set_up_customer(name: Str) -> Customer {
   expect developer.post("{defect}/dispute", note(name)).status() == 200
   expect deal.agency.post("{defect}/rule", ruling("extra_work")).status() == 200
   expect deal.client.post("{deal.draft(milestone, android_order)}/decline", "").status() == 200
-  _ = deal.draft(milestone, android_order)
+  _ = deal.draft(milestone, order_for(extra))
   Customer {
     people: [deal.agency, deal.client, developer, tester],
     leavers: [

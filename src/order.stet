@@ -25,10 +25,12 @@ pub fn Milestone.require_no_refund(self, terms: Terms) {
 pub data Stamp { by: Text, at: Moment }
 
 // What the sponsors are asked to sign. `amends` is the order that was in force when it was drafted,
-// and `terms` is the whole of what would be in force afterward.
+// and `terms` is the whole of what would be in force afterward. `complaint` is the extra work that
+// it pays for, if any.
 pub data Proposal {
   milestone: Text,
   amends: Text?,
+  complaint: Text?,
   note: Prose,
   change: Change,
   terms: Terms,

@@ -5,6 +5,7 @@ import json { Json }
 import server/http { Created, Reply, Request, Response, SignedIn }
 import server/verbs { Verbs }
 import ./access { Byline, Viewer }
+import ./complaints
 import ./order { Milestone, Order, Proposal, Stamp, Status }
 import ./paging { Page, Wanted }
 import ./state { State, database }
@@ -27,6 +28,7 @@ data OrderView {
   milestone: Text,
   status: Status,
   amends: Text?,
+  complaint: Text?,
   note: Text,
   change: Change,
   drafted: Byline,
@@ -44,6 +46,7 @@ fn summary(viewer: Viewer, id: Str, order: Order, milestone: Milestone) -> Order
     milestone: order.proposal.milestone,
     status: order.status(milestone),
     amends: order.proposal.amends,
+    complaint: order.proposal.complaint,
     note: order.proposal.note,
     change: order.proposal.change,
     drafted: viewer.named(order.proposal.drafted),
@@ -61,12 +64,19 @@ pub fn terms_of(state: State, viewer: Viewer, order_id: Str) -> Terms {
   viewer.read(state.orders.get(order_id)).proposal.terms
 }
 
-data Draft is Json { note: Prose, change: Change }
+fn require_chargeable(state: State, viewer: Viewer, complaint_id: Str) {
+  complaint = viewer.find(state.complaints.get(complaint_id))
+    else fail error.bad_request("This project has no such complaint.", code: "unknown_complaint")
+  complaint.require_chargeable()
+}
+
+data Draft is Json { complaint: Text?, note: Prose, change: Change }
 
 fn draft(caller: SignedIn<Text>, request: Request, id: Str, new: Draft) -> Response {
   database.write(request, caller, (state, tx) => {
     (viewer, milestone) = access.open(state, caller, state.milestones.get(id))
     viewer.permit(:draft)
+    if new.complaint is some(complaint_id) { require_chargeable(state, viewer, complaint_id) }
     terms = amend(milestone.in_force.map(order_id => terms_of(state, viewer, order_id)), new.change)
     milestone.require_no_refund(terms)
     if json.encode(terms).size > max_terms_bytes {
@@ -76,6 +86,7 @@ fn draft(caller: SignedIn<Text>, request: Request, id: Str, new: Draft) -> Respo
     order = Order(Proposal {
       milestone: id,
       amends: milestone.in_force,
+      complaint: new.complaint,
       note: new.note,
       change: new.change,
       terms,
@@ -94,6 +105,22 @@ fn sign(caller: SignedIn<Text>, request: Request, id: Str) -> Response {
     viewer.permit(:sign)
     var milestone = viewer.read(state.milestones.get(order.proposal.milestone))
     order.sign(id, edit milestone, viewer.side, Stamp { by: tx.user_id, at: tx.now })
+
+    // The complaint may have been disputed or overturned since the order was drafted.
+    if order.proposal.complaint is some(complaint_id) {
+      require_chargeable(state, viewer, complaint_id)
+      if order.is_signed() {
+        _ = complaints.record(
+          edit state,
+          edit tx,
+          viewer,
+          complaint_id,
+          :order(id),
+          order.proposal.note,
+        )
+      }
+    }
+
     state.orders.put(id, viewer.own(order))
     state.milestones.put(order.proposal.milestone, viewer.own(milestone))
     http.json_of(200, view(viewer, id, order, milestone))

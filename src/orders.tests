@@ -1,5 +1,8 @@
 import server/scenarios
-import ./scenes { android_order, first_order, is_refused, named, new_deal, with_server }
+import ./scenes {
+  android_crash, android_order, first_order, is_refused, named, new_deal, note, order_for, ruling,
+  slow_search, with_server,
+}
 
 test "an order binds only once both sponsors have signed it" with scenarios {
   with_server(() => {
@@ -47,5 +50,47 @@ test "a declined or overtaken order can't be signed" with scenarios {
 
     _ = deal.agree(milestone, first_order)
     expect is_refused(deal.client.post("{rival}/sign", ""), 409, "stale")
+  })
+}
+
+test "extra work is ordered once, and can't be disputed afterward" with scenarios {
+  with_server(() => {
+    deal = new_deal()
+    (milestone, delivery) = deal.new_delivery()
+    deadline = deal.client.get(delivery).text_at("deadline")
+    request = deal.complain(delivery, android_crash)
+    (other_milestone, _) = deal.new_delivery("Launch")
+    rival = deal.draft(other_milestone, order_for(request))
+
+    order = deal.agree(milestone, order_for(request))
+    expect "/orders/{deal.client.get(request).text_at("change_order")}" == order
+    expect deal.status(request) == "ordered"
+    expect deal.client.get(delivery).text_at("deadline") == deadline
+    expect is_refused(deal.agency.post("{rival}/sign", ""), 409, "ordered")
+    expect is_refused(deal.client.post("{request}/dispute", note("Too dear")), 409, "ordered")
+  })
+}
+
+test "an order can't charge for a defect, or for what may turn out to be one" with scenarios {
+  with_server(() => {
+    deal = new_deal()
+    (milestone, delivery) = deal.new_delivery()
+    for_defect = order_for(deal.complain(delivery, slow_search))
+    expect is_refused(deal.agency.post("{milestone}/orders", for_defect), 409, "not_extra_work")
+
+    request = deal.complain(delivery, android_crash)
+    order = deal.draft(milestone, order_for(request))
+    expect deal.client.post("{order}/sign", "").status() == 200
+    expect deal.client.post("{request}/dispute", note("On second thoughts")).status() == 200
+    expect is_refused(deal.agency.post("{order}/sign", ""), 409, "disputed")
+    for sponsor in [deal.agency, deal.client] {
+      expect sponsor.post("{request}/rule", ruling("minor_defect")).status() == 200
+    }
+
+    expect is_refused(deal.agency.post("{order}/sign", ""), 409, "not_extra_work")
+
+    stranger = new_deal("bank")
+    elsewhere = stranger.agency.post("{stranger.new_milestone()}/orders", order_for(request))
+    expect is_refused(elsewhere, 400, "unknown_complaint")
   })
 }

@@ -96,6 +96,16 @@ fn guard_billing(before: State, after: State, edit tx: Tx) {
   )
 
   tx.guard_rule("a milestone's deliveries add up to its delivered price", adds_up)
+
+  is_extra = after.orders.all_changes(before.orders, (id, _, now) => {
+    order = opened(now) else return false
+    complaint_id = order.proposal.complaint else return true
+    not order.is_signed()
+      or (opened(after.complaints.get(complaint_id))?.progress == some(:ordered(id))
+        and opened(before.complaints.get(complaint_id))?.progress is not some(:ordered(_)))
+  })
+
+  tx.guard_rule("a complaint is charged for only as extra work, and only once", is_extra)
 }
 
 fn guard_reviews(before: State, after: State, edit tx: Tx) {

@@ -118,3 +118,11 @@ pub fn retest(ms: Int) -> Text {
 pub fn ruling(verdict: Str) -> Text {
   json.object().put("note", "My view").put("verdict", verdict).finish()
 }
+
+// `android_order`, as the price of a complaint's extra work.
+pub fn order_for(complaint: Str) -> Text {
+  android_order.replace(
+    `"note"`,
+    "\"complaint\": \"{complaint.trim_prefix("/complaints/")}\", \"note\"",
+  )
+}
