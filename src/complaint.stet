@@ -8,7 +8,8 @@ import ./review { Hold, Period, Time }
 import ./terms { Terms }
 import ./words { Prose }
 
-pub data Filing { delivery: Text, note: Prose, report: Report, filed: Stamp }
+// `covered_by` is an order that was signed after the delivery, and whose terms ask for this.
+pub data Filing { delivery: Text, note: Prose, report: Report, covered_by: Text?, filed: Stamp }
 
 // `ordered` has the id of the signed change order that pays for the work.
 pub type Progress = open | fixed(Time) | closed | ordered(Text)

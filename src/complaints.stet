@@ -6,7 +6,8 @@ import server/saved_state { Tx }
 import server/verbs { Verbs }
 import ./access { Action, Byline, Viewer }
 import ./complaint { Complaint, Event, Filing, Step }
-import ./judging { Observed, Reason, Report, Verdict }
+import ./delivery { Delivery }
+import ./judging { Observed, Reason, Report, Verdict, is_breach }
 import ./order { Stamp }
 import ./orders
 import ./paging { Page, Wanted }
@@ -46,6 +47,7 @@ data ComplaintView {
   report: Report,
   filed: Byline,
   proposed: ProposalView,
+  covered_by: Text?,
   verdict: Verdict,
   payer: Side,
   status: Status,
@@ -78,6 +80,7 @@ fn view(state: State, viewer: Viewer, id: Str, complaint: Complaint, now: Moment
       explanation: complaint.proposed.reason.sentence,
       order: delivery.order,
     },
+    covered_by: complaint.filing.covered_by,
     verdict: complaint.verdict,
     payer: complaint.verdict.payer,
     status,
@@ -98,6 +101,14 @@ fn save(edit state: State, viewer: Viewer, id: Str, complaint: Complaint, now: T
   state.complaints.put(id, viewer.own(complaint))
 }
 
+// Finds out if what's asked for has been ordered since the delivery, so that it isn't quoted again.
+fn later_cover(state: State, viewer: Viewer, delivery: Delivery, report: Report) -> Text? {
+  latest = try viewer.read(state.milestones.get(delivery.milestone)).in_force
+  is_covered = is_breach(orders.terms_of(state, viewer, latest), report)
+    and not is_breach(orders.terms_of(state, viewer, delivery.order), report)
+  if is_covered { latest } else { none }
+}
+
 data NewComplaint is Json { note: Prose, requirement: Key?, device: Title?, result: Observed }
 
 fn file(caller: SignedIn<Text>, request: Request, id: Str, new: NewComplaint) -> Response {
@@ -110,10 +121,12 @@ fn file(caller: SignedIn<Text>, request: Request, id: Str, new: NewComplaint) ->
       fail error.conflict("This delivery has as many complaints as it may.", code: "quota")
     }
 
+    report = Report { requirement: new.requirement, device: new.device, result: new.result }
     filing = Filing {
       delivery: id,
       note: new.note,
-      report: Report { requirement: new.requirement, device: new.device, result: new.result },
+      report,
+      covered_by: later_cover(state, viewer, delivery, report),
       filed: Stamp { by: tx.user_id, at: tx.now },
     }
 

@@ -20,6 +20,8 @@ test "a complaint is judged by the terms that were signed before its delivery" w
     expect early.text_at("verdict") == "extra_work" and early.text_at("payer") == "client"
     expect early.text_at("proposed.reason") == "device_not_covered"
     expect "/orders/{early.text_at("proposed.order")}" == first_terms
+    expect "/orders/{early.text_at("covered_by")}" == change
+    expect deal.client.post("{first}/complaints", no_logo).json_at("covered_by") == "null"
 
     expect deal.client.post("{first}/accept", "").status() == 200
     late = deal.client.post("{deal.deliver(milestone)}/complaints", android_crash)

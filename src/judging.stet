@@ -65,6 +65,11 @@ pub fn judge(terms: Terms, report: Report) -> Judgment {
   Judgment { verdict, reason }
 }
 
+// A report that can't be compared with the terms doesn't show a breach of them.
+pub fn is_breach(terms: Terms, report: Report) -> Bool {
+  judge(terms, report).reason.is_breach catch _ { false }
+}
+
 fn compare(signed: Requirement, report: Report) -> Reason {
   if not signed.devices.is_empty() {
     device = report.device
