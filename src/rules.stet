@@ -5,11 +5,19 @@ import server/saved_state { Tx }
 import ./delivery { Delivery }
 import ./judging { judge }
 import ./project { Side }
-import ./state { State }
+import ./state { State, quota_bytes }
 
 pub fn guard(before: State, after: State, edit tx: Tx) {
   // A new table won't compile until it's listed here.
-  State { projects: _, milestones: _, orders: _, deliveries: _, complaints: _, events: _ } = after
+  State {
+    projects: _,
+    milestones: _,
+    orders: _,
+    deliveries: _,
+    complaints: _,
+    events: _,
+    bytes_used,
+  } = after
 
   guard_projects(before, after, edit tx)
   guard_orders(before, after, edit tx)
@@ -18,6 +26,9 @@ pub fn guard(before: State, after: State, edit tx: Tx) {
   guard_verdicts(before, after, edit tx)
   guard_holds(before, after, edit tx)
   guard_history(before, after, edit tx)
+
+  fits = bytes_used.all_new_values(before.bytes_used, used => used, used => used <= quota_bytes)
+  tx.guard_rule("each account has a quota", fits, message: "Your account has used up its storage.")
 }
 
 fn open<T: Copy + Owned>(stored: Private<T>) -> T {

@@ -21,6 +21,10 @@ pub type State {
 
   // By complaint, and then in the order that they happened.
   pub events: store.Table<(Text, Text), Private<Event>> = store.Table(),
+
+  // Roughly how many bytes each account has added. Nobody can use up the other side's quota, which
+  // would keep them from complaining while the clock runs.
+  pub bytes_used: store.Table<Text, Size> = store.Table(),
 }
 
 pub State is store.Tables
@@ -80,8 +84,31 @@ pub ComplaintIndexes is store.Indexes<Text, Private<Complaint>> {
   }
 }
 
+pub const quota_bytes = 250_000_000
+
+// Enough for a row with the longest note. An order is charged for its terms as well.
+const row_bytes = 5_000
+
+pub fn State.use_space(edit self, user: Str, bytes: Size) {
+  @bytes_used.put(user, (@bytes_used.get(user) else 0) + bytes)
+}
+
+fn State.row_count(self) -> Int {
+  @projects.size()
+    + @milestones.size()
+    + @orders.size()
+    + @deliveries.size()
+    + @complaints.size()
+    + @events.size()
+}
+
 pub State is saved_state.Stored {
   keeps_members = true
+
+  fn add_to_change(before: State, edit after: State, edit tx: Tx) {
+    added = after.row_count() - before.row_count()
+    if added > 0 { after.use_space(tx.user_id, added * row_bytes) }
+  }
 
   fn rules(before: State, after: State, edit tx: Tx) { rules.guard(before, after, edit tx) }
 }

@@ -46,6 +46,8 @@ pub data Change {
   price: PriceChange,
 }
 
+pub Change is Json
+
 // `current` is none for a milestone's first terms.
 pub fn amend(current: Terms?, change: Change) -> Terms {
   claim if succeeds { result.price == (current?.price else 0) + change.price }
