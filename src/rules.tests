@@ -1,0 +1,227 @@
+// Each test makes a change that only a route with a bug would, and names the rule that refuses it.
+import json
+import server/private_rows { Private }
+import server/saved_state
+import ./complaint { Complaint, Event, Filing, Step }
+import ./delivery { Delivery }
+import ./judging { Report }
+import ./order { Milestone, Order, Proposal, Stamp }
+import ./project { Account, Project, Side }
+import ./review { Review, Time }
+import ./state { State }
+import ./terms { Change, Terms, amend }
+
+fn day(n: Int) -> Time {
+  Time.of(Moment.epoch() + n * 24h) else panic("it's close to 1970")
+}
+
+const change = json.decode<Change>(`
+  {"review_days": 10, "price": 100, "set": {"login": {"text": "Log in", "target": "works", "blocking": true}}}
+  `)
+
+fn stamp(by: Str) -> Stamp { Stamp { by, at: day(0) } }
+
+fn draft(amends: Text?, complaint: Text? = none) -> Order {
+  terms = amend(none, change)
+  Order(Proposal {
+    milestone: "m",
+    amends,
+    complaint,
+    note: "Terms",
+    change,
+    terms,
+    drafted: stamp("ann"),
+  })
+}
+
+fn signed(take order: Order, signers: [(Side, Text)]) -> Order {
+  var milestone = Milestone { title: "Beta", in_force: order.proposal.amends }
+  for (side, by) in signers { order.sign("", edit milestone, side, stamp(by)) }
+  order
+}
+
+fn agreed(take order: Order) -> Order { signed(order, [(:agency, "ann"), (:client, "cy")]) }
+
+fn file(terms: Terms) -> Complaint {
+  report = Report { requirement: "login", device: none, result: :failed }
+  Complaint(
+    Filing { delivery: "d", note: "Broken", report, covered_by: none, filed: stamp("cy") },
+    terms,
+  )
+}
+
+// One row of each table. Ann sponsors the agency, and Cy the client.
+data Rows {
+  project: Project,
+  milestone: Milestone,
+  orders: Map<Text, Order>,
+  delivery: Delivery,
+  complaint: Complaint?,
+  events: List<Event> = [],
+}
+
+// The order "o" was delivered on day 0, and "next" is a draft.
+fn in_review() -> Rows {
+  Rows {
+    project: Project(
+      "App",
+      "EUR",
+      Account { id: "ann", name: "Ann" },
+      Account { id: "cy", name: "Cy" },
+    ),
+    milestone: Milestone {
+      title: "Beta",
+      in_force: "o",
+      latest_delivery: "d",
+      delivered_price: 100,
+    },
+    orders: Map.of_pairs([("o", agreed(draft(none))), ("next", draft("o"))]),
+    delivery: Delivery {
+      milestone: "m",
+      order: "o",
+      amount: 100,
+      note: "Build",
+      delivered: stamp("ann"),
+      review: Review(240h, day(0)),
+    },
+    complaint: none,
+  }
+}
+
+fn paused() -> Rows {
+  var rows = in_review()
+  rows.complaint = file(amend(none, change))
+  rows.delivery.review.track("c", :open, day(0))
+  rows
+}
+
+fn Rows.take_step(edit self, step: Step, side: Side) {
+  edit complaint = @complaint else panic("there's no complaint")
+  complaint.apply(step, side, amend(none, change), day(5))
+  @delivery.review.track("c", complaint.hold(), day(5))
+  @events.push(Event { step, note: "Why", stamp: stamp("") })
+}
+
+// Writes the rows that differ from `was`, as a route would.
+fn Rows.save(self, edit state: State, was: Rows?) {
+  if was?.project.people != @project.people { state.projects.put("p", Private("p", @project)) }
+  if was?.milestone != @milestone { state.milestones.put("m", Private("p", @milestone)) }
+  if was?.delivery != @delivery { state.deliveries.put("d", Private("p", @delivery)) }
+  for id, order in @orders {
+    if was?.orders.get(id) != order { state.orders.put(id, Private("p", order)) }
+  }
+
+  if @complaint is some(complaint) and was?.complaint != complaint {
+    state.complaints.put("c", Private("p", complaint))
+  }
+
+  for i, event in @events {
+    if was?.events.get(i) != event { state.events.put(("c", "{i}"), Private("p", event)) }
+  }
+}
+
+// Returns the name of the rule that this change breaks on day 5, or "".
+fn broken<E>(user: Str, start: Rows, make_change: fn(edit Rows) fails E) -> Text {
+  var before = State {}
+  start.save(edit before, none)
+  var rows = copy start, after = copy before
+  make_change(edit rows)
+  rows.save(edit after, start)
+
+  var tx = saved_state.fake_tx(user, day(5))
+  saved_state.run_rules(before, after, edit tx)
+  tx.broken_rule.map(e => e.text()) else ""
+}
+
+test "only its sponsors change a project" {
+  user = each("ann", "eve")
+  expect broken(user, in_review(), rows => rows.project.add(:agency, Account {
+    id: "eve",
+    name: "Eve",
+  })) == if user == "ann" { "" } else { "only its sponsors change a project" }
+}
+
+test "nothing binds until both sponsors have signed it, and then it never changes" {
+  expect broken("cy", in_review(), rows => {
+    rows.orders["next"] = signed(draft("o"), [(:client, "cy")])
+  }) == ""
+
+  expect broken("ann", in_review(), rows => { rows.orders["next"] = agreed(draft("o")) })
+    == "only a side's sponsor signs for it"
+  expect broken("ann", in_review(), rows => { rows.milestone.in_force = "next" })
+    == "terms are only replaced by an order that both sides signed"
+
+  fixed = "what an order says never changes, and nor does a signed one"
+  expect broken("ann", in_review(), rows => { rows.orders["next"] = draft(none) }) == fixed
+  expect broken("ann", in_review(), rows => { rows.orders["o"] = draft(none) }) == fixed
+}
+
+test "a delivery keeps its terms and its price" {
+  pinned = "a delivery keeps the terms that were in force when it was made"
+  expect broken("ann", in_review(), rows => { rows.delivery.order = "next" }) == pinned
+  expect broken("ann", in_review(), rows => { rows.delivery.amount = 101 }) == pinned
+  expect broken("ann", in_review(), rows => { rows.milestone.delivered_price = 0 })
+    == "a milestone's deliveries add up to its delivered price"
+}
+
+test "a defect can't be charged for" {
+  var start = paused()
+  start.orders["next"] = signed(draft("o", "c"), [(:client, "cy")])
+  expect broken("ann", start, rows => {
+    rows.orders["next"] = signed(draft("o", "c"), [(:client, "cy"), (:agency, "ann")])
+  }) == "a complaint is charged for only as extra work, and only once"
+}
+
+test "a delivery isn't accepted early, or by the agency, or taken back" {
+  earned = "only the client's sponsor or the full period accepts a delivery, for good"
+  expect broken("cy", in_review(), rows => rows.delivery.review.accept("cy", day(5))) == ""
+  expect broken("ann", in_review(), rows => rows.delivery.review.accept("cy", day(5))) == earned
+  expect broken("", in_review(), rows => rows.delivery.review.advance(day(10))) == earned
+  expect broken("cy", in_review(), rows => { rows.delivery.review = Review(240h, day(5)) })
+    == earned
+
+  var accepted = in_review()
+  accepted.delivery.review.accept("cy", day(1))
+  expect broken("cy", accepted, rows => { rows.delivery = in_review().delivery }) == earned
+}
+
+test "a complaint is judged against its delivery's terms" {
+  other_terms = amend(none, Change { review_days: 10, price: 0 })
+  expect broken("cy", in_review(), rows => { rows.complaint = file(other_terms) })
+    == "a complaint is judged against its delivery's terms"
+}
+
+test "the clock stops for open blocking defects, and for nothing else" {
+  tracked = "the clock stops for open blocking defects, and for nothing else"
+  expect broken("cy", in_review(), rows => { rows.complaint = paused().complaint }) == tracked
+  expect broken("cy", in_review(), rows => rows.delivery.review.track("c", :open, day(5)))
+    == tracked
+  expect broken("ann", paused(), rows => rows.delivery.review.track("c", none, day(5))) == tracked
+
+  expect broken("cy", paused(), rows => rows.take_step(:close, :client)) == ""
+  expect broken("ann", paused(), rows => rows.take_step(:close, :client))
+    == "only the client closes a complaint"
+}
+
+test "one sponsor can't overturn a verdict" {
+  together = "only the two sponsors together overturn a verdict"
+  var start = paused()
+  start.take_step(:dispute, :agency)
+  expect broken("ann", start, rows => rows.take_step(:rule(:extra_work), :client)) == together
+
+  start.take_step(:rule(:extra_work), :agency)
+  expect broken("ann", start, rows => rows.take_step(:rule(:extra_work), :client)) == together
+  expect broken("cy", start, rows => rows.take_step(:rule(:extra_work), :client)) == ""
+}
+
+test "a complaint's history is complete, and is never rewritten" {
+  recorded = "every change to a complaint stays in its history"
+  var start = paused()
+  expect broken("ann", start, rows => {
+    rows.take_step(:fix, :agency)
+    rows.events.clear()
+  }) == recorded
+
+  start.take_step(:fix, :agency)
+  expect broken("ann", start, rows => { rows.events[0].note = "Something else" }) == recorded
+}
