@@ -1,0 +1,106 @@
+// Both sides act at the same time, or the server fails while they do.
+import tasks
+import server/scenarios { power_loss, start, wait }
+import ./scenes {
+  android_crash, android_order, created, day, first_order, new_deal, note, slow_search, with_server,
+}
+
+test "of two rival orders that are signed at once, one takes effect" with scenarios {
+  with_server(() => {
+    deal = new_deal()
+    milestone = deal.new_milestone()
+    rivals = [deal.draft(milestone, first_order), deal.draft(milestone, first_order)]
+    sponsors = [deal.agency, deal.client]
+    for i in 0..2 {
+      expect sponsors[i].post("{rivals[i]}/sign", "").status() == 200
+    }
+
+    replies = simulate(
+      only: [],
+      () => tasks.map_index(2, i => sponsors[1 - i].post("{rivals[i]}/sign", "")),
+    )
+    expect replies.map(reply => reply.status()).sorted() == [200, 409]
+    expect rivals.map(order => deal.status(order)).sorted() == ["signed", "stale"]
+  })
+}
+
+test "a delivery that races an order is judged and billed by the same terms" with scenarios {
+  with_server(() => {
+    deal = new_deal()
+    milestone = deal.new_milestone()
+    _ = deal.agree(milestone, first_order)
+    change = deal.draft(milestone, android_order)
+    expect deal.agency.post("{change}/sign", "").status() == 200
+
+    // The agency also clicks twice.
+    replies = simulate(only: [], () => tasks.map_index(3, i => {
+      if i == 1 {
+        deal.client.post("{change}/sign", "")
+      } else {
+        deal.agency.post("{milestone}/deliveries", note("Build"))
+      }
+    }))
+
+    expect replies.map(reply => reply.status()).sorted() == [200, 201, 409]
+
+    delivery = "/deliveries/{deal.client.get(milestone).text_at("latest_delivery")}"
+    outcome = (
+      deal.client.get(delivery).json_at("amount"),
+      deal.verdict(deal.complain(delivery, android_crash)),
+    )
+    expect outcome == ("9000.00", "extra_work") or outcome == ("11500.50", "blocking_defect")
+  })
+}
+
+test "a defect that's reported as another is closed keeps the review paused" with scenarios {
+  with_server(() => {
+    deal = new_deal()
+    (_, delivery) = deal.new_delivery()
+    (first, tester) = (deal.complain(delivery, slow_search), deal.hire(deal.client, "tess"))
+    replies = simulate(only: [], () => tasks.map_index(2, i => {
+      if i == 0 {
+        deal.client.post("{first}/close", note("Fine"))
+      } else {
+        tester.post("{delivery}/complaints", slow_search)
+      }
+    }))
+
+    expect replies.map(reply => reply.status()) == [200, 201]
+    wait(11 * day)
+    expect deal.status(delivery) == "paused"
+  })
+}
+
+test "whatever fails, a complaint is saved once, together with its pause" with scenarios {
+  with_server(() => {
+    deal = new_deal()
+    (_, delivery) = deal.new_delivery()
+    (client, complaints) =
+      (deal.client.with_header("idempotency-key", "slow-search"), "{delivery}/complaints")
+    first_try = simulate(() => client.post(complaints, slow_search))
+
+    saved = deal.agency.get(complaints).int_at("items.size")
+    expect deal.status(delivery) == if saved == 1 { "paused" } else { "in_review" }
+    if first_try.end is :status(201) { expect saved == 1 }
+
+    _ = created("complaints", client.post(complaints, slow_search))
+    power_loss()
+    start([])
+    expect deal.agency.get(complaints).int_at("items.size") == 1
+      and deal.status(delivery) == "paused"
+  })
+}
+
+test "whatever fails at the deadline, the delivery is billable once" with scenarios {
+  with_server(() => {
+    deal = new_deal()
+    (_, delivery) = deal.new_delivery()
+    deadline = deal.client.get(delivery).text_at("deadline")
+    wait(10 * day - 2s)
+    simulate(() => wait(5s))
+    wait(1h)
+    billable = deal.agency.get("{deal.project}/billable")
+    expect billable.int_at("items.size") == 1
+      and billable.text_at("items.0.accepted.at") == deadline
+  })
+}
