@@ -71,7 +71,8 @@ table may(side: Side, rank: Rank, action: Action) -> Bool {
   _       | _        | _                              => false
 }
 
-pub fn Viewer.permit(self, action: Action) {
+pub fn Viewer.permit(self, tx: Tx, action: Action) {
+  if tx.user_id != @id { panic("a change is made for its caller") }
   rank: Rank = if @project.sponsor(@side) == @id { :sponsor } else { :member }
   if not may(@side, rank, action) { fail error.forbidden(code: "not_allowed") }
 }

@@ -93,12 +93,11 @@ fn view(state: State, viewer: Viewer, id: Str, complaint: Complaint, now: Moment
   }
 }
 
-// Saves a complaint along with what it does to the review clock.
-fn save(edit state: State, viewer: Viewer, id: Str, complaint: Complaint, now: Time) {
+// Tells the delivery's review what this complaint now does to its clock.
+fn track(edit state: State, viewer: Viewer, id: Str, complaint: Complaint, now: Time) {
   var delivery = viewer.read(state.deliveries.get(complaint.filing.delivery))
   delivery.review.track(id, complaint.hold(), now)
   state.deliveries.put(complaint.filing.delivery, viewer.own(delivery))
-  state.complaints.put(id, viewer.own(complaint))
 }
 
 // Finds out if what's asked for has been ordered since the delivery, so that it isn't quoted again.
@@ -114,7 +113,7 @@ data NewComplaint is Json { note: Prose, requirement: Key?, device: Title?, resu
 fn file(caller: SignedIn<Text>, request: Request, id: Str, new: NewComplaint) -> Response {
   database.write(request, caller, (state, tx) => {
     var (viewer, delivery) = access.open(state, caller, state.deliveries.get(id))
-    viewer.permit(:complain)
+    viewer.permit(tx, :complain)
     delivery.review.advance(tx.now)
     delivery.review.require_running()
     if state.complaints.count_by(it => it.delivery, id) >= max_per_delivery {
@@ -132,7 +131,8 @@ fn file(caller: SignedIn<Text>, request: Request, id: Str, new: NewComplaint) ->
 
     complaint = Complaint(filing, orders.terms_of(state, viewer, delivery.order))
     complaint_id = tx.new_id()
-    save(edit state, viewer, complaint_id, complaint, tx.now)
+    state.complaints.insert(complaint_id, viewer.own(complaint))
+    track(edit state, viewer, complaint_id, complaint, tx.now)
     Created(view(state, viewer, complaint_id, complaint, tx.now)).respond()
   })
 }
@@ -146,11 +146,12 @@ pub fn record(
   step: Step,
   note: Prose,
 ) -> Complaint {
-  viewer.permit(action_for(step))
+  viewer.permit(tx, action_for(step))
   var complaint = viewer.read(state.complaints.get(id))
   order_id = viewer.read(state.deliveries.get(complaint.filing.delivery)).order
   complaint.apply(step, viewer.side, orders.terms_of(state, viewer, order_id), tx.now)
-  save(edit state, viewer, id, complaint, tx.now)
+  state.complaints.put(id, viewer.own(complaint))
+  track(edit state, viewer, id, complaint, tx.now)
 
   event = Event { step, note, stamp: Stamp { by: tx.user_id, at: tx.now } }
   state.events.insert((id, tx.new_id()), viewer.own(event))

@@ -76,7 +76,7 @@ data NewDelivery is Json { note: Prose }
 fn deliver(caller: SignedIn<Text>, request: Request, id: Str, new: NewDelivery) -> Response {
   database.write(request, caller, (state, tx) => {
     var (viewer, milestone) = access.open(state, caller, state.milestones.get(id))
-    viewer.permit(:deliver)
+    viewer.permit(tx, :deliver)
     latest = milestone.latest_delivery.map(key => viewer.read(state.deliveries.get(key)))
     order = order_to_deliver(milestone, latest)
     terms = orders.terms_of(state, viewer, order)
@@ -100,7 +100,7 @@ fn deliver(caller: SignedIn<Text>, request: Request, id: Str, new: NewDelivery) 
 fn accept(caller: SignedIn<Text>, request: Request, id: Str) -> Response {
   database.write(request, caller, (state, tx) => {
     var (viewer, delivery) = access.open(state, caller, state.deliveries.get(id))
-    viewer.permit(:accept)
+    viewer.permit(tx, :accept)
     delivery.review.accept(tx.user_id, tx.now)
     state.deliveries.put(id, viewer.own(delivery))
     http.json_of(200, view(viewer, id, delivery, tx.now))

@@ -39,7 +39,7 @@ data NewMilestone is Json { title: Title }
 fn create(caller: SignedIn<Text>, request: Request, id: Str, new: NewMilestone) -> Response {
   database.write(request, caller, (state, tx) => {
     viewer = access.viewer_for(state, caller, id)
-    viewer.permit(:draft)
+    viewer.permit(tx, :draft)
     (milestone_id, milestone) = (tx.new_id(), Milestone { title: new.title })
     state.milestones.insert(milestone_id, viewer.own(milestone))
     Created(view(viewer, milestone_id, milestone)).respond()

@@ -75,7 +75,7 @@ data Draft is Json { complaint: Text?, note: Prose, change: Change }
 fn draft(caller: SignedIn<Text>, request: Request, id: Str, new: Draft) -> Response {
   database.write(request, caller, (state, tx) => {
     (viewer, milestone) = access.open(state, caller, state.milestones.get(id))
-    viewer.permit(:draft)
+    viewer.permit(tx, :draft)
     if new.complaint is some(complaint_id) { require_chargeable(state, viewer, complaint_id) }
     terms = amend(milestone.in_force.map(order_id => terms_of(state, viewer, order_id)), new.change)
     milestone.require_no_refund(terms)
@@ -104,9 +104,11 @@ fn draft(caller: SignedIn<Text>, request: Request, id: Str, new: Draft) -> Respo
 fn sign(caller: SignedIn<Text>, request: Request, id: Str) -> Response {
   database.write(request, caller, (state, tx) => {
     var (viewer, order) = access.open(state, caller, state.orders.get(id))
-    viewer.permit(:sign)
+    viewer.permit(tx, :sign)
     var milestone = viewer.read(state.milestones.get(order.proposal.milestone))
     order.sign(id, edit milestone, viewer.side, Stamp { by: tx.user_id, at: tx.now })
+    state.orders.put(id, viewer.own(order))
+    state.milestones.put(order.proposal.milestone, viewer.own(milestone))
 
     // The complaint may have been disputed or overturned since the order was drafted.
     if order.proposal.complaint is some(complaint_id) {
@@ -123,8 +125,6 @@ fn sign(caller: SignedIn<Text>, request: Request, id: Str) -> Response {
       }
     }
 
-    state.orders.put(id, viewer.own(order))
-    state.milestones.put(order.proposal.milestone, viewer.own(milestone))
     http.json_of(200, view(viewer, id, order, milestone))
   })
 }
@@ -132,7 +132,7 @@ fn sign(caller: SignedIn<Text>, request: Request, id: Str) -> Response {
 fn decline(caller: SignedIn<Text>, request: Request, id: Str) -> Response {
   database.write(request, caller, (state, tx) => {
     var (viewer, order) = access.open(state, caller, state.orders.get(id))
-    viewer.permit(:sign)
+    viewer.permit(tx, :sign)
     milestone = viewer.read(state.milestones.get(order.proposal.milestone))
     order.decline(milestone, Stamp { by: tx.user_id, at: tx.now })
     state.orders.put(id, viewer.own(order))

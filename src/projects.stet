@@ -75,7 +75,7 @@ fn change_team(
 ) -> Response {
   database.write(request, caller, (state, tx) => {
     viewer = access.viewer_for(state, caller, id)
-    viewer.permit(:manage_team)
+    viewer.permit(tx, :manage_team)
     var project = viewer.project
     change(edit project, viewer.side, edit tx)
     state.projects.put(id, Private(id, project))

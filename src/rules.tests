@@ -153,7 +153,7 @@ test "nothing binds until both sponsors have signed it, and then it never change
 
   fixed = "what an order says never changes, and nor does a signed one"
   expect broken("ann", in_review(), rows => { rows.orders["next"] = draft(none) }) == fixed
-  expect broken("ann", in_review(), rows => { rows.orders["o"] = draft(none) }) == fixed
+  expect broken("ann", in_review(), rows => { rows.orders["o"] = agreed(draft("next")) }) == fixed
 }
 
 test "a delivery keeps its terms and its price" {

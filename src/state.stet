@@ -110,5 +110,93 @@ pub State is saved_state.Stored {
     if added > 0 { after.use_space(tx.user_id, added * row_bytes) }
   }
 
-  fn rules(before: State, after: State, edit tx: Tx) { rules.guard(before, after, edit tx) }
+  fn rules(before: State, after: State, edit tx: Tx) {
+    // A new table won't compile until it's listed here.
+    State {
+      projects: _,
+      milestones: _,
+      orders: _,
+      deliveries: _,
+      complaints: _,
+      events: _,
+      bytes_used,
+    } = after
+
+    kept_projects = tx.keeps_rule(
+      "only its sponsors change a project",
+      rules.projects_change_by_sponsors(before, after, tx),
+    )
+    proved require kept_projects
+
+    kept_signatures =
+      tx.keeps_rule("only a side's sponsor signs for it", rules.sponsors_sign(before, after, tx))
+    proved require kept_signatures
+
+    kept_terms = tx.keeps_rule(
+      "terms are only replaced by an order that both sides signed",
+      rules.terms_are_agreed(before, after),
+    )
+    proved require kept_terms
+
+    kept_deliveries = tx.keeps_rule(
+      "a delivery keeps the terms that were in force when it was made",
+      rules.deliveries_are_pinned(before, after, tx),
+    )
+    proved require kept_deliveries
+
+    kept_charges = tx.keeps_rule(
+      "a complaint is charged for only as extra work, and only once",
+      rules.only_extra_work_is_charged(before, after),
+    )
+    proved require kept_charges
+
+    kept_acceptance = tx.keeps_rule(
+      "only the client's sponsor or the full period accepts a delivery, for good",
+      rules.acceptance_is_earned(before, after, tx),
+    )
+    proved require kept_acceptance
+
+    kept_judgments = tx.keeps_rule(
+      "a complaint is judged against its delivery's terms",
+      rules.complaints_are_judged(before, after),
+    )
+    proved require kept_judgments
+
+    kept_verdicts = tx.keeps_rule(
+      "only the two sponsors together overturn a verdict",
+      rules.sponsors_overturn(before, after, tx),
+    )
+    proved require kept_verdicts
+
+    kept_closing =
+      tx.keeps_rule("only the client closes a complaint", rules.clients_close(before, after, tx))
+    proved require kept_closing
+
+    kept_history = tx.keeps_rule(
+      "every change to a complaint stays in its history",
+      rules.history_is_kept(before, after),
+    )
+    proved require kept_history
+
+    // The rest are checked on every change, but not proved.
+    tx.guard_rule(
+      "what an order says never changes, and nor does a signed one",
+      rules.orders_are_fixed(before, after),
+    )
+    tx.guard_rule(
+      "a milestone's deliveries add up to its delivered price",
+      rules.amounts_add_up(before, after),
+    )
+    tx.guard_rule(
+      "the clock stops for open blocking defects, and for nothing else",
+      rules.holds_match(before, after),
+    )
+
+    fits = bytes_used.all_new_values(before.bytes_used, used => used, used => used <= quota_bytes)
+    tx.guard_rule(
+      "each account has a quota",
+      fits,
+      message: "Your account has used up its storage.",
+    )
+  }
 }
