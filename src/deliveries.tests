@@ -76,3 +76,19 @@ test "a credit can't reach what's been delivered" with scenarios {
     expect is_refused(deal.client.post("{milestone}/orders", credit), 409, "refund")
   })
 }
+
+test "a milestone is accepted only while all of its signed work is" with scenarios {
+  with_server(() => {
+    deal = new_deal()
+    milestone = deal.new_milestone()
+    expect deal.status(milestone) == "unsigned"
+    for order in [first_order, android_order] {
+      _ = deal.agree(milestone, order)
+      expect deal.status(milestone) == "in_progress"
+      _ = deal.deliver(milestone)
+      expect deal.status(milestone) == "in_review"
+      wait(10 * day + 1m)
+      expect deal.client.get("{deal.project}/milestones").text_at("items.0.status") == "accepted"
+    }
+  })
+}

@@ -49,9 +49,18 @@ pub fn charge(edit milestone: Milestone, terms: Terms) -> Price {
   amount
 }
 
-pub type Status = in_review | paused | accepted
+// Only a milestone can be unsigned or in progress.
+pub type Status = unsigned | in_progress | in_review | paused | accepted
 
 pub fn Delivery.status(self, now: Moment) -> Status {
   if @review.acceptance is not none { return :accepted }
   if @review.is_paused(now) { :paused } else { :in_review }
+}
+
+// A milestone is accepted once everything that's signed for it is.
+pub fn milestone_status(milestone: Milestone, latest: Delivery?, now: Moment) -> Status {
+  in_force = milestone.in_force else return :unsigned
+  last = latest else return :in_progress
+  status = last.status(now)
+  if status is :accepted and last.order != in_force { :in_progress } else { status }
 }
