@@ -48,8 +48,8 @@ pub fn Complaint.ruling(self, side: Side) -> Verdict? {
 
 // What this complaint does to its delivery's review clock.
 pub fn Complaint.hold(self) -> Hold? {
-  claim if @verdict is not :blocking_defect { result is none }
-  claim if @verdict is :blocking_defect and @progress is :open { result == some(:open) }
+  claim (result is not none) == (@verdict is :blocking_defect and @progress is not :closed)
+  claim if result is some(:fixed(at)) { @progress == :fixed(at) }
 
   if @verdict is not :blocking_defect { return none }
   match @progress {

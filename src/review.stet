@@ -5,7 +5,7 @@ import server/store
 import ./order { Stamp }
 
 // Any time that a server's clock can show.
-pub type Time = Moment where 0 <= it.micros() <= 1 << 58
+pub type Time = Moment where -(1 << 58) <= it.micros() <= 1 << 58
 
 pub type Period = Duration where 0s < it <= 8760h
 

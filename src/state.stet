@@ -24,7 +24,7 @@ pub type State {
 
   // Roughly how many bytes each account has added. Nobody can use up the other side's quota, which
   // would keep them from complaining while the clock runs.
-  pub bytes_used: store.Table<Text, Size> = store.Table(),
+  pub bytes_used: store.Table<Text, Int> = store.Table(),
 }
 
 pub State is store.Tables
@@ -89,7 +89,7 @@ pub const quota_bytes = 250_000_000
 // Enough for a row with the longest note. An order is charged for its terms as well.
 const row_bytes = 5_000
 
-pub fn State.use_space(edit self, user: Str, bytes: Size) {
+pub fn State.use_space(edit self, user: Str, bytes: Int) {
   @bytes_used.put(user, (@bytes_used.get(user) else 0) + bytes)
 }
 
