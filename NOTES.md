@@ -27,3 +27,33 @@ SPEC.md is silent on these. Each has the answer that the service gives today.
 5. Only the two sponsors together can overturn a verdict.
 6. We're billed only for accepted work, at the signed price, and never twice.
 7. Nobody outside our project can see or change it.
+
+## Other rules
+- Whoever creates a project names the client's sponsor, who isn't asked first. A sponsor adds people
+  without asking them too.
+- A person's side of a project is permanent, even after they leave. What they signed or ruled stays.
+- An account can't be renamed or deleted, and its password can't be reset.
+- Either sponsor can decline an order until both have signed it. Once another order is signed for
+  the milestone it's stale, and has to be drafted again.
+- A milestone's next delivery needs the last one to be accepted, and a newer signed order. A build
+  that only fixes defects is reported on their complaints.
+- A review day is 24 hours, weekends included. The clock also runs while the server is down, and a
+  complaint that arrives at the very deadline is too late. Nobody is sent a reminder.
+- The service takes the client's word for a result. The agency's remedy is a dispute.
+- A result exactly at its limit meets it. A complaint that names no requirement, or one that its
+  delivery's terms lack, is extra work.
+- Devices match by their whole name, ignoring case and outer spaces. Units have to match exactly.
+  A report in another unit, or with no device where the requirement lists some, is refused.
+- A complaint's `covered_by` is the order in force when it was filed, if those later terms ask for
+  what the delivery's didn't. It's only a hint not to quote for that work again.
+- A fix can't be reopened with a result that meets the terms, unless it was the sponsors who made
+  it a defect. A closed complaint can't be reopened, but the client can file it again until
+  acceptance. That's judged afresh, whatever the sponsors ruled on the first.
+- The client's sponsor may accept with defects open. The agency still owes their fixes.
+- A complaint can be disputed, even again or once it's closed, until an order is signed for it.
+- Prices have two decimal places, and a milestone's is at most a trillion. Measurements have six.
+  A review takes 1 to 365 days.
+- The limits are 64 KiB for a request, 200 bytes for a name or title, 4,000 for a note or a
+  requirement's text, 100 devices for a requirement, 1 MB for a milestone's terms, 2,000 complaints
+  for a delivery, and 500 people, past or present, for a side. An account may add 250 MB, in which
+  each record counts as 5 KB, and an order as its terms and its change besides.

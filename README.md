@@ -1,3 +1,87 @@
 # Defect or Extra Work
 
-An HTTP service that takes an app agency's deliveries through client acceptance. See SPEC.md.
+An HTTP service that takes an app agency's deliveries through client acceptance. The two sides sign
+measurable requirements, and amend them by priced change orders. Each complaint is compared with the
+terms that were signed for its delivery, to propose who pays: the agency for a defect, or the client
+for extra work. Disputes go to the two sponsors. The review clock pauses while a blocking defect is
+open, and an accepted delivery is billable. NOTES.md has the rules, and the open questions.
+
+## Running it
+`stet build` writes the server to `tmp/main`. Run that, and it listens on `HOST:PORT`
+(127.0.0.1:8080) and keeps its data in the folder `DATA` (`data`). Then, with curl and jq:
+
+```sh
+url=http://127.0.0.1:8080
+post() { curl -s "$url$2" -H "authorization: Bearer $1" -H 'content-type: application/json' -d "$3"; }
+join() { curl -s "$url/join" -d "name=$1&password=a+long+password" | jq -r .token; }
+ann=$(join ann)  # the agency's sponsor
+cy=$(join cy)    # the client's
+
+project=$(post $ann /projects '{"name": "Shop", "currency": "EUR", "client_sponsor": "cy"}' | jq -r .id)
+milestone=$(post $ann /projects/$project/milestones '{"title": "Beta"}' | jq -r .id)
+order=$(post $ann /milestones/$milestone/orders '{"note": "Version 1", "change": {
+  "price": 9000, "review_days": 10, "set": {
+    "login": {"text": "Log in", "target": "works", "devices": ["iPhone 15"], "blocking": true},
+    "search": {"text": "Search", "target": {"at_most": {"value": 300, "unit": "ms"}}, "blocking": true}
+  }}}' | jq -r .id)
+post $ann /orders/$order/sign '{}' | jq .status  # "proposed"
+post $cy /orders/$order/sign '{}' | jq .status   # "signed"
+delivery=$(post $ann /milestones/$milestone/deliveries '{"note": "Build 41"}' | jq -r .id)
+
+post $cy /deliveries/$delivery/complaints '{"note": "It crashes", "requirement": "login",
+  "device": "Pixel 8", "result": "failed"}' | jq -c '[.verdict, .payer]'  # ["extra_work","client"]
+post $cy /deliveries/$delivery/complaints '{"note": "It is slow", "requirement": "search",
+  "result": {"measured": {"value": 450, "unit": "ms"}}}' | jq -c '[.verdict, .payer]'  # ["blocking_defect","agency"]
+curl -s $url/deliveries/$delivery -H "authorization: Bearer $cy" | jq .status  # "paused"
+```
+
+## Routes
+| Route | Who | Body |
+|-|-|-|
+| `POST /join`, `/login` | Anyone | `name`, `password`. Send the reply's `token` as a bearer token, until `POST /logout` |
+| `POST /projects` | Becomes the agency's sponsor | `name`, `currency`, `client_sponsor` |
+| `POST /projects/:id/people`, `DELETE /projects/:id/people/:name` | A sponsor, for their side | `name`, to add |
+| `PUT /projects/:id/sponsor` | A sponsor, to hand over | `name` |
+| `POST /projects/:id/milestones` | Either side | `title` |
+| `POST /milestones/:id/orders` | Either side | `note`, `change`, and the id of the `complaint` that it pays for, if any |
+| `POST /orders/:id/sign`, `/decline` | A sponsor | |
+| `POST /milestones/:id/deliveries` | The agency | `note` |
+| `POST /deliveries/:id/accept` | The client's sponsor | |
+| `POST /deliveries/:id/complaints` | The client | `note`, `result`, and a `requirement` and `device` if any |
+| `POST /complaints/:id/fix` | The agency | `note` |
+| `POST /complaints/:id/close`, `/reopen` | The client | `note`, and a new `result` to reopen |
+| `POST /complaints/:id/dispute` | Either side | `note` |
+| `POST /complaints/:id/rule` | A sponsor | `note`, `verdict` |
+
+- A `change` has a `price`, which is added to the milestone's. It may `set` requirements by key,
+  `remove` a list of keys, and give `review_days`, which the first order has to.
+- A `target` is `"works"`, or `at_most` or `at_least` a quantity. A requirement with no `devices`
+  holds on all of them. A `result` is `"failed"`, or a `measured` quantity.
+- A `verdict` is `blocking_defect`, `minor_defect` or `extra_work`.
+- Everyone on a project can `GET` its `/projects/:id`, `/milestones/:id`, `/orders/:id` (with the
+  whole terms), `/deliveries/:id` and `/complaints/:id`.
+- The lists are `/projects`, `/projects/:id/milestones`, `/projects/:id/disputes`,
+  `/projects/:id/billable`, `/milestones/:id/orders`, `/milestones/:id/deliveries`,
+  `/deliveries/:id/complaints` and `/complaints/:id/history`. Pass a page's `next` as `?from=` until
+  it's null. A page has up to `?limit=` items (50, and at most 200).
+- A refusal is `{"error": CODE, "message": …}`. A write can be retried with an `idempotency-key`
+  header, apart from the three for accounts.
+
+## What's proved, and what's only checked
+The numbers are those of the rules in NOTES.md. The proofs about saved data take the store's word
+that it saves what it's given.
+
+| Rule | Proved | Checked on every write |
+|-|-|-|
+| 1 | No route puts terms in force without both signatures, or signs for a side without its sponsor. A change alters only the requirements that it names. | An order's text never changes, and nor does a signed order. |
+| 2 | A delivery keeps the terms that were in force when it was made, and each complaint is judged by those. It's proposed as a defect exactly when it reports a failure or a missed limit of a signed requirement, on a device that this covers. | Those terms are never edited. |
+| 3 | The clock keeps time while nothing holds it, and stands still while something does. Only the client's sponsor or a full period on that clock accepts a delivery, and acceptance is final. Only the client closes a complaint by hand. | The clock's holds are exactly those of the delivery's complaints. |
+| 4 | Only a blocking defect that isn't closed has a hold. A complaint with no hold never puts the deadline off, and a dispute changes no hold unless the verdict changes. | The same. |
+| 5 | A verdict changes only when both sides' sponsors have given the same one. | |
+| 6 | A delivery's amount is the signed price less what was delivered before, and never changes. An order for a complaint is only signed for undisputed extra work, and only once. | A milestone's deliveries add up to what it counts as delivered. |
+| 7 | A request only gets to read a project's rows if its caller is on that project. | |
+
+These are only tested: matching the names of devices, that the billable list has just the accepted
+deliveries, that a review ends on time with no request, that a fix closes after a period, the rest
+of who may use each route, that someone who has left is an outsider, that outsiders can't change
+anything, the replies' JSON, the limits, and what happens in a race or a crash.
