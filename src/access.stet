@@ -74,7 +74,9 @@ table may(side: Side, rank: Rank, action: Action) -> Bool {
 pub fn Viewer.permit(self, tx: Tx, action: Action) {
   if tx.user_id != @id { panic("a change is made for its caller") }
   rank: Rank = if @project.sponsor(@side) == @id { :sponsor } else { :member }
-  if not may(@side, rank, action) { fail error.forbidden(code: "not_allowed") }
+  if not may(@side, rank, action) {
+    fail error.forbidden("Your role on this project can't do that.", code: "not_allowed")
+  }
 }
 
 // The step that runs at a delivery's deadline. It acts for nobody, and so it returns nothing.
