@@ -92,6 +92,15 @@ pub type Step = fix | reopen(Observed) | close | dispute | rule(Verdict) | order
 // A step as the complaint's history keeps it.
 pub data Event { step: Step, note: Prose, stamp: Stamp }
 
+// For one review period, a fix is reopened by a result that still breaks the terms. If it was only
+// the sponsors who made it a defect, any result that can be compared with them will do.
+pub spec fn Complaint.may_reopen(self, found: Observed, terms: Terms, now: Time) -> Bool {
+  @progress is :fixed(at)
+    and now < at + terms.review_period()
+    and judge(terms, Report { ..@filing.report, result: found }) returns retried
+    and (retried.verdict is not :extra_work or not @proposed.reason.is_breach)
+}
+
 // `side` takes the step, and `terms` are those of the complaint's delivery.
 pub fn Complaint.apply(edit self, step: Step, side: Side, terms: Terms, now: Time) {
   claim @filing == old @filing and @proposed == old @proposed
@@ -109,6 +118,10 @@ pub fn Complaint.apply(edit self, step: Step, side: Side, terms: Terms, now: Tim
 
   // The same work is never ordered twice.
   claim if old @progress is :ordered(_) { fails }
+
+  claim if step is :reopen(found) {
+    succeeds == (old self).may_reopen(found, terms, now) and (fails or @progress is :open)
+  }
 
   @require_unordered()
   progress = @progress_at(now, terms.review_period())

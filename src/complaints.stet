@@ -146,6 +146,13 @@ pub fn record(
   step: Step,
   note: Prose,
 ) -> Complaint {
+  // Whatever has been signed since, a step goes by the terms of the complaint's delivery.
+  claim before Complaint.apply(complaint, _, _, terms, _) {
+    viewer.find((old state).deliveries.row(complaint.filing.delivery)) is some(delivery)
+      and viewer.find((old state).orders.row(delivery.order)) is some(order)
+      and identical(terms, order.proposal.terms)
+  }
+
   viewer.permit(tx, action_for(step))
   var complaint = viewer.read(state.complaints.get(id))
   order_id = viewer.read(state.deliveries.get(complaint.filing.delivery)).order

@@ -39,6 +39,37 @@ test "a requirement that's dropped after a delivery still counts for it" with sc
   })
 }
 
+test "a reopening is judged by the delivery's limit, and not by a later one" with scenarios {
+  with_server(() => {
+    deal = new_deal()
+    (milestone, delivery) = deal.new_delivery()
+    defect = deal.complain(delivery, slow_search)
+    expect deal.agency.post("{defect}/fix", note("Done")).status() == 200
+    _ = deal.agree(milestone, first_order.replace("300", each("100", "500")))
+    expect is_refused(deal.client.post("{defect}/reopen", retest(300)), 409, "meets_terms")
+    expect deal.client.post("{defect}/reopen", retest(301)).text_at("status") == "open"
+  })
+}
+
+test "a fix can be tried for the delivery's review period, and not a later one" with scenarios {
+  with_server(() => {
+    deal = new_deal()
+    (milestone, delivery) = deal.new_delivery()
+    (tried, ignored) = (deal.complain(delivery, slow_search), deal.complain(delivery, slow_search))
+    new_period = `{"note": "New period", "change": {"review_days": DAYS, "price": 0}}`
+    _ = deal.agree(milestone, new_period.replace("DAYS", each("1", "30")))
+    wait(3 * day)
+    for defect in [tried, ignored] {
+      expect deal.agency.post("{defect}/fix", note("Done")).status() == 200
+    }
+
+    wait(10 * day - 1m)
+    expect deal.client.post("{tried}/reopen", retest(400)).text_at("status") == "open"
+    wait(2m)
+    expect is_refused(deal.client.post("{ignored}/reopen", retest(400)), 409, "not_fixed")
+  })
+}
+
 test "extra work and minor defects don't stop the clock" with scenarios {
   with_server(() => {
     deal = new_deal()

@@ -1,5 +1,7 @@
 import server/scenarios { wait }
-import ./scenes { android_crash, day, is_refused, new_deal, note, ruling, slow_search, with_server }
+import ./scenes {
+  android_crash, day, is_refused, new_deal, note, retest, ruling, slow_search, with_server,
+}
 
 test "a verdict stands until both sponsors give the same one" with scenarios {
   with_server(() => {
@@ -52,5 +54,23 @@ test "disputed extra work stops the clock only if it's ruled a blocking defect i
       == "agency"
     wait(day)
     expect deal.status(delivery) == if is_in_time { "paused" } else { "accepted" }
+  })
+}
+
+test "what only the sponsors made a defect is reopened even by a result that meets the terms"
+    with scenarios {
+  with_server(() => {
+    deal = new_deal()
+    (_, delivery) = deal.new_delivery()
+    complaint = deal.complain(delivery, slow_search.replace("450", "290"))
+    expect deal.verdict(complaint) == "extra_work"
+    expect deal.client.post("{complaint}/dispute", note("It feels slow")).status() == 200
+    for sponsor in [deal.agency, deal.client] {
+      expect sponsor.post("{complaint}/rule", ruling("blocking_defect")).status() == 200
+    }
+
+    expect deal.agency.post("{complaint}/fix", note("Done")).text_at("status") == "fixed"
+    expect deal.client.post("{complaint}/reopen", retest(290)).text_at("status") == "open"
+    expect deal.client.get(delivery).json_at("deadline") == "null"
   })
 }

@@ -45,6 +45,10 @@ pub fn judge(terms: Terms, report: Report) -> Judgment {
     }
   }
 
+  claim if succeeds {
+    result.reason.is_breach == (result.verdict is not :extra_work)
+  }
+
   claim fails
     == (report.requirement is some(key)
       and terms.requirements.get(key) is some(signed)
