@@ -71,10 +71,14 @@ table may(side: Side, rank: Rank, action: Action) -> Bool {
   _       | _        | _                              => false
 }
 
+pub fn Viewer.is_allowed(self, action: Action) -> Bool {
+  rank: Rank = if @project.sponsor(@side) == @id { :sponsor } else { :member }
+  may(@side, rank, action)
+}
+
 pub fn Viewer.permit(self, tx: Tx, action: Action) {
   if tx.user_id != @id { panic("a change is made for its caller") }
-  rank: Rank = if @project.sponsor(@side) == @id { :sponsor } else { :member }
-  if not may(@side, rank, action) {
+  if not @is_allowed(action) {
     fail error.forbidden("Your role on this project can't do that.", code: "not_allowed")
   }
 }

@@ -118,6 +118,7 @@ pub fn Complaint.apply(edit self, step: Step, side: Side, terms: Terms, now: Tim
 
   // The same work is never ordered twice.
   claim if old @progress is :ordered(_) { fails }
+  claim if succeeds and step is :order(id) { @progress == :ordered(id) }
 
   claim if step is :reopen(found) {
     succeeds == (old self).may_reopen(found, terms, now) and (fails or @progress is :open)
@@ -179,4 +180,12 @@ fn Complaint.rule(edit self, side: Side, given: Verdict) {
     :agency => Dispute { ..dispute, agency: given }
     :client => Dispute { ..dispute, client: given }
   }
+}
+
+// What `apply` makes of this complaint.
+pub spec fn Complaint.after(self, step: Step, side: Side, terms: Terms, now: Time) -> Complaint
+    fails error.Error {
+  var next = self
+  next.apply(step, side, terms, now)
+  next
 }

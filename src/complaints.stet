@@ -13,8 +13,9 @@ import ./orders
 import ./paging { Page, Wanted }
 import ./project { Side }
 import ./review { Time }
+import ./rows { only_puts, opened }
 import ./state { State, database }
-import ./terms { Key }
+import ./terms { Key, Terms }
 import ./words { Prose, Title }
 
 pub fn add_routes(edit router: http.Router<Text>) {
@@ -93,11 +94,39 @@ fn view(state: State, viewer: Viewer, id: Str, complaint: Complaint, now: Moment
   }
 }
 
-// Tells the delivery's review what this complaint now does to its clock.
-fn track(edit state: State, viewer: Viewer, id: Str, complaint: Complaint, now: Time) {
+// Saves a complaint along with what it does to the review clock.
+fn save(edit state: State, viewer: Viewer, id: Str, complaint: Complaint, now: Time) {
+  proved require state.complaints.row(id) is none
+    or state.complaints.row(id)?.owner == viewer.project_id()
+  claim is_saved(old state, state, viewer, id, complaint, now)
+  claim identical(state, State {
+    ..old state,
+    complaints: state.complaints,
+    deliveries: state.deliveries,
+  })
+
+  state.complaints.put(id, viewer.own(complaint))
   var delivery = viewer.read(state.deliveries.get(complaint.filing.delivery))
   delivery.review.track(id, complaint.hold(), now)
   state.deliveries.put(complaint.filing.delivery, viewer.own(delivery))
+}
+
+spec fn is_saved(
+  before: State,
+  after: State,
+  viewer: Viewer,
+  id: Str,
+  complaint: Complaint,
+  now: Time,
+) -> Bool {
+  key = complaint.filing.delivery
+  only_puts(before.complaints, after.complaints, id, viewer.project_id())
+    and identical(opened(after.complaints.row(id)), some(complaint))
+    and only_puts(before.deliveries, after.deliveries, key, viewer.project_id())
+    and opened(before.deliveries.row(key)) is some(earlier)
+    and opened(after.deliveries.row(key)) is some(later)
+    and identical(later, Delivery { ..earlier, review: later.review })
+    and later.review.carries_on(earlier.review, now)
 }
 
 // Finds out if what's asked for has been ordered since the delivery, so that it isn't quoted again.
@@ -131,8 +160,8 @@ fn file(caller: SignedIn<Text>, request: Request, id: Str, new: NewComplaint) ->
 
     complaint = Complaint(filing, orders.terms_of(state, viewer, delivery.order))
     complaint_id = tx.new_id()
-    state.complaints.insert(complaint_id, viewer.own(complaint))
-    track(edit state, viewer, complaint_id, complaint, tx.now)
+    if state.complaints.has(complaint_id) { panic("a new id isn't in use") }
+    save(edit state, viewer, complaint_id, complaint, tx.now)
     Created(view(state, viewer, complaint_id, complaint, tx.now)).respond()
   })
 }
@@ -147,22 +176,56 @@ pub fn record(
   note: Prose,
 ) -> Complaint {
   // Whatever has been signed since, a step goes by the terms of the complaint's delivery.
-  claim before Complaint.apply(complaint, _, _, terms, _) {
-    viewer.find((old state).deliveries.row(complaint.filing.delivery)) is some(delivery)
-      and viewer.find((old state).orders.row(delivery.order)) is some(order)
-      and identical(terms, order.proposal.terms)
+  spec was = opened((old state).complaints.row(id))
+  claim before Complaint.apply(_, _, _, terms, _) {
+    identical(some(terms), delivered_terms(old state, was))
   }
+
+  // The rules' proofs for the routes go by these, which is far quicker than reading the body.
+  claim if succeeds {
+    was is some(earlier)
+      and delivered_terms(old state, was) is some(terms)
+      and earlier.after(step, viewer.side, terms, tx.now) returns later
+      and identical(result, later)
+      and is_saved(old state, state, viewer, id, result, tx.now)
+      and adds_event(old state, state, viewer, id, Event {
+        step,
+        note,
+        stamp: Stamp { by: tx.user_id, at: tx.now },
+      })
+      and viewer.is_allowed(action_for(step))
+      and viewer.id == tx.user_id
+  }
+
+  claim identical(state, State {
+    ..old state,
+    complaints: state.complaints,
+    deliveries: state.deliveries,
+    events: state.events,
+  })
 
   viewer.permit(tx, action_for(step))
   var complaint = viewer.read(state.complaints.get(id))
   order_id = viewer.read(state.deliveries.get(complaint.filing.delivery)).order
   complaint.apply(step, viewer.side, orders.terms_of(state, viewer, order_id), tx.now)
-  state.complaints.put(id, viewer.own(complaint))
-  track(edit state, viewer, id, complaint, tx.now)
+  save(edit state, viewer, id, complaint, tx.now)
 
   event = Event { step, note, stamp: Stamp { by: tx.user_id, at: tx.now } }
   state.events.insert((id, tx.new_id()), viewer.own(event))
   complaint
+}
+
+spec fn delivered_terms(state: State, complaint: Complaint?) -> Terms? {
+  delivery = try opened(state.deliveries.row(try complaint?.filing.delivery))
+  opened(state.orders.row(delivery.order))?.proposal.terms
+}
+
+spec fn adds_event(before: State, after: State, viewer: Viewer, id: Str, event: Event) -> Bool {
+  after.events.count_under(id) > before.events.count_under(id) and any event_id: Text {
+    before.events.row((id, event_id)) is none
+      and only_puts(before.events, after.events, (id, event_id), viewer.project_id())
+      and identical(opened(after.events.row((id, event_id))), some(event))
+  }
 }
 
 fn take_step(

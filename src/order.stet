@@ -67,6 +67,16 @@ pub fn Order.status(self, milestone: Milestone) -> Status {
   if @proposal.amends == milestone.in_force { :proposed } else { :stale }
 }
 
+// This is the `earlier` order, with `stamp` as a signature that `side` hadn't given yet.
+pub spec fn Order.adds_signature(self, earlier: Order, side: Side, stamp: Stamp) -> Bool {
+  identical(@proposal, earlier.proposal)
+    and earlier.declined is none
+    and @declined is none
+    and earlier.signature(side) is none
+    and @signature(side) == stamp
+    and @signature(side.other()) == earlier.signature(side.other())
+}
+
 // The second signature puts the order, whose id is `id`, in force.
 pub fn Order.sign(edit self, id: Str, edit milestone: Milestone, side: Side, stamp: Stamp) {
   claim identical(@proposal, old @proposal)

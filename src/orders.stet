@@ -8,6 +8,7 @@ import ./access { Byline, Viewer }
 import ./complaints
 import ./order { Milestone, Order, Proposal, Stamp, Status }
 import ./paging { Page, Wanted }
+import ./rows { only_puts, opened }
 import ./state { State, database }
 import ./terms { Change, Terms, amend }
 import ./words { Prose }
@@ -101,14 +102,39 @@ fn draft(caller: SignedIn<Text>, request: Request, id: Str, new: Draft) -> Respo
   })
 }
 
+// Signs one of the viewer's orders for their side, and returns it with its milestone.
+fn add_signature(edit state: State, viewer: Viewer, id: Str, stamp: Stamp) -> (Order, Milestone) {
+  claim identical(state, State { ..old state, orders: state.orders, milestones: state.milestones })
+  claim if succeeds {
+    signed = result.0
+    key = signed.proposal.milestone
+    only_puts(old state.orders, state.orders, id, viewer.project_id())
+      and identical(opened(state.orders.row(id)), some(signed))
+      and opened((old state).orders.row(id)) is some(was)
+      and signed.adds_signature(was, viewer.side, stamp)
+      and only_puts(old state.milestones, state.milestones, key, viewer.project_id())
+      and opened((old state).milestones.row(key)) is some(earlier)
+      and opened(state.milestones.row(key)) is some(later)
+      and earlier.in_force == signed.proposal.amends
+      and identical(later, Milestone {
+        ..earlier,
+        in_force: if signed.is_signed() { some(id) } else { earlier.in_force },
+      })
+  }
+
+  var order = viewer.read(state.orders.get(id))
+  var milestone = viewer.read(state.milestones.get(order.proposal.milestone))
+  order.sign(id, edit milestone, viewer.side, stamp)
+  state.orders.put(id, viewer.own(order))
+  state.milestones.put(order.proposal.milestone, viewer.own(milestone))
+  (order, milestone)
+}
+
 fn sign(caller: SignedIn<Text>, request: Request, id: Str) -> Response {
   database.write(request, caller, (state, tx) => {
-    var (viewer, order) = access.open(state, caller, state.orders.get(id))
+    (viewer, _) = access.open(state, caller, state.orders.get(id))
     viewer.permit(tx, :sign)
-    var milestone = viewer.read(state.milestones.get(order.proposal.milestone))
-    order.sign(id, edit milestone, viewer.side, Stamp { by: tx.user_id, at: tx.now })
-    state.orders.put(id, viewer.own(order))
-    state.milestones.put(order.proposal.milestone, viewer.own(milestone))
+    (order, milestone) = add_signature(edit state, viewer, id, Stamp { by: tx.user_id, at: tx.now })
 
     // The complaint may have been disputed or overturned since the order was drafted.
     if order.proposal.complaint is some(complaint_id) {

@@ -114,10 +114,21 @@ pub fn Review.advance(edit self, now: Time) {
   if @deadline() is some(deadline) and deadline <= now { @acceptance = :by_silence(deadline) }
 }
 
+// This is the `earlier` review at `now`, if no sponsor has accepted it in between.
+pub spec fn Review.carries_on(self, earlier: Review, now: Time) -> Bool {
+  if earlier.acceptance is not none { return identical(self, earlier) }
+  match @acceptance {
+    none => @period == earlier.period and @counted_by(now) == earlier.counted_by(now)
+    some(:by_silence(at)) => earlier.deadline() == at and at <= now
+    some(:by_sponsor(_)) => false
+  }
+}
+
 // Sets a complaint's hold on the clock, which is none unless it's an open blocking defect.
 pub fn Review.track(edit self, id: Str, hold: Hold?, now: Time) {
   // No time is gained or lost, and only this complaint's hold changes.
   claim @period == old @period and @counted_by(now) == (old self).counted_by(now)
+  claim @carries_on(old self, now)
   claim if @acceptance is none { @holds.get(id) == hold }
   claim every other: Text { other == id or @holds.get(other) == (old @holds).get(other) }
 

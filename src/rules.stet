@@ -1,17 +1,11 @@
 // The rules that every change to the stored data follows, whichever route or job made it.
 // `State.rules` names each of them, and saves nothing if one is broken.
-import server/private_rows { Private }
 import server/saved_state { Tx }
 import ./delivery { Delivery }
 import ./judging { judge }
 import ./project { Side }
+import ./rows { open, opened }
 import ./state { State }
-
-fn open<T: Copy + Owned>(stored: Private<T>) -> T {
-  stored.read(private_rows.read_as(stored.owner)) else panic("it has this owner")
-}
-
-fn opened<T: Copy + Owned>(stored: Private<T>?) -> T? { open(try stored) }
 
 fn is_sponsor(state: State, project_id: Str, side: Side, user: Str) -> Bool {
   opened(state.projects.get(project_id)) is some(project) and project.sponsor(side) == user
@@ -27,7 +21,7 @@ pub fn orders_are_fixed(before: State, after: State) -> Bool {
   after.orders.all_changes(before.orders, (_, was, now) => {
     earlier = opened(was) else return true
     later = opened(now) else return false
-    not earlier.is_signed() and later.proposal == earlier.proposal
+    not earlier.is_signed() and earlier.declined is none and later.proposal == earlier.proposal
   })
 }
 

@@ -42,6 +42,11 @@ fn signed(take order: Order, signers: [(Side, Text)]) -> Order {
 
 fn agreed(take order: Order) -> Order { signed(order, [(:agency, "ann"), (:client, "cy")]) }
 
+fn declined(take order: Order, by: Str) -> Order {
+  order.decline(Milestone { title: "Beta", in_force: order.proposal.amends }, stamp(by))
+  order
+}
+
 fn file(terms: Terms) -> Complaint {
   report = Report { requirement: "login", device: none, result: :failed }
   Complaint(
@@ -151,9 +156,13 @@ test "nothing binds until both sponsors have signed it, and then it never change
   expect broken("ann", in_review(), rows => { rows.milestone.in_force = "next" })
     == "terms are only replaced by an order that both sides signed"
 
-  fixed = "what an order says never changes, and nor does a signed one"
+  fixed = "what an order says never changes, and nor does a signed or declined one"
   expect broken("ann", in_review(), rows => { rows.orders["next"] = draft(none) }) == fixed
   expect broken("ann", in_review(), rows => { rows.orders["o"] = agreed(draft("next")) }) == fixed
+
+  var start = in_review()
+  start.orders["next"] = declined(draft("o"), "cy")
+  expect broken("cy", start, rows => { rows.orders["next"] = draft("o") }) == fixed
 }
 
 test "a delivery keeps its terms and its price" {

@@ -178,11 +178,13 @@ pub State is saved_state.Stored {
     )
     proved require kept_history
 
-    // The rest are checked on every change, but not proved.
-    tx.guard_rule(
-      "what an order says never changes, and nor does a signed one",
+    kept_orders = tx.keeps_rule(
+      "what an order says never changes, and nor does a signed or declined one",
       rules.orders_are_fixed(before, after),
     )
+    proved require kept_orders
+
+    // The rest are checked on every change, but not proved.
     tx.guard_rule(
       "a milestone's deliveries add up to its delivered price",
       rules.amounts_add_up(before, after),
