@@ -7,6 +7,7 @@ import server/verbs { Verbs }
 import ./access { Action, Byline, Viewer }
 import ./complaint { Complaint, Event, Filing, Step }
 import ./delivery { Delivery }
+import ./holds { holds_agree }
 import ./judging { Observed, Reason, Report, Verdict, is_breach }
 import ./order { Stamp }
 import ./orders
@@ -98,6 +99,9 @@ fn view(state: State, viewer: Viewer, id: Str, complaint: Complaint, now: Moment
 fn save(edit state: State, viewer: Viewer, id: Str, complaint: Complaint, now: Time) {
   proved require state.complaints.row(id) is none
     or state.complaints.row(id)?.owner == viewer.project_id()
+  spec key = complaint.filing.delivery
+  proved require (opened(state.complaints.row(id))?.filing.delivery else key) == key
+  claim if holds_agree(old state) { holds_agree(state) }
   claim is_saved(old state, state, viewer, id, complaint, now)
   claim identical(state, State {
     ..old state,
@@ -105,10 +109,30 @@ fn save(edit state: State, viewer: Viewer, id: Str, complaint: Complaint, now: T
     deliveries: state.deliveries,
   })
 
+  spec before = state
   state.complaints.put(id, viewer.own(complaint))
   var delivery = viewer.read(state.deliveries.get(complaint.filing.delivery))
   delivery.review.track(id, complaint.hold(), now)
   state.deliveries.put(complaint.filing.delivery, viewer.own(delivery))
+  prove every other: Text {
+    other == key
+      or identical(opened(state.deliveries.row(other)), opened(before.deliveries.row(other)))
+  }
+
+  prove every other: Text {
+    other == id
+      or identical(opened(state.complaints.row(other)), opened(before.complaints.row(other)))
+  }
+
+  prove identical(opened(state.complaints.row(id)), some(complaint))
+  prove opened(state.deliveries.row(key)) is some(later)
+    and opened(before.deliveries.row(key)) is some(was)
+    and every other: Text {
+      other == id or later.review.holds.get(other) == was.review.holds.get(other)
+    }
+
+  prove opened(state.deliveries.row(key)) is some(later)
+    and (later.review.acceptance is not none or later.review.holds.get(id) == complaint.hold())
 }
 
 spec fn is_saved(
@@ -180,6 +204,8 @@ pub fn record(
   claim before Complaint.apply(_, _, _, terms, _) {
     identical(some(terms), delivered_terms(old state, was))
   }
+
+  claim if succeeds and holds_agree(old state) { holds_agree(state) }
 
   // The rules' proofs for the routes go by these, which is far quicker than reading the body.
   claim if succeeds {

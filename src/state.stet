@@ -4,6 +4,7 @@ import server/saved_state { Tx }
 import server/store
 import ./complaint { Complaint, Event }
 import ./delivery { Delivery }
+import ./holds { holds_agree }
 import ./order { Milestone, Order }
 import ./project { Project }
 import ./rules
@@ -183,6 +184,11 @@ pub State is saved_state.Stored {
       rules.orders_are_fixed(before, after),
     )
     proved require kept_orders
+
+    // `rules.holds_match`, below, checks the same on each write.
+    if not tx.skips_proof {
+      proved require if holds_agree(before) { holds_agree(after) }
+    }
 
     // The rest are checked on every change, but not proved.
     tx.guard_rule(
