@@ -46,7 +46,9 @@ test "the agency delivers what's signed, and the client's sponsor accepts it" wi
       expect is_refused(other.post("{delivery}/accept", ""), 403, "not_allowed")
     }
 
+    delivered = deal.client.get(delivery).json_at("delivered")
     expect deal.client.post("{delivery}/accept", "").text_at("accepted.by") == "shop-client"
+    expect deal.client.get(delivery).json_at("delivered") == delivered
     expect is_refused(deal.agency.post(deliveries, note("Again")), 409, "nothing_to_deliver")
   })
 }

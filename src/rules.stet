@@ -3,6 +3,7 @@
 import server/saved_state { Tx }
 import ./delivery { Delivery }
 import ./judging { judge }
+import ./order { Stamp }
 import ./project { Side }
 import ./rows { open, opened }
 import ./state { State }
@@ -10,6 +11,8 @@ import ./state { State }
 fn is_sponsor(state: State, project_id: Str, side: Side, user: Str) -> Bool {
   opened(state.projects.get(project_id)) is some(project) and project.sponsor(side) == user
 }
+
+fn is_own_stamp(stamp: Stamp?, tx: Tx) -> Bool { stamp == Stamp { by: tx.user_id, at: tx.now } }
 
 pub fn projects_change_by_sponsors(before: State, after: State, tx: Tx) -> Bool {
   after.projects.all_changes(before.projects, (id, was, _) => {
@@ -31,7 +34,7 @@ pub fn sponsors_sign(before: State, after: State, tx: Tx) -> Bool {
     Side.all.all(side => {
       signature = opened(now)?.signature(side)
       signature == opened(was)?.signature(side)
-        or (signature?.by == tx.user_id and is_sponsor(before, stored.owner, side, tx.user_id))
+        or (is_own_stamp(signature, tx) and is_sponsor(before, stored.owner, side, tx.user_id))
     })
   })
 }
@@ -60,8 +63,42 @@ pub fn deliveries_are_pinned(before: State, after: State, tx: Tx) -> Bool {
     milestone.in_force == delivery.order
       and opened(after.orders.get(delivery.order)) is some(order)
       and milestone.delivered_price == order.proposal.terms.price
-      and delivery.review.deadline() == tx.now + order.proposal.terms.review_days * 24h
+      and delivery.review.period == order.proposal.terms.review_days * 24h
+      and delivery.review.deadline() == tx.now + delivery.review.period
   })
+}
+
+// The stamp is the evidence of when the review began.
+pub fn delivery_records_are_fixed(before: State, after: State) -> Bool {
+  after.deliveries.all_changes(before.deliveries, (_, was, now) => {
+    earlier = opened(was) else return true
+    opened(now) is some(later)
+      and later.delivered == earlier.delivered
+      and later.note == earlier.note
+  })
+}
+
+pub fn new_rows_are_stamped(before: State, after: State, tx: Tx) -> Bool {
+  after.orders.all_new_values(
+    before.orders,
+    row => open(row).proposal.drafted,
+    stamp => is_own_stamp(stamp, tx),
+  )
+    and after.deliveries.all_new_values(
+      before.deliveries,
+      row => open(row).delivered,
+      stamp => is_own_stamp(stamp, tx),
+    )
+    and after.complaints.all_new_values(
+      before.complaints,
+      row => open(row).filing.filed,
+      stamp => is_own_stamp(stamp, tx),
+    )
+    and after.events.all_new_values(
+      before.events,
+      row => open(row).stamp,
+      stamp => is_own_stamp(stamp, tx),
+    )
 }
 
 pub fn amounts_add_up(before: State, after: State) -> Bool {
@@ -94,7 +131,8 @@ pub fn acceptance_is_earned(before: State, after: State, tx: Tx) -> Bool {
       none =>
         later.period == earlier.period and later.counted_by(tx.now) == earlier.counted_by(tx.now)
       some(:by_silence(at)) => earlier.deadline() == at and at <= tx.now
-      some(:by_sponsor(_)) => is_sponsor(before, stored.owner, :client, tx.user_id)
+      some(:by_sponsor(stamp)) =>
+        is_own_stamp(stamp, tx) and is_sponsor(before, stored.owner, :client, tx.user_id)
     }
   })
 }

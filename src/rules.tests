@@ -19,7 +19,8 @@ const change = json.decode<Change>(`
   {"review_days": 10, "price": 100, "set": {"login": {"text": "Log in", "target": "works", "blocking": true}}}
   `)
 
-fn stamp(by: Str) -> Stamp { Stamp { by, at: day(0) } }
+// The changes that are tested are all made on day 5.
+fn stamp(by: Str, on: Int = 5) -> Stamp { Stamp { by, at: day(on) } }
 
 fn draft(amends: Text?, complaint: Text? = none) -> Order {
   terms = amend(none, change)
@@ -34,9 +35,9 @@ fn draft(amends: Text?, complaint: Text? = none) -> Order {
   })
 }
 
-fn signed(take order: Order, signers: [(Side, Text)]) -> Order {
+fn signed(take order: Order, signers: [(Side, Text)], on: Int = 5) -> Order {
   var milestone = Milestone { title: "Beta", in_force: order.proposal.amends }
-  for (side, by) in signers { order.sign("", edit milestone, side, stamp(by)) }
+  for (side, by) in signers { order.sign("", edit milestone, side, stamp(by, on)) }
   order
 }
 
@@ -86,7 +87,7 @@ fn in_review() -> Rows {
       order: "o",
       amount: 100,
       note: "Build",
-      delivered: stamp("ann"),
+      delivered: stamp("ann", on: 0),
       review: Review(240h, day(0)),
     },
     complaint: none,
@@ -100,11 +101,12 @@ fn paused() -> Rows {
   rows
 }
 
-fn Rows.take_step(edit self, step: Step, side: Side) {
+// The history says that `by` took the step.
+fn Rows.take_step(edit self, step: Step, side: Side, by: Str) {
   edit complaint = @complaint else panic("there's no complaint")
   complaint.apply(step, side, amend(none, change), day(5))
   @delivery.review.track("c", complaint.hold(), day(5))
-  @events.push(Event { step, note: "Why", stamp: stamp("") })
+  @events.push(Event { step, note: "Why", stamp: stamp(by) })
 }
 
 // Writes the rows that differ from `was`, as a route would.
@@ -173,6 +175,32 @@ test "a delivery keeps its terms and its price" {
     == "a milestone's deliveries add up to its delivered price"
 }
 
+test "a delivery keeps its note and its stamp, even as it's accepted" {
+  expect broken("cy", in_review(), rows => {
+    rows.delivery.review.accept("cy", day(5))
+    match each(0..3) {
+      0 => rows.delivery.delivered.by = "cy"
+      1 => rows.delivery.delivered.at = day(5)
+      else => rows.delivery.note = "Another build"
+    }
+  }) == "a delivery keeps its note, and who made it and when"
+}
+
+test "nothing is dated back, or put in someone else's name" {
+  stamped = "a new row says who made it and when"
+  expect broken("ann", in_review(), rows => { rows.orders["new"] = draft("o") }) == ""
+  expect broken("cy", in_review(), rows => { rows.orders["new"] = draft("o") }) == stamped
+  expect broken("ann", paused(), rows => rows.take_step(:dispute, :agency, "cy")) == stamped
+
+  expect broken("cy", in_review(), rows => {
+    rows.orders["next"] = signed(draft("o"), [(:client, "cy")], on: 4)
+  }) == "only a side's sponsor signs for it"
+
+  (by, on) = each(("ann", 5), ("cy", 4))
+  expect broken("cy", in_review(), rows => rows.delivery.review.accept(by, day(on)))
+    == "only the client's sponsor or the full period accepts a delivery, for good"
+}
+
 test "a defect can't be charged for" {
   var start = paused()
   start.orders["next"] = signed(draft("o", "c"), [(:client, "cy")])
@@ -207,30 +235,32 @@ test "the clock stops for open blocking defects, and for nothing else" {
     == tracked
   expect broken("ann", paused(), rows => rows.delivery.review.track("c", none, day(5))) == tracked
 
-  expect broken("cy", paused(), rows => rows.take_step(:close, :client)) == ""
-  expect broken("ann", paused(), rows => rows.take_step(:close, :client))
+  expect broken("cy", paused(), rows => rows.take_step(:close, :client, "cy")) == ""
+  expect broken("ann", paused(), rows => rows.take_step(:close, :client, "ann"))
     == "only the client closes a complaint"
 }
 
 test "one sponsor can't overturn a verdict" {
   together = "only the two sponsors together overturn a verdict"
   var start = paused()
-  start.take_step(:dispute, :agency)
-  expect broken("ann", start, rows => rows.take_step(:rule(:extra_work), :client)) == together
+  start.take_step(:dispute, :agency, "ann")
+  expect broken("ann", start, rows => rows.take_step(:rule(:extra_work), :client, "ann"))
+    == together
 
-  start.take_step(:rule(:extra_work), :agency)
-  expect broken("ann", start, rows => rows.take_step(:rule(:extra_work), :client)) == together
-  expect broken("cy", start, rows => rows.take_step(:rule(:extra_work), :client)) == ""
+  start.take_step(:rule(:extra_work), :agency, "ann")
+  expect broken("ann", start, rows => rows.take_step(:rule(:extra_work), :client, "ann"))
+    == together
+  expect broken("cy", start, rows => rows.take_step(:rule(:extra_work), :client, "cy")) == ""
 }
 
 test "a complaint's history is complete, and is never rewritten" {
   recorded = "every change to a complaint stays in its history"
   var start = paused()
   expect broken("ann", start, rows => {
-    rows.take_step(:fix, :agency)
+    rows.take_step(:fix, :agency, "ann")
     rows.events.clear()
   }) == recorded
 
-  start.take_step(:fix, :agency)
+  start.take_step(:fix, :agency, "ann")
   expect broken("ann", start, rows => { rows.events[0].note = "Something else" }) == recorded
 }

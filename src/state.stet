@@ -185,6 +185,18 @@ pub State is saved_state.Stored {
     )
     proved require kept_orders
 
+    kept_records = tx.keeps_rule(
+      "a delivery keeps its note, and who made it and when",
+      rules.delivery_records_are_fixed(before, after),
+    )
+    proved require kept_records
+
+    kept_stamps = tx.keeps_rule(
+      "a new row says who made it and when",
+      rules.new_rows_are_stamped(before, after, tx),
+    )
+    proved require kept_stamps
+
     // `rules.holds_match`, below, checks the same on each write.
     if not tx.skips_proof {
       proved require if holds_agree(before) { holds_agree(after) }
