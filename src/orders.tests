@@ -35,7 +35,12 @@ test "a change order amends the terms, and the earlier ones stay on record" with
     expect deal.client.get(second).int_at("terms.requirements.login.devices.size") == 2
     expect deal.client.get(second).text_at("terms.requirements.search.text") == "Search"
     expect deal.client.get(second).json_at("terms.price") == "11500.50"
-    expect "/orders/{deal.client.get("{milestone}/orders").text_at("items.1.amends")}" == first
+
+    listed = deal.client.get("{milestone}/orders")
+    expect "/orders/{listed.text_at("items.1.amends")}" == first
+    expect listed.json_at("items.1.change.price") == "2500.50"
+    expect listed.json_at("items.1.change.set.login")
+      == deal.client.get(second).json_at("terms.requirements.login")
   })
 }
 

@@ -28,6 +28,17 @@ pub fn orders_are_fixed(before: State, after: State) -> Bool {
   })
 }
 
+// A list of orders shows a sponsor only the change, so the whole terms can't say anything else.
+pub fn terms_follow_changes(before: State, after: State) -> Bool {
+  after.orders.all_changes(before.orders, (_, was, now) => {
+    if was is not none { return true }
+    proposal = opened(now)?.proposal else return true
+    amended_id = proposal.amends else return proposal.terms.is_amendment(none, proposal.change)
+    opened(before.orders.get(amended_id)) is some(amended)
+      and proposal.terms.is_amendment(amended.proposal.terms, proposal.change)
+  })
+}
+
 pub fn sponsors_sign(before: State, after: State, tx: Tx) -> Bool {
   after.orders.all_changes(before.orders, (_, was, now) => {
     stored = now else return true

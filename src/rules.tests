@@ -9,7 +9,7 @@ import ./order { Milestone, Order, Proposal, Stamp }
 import ./project { Account, Project, Side }
 import ./review { Review, Time }
 import ./state { State }
-import ./terms { Change, Terms, amend }
+import ./terms { Change, Requirement, Terms, amend }
 
 fn day(n: Int) -> Time {
   Time.of(Moment.epoch() + n * 24h) else panic("it's close to 1970")
@@ -23,7 +23,7 @@ const change = json.decode<Change>(`
 fn stamp(by: Str, on: Int = 5) -> Stamp { Stamp { by, at: day(on) } }
 
 fn draft(amends: Text?, complaint: Text? = none) -> Order {
-  terms = amend(none, change)
+  terms = amend(amends.map(_ => amend(none, change)), change)
   Order(Proposal {
     milestone: "m",
     amends,
@@ -165,6 +165,26 @@ test "nothing binds until both sponsors have signed it, and then it never change
   var start = in_review()
   start.orders["next"] = declined(draft("o"), "cy")
   expect broken("cy", start, rows => { rows.orders["next"] = draft("o") }) == fixed
+}
+
+test "an order's terms say nothing that its change doesn't" {
+  var proposal = copy draft("o").proposal
+  login = proposal.terms.requirements.get("login") else panic("the change sets it")
+  match each(0..7) {
+    0 => proposal.terms.price = 201
+    1 => proposal.terms.review_days = 1
+    2 => proposal.terms.requirements["logo"] = login
+    3 => proposal.terms.requirements["login"] = Requirement { ..login, blocking: false }
+    4 => proposal.amends = none
+    5 => proposal.change = Change { remove: ["login"], review_days: none, price: 100 }
+    else => {
+      proposal.change.set.clear()
+      proposal.terms.requirements.clear()
+    }
+  }
+
+  expect broken("ann", in_review(), rows => { rows.orders["new"] = Order(proposal) })
+    == "an order's terms are the earlier ones with its change applied"
 }
 
 test "a delivery keeps its terms and its price" {

@@ -185,6 +185,12 @@ pub State is saved_state.Stored {
     )
     proved require kept_orders
 
+    kept_changes = tx.keeps_rule(
+      "an order's terms are the earlier ones with its change applied",
+      rules.terms_follow_changes(before, after),
+    )
+    proved require kept_changes
+
     kept_records = tx.keeps_rule(
       "a delivery keeps its note, and who made it and when",
       rules.delivery_records_are_fixed(before, after),

@@ -48,12 +48,30 @@ pub data Change {
 
 pub Change is Json
 
+// Whether these are `current` with nothing but `change` applied. It doesn't call `amend`, since
+// it's what checks that function's callers.
+pub fn Terms.is_amendment(self, current: Terms?, change: Change) -> Bool {
+  removed = Set.of(change.remove)
+  @price == (current?.price else 0) + change.price
+    and @review_days == (change.review_days else current?.review_days)
+    and change.set.all((key, requirement) => @requirements.get(key) == requirement)
+    and @requirements.all((key, requirement) => {
+      change.set.has(key)
+        or (not removed.has(key) and current?.requirements.get(key) == requirement)
+    })
+    and (current is none
+      or (current is some(was)
+        and was.requirements.all((key, _) => @requirements.has(key) or removed.has(key))))
+}
+
 // `current` is none for a milestone's first terms.
 pub fn amend(current: Terms?, change: Change) -> Terms {
   claim if succeeds { result.price == (current?.price else 0) + change.price }
   claim if succeeds {
     result.review_days == (change.review_days else current?.review_days)
   }
+
+  claim if succeeds { result.is_amendment(current, change) }
 
   // A requirement changes only if the change names it.
   claim if succeeds {
