@@ -118,10 +118,16 @@ pub fn Complaint.apply(edit self, step: Step, side: Side, terms: Terms, now: Tim
 
   // The same work is never ordered twice.
   claim if old @progress is :ordered(_) { fails }
-  claim if succeeds and step is :order(id) { @progress == :ordered(id) }
 
-  claim if step is :reopen(found) {
-    succeeds == (old self).may_reopen(found, terms, now) and (fails or @progress is :open)
+  claim if step is :reopen(found) { succeeds == (old self).may_reopen(found, terms, now) }
+  claim if succeeds {
+    match step {
+      :fix => old @progress is :open and @progress == :fixed(now)
+      :reopen(_) => @progress is :open
+      :close => @progress is :closed
+      :dispute | :rule(_) => @progress == old @progress
+      :order(id) => @progress == :ordered(id)
+    }
   }
 
   @require_unordered()

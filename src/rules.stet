@@ -1,15 +1,21 @@
 // The rules that every change to the stored data follows, whichever route or job made it.
 // `State.rules` names each of them, and saves nothing if one is broken.
 import server/saved_state { Tx }
+import ./complaint { Complaint }
 import ./delivery { Delivery }
-import ./judging { judge }
+import ./judging { Report, is_breach, judge }
 import ./order { Stamp }
 import ./project { Side }
 import ./rows { open, opened }
 import ./state { State }
+import ./terms { Terms }
 
 fn is_sponsor(state: State, project_id: Str, side: Side, user: Str) -> Bool {
   opened(state.projects.get(project_id)) is some(project) and project.sponsor(side) == user
+}
+
+fn is_on(state: State, project_id: Str, side: Side, user: Str) -> Bool {
+  opened(state.projects.get(project_id))?.side_of(user) == some(side)
 }
 
 fn is_own_stamp(stamp: Stamp?, tx: Tx) -> Bool { stamp == Stamp { by: tx.user_id, at: tx.now } }
@@ -155,9 +161,8 @@ pub fn complaints_are_judged(before: State, after: State) -> Bool {
       return complaint.filing == earlier.filing and complaint.proposed == earlier.proposed
     }
 
-    delivery = opened(after.deliveries.get(complaint.filing.delivery)) else return false
-    order = opened(after.orders.get(delivery.order)) else return false
-    judgment = judge(order.proposal.terms, complaint.filing.report) catch _ { return false }
+    terms = delivered_terms(after, complaint) else return false
+    judgment = judge(terms, complaint.filing.report) catch _ { return false }
     complaint.proposed == judgment
   })
 }
@@ -204,8 +209,44 @@ pub fn clients_close(before: State, after: State, tx: Tx) -> Bool {
     stored = now else return false
     open(stored).progress is not :closed
       or opened(was)?.progress == some(:closed)
-      or opened(before.projects.get(stored.owner))?.side_of(tx.user_id) == some(:client)
+      or is_on(before, stored.owner, :client, tx.user_id)
   })
+}
+
+// An earlier time would close the defect, and restart the clock, without the client.
+pub fn fixes_are_dated(before: State, after: State, tx: Tx) -> Bool {
+  after.complaints.all_changes(before.complaints, (_, was, now) => {
+    stored = now else return false
+    :fixed(at) = open(stored).progress else return true
+    opened(was)?.progress == some(:fixed(at))
+      or (at == tx.now
+        and opened(was)?.progress == some(:open)
+        and is_on(before, stored.owner, :agency, tx.user_id))
+  })
+}
+
+// `history_is_kept` says that there is an event, which has the result that was reported.
+pub fn reopenings_are_judged(before: State, after: State, tx: Tx) -> Bool {
+  after.events.all_changes(before.events, ((id, _), _, now) => {
+    stored = before.complaints.get(id) else return true
+    complaint = open(stored)
+    if complaint.progress is :open or opened(after.complaints.get(id))?.progress != some(:open) {
+      return true
+    }
+
+    some(:reopen(found)) = opened(now)?.step else return false
+    terms = delivered_terms(before, complaint) else return false
+    is_on(before, stored.owner, :client, tx.user_id)
+      and complaint.progress is :fixed(at)
+      and tx.now < at + terms.review_days * 24h
+      and (not complaint.proposed.reason.is_breach
+        or is_breach(terms, Report { ..complaint.filing.report, result: found }))
+  })
+}
+
+fn delivered_terms(state: State, complaint: Complaint) -> Terms? {
+  delivery = try opened(state.deliveries.get(complaint.filing.delivery))
+  opened(state.orders.get(delivery.order))?.proposal.terms
 }
 
 pub fn history_is_kept(before: State, after: State) -> Bool {

@@ -9,7 +9,7 @@ import ./order { Milestone, Order, Proposal, Stamp }
 import ./project { Account, Project, Side }
 import ./review { Review, Time }
 import ./state { State }
-import ./terms { Change, Requirement, Terms, amend }
+import ./terms { Change, Quantity, Requirement, Terms, amend }
 
 fn day(n: Int) -> Time {
   Time.of(Moment.epoch() + n * 24h) else panic("it's close to 1970")
@@ -19,11 +19,13 @@ const change = json.decode<Change>(`
   {"review_days": 10, "price": 100, "set": {"login": {"text": "Log in", "target": "works", "blocking": true}}}
   `)
 
+const first_terms = amend(none, change)
+
 // The changes that are tested are all made on day 5.
 fn stamp(by: Str, on: Int = 5) -> Stamp { Stamp { by, at: day(on) } }
 
 fn draft(amends: Text?, complaint: Text? = none) -> Order {
-  terms = amend(amends.map(_ => amend(none, change)), change)
+  terms = amend(amends.map(_ => first_terms), change)
   Order(Proposal {
     milestone: "m",
     amends,
@@ -96,15 +98,22 @@ fn in_review() -> Rows {
 
 fn paused() -> Rows {
   var rows = in_review()
-  rows.complaint = file(amend(none, change))
+  rows.complaint = file(first_terms)
   rows.delivery.review.track("c", :open, day(0))
   rows
 }
 
-// The history says that `by` took the step.
-fn Rows.take_step(edit self, step: Step, side: Side, by: Str) {
+// The history says that `by` took the step on day 5, whatever day the complaint is given.
+fn Rows.take_step(
+  edit self,
+  step: Step,
+  side: Side,
+  by: Str,
+  on: Int = 5,
+  terms: Terms = first_terms,
+) {
   edit complaint = @complaint else panic("there's no complaint")
-  complaint.apply(step, side, amend(none, change), day(5))
+  complaint.apply(step, side, terms, day(on))
   @delivery.review.track("c", complaint.hold(), day(5))
   @events.push(Event { step, note: "Why", stamp: stamp(by) })
 }
@@ -258,6 +267,43 @@ test "the clock stops for open blocking defects, and for nothing else" {
   expect broken("cy", paused(), rows => rows.take_step(:close, :client, "cy")) == ""
   expect broken("ann", paused(), rows => rows.take_step(:close, :client, "ann"))
     == "only the client closes a complaint"
+}
+
+test "only the agency reports a fix, and it can't choose the time" {
+  dated = "only the agency reports a fix, and its time is when it does"
+  on = each(-5, 4, 5, 6)
+  expect broken("ann", paused(), rows => rows.take_step(:fix, :agency, "ann", on))
+    == if on == 5 { "" } else { dated }
+  expect broken("cy", paused(), rows => rows.take_step(:fix, :agency, "cy")) == dated
+}
+
+fn fixed(on: Int) -> Rows {
+  var rows = paused()
+  rows.take_step(:fix, :agency, "ann", on)
+  rows
+}
+
+test "only the client reopens a fix, in time and by its delivery's terms" {
+  judged = "only the client reopens a fix, in time and by its delivery's terms"
+  reopen = Step.reopen(:failed)
+  expect broken("cy", fixed(-4), rows => rows.take_step(reopen, :client, "cy")) == ""
+  expect broken("ann", fixed(4), rows => rows.take_step(reopen, :client, "ann")) == judged
+  expect broken("cy", fixed(-5), rows => rows.take_step(reopen, :client, "cy", on: 4)) == judged
+
+  // The history can't pass it off as another step.
+  expect broken("cy", fixed(4), rows => {
+    rows.take_step(reopen, :client, "cy")
+    rows.events[1].step = :dispute
+  }) == judged
+
+  // Only these later terms set a limit.
+  var terms = copy first_terms
+  for _, edit requirement in terms.requirements {
+    requirement.target = :at_most(Quantity { value: 1, unit: "s" })
+  }
+
+  slow = Step.reopen(:measured(Quantity { value: 2, unit: "s" }))
+  expect broken("cy", fixed(4), rows => rows.take_step(slow, :client, "cy", terms: terms)) == judged
 }
 
 test "one sponsor can't overturn a verdict" {

@@ -203,6 +203,18 @@ pub State is saved_state.Stored {
     )
     proved require kept_stamps
 
+    kept_fixes = tx.keeps_rule(
+      "only the agency reports a fix, and its time is when it does",
+      rules.fixes_are_dated(before, after, tx),
+    )
+    proved require kept_fixes
+
+    kept_reopenings = tx.keeps_rule(
+      "only the client reopens a fix, in time and by its delivery's terms",
+      rules.reopenings_are_judged(before, after, tx),
+    )
+    proved require kept_reopenings
+
     // `rules.holds_match`, below, checks the same on each write.
     if not tx.skips_proof {
       proved require if holds_agree(before) { holds_agree(after) }
