@@ -1,5 +1,6 @@
 // The rules that every change to the stored data follows, whichever route or job made it.
 // `State.rules` names each of them, and saves nothing if one is broken.
+import server/private_rows { Private }
 import server/saved_state { Tx }
 import ./complaint { Complaint }
 import ./delivery { Delivery }
@@ -24,6 +25,28 @@ pub fn projects_change_by_sponsors(before: State, after: State, tx: Tx) -> Bool 
   after.projects.all_changes(before.projects, (id, was, _) => {
     Side.all.any(side => is_sponsor(if was is none { after } else { before }, id, side, tx.user_id))
   })
+}
+
+pub fn outsiders_change_nothing(before: State, after: State, tx: Tx) -> Bool {
+  after.milestones.all_changes(before.milestones, (_, was, now) => is_insider(before, was, now, tx))
+    and after.orders.all_changes(before.orders, (_, was, now) => is_insider(before, was, now, tx))
+    and after.complaints.all_changes(
+      before.complaints,
+      (_, was, now) => is_insider(before, was, now, tx),
+    )
+    and after.events.all_changes(before.events, (_, was, now) => is_insider(before, was, now, tx))
+    and after.deliveries.all_changes(before.deliveries, (_, was, now) => {
+      // A review ends at its deadline with no caller.
+      is_insider(before, was, now, tx)
+        or (was?.owner == now?.owner and opened(now)?.review.acceptance is some(:by_silence(_)))
+    })
+}
+
+// Whether the caller is on the row's project, and the row stays in it.
+fn is_insider<T: Copy + Owned>(state: State, was: Private<T>?, now: Private<T>?, tx: Tx) -> Bool {
+  project_id = was?.owner else now?.owner else return true
+  (now is none or now?.owner == project_id)
+    and opened(state.projects.get(project_id))?.side_of(tx.user_id) is not none
 }
 
 pub fn orders_are_fixed(before: State, after: State) -> Bool {
@@ -54,6 +77,25 @@ pub fn sponsors_sign(before: State, after: State, tx: Tx) -> Bool {
         or (is_own_stamp(signature, tx) and is_sponsor(before, stored.owner, side, tx.user_id))
     })
   })
+}
+
+pub fn sponsors_decline(before: State, after: State, tx: Tx) -> Bool {
+  after.orders.all_changes(before.orders, (_, was, now) => {
+    stored = now else return true
+    declined = open(stored).declined
+    declined == opened(was)?.declined
+      or (is_own_stamp(declined, tx)
+        and Side.all.any(side => is_sponsor(before, stored.owner, side, tx.user_id)))
+  })
+}
+
+pub fn sides_add_their_own(before: State, after: State, tx: Tx) -> Bool {
+  after.deliveries.all_changes(before.deliveries, (_, was, now) => {
+    was is not none or (now is some(stored) and is_on(before, stored.owner, :agency, tx.user_id))
+  })
+    and after.complaints.all_changes(before.complaints, (_, was, now) => {
+      was is not none or (now is some(stored) and is_on(before, stored.owner, :client, tx.user_id))
+    })
 }
 
 pub fn terms_are_agreed(before: State, after: State) -> Bool {

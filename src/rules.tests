@@ -9,7 +9,7 @@ import ./order { Milestone, Order, Proposal, Stamp }
 import ./project { Account, Project, Side }
 import ./review { Review, Time }
 import ./state { State }
-import ./terms { Change, Quantity, Requirement, Terms, amend }
+import ./terms { Change, Price, Quantity, Requirement, Terms, amend }
 
 fn day(n: Int) -> Time {
   Time.of(Moment.epoch() + n * 24h) else panic("it's close to 1970")
@@ -50,10 +50,10 @@ fn declined(take order: Order, by: Str) -> Order {
   order
 }
 
-fn file(terms: Terms) -> Complaint {
+fn file(terms: Terms, by: Str = "cy") -> Complaint {
   report = Report { requirement: "login", device: none, result: :failed }
   Complaint(
-    Filing { delivery: "d", note: "Broken", report, covered_by: none, filed: stamp("cy") },
+    Filing { delivery: "d", note: "Broken", report, covered_by: none, filed: stamp(by) },
     terms,
   )
 }
@@ -66,6 +66,8 @@ data Rows {
   delivery: Delivery,
   complaint: Complaint?,
   events: List<Event> = [],
+  second_delivery: Delivery? = none,
+  owner: Text = "p",
 }
 
 // The order "o" was delivered on day 0, and "next" is a draft.
@@ -96,6 +98,27 @@ fn in_review() -> Rows {
   }
 }
 
+// That delivery is accepted, and "next" has added 100 to the price.
+fn amended() -> Rows {
+  var rows = in_review()
+  rows.delivery.review.accept("cy", day(1))
+  rows.orders["next"] = agreed(draft("o"))
+  rows.milestone.in_force = "next"
+  rows
+}
+
+fn Rows.deliver_again(edit self, by: Str, amount: Price) {
+  @milestone.delivered_price = 200
+  @milestone.latest_delivery = "e"
+  @second_delivery = Delivery {
+    ..@delivery,
+    order: "next",
+    amount,
+    delivered: stamp(by),
+    review: Review(240h, day(5)),
+  }
+}
+
 fn paused() -> Rows {
   var rows = in_review()
   rows.complaint = file(first_terms)
@@ -120,19 +143,20 @@ fn Rows.take_step(
 
 // Writes the rows that differ from `was`, as a route would.
 fn Rows.save(self, edit state: State, was: Rows?) {
-  if was?.project.people != @project.people { state.projects.put("p", Private("p", @project)) }
-  if was?.milestone != @milestone { state.milestones.put("m", Private("p", @milestone)) }
-  if was?.delivery != @delivery { state.deliveries.put("d", Private("p", @delivery)) }
+  if was?.project.people != @project.people { state.projects.put("p", Private(@owner, @project)) }
+  if was?.milestone != @milestone { state.milestones.put("m", Private(@owner, @milestone)) }
+  if was?.delivery != @delivery { state.deliveries.put("d", Private(@owner, @delivery)) }
+  if @second_delivery is some(delivery) { state.deliveries.put("e", Private(@owner, delivery)) }
   for id, order in @orders {
-    if was?.orders.get(id) != order { state.orders.put(id, Private("p", order)) }
+    if was?.orders.get(id) != order { state.orders.put(id, Private(@owner, order)) }
   }
 
   if @complaint is some(complaint) and was?.complaint != complaint {
-    state.complaints.put("c", Private("p", complaint))
+    state.complaints.put("c", Private(@owner, complaint))
   }
 
   for i, event in @events {
-    if was?.events.get(i) != event { state.events.put(("c", "{i}"), Private("p", event)) }
+    if was?.events.get(i) != event { state.events.put(("c", "{i}"), Private(@owner, event)) }
   }
 }
 
@@ -174,6 +198,40 @@ test "nothing binds until both sponsors have signed it, and then it never change
   var start = in_review()
   start.orders["next"] = declined(draft("o"), "cy")
   expect broken("cy", start, rows => { rows.orders["next"] = draft("o") }) == fixed
+}
+
+test "only a sponsor declines an order" {
+  var start = in_review()
+  start.project.add(:client, Account { id: "tess", name: "Tess" })
+  (user, by) = each(("ann", "ann"), ("cy", "cy"), ("tess", "tess"), ("ann", "cy"))
+  expect broken(user, start, rows => { rows.orders["next"] = declined(draft("o"), by) })
+    == if user == by and user != "tess" { "" } else { "only a sponsor declines an order" }
+}
+
+test "only the agency delivers, and only the client complains" {
+  sides = "only the agency delivers, and only the client complains"
+  user = each("ann", "cy")
+  expect broken(user, in_review(), rows => {
+    rows.complaint = file(first_terms, user)
+    rows.delivery.review.track("c", :open, day(5))
+  }) == if user == "cy" { "" } else { sides }
+
+  expect broken(user, amended(), rows => rows.deliver_again(user, 100))
+    == if user == "ann" { "" } else { sides }
+}
+
+test "an outsider can't change a project's rows, or take them" {
+  insiders = "only someone on a project changes its rows"
+  var start = paused()
+  start.project.add(:client, Account { id: "lee", name: "Lee" })
+  start.project.remove(:client, "lee")
+  user = each("eve", "lee", "")
+  expect broken(user, start, rows => { rows.milestone.title = "Mine" }) == insiders
+  expect broken(user, start, rows => rows.take_step(:dispute, :client, user)) == insiders
+  expect broken("ann", start, rows => {
+    rows.owner = "other"
+    rows.milestone.title = "Mine"
+  }) == insiders
 }
 
 test "an order's terms say nothing that its change doesn't" {

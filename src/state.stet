@@ -215,6 +215,22 @@ pub State is saved_state.Stored {
     )
     proved require kept_reopenings
 
+    kept_declines =
+      tx.keeps_rule("only a sponsor declines an order", rules.sponsors_decline(before, after, tx))
+    proved require kept_declines
+
+    kept_sides = tx.keeps_rule(
+      "only the agency delivers, and only the client complains",
+      rules.sides_add_their_own(before, after, tx),
+    )
+    proved require kept_sides
+
+    kept_outsiders = tx.keeps_rule(
+      "only someone on a project changes its rows",
+      rules.outsiders_change_nothing(before, after, tx),
+    )
+    proved require kept_outsiders
+
     // `rules.holds_match`, below, checks the same on each write.
     if not tx.skips_proof {
       proved require if holds_agree(before) { holds_agree(after) }
