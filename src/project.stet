@@ -70,9 +70,19 @@ pub fn Project.name_of(self, id: Str) -> Text {
   @people.get(id)?.name else panic("everyone who has acted on a project is among its people")
 }
 
+// Whether this is the `earlier` project with changes to only `side`'s team. Nobody changes sides,
+// and the signed prices keep their currency.
+pub fn Project.changes_only(self, side: Side, earlier: Project) -> Bool {
+  @currency == earlier.currency
+    and @sponsor(side.other()) == earlier.sponsor(side.other())
+    and earlier.people.all((id, person) => @people.get(id)?.side == person.side)
+    and @people.all((id, person) => person.side == side or earlier.people.get(id) == person)
+}
+
 pub fn Project.add(edit self, side: Side, account: Account) {
   // Nobody changes sides.
   claim every id, was in old @people { @people.get(id)?.side == was.side }
+  claim @changes_only(side, old self)
 
   if @people.get(account.id) is some(known) {
     if known.side != side { fail on_other_side() }
@@ -84,6 +94,9 @@ pub fn Project.add(edit self, side: Side, account: Account) {
 }
 
 pub fn Project.remove(edit self, side: Side, id: Str) {
+  claim @changes_only(side, old self)
+  claim if succeeds { @side_of(id) is none }
+
   @require_on(side, id)
   if @sponsor(side) == id {
     fail error.conflict("A sponsor has to hand over before leaving.", code: "is_sponsor")
@@ -93,6 +106,8 @@ pub fn Project.remove(edit self, side: Side, id: Str) {
 }
 
 pub fn Project.hand_over(edit self, side: Side, id: Str) {
+  claim @changes_only(side, old self)
+
   @require_on(side, id)
   match side {
     :agency => @agency_sponsor = id

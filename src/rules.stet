@@ -27,6 +27,15 @@ pub fn projects_change_by_sponsors(before: State, after: State, tx: Tx) -> Bool 
   })
 }
 
+// A sponsor who could name the other's could sign and rule for both sides.
+pub fn sponsors_keep_to_their_side(before: State, after: State, tx: Tx) -> Bool {
+  after.projects.all_changes(before.projects, (_, was, now) => {
+    earlier = opened(was) else return true
+    side = earlier.side_of(tx.user_id) else return false
+    now?.owner == was?.owner and opened(now) is some(later) and later.changes_only(side, earlier)
+  })
+}
+
 pub fn outsiders_change_nothing(before: State, after: State, tx: Tx) -> Bool {
   after.milestones.all_changes(before.milestones, (_, was, now) => is_insider(before, was, now, tx))
     and after.orders.all_changes(before.orders, (_, was, now) => is_insider(before, was, now, tx))

@@ -6,7 +6,7 @@ import ./complaint { Complaint, Event, Filing, Step }
 import ./delivery { Delivery }
 import ./judging { Report }
 import ./order { Milestone, Order, Proposal, Stamp }
-import ./project { Account, Project, Side }
+import ./project { Account, Currency, Project, Side }
 import ./review { Review, Time }
 import ./state { State }
 import ./terms { Change, Price, Quantity, Requirement, Terms, amend }
@@ -58,7 +58,12 @@ fn file(terms: Terms, by: Str = "cy") -> Complaint {
   )
 }
 
-// One row of each table. Ann sponsors the agency, and Cy the client.
+// Ann sponsors the agency, and Cy the client.
+fn new_project(currency: Currency) -> Project {
+  Project("App", currency, Account { id: "ann", name: "Ann" }, Account { id: "cy", name: "Cy" })
+}
+
+// The rows of one project.
 data Rows {
   project: Project,
   milestone: Milestone,
@@ -73,12 +78,7 @@ data Rows {
 // The order "o" was delivered on day 0, and "next" is a draft.
 fn in_review() -> Rows {
   Rows {
-    project: Project(
-      "App",
-      "EUR",
-      Account { id: "ann", name: "Ann" },
-      Account { id: "cy", name: "Cy" },
-    ),
+    project: new_project("EUR"),
     milestone: Milestone {
       title: "Beta",
       in_force: "o",
@@ -141,9 +141,9 @@ fn Rows.take_step(
   @events.push(Event { step, note: "Why", stamp: stamp(by) })
 }
 
-// Writes the rows that differ from `was`, as a route would.
+// Writes the rows that may differ from `was`, as a route would.
 fn Rows.save(self, edit state: State, was: Rows?) {
-  if was?.project.people != @project.people { state.projects.put("p", Private(@owner, @project)) }
+  state.projects.put("p", Private("p", @project))
   if was?.milestone != @milestone { state.milestones.put("m", Private(@owner, @milestone)) }
   if was?.delivery != @delivery { state.deliveries.put("d", Private(@owner, @delivery)) }
   if @second_delivery is some(delivery) { state.deliveries.put("e", Private(@owner, delivery)) }
@@ -179,6 +179,20 @@ test "only its sponsors change a project" {
     id: "eve",
     name: "Eve",
   })) == if user == "ann" { "" } else { "only its sponsors change a project" }
+}
+
+test "a sponsor can't choose the other side's people, or the currency" {
+  var start = in_review()
+  start.project.add(:client, Account { id: "tess", name: "Tess" })
+  user = each("ann", "cy")
+  expect broken(user, start, rows => match each(0..3) {
+    0 => rows.project.add(:client, Account { id: "eve", name: "Eve" })
+    1 => rows.project.remove(:client, "tess")
+    else => rows.project.hand_over(:client, "tess")
+  }) == if user == "cy" { "" } else { "a sponsor changes only their own side's team" }
+
+  expect broken(user, in_review(), rows => { rows.project = new_project("USD") })
+    == "a sponsor changes only their own side's team"
 }
 
 test "nothing binds until both sponsors have signed it, and then it never changes" {

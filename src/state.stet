@@ -129,6 +129,12 @@ pub State is saved_state.Stored {
     )
     proved require kept_projects
 
+    kept_teams = tx.keeps_rule(
+      "a sponsor changes only their own side's team",
+      rules.sponsors_keep_to_their_side(before, after, tx),
+    )
+    proved require kept_teams
+
     kept_signatures =
       tx.keeps_rule("only a side's sponsor signs for it", rules.sponsors_sign(before, after, tx))
     proved require kept_signatures
