@@ -169,6 +169,24 @@ pub fn new_rows_are_stamped(before: State, after: State, tx: Tx) -> Bool {
     )
 }
 
+// A milestone's delivered price moves only with a new delivery, and by its amount.
+pub fn work_is_billed_once(before: State, after: State) -> Bool {
+  after.deliveries.all_changes(before.deliveries, (id, was, now) => {
+    if was is not none { return true }
+    delivery = opened(now) else return true
+    opened(before.milestones.get(delivery.milestone)) is some(earlier)
+      and opened(after.milestones.get(delivery.milestone)) is some(later)
+      and later.latest_delivery == id
+      and later.delivered_price == earlier.delivered_price + delivery.amount
+  })
+    and after.milestones.all_changes(before.milestones, (id, was, now) => {
+      (opened(now)?.delivered_price else 0) == (opened(was)?.delivered_price else 0)
+        or (opened(now)?.latest_delivery is some(latest)
+          and not before.deliveries.has(latest)
+          and opened(after.deliveries.get(latest))?.milestone == id)
+    })
+}
+
 pub fn amounts_add_up(before: State, after: State) -> Bool {
   after.deliveries.totals_match(
     before.deliveries,

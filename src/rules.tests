@@ -160,14 +160,19 @@ fn Rows.save(self, edit state: State, was: Rows?) {
   }
 }
 
-// Returns the name of the rule that this change breaks on day 5, or "".
-fn broken<E>(user: Str, start: Rows, make_change: fn(edit Rows) fails E) -> Text {
+// Returns the stored data before and after a change.
+fn states<E>(start: Rows, make_change: fn(edit Rows) fails E) -> (State, State) {
   var before = State {}
   start.save(edit before, none)
   var rows = copy start, after = copy before
   make_change(edit rows)
   rows.save(edit after, start)
+  (before, after)
+}
 
+// Returns the name of the first rule that this change breaks on day 5, or "".
+fn broken<E>(user: Str, start: Rows, make_change: fn(edit Rows) fails E) -> Text {
+  (before, after) = states(start, make_change)
   var tx = saved_state.fake_tx(user, day(5))
   saved_state.run_rules(before, after, edit tx)
   tx.broken_rule.map(e => e.text()) else ""
@@ -272,8 +277,19 @@ test "a delivery keeps its terms and its price" {
   pinned = "a delivery keeps the terms that were in force when it was made"
   expect broken("ann", in_review(), rows => { rows.delivery.order = "next" }) == pinned
   expect broken("ann", in_review(), rows => { rows.delivery.amount = 101 }) == pinned
-  expect broken("ann", in_review(), rows => { rows.milestone.delivered_price = 0 })
-    == "a milestone's deliveries add up to its delivered price"
+}
+
+test "nothing is billed twice, or left out" {
+  once = "a delivery is billed for what no earlier one was"
+  expect broken("ann", in_review(), rows => { rows.milestone.delivered_price = 0 }) == once
+
+  // This is checked after that rule, which would hide it.
+  (before, after) = states(in_review(), rows => { rows.milestone.delivered_price = 0 })
+  expect not amounts_add_up(before, after)
+
+  amount = each(Price(0), 100, 200)
+  expect broken("ann", amended(), rows => rows.deliver_again("ann", amount))
+    == if amount == 100 { "" } else { once }
 }
 
 test "a delivery keeps its note and its stamp, even as it's accepted" {

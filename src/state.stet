@@ -237,6 +237,12 @@ pub State is saved_state.Stored {
     )
     proved require kept_outsiders
 
+    kept_amounts = tx.keeps_rule(
+      "a delivery is billed for what no earlier one was",
+      rules.work_is_billed_once(before, after),
+    )
+    proved require kept_amounts
+
     // `rules.holds_match`, below, checks the same on each write.
     if not tx.skips_proof {
       proved require if holds_agree(before) { holds_agree(after) }
