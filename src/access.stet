@@ -6,6 +6,7 @@ import server/private_rows { Private, Reader }
 import server/saved_state { Tx }
 import ./order { Stamp }
 import ./project { Project, Side }
+import ./rows { opened }
 import ./state { State }
 
 // Someone who is on a project.
@@ -21,11 +22,19 @@ pub fn viewer_for(state: State, caller: SignedIn<Text>, project_id: Str) -> View
       and project.side_of(caller.id) == result.side
   }
 
+  claim succeeds == is_member(state, project_id, caller.id)
+  claim if fails error.Error(refusal) { identical(refusal, error.not_found()) }
+
   reader = private_rows.read_as(project_id)
   stored = error.found(state.projects.get(project_id))
   project = stored.read(reader) else panic("a project owns its row")
   side = error.found(project.side_of(caller.id))
   Viewer { reader, id: caller.id, side, project }
+}
+
+// This doesn't call `side_of`, so that a slip there can't let in someone who has left.
+spec fn is_member(state: State, project_id: Str, user: Str) -> Bool {
+  opened(state.projects.row(project_id))?.people.get(user) is some(person) and not person.has_left
 }
 
 pub fn Viewer.project_id(self) -> Str { @reader.owner }
@@ -36,13 +45,20 @@ pub fn open<T: Copy + Owned>(
   caller: SignedIn<Text>,
   stored: Private<T>?,
 ) -> (Viewer, T) {
+  claim succeeds == (stored is some(found) and is_member(state, found.owner, caller.id))
+  claim if fails error.Error(refusal) { identical(refusal, error.not_found()) }
+
   viewer = viewer_for(state, caller, error.found(stored?.owner))
   row = viewer.read(stored)
   (viewer, row)
 }
 
 // Returns none if there's no such row, or it's another project's.
-pub fn Viewer.find<T: Copy + Owned>(self, stored: Private<T>?) -> T? { stored?.read(@reader) }
+pub fn Viewer.find<T: Copy + Owned>(self, stored: Private<T>?) -> T? {
+  claim (result is not none) == (stored?.owner == @reader.owner)
+
+  stored?.read(@reader)
+}
 
 // Reads a row that another of the project's rows refers to.
 pub fn Viewer.read<T: Copy + Owned>(self, stored: Private<T>?) -> T {

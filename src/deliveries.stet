@@ -3,14 +3,17 @@ import json { Json }
 import time
 import server/http { Created, Reply, Request, Response, SignedIn }
 import server/jobs
+import server/saved_state { Tx }
 import server/verbs { Verbs }
 import ./access { Byline, Viewer }
 import ./delivery { Delivery, Status, charge, order_to_deliver }
+import ./holds { holds_agree }
 import ./order { Stamp }
 import ./orders
 import ./paging { Page, Wanted }
 import ./review { Acceptance, Review }
-import ./state { database }
+import ./rows { only_puts, opened }
+import ./state { State, database }
 import ./terms { Price }
 import ./words { Prose }
 
@@ -97,12 +100,29 @@ fn deliver(caller: SignedIn<Text>, request: Request, id: Str, new: NewDelivery) 
   })
 }
 
+fn add_acceptance(edit state: State, tx: Tx, viewer: Viewer, id: Str) -> Delivery {
+  claim if holds_agree(old state) { holds_agree(state) }
+  claim identical(state, State { ..old state, deliveries: state.deliveries })
+  claim if succeeds {
+    only_puts(old state.deliveries, state.deliveries, id, viewer.project_id())
+      and identical(opened(state.deliveries.row(id)), some(result))
+      and opened((old state).deliveries.row(id)) is some(earlier)
+      and identical(result, Delivery { ..earlier, review: result.review })
+      and earlier.review.acceptance is none
+      and result.review.acceptance == :by_sponsor(Stamp { by: tx.user_id, at: tx.now })
+  }
+
+  var delivery = viewer.read(state.deliveries.get(id))
+  delivery.review.accept(tx.user_id, tx.now)
+  state.deliveries.put(id, viewer.own(delivery))
+  delivery
+}
+
 fn accept(caller: SignedIn<Text>, request: Request, id: Str) -> Response {
   database.write(request, caller, (state, tx) => {
-    var (viewer, delivery) = access.open(state, caller, state.deliveries.get(id))
+    (viewer, _) = access.open(state, caller, state.deliveries.get(id))
     viewer.permit(tx, :accept)
-    delivery.review.accept(tx.user_id, tx.now)
-    state.deliveries.put(id, viewer.own(delivery))
+    delivery = add_acceptance(edit state, tx, viewer, id)
     http.json_of(200, view(viewer, id, delivery, tx.now))
   })
 }

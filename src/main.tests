@@ -1,10 +1,11 @@
 // These tests find every route by themselves.
 import server/access_test { Customer }
 import server/request_search
-import server/scenarios
+import server/scenarios { anonymous }
+import server/two_worlds
 import ./scenes {
-  android_crash, android_order, order_for, log_in, named, new_deal, no_logo, note, retest, ruling,
-  slow_search, with_server,
+  android_crash, android_order, created, order_for, log_in, named, new_deal, no_logo, note,
+  project_body, retest, ruling, slow_search, with_server,
 }
 
 // A customer is one project, with the people of both its sides.
@@ -51,4 +52,34 @@ test "each route keeps projects apart" with scenarios {
 // This fails if a request breaks a rule in state.stet, causes a panic or gets a 500.
 test "no sequence of requests breaks a rule" (seed: request_search.Seed) with scenarios {
   request_search.run(with_server, seed, set_up_customer)
+}
+
+test "an outsider can't tell what happens on a project" with scenarios {
+  set_time_limit(5m)
+  two_worlds.run(with_server, worlds => {
+    (deal, bank) = (new_deal(), new_deal("bank"))
+    (milestone, delivery) = deal.new_delivery()
+    (bank_milestone, _) = bank.new_delivery()
+    leaver = deal.hire(deal.client, "lee")
+    expect deal.client.delete("{deal.project}/people/lee").status() == 200
+
+    outsiders = [bank.agency, leaver, anonymous()]
+    owner = deal.client
+    _ = worlds.secretly(
+      owner,
+      outsiders,
+      () => owner.post("/projects", project_body("Next", "shop-agency")),
+    )
+    order = worlds.secretly(owner, outsiders, () => owner.post("{milestone}/orders", android_order))
+    complaint =
+      worlds.secretly(owner, outsiders, () => owner.post("{delivery}/complaints", slow_search))
+    _ = worlds.secretly(owner, outsiders, () => owner.post("{delivery}/accept", ""))
+
+    // The test makes up the outsiders' other requests, and compares all of their replies.
+    for outsider in outsiders {
+      _ = outsider.post("{created("orders", order)}/decline", "")
+      _ = outsider.post("{created("complaints", complaint)}/reopen", retest(400))
+      _ = outsider.post("{bank_milestone}/orders", order_for(created("complaints", complaint)))
+    }
+  })
 }

@@ -156,6 +156,7 @@ pub fn Review.track(edit self, id: Str, hold: Hold?, now: Time) {
 // The client's sponsor may accept at any time, even with defects open.
 pub fn Review.accept(edit self, by: Str, now: Time) {
   claim if old @acceptance is not none { fails and identical(self, old self) }
+  claim identical(self, Review { ..old self, acceptance: @acceptance })
 
   @advance(now)
   @require_running()
