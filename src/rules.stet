@@ -236,6 +236,16 @@ pub fn complaints_are_judged(before: State, after: State) -> Bool {
   })
 }
 
+// The job that ends a review may not have run yet, so this goes by the clock.
+pub fn complaints_come_in_time(before: State, after: State, tx: Tx) -> Bool {
+  after.complaints.all_changes(before.complaints, (_, was, now) => {
+    if was is not none { return true }
+    complaint = opened(now) else return true
+    review = opened(before.deliveries.get(complaint.filing.delivery))?.review else return false
+    review.acceptance is none and review.counted_by(tx.now) < review.period
+  })
+}
+
 pub fn sponsors_overturn(before: State, after: State, tx: Tx) -> Bool {
   after.complaints.all_changes(before.complaints, (_, was, now) => {
     stored = now else return false

@@ -345,6 +345,16 @@ test "a complaint is judged against its delivery's terms" {
     == "a complaint is judged against its delivery's terms"
 }
 
+test "a complaint at the very deadline is too late, even if no job has ended the review" {
+  var start = in_review()
+  delivered_on = each(-5, -4)
+  start.delivery.review = Review(240h, day(delivered_on))
+  expect broken("cy", start, rows => {
+    rows.complaint = file(first_terms)
+    rows.delivery.review.track("c", :open, day(5))
+  }) == if delivered_on == -4 { "" } else { "a complaint is filed before its review ends" }
+}
+
 test "the clock stops for open blocking defects, and for nothing else" {
   tracked = "the clock stops for open blocking defects, and for nothing else"
   expect broken("cy", in_review(), rows => { rows.complaint = paused().complaint }) == tracked

@@ -243,6 +243,12 @@ pub State is saved_state.Stored {
     )
     proved require kept_amounts
 
+    kept_deadline = tx.keeps_rule(
+      "a complaint is filed before its review ends",
+      rules.complaints_come_in_time(before, after, tx),
+    )
+    proved require kept_deadline
+
     // `rules.holds_match`, below, checks the same on each write.
     if not tx.skips_proof {
       proved require if holds_agree(before) { holds_agree(after) }
