@@ -74,3 +74,20 @@ test "what only the sponsors made a defect is reopened even by a result that mee
     expect deal.client.get(delivery).json_at("deadline") == "null"
   })
 }
+
+test "a closed complaint can be disputed, but not closed again or reopened" with scenarios {
+  with_server(() => {
+    deal = new_deal()
+    (_, delivery) = deal.new_delivery()
+    request = deal.complain(delivery, android_crash)
+    expect deal.client.post("{request}/close", note("Never mind")).status() == 200
+    expect is_refused(deal.client.post("{request}/close", note("Again")), 409, "closed")
+    expect deal.client.post("{request}/dispute", note("For the record")).status() == 200
+    for sponsor in [deal.agency, deal.client] {
+      expect sponsor.post("{request}/rule", ruling("blocking_defect")).status() == 200
+    }
+
+    expect is_refused(deal.client.post("{request}/reopen", retest(400)), 409, "not_fixed")
+    expect deal.verdict(request) == "blocking_defect" and deal.status(delivery) == "in_review"
+  })
+}

@@ -56,3 +56,18 @@ test "a sponsor can leave after handing over to someone on their side" with scen
     expect heir.delete("{deal.project}/people/shop-agency").status() == 200
   })
 }
+
+test "someone who has left can't have an old reply sent again" with scenarios {
+  with_server(() => {
+    deal = new_deal()
+    tester = deal.hire(deal.client, "tess").with_header("idempotency-key", "one")
+    (milestones, body) = ("{deal.project}/milestones", `{"title": "Secret plan"}`)
+    for _ in 0..2 {
+      expect tester.post(milestones, body).text_at("title") == "Secret plan"
+    }
+
+    expect deal.client.delete("{deal.project}/people/tess").status() == 200
+    expect not tester.post(milestones, body).contains("Secret plan")
+    expect deal.client.get(milestones).int_at("items.size") == 1
+  })
+}

@@ -1,0 +1,88 @@
+// What's saved is proved right, but a reply could still show something else.
+import time
+import server/scenarios { Reply, wait }
+import ./scenes {
+  day, first_order, new_deal, no_logo, note, retest, ruling, slow_search, with_server,
+}
+
+fn time_at(reply: Reply, path: Str) -> Moment {
+  time.parse(reply.text_at(path)) else panic("it isn't a time")
+}
+
+test "an order shows who drafted, signed and declined it" with scenarios {
+  with_server(() => {
+    deal = new_deal()
+    body = deal.hire(deal.client, "tess").post("{deal.new_milestone()}/orders", first_order)
+    order = "/orders/{body.text_at("id")}"
+    expect body.text_at("drafted.by") == "tess" and body.text_at("note") == "Version 1"
+
+    signed = deal.client.post("{order}/sign", "")
+    expect signed.text_at("client_signed.by") == "shop-client"
+    expect signed.json_at("agency_signed") == "null" and signed.json_at("declined") == "null"
+    expect deal.agency.post("{order}/decline", "").text_at("declined.by") == "shop-agency"
+  })
+}
+
+test "a delivery shows its bill, and the time that's left to review it" with scenarios {
+  with_server(() => {
+    deal = new_deal()
+    (_, delivery) = deal.new_delivery()
+    shown = deal.client.get(delivery)
+    expect shown.json_at("amount") == "9000.00" and shown.text_at("currency") == "EUR"
+    expect shown.text_at("note") == "A new build" and shown.text_at("delivered.by") == "shop-agency"
+    began = time_at(shown, "delivered.at")
+    expect time_at(shown, "deadline") == began + 10 * day
+
+    wait(4 * day)
+    paused = time_at(deal.client.post("{delivery}/complaints", slow_search), "filed.at")
+    wait(3 * day)
+    left = deal.client.get(delivery).json_at("seconds_left")
+    expect left.to_float()?.floor() == F64((10 * day - (paused - began)).seconds())
+  })
+}
+
+test "a complaint shows what was reported, and each step since" with scenarios {
+  with_server(() => {
+    deal = new_deal()
+    (_, delivery) = deal.new_delivery()
+    complaint =
+      deal.complain(delivery, slow_search.replace(`"result"`, `"device": "iPad", "result"`))
+    expect deal.agency.get(complaint).json_at("report")
+      == `{"requirement":"search","device":"iPad","result":{"measured":{"value":450.000000,"unit":"ms"}}}`
+
+    wait(day)
+    reopen_by = time_at(deal.agency.post("{complaint}/fix", note("Done")), "reopen_by")
+    expect deal.client.post("{complaint}/reopen", retest(400)).json_at("reopen_by") == "null"
+    expect deal.agency.post("{complaint}/dispute", note("Why")).status() == 200
+    expect deal.client.post("{complaint}/rule", ruling("minor_defect")).status() == 200
+
+    history = deal.agency.get("{complaint}/history")
+    expect reopen_by == time_at(history, "items.0.taken.at") + 10 * day
+    expect List.filled_by(history.int_at("items.size"), i => history.json_at("items.{i}.step")) == [
+      `"fix"`,
+      `{"reopen":{"measured":{"value":400.000000,"unit":"ms"}}}`,
+      `"dispute"`,
+      `{"rule":"minor_defect"}`,
+    ]
+  })
+}
+
+test "the billable list has the project's accepted deliveries, each once" with scenarios {
+  with_server(() => {
+    (deal, bank) = (new_deal(), new_deal("bank"))
+    expect bank.client.post("{bank.new_delivery().1}/accept", "").status() == 200
+    (silent, paused) = (deal.new_delivery("Silent").1, deal.new_delivery("Paused").1)
+    _ = (deal.complain(silent, no_logo), deal.complain(paused, slow_search))
+    wait(day)
+    (early, _running) = (deal.new_delivery("Early").1, deal.new_delivery("Running").1)
+    defect = deal.complain(early, slow_search)
+    expect deal.client.post("{early}/accept", "").status() == 200
+    wait(9 * day + 1m)
+    expect deal.agency.post("{defect}/fix", note("Done")).status() == 200
+
+    first = deal.agency.get("{deal.project}/billable?limit=1")
+    rest = deal.agency.get("{deal.project}/billable?from={first.text_at("next")}")
+    expect [first, rest].map(page => "/deliveries/{page.text_at("items.0.id")}") == [early, silent]
+    expect rest.int_at("items.size") == 1 and rest.json_at("next") == "null"
+  })
+}
