@@ -71,20 +71,9 @@ pub fn amend(current: Terms?, change: Change) -> Terms {
     result.review_days == (change.review_days else current?.review_days)
   }
 
-  claim if succeeds { result.is_amendment(current, change) }
-
-  // A requirement changes only if the change names it.
-  claim if succeeds {
-    every key: Key {
-      result.requirements.get(key)
-        == if change.set.has(key) {
-          change.set.get(key)
-        } else if current is some(was) and not change.remove.has(key) {
-          was.requirements.get(key)
-        } else {
-          none
-        }
-    }
+  claim if succeeds { changes_only_named(current, change, result) }
+  claim if succeeds { result.is_amendment(current, change) } by {
+    passes_as_amendment(current, change, result)
   }
 
   review_days = change.review_days
@@ -104,4 +93,25 @@ pub fn amend(current: Terms?, change: Change) -> Terms {
   requirements.retain((key, _) => not change.remove.has(key))
   for key, requirement in change.set { requirements[key] = requirement }
   Terms { requirements, review_days, price }
+}
+
+// A requirement changes only if the change names it.
+spec fn changes_only_named(current: Terms?, change: Change, amended: Terms) -> Bool {
+  every key: Key {
+    amended.requirements.get(key)
+      == if change.set.has(key) {
+        change.set.get(key)
+      } else if current is some(was) and not change.remove.has(key) {
+        was.requirements.get(key)
+      } else {
+        none
+      }
+  }
+}
+
+proof fn passes_as_amendment(current: Terms?, change: Change, amended: Terms) {
+  require changes_only_named(current, change, amended)
+  require amended.price == (current?.price else 0) + change.price
+  require amended.review_days == (change.review_days else current?.review_days)
+  claim if amended.is_amendment(current, change) returns passes { passes }
 }
