@@ -59,7 +59,11 @@ pub fn Order.signature(self, side: Side) -> Stamp? {
   }
 }
 
-pub fn Order.is_signed(self) -> Bool { @agency_signed is not none and @client_signed is not none }
+pub fn Order.is_signed(self) -> Bool {
+  claim result == (@signature(:agency) is not none and @signature(:client) is not none)
+
+  @agency_signed is not none and @client_signed is not none
+}
 
 pub fn Order.status(self, milestone: Milestone) -> Status {
   if @is_signed() { return :signed }

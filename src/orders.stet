@@ -102,7 +102,8 @@ fn draft(caller: SignedIn<Text>, request: Request, id: Str, new: Draft) -> Respo
   })
 }
 
-// Signs one of the viewer's orders for their side, and returns it with its milestone.
+// Signs one of the viewer's orders for their side, and returns it with its milestone. The rules'
+// proofs for `sign` go by these claims, and run out of time if they have to read the body.
 fn add_signature(edit state: State, viewer: Viewer, id: Str, stamp: Stamp) -> (Order, Milestone) {
   claim identical(state, State { ..old state, orders: state.orders, milestones: state.milestones })
   claim if succeeds {

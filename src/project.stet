@@ -8,6 +8,8 @@ pub type Side = agency | client
 pub Side is Json
 
 pub fn Side.other(self) -> Side {
+  claim result != self
+
   if self is :agency { :client } else { :agency }
 }
 
@@ -64,6 +66,13 @@ pub fn Project.sponsor(self, side: Side) -> Str {
 pub fn Project.side_of(self, id: Str) -> Side? {
   person = try @people.get(id)
   if person.has_left { none } else { person.side }
+}
+
+// The rules and the routes both go by `sponsor` and `side_of`, so a slip in one would pass both.
+pub proof fn sponsors_work_for_their_side(project: Project, side: Side, id: Text) {
+  claim project.side_of(project.sponsor(side)) == side
+  claim (project.side_of(id) == side)
+    == (project.people.get(id) is some(person) and person.side == side and not person.has_left)
 }
 
 pub fn Project.name_of(self, id: Str) -> Text {
