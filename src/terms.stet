@@ -72,9 +72,7 @@ pub fn amend(current: Terms?, change: Change) -> Terms {
   }
 
   claim if succeeds { changes_only_named(current, change, result) }
-  claim if succeeds { result.is_amendment(current, change) } by {
-    passes_as_amendment(current, change, result)
-  }
+  claim if succeeds { result.is_amendment(current, change) }
 
   review_days = change.review_days
     else current?.review_days
@@ -107,11 +105,4 @@ spec fn changes_only_named(current: Terms?, change: Change, amended: Terms) -> B
         none
       }
   }
-}
-
-proof fn passes_as_amendment(current: Terms?, change: Change, amended: Terms) {
-  require changes_only_named(current, change, amended)
-  require amended.price == (current?.price else 0) + change.price
-  require amended.review_days == (change.review_days else current?.review_days)
-  claim if amended.is_amendment(current, change) returns passes { passes }
 }
