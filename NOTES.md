@@ -20,13 +20,15 @@ SPEC.md is silent on these. Each has the answer that the service gives today.
   change order can't take the price below what has already been delivered.
 
 ## Rules that must always hold
-1. Nothing binds us until both sponsors have signed it, and what was signed never changes.
+1. Nothing binds us until both sponsors have signed it, and what was signed never changes. An order
+   alters only what its change says.
 2. A complaint is judged against the requirements both sides had signed for that delivery.
 3. Silence leads to acceptance only after the full review period with no blocking defect open.
 4. A request for extra work never stops that clock.
 5. Only the two sponsors together can overturn a verdict.
 6. We're billed only for accepted work, at the signed price, and never twice.
 7. Nobody outside our project can see or change it.
+8. Each side takes only its own steps, and the record of who did what, and when, is true and stays.
 
 ## Other rules
 - Whoever creates a project names the client's sponsor, who isn't asked first. A sponsor adds people
@@ -46,9 +48,10 @@ SPEC.md is silent on these. Each has the answer that the service gives today.
   A report in another unit, or with no device where the requirement lists some, is refused.
 - A complaint's `covered_by` is the order in force when it was filed, if those later terms ask for
   what the delivery's didn't. It's only a hint not to quote for that work again.
-- A fix can't be reopened with a result that meets the terms, unless it was the sponsors who made
-  it a defect. A closed complaint can't be reopened, but the client can file it again until
-  acceptance. That's judged afresh, whatever the sponsors ruled on the first.
+- A fix can't be reopened with a result that meets its delivery's terms, unless it was proposed as
+  extra work and only the sponsors made it a defect. A closed complaint can't be reopened, but the
+  client can file it again until acceptance. That's judged afresh, whatever the sponsors ruled on
+  the first.
 - The client's sponsor may accept with defects open. The agency still owes their fixes.
 - A complaint can be disputed, even again or once it's closed, until an order is signed for it.
 - Prices have two decimal places, and a milestone's is at most a trillion. Measurements have six.

@@ -68,20 +68,32 @@ curl -s $url/deliveries/$delivery -H "authorization: Bearer $cy" | jq .status  #
   header, apart from the three for accounts.
 
 ## What's proved, and what's only checked
-The numbers are those of the rules in NOTES.md. The proofs about saved data take the store's word
-that it saves what it's given.
+The numbers are those of the rules in NOTES.md. Most of this is proved for every route and job, from
+the rules in src/rules.stet, which are checked on each write as well.
 
-| Rule | Proved | Checked on every write |
-|-|-|-|
-| 1 | No route puts terms in force without both signatures, or signs for a side without its sponsor. A change alters only the requirements that it names. | An order's text never changes, and nor does a signed order. |
-| 2 | A delivery keeps the terms that were in force when it was made, and each complaint is judged by those. It's proposed as a defect exactly when it reports a failure or a missed limit of a signed requirement, on a device that this covers. | Those terms are never edited. |
-| 3 | The clock keeps time while nothing holds it, and stands still while something does. Only the client's sponsor or a full period on that clock accepts a delivery, and acceptance is final. Only the client closes a complaint by hand. | The clock's holds are exactly those of the delivery's complaints. |
-| 4 | Only a blocking defect that isn't closed has a hold. A complaint with no hold never puts the deadline off, and a dispute changes no hold unless the verdict changes. | The same. |
-| 5 | A verdict changes only when both sides' sponsors have given the same one. | |
-| 6 | A delivery's amount is the signed price less what was delivered before, and never changes. An order for a complaint is only signed for undisputed extra work, and only once. | A milestone's deliveries add up to what it counts as delivered. |
-| 7 | A request only gets to read a project's rows if its caller is on that project. | |
+| Rule | Proved |
+|-|-|
+| 1 | No terms come into force without both signatures. Only a side's sponsor signs for it, and only a sponsor declines. A sponsor can't change the other side's sponsor or people, or the currency. What an order says never changes, and nor does a signed or declined order. An order's whole terms are those of the order that it amends, with just its change applied. |
+| 2 | A delivery keeps the terms that were in force when it was made. Each complaint, and each later step on it, goes by those. It's proposed as a defect exactly when it reports a failure or a missed limit of a signed requirement, on a device that this covers. A fix is reopened only within the period, by a result that breaks those terms, or by any that can be compared with them if only the sponsors made it a defect. |
+| 3 | Until acceptance, the clock's holds are exactly those of the delivery's complaints. It keeps time while nothing holds it, and stands still while something does. So there's no deadline while a blocking defect is open, and none before the client has had a whole period to try its fix or has closed it. Only the client's sponsor or a full period on that clock accepts a delivery. Acceptance is final, and no complaint is filed after the deadline. |
+| 4 | A review is paused only while one of its own complaints is a blocking defect that hasn't closed. A complaint with no hold never puts the deadline off, and a dispute changes no hold unless the verdict changes. |
+| 5 | A verdict changes only when both sides' sponsors have given the same one. |
+| 6 | A delivery's amount is the signed price less what was delivered before, and never changes. What counts as delivered moves only with a new delivery. An order for a complaint is only signed for undisputed extra work, and only once. |
+| 7 | A row's contents are read for a request only if its caller is on that project now, and only such a caller changes it. The one exception is a review that ends by silence. Opening another project's row fails just as opening a missing one does. |
+| 8 | A draft, signature, decline, delivery, acceptance by a sponsor, complaint or step has its caller's id and the time that it was saved. So a fix can't be dated back. A delivery keeps its note and stamp, and a complaint its filing. Each change to a complaint adds to its history, which is never rewritten. Only the agency delivers and fixes, and only the client complains, reopens and closes. |
 
-These are only tested: matching the names of devices, that the billable list has just the accepted
-deliveries, that a review ends on time with no request, that a fix closes after a period, the rest
-of who may use each route, that someone who has left is an outsider, that outsiders can't change
-anything, the replies' JSON, the limits, and what happens in a race or a crash.
+**Where the proofs stop.** They trust the store to save what it's given, the machine's clock, and the
+library to say who is signed in. They're about changes, so they say nothing of rows that an earlier
+build saved. They don't show that a route saves what the request asked for, that it accepts a valid
+request, or that its reply shows what's saved.
+
+**Only checked, on every write:** each account's quota, and the sum of a milestone's deliveries
+against what it counts as delivered, which follows from rule 6 but isn't proved as a sum.
+
+**Only tested:**
+- Each route works for everyone who may use it, and saves and shows the right values.
+- The billable list has just the project's accepted deliveries.
+- Outsiders learn nothing from a list, a count, a repeated request or an order that names a complaint.
+- A review ends on time with no request, and a fix shows as closed after a period.
+- Matching the names of devices, `covered_by`, a milestone's status, and the limits.
+- What happens in a race or a crash.
