@@ -113,5 +113,17 @@ fn main() {
   if drafts.size < 200 { panic("the quota is too small") }
   _ = client.post_json<Made>("/projects/{project}/milestones", new_milestone)
   _ = client.post_json<Made>("/deliveries/{delivery}/accept", "\{}")
+
+  // A sponsor with no room for another row can still bring in a few people, but not a whole team.
+  _ = fill(1000, _ => agency.post_json<Made>("/projects/{project}/milestones", new_milestone))
+  for i in 0..=40 { _ = join("dev{i}") }
+  hired = fill(40, i => {
+    agency.post_json<Made>(
+      "/projects/{project}/people",
+      json.object().put("name", "dev{i}").finish(),
+    )
+  })
+
+  if hired.size < 4 { panic("a full account can't bring anyone in") }
   _ = exec.stop(server, :term, 10s)
 }
