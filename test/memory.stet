@@ -1,6 +1,7 @@
 // One account uses up its quota on a server that has twice that much memory. Everyone else has to
 // be able to go on writing.
 import exec
+import io
 import json { Json, RawJson }
 import settings
 import web
@@ -36,7 +37,8 @@ fn order_of(one: RawJson, batch: Int) -> Text {
   json.object().put("note", "More").put("change", change.finish_raw()).finish()
 }
 
-fn use_up_quota(one: RawJson, draft: Str) {
+// Signs `orders` that are made of `one`, and then drafts the same change until that's refused.
+fn use_up_quota(one: RawJson, orders: Int, draft: Str) {
   program = settings.program("PROGRAM") else panic("PROGRAM isn't set")
   options = exec.Start {
     output: :pipe,
@@ -52,7 +54,7 @@ fn use_up_quota(one: RawJson, draft: Str) {
   new_project = `{"name": "App", "currency": "EUR", "client_sponsor": "cy"}`
   project = agency.post_json<Made>("/projects", new_project).id
   milestone = agency.post_json<Made>("/projects/{project}/milestones", `{"title": "Beta"}`).id
-  for batch in 0..8 {
+  for batch in 0..orders {
     order = agency.post_json<Made>("/milestones/{milestone}/orders", order_of(one, batch)).id
     _ = agency.post_json<Made>("/orders/{order}/sign", "\{}")
     _ = client.post_json<Made>("/orders/{order}/sign", "\{}")
@@ -68,8 +70,23 @@ fn use_up_quota(one: RawJson, draft: Str) {
 
   _ = client.post_json<Made>("/milestones/{milestone}/orders", draft)
   _ = exec.stop(server, :kill, 0s)
+  io.remove_tree("data")
 }
 
+// An order's bulk can be in its terms or in its change, and in any of their lists or texts.
 fn main() {
-  use_up_quota(requirement(100, 1), `{"note": "Again", "change": {"price": 0}}`)
+  for (devices, size) in [(0, 1), (1, 1), (100, 1), (65, 17), (33, 129), (0, 2049)] {
+    Log.line("requirements with {devices} devices, and texts of {size} bytes")
+    use_up_quota(requirement(devices, size), 8, `{"note": "Again", "change": {"price": 0}}`)
+  }
+
+  Log.line("changes that are far larger than the terms in force")
+  smallest = requirement(0, 1)
+  use_up_quota(smallest, 0, order_of(smallest, 0))
+  removal = json.object().put("remove", List.filled(10_000, "0.0")).put("price", 0).finish_raw()
+  use_up_quota(
+    requirement(0, 4000),
+    1,
+    json.object().put("note", "Less").put("change", removal).finish(),
+  )
 }
