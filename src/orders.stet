@@ -9,6 +9,7 @@ import ./complaints
 import ./order { Milestone, Order, Proposal, Stamp, Status }
 import ./paging { Page, Wanted }
 import ./rows { only_puts, opened }
+import ./space { order_bytes }
 import ./state { State, database }
 import ./terms { Change, Terms, amend }
 import ./words { Prose }
@@ -80,8 +81,7 @@ fn draft(caller: SignedIn<Text>, request: Request, id: Str, new: Draft) -> Respo
     if new.complaint is some(complaint_id) { require_chargeable(state, viewer, complaint_id) }
     terms = amend(milestone.in_force.map(order_id => terms_of(state, viewer, order_id)), new.change)
     milestone.require_no_refund(terms)
-    terms_bytes = json.encode(terms).size
-    if terms_bytes > max_terms_bytes {
+    if json.encode(terms).size > max_terms_bytes {
       fail error.conflict("A milestone's terms may take up to 1 MB.", code: "quota")
     }
 
@@ -95,7 +95,7 @@ fn draft(caller: SignedIn<Text>, request: Request, id: Str, new: Draft) -> Respo
       drafted: Stamp { by: tx.user_id, at: tx.now },
     })
 
-    state.use_space(tx.user_id, terms_bytes + json.encode(new.change).size)
+    state.use_space(tx.user_id, order_bytes(order.proposal))
     order_id = tx.new_id()
     state.orders.insert(order_id, viewer.own(order))
     Created(view(viewer, order_id, order, milestone)).respond()

@@ -75,6 +75,11 @@ pub proof fn sponsors_work_for_their_side(project: Project, side: Side, id: Text
     == (project.people.get(id) is some(person) and person.side == side and not person.has_left)
 }
 
+// This includes those who have left.
+pub fn Project.people_count(self, side: Side) -> Size {
+  @people.count((_, person) => person.side == side)
+}
+
 pub fn Project.name_of(self, id: Str) -> Text {
   @people.get(id)?.name else panic("everyone who has acted on a project is among its people")
 }
@@ -95,7 +100,7 @@ pub fn Project.add(edit self, side: Side, account: Account) {
 
   if @people.get(account.id) is some(known) {
     if known.side != side { fail on_other_side() }
-  } else if @people.count((_, person) => person.side == side) >= max_people_per_side {
+  } else if @people_count(side) >= max_people_per_side {
     fail error.conflict("This side has had as many people as it may.", code: "quota")
   }
 

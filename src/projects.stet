@@ -8,6 +8,7 @@ import server/verbs { Verbs }
 import ./access
 import ./paging { Page, Wanted }
 import ./project { Account, Currency, Project, Side }
+import ./space { team_bytes }
 import ./state { database }
 import ./words { Title }
 
@@ -78,6 +79,7 @@ fn change_team(
     viewer.permit(tx, :manage_team)
     var project = viewer.project
     change(edit project, viewer.side, edit tx)
+    state.use_space(tx.user_id, team_bytes(project) - team_bytes(viewer.project))
     state.projects.put(id, Private(id, project))
     http.json_of(200, view(id, project))
   })

@@ -8,6 +8,7 @@ import ./holds { holds_agree }
 import ./order { Milestone, Order }
 import ./project { Project }
 import ./rules
+import ./space { quota_bytes, row_bytes }
 
 // Each row is private to its project, whose id is the row's owner.
 pub type State {
@@ -84,11 +85,6 @@ pub ComplaintIndexes is store.Indexes<Text, Private<Complaint>> {
     if complaint.dispute is not none { @disputed.add(stored.owner) }
   }
 }
-
-pub const quota_bytes = 250_000_000
-
-// Enough for a row with the longest note. An order is charged for its terms as well.
-const row_bytes = 5_000
 
 pub fn State.use_space(edit self, user: Str, bytes: Int) {
   @bytes_used.put(user, (@bytes_used.get(user) else 0) + bytes)

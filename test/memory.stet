@@ -1,5 +1,5 @@
-// One account uses up its quota on a server that has twice that much memory. Everyone else has to
-// be able to go on writing.
+// One account uses up its quota on a server that's full at 375 MB, which is three quarters of its
+// memory. Everyone else has to be able to go on writing.
 import exec
 import io
 import json { Json, RawJson }
