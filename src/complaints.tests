@@ -157,3 +157,23 @@ test "a defect is still fixed for free after acceptance, and extra work never is
     expect deal.client.get(delivery).json_at("accepted") == accepted
   })
 }
+
+test "requests for extra work can't crowd out a blocking defect" with scenarios {
+  set_time_limit(5m)
+  with_server(() => {
+    deal = new_deal()
+    (_, delivery) = deal.new_delivery()
+    complaints = "{delivery}/complaints"
+    for _ in 0..2_000 { _ = deal.complain(delivery, android_crash) }
+    expect is_refused(deal.client.post(complaints, no_logo), 409, "quota")
+
+    defect = deal.complain(delivery, slow_search)
+    wait(11 * day)
+    expect deal.status(delivery) == "paused"
+
+    // Another can wait until the clock runs again.
+    expect is_refused(deal.client.post(complaints, slow_search), 409, "quota")
+    expect deal.client.post("{defect}/close", note("Fast now")).status() == 200
+    _ = deal.complain(delivery, slow_search)
+  })
+}
