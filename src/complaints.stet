@@ -8,7 +8,7 @@ import ./access { Action, Byline, Viewer }
 import ./complaint { Complaint, Event, Filing, Step }
 import ./delivery { Delivery }
 import ./holds { holds_agree }
-import ./judging { Observed, Reason, Report, Verdict, is_breach }
+import ./judging { Observed, Reason, Report, Verdict, is_breach, judge }
 import ./order { Stamp }
 import ./orders
 import ./paging { Page, Wanted }
@@ -103,6 +103,8 @@ fn save(edit state: State, viewer: Viewer, id: Str, complaint: Complaint, now: T
   proved require (opened(state.complaints.row(id))?.filing.delivery else key) == key
   claim if holds_agree(old state) { holds_agree(state) }
   claim is_saved(old state, state, viewer, id, complaint, now)
+  claim opened(state.deliveries.row(key)) is some(later)
+    and (later.review.acceptance is not none or later.review.holds.get(id) == complaint.hold())
   claim identical(state, State {
     ..old state,
     complaints: state.complaints,
@@ -163,29 +165,60 @@ fn later_cover(state: State, viewer: Viewer, delivery: Delivery, report: Report)
 
 data NewComplaint is Json { note: Prose, requirement: Key?, device: Title?, result: Observed }
 
+// Files a complaint about one of the viewer's deliveries, and returns it with its id.
+fn add_complaint(
+  edit state: State,
+  edit tx: Tx,
+  viewer: Viewer,
+  delivery_id: Str,
+  report: Report,
+  note: Prose,
+) -> (Text, Complaint) {
+  // A client who reports a blocking defect in time isn't silent. Even if they're refused, the clock
+  // isn't left running.
+  claim if blocks_in_time(old state, delivery_id, report, tx.now) {
+    opened(state.deliveries.row(delivery_id)) is some(later) and later.review.is_paused(tx.now)
+  }
+
+  var delivery = viewer.read(state.deliveries.get(delivery_id))
+  delivery.review.advance(tx.now)
+  delivery.review.require_running()
+  filing = Filing {
+    delivery: delivery_id,
+    note,
+    report,
+    covered_by: later_cover(state, viewer, delivery, report),
+    filed: Stamp { by: tx.user_id, at: tx.now },
+  }
+
+  complaint = Complaint(filing, orders.terms_of(state, viewer, delivery.order))
+  if state.complaints.count_by(it => it.delivery, delivery_id) >= max_per_delivery {
+    fail error.conflict("This delivery has as many complaints as it may.", code: "quota")
+  }
+
+  id = tx.new_id()
+  if state.complaints.has(id) { panic("a new id isn't in use") }
+  save(edit state, viewer, id, complaint, tx.now)
+  prove opened(state.deliveries.row(delivery_id)) is some(later)
+    and later.review.holds.get(id) == complaint.hold()
+  (id, complaint)
+}
+
+spec fn blocks_in_time(state: State, delivery_id: Str, report: Report, now: Time) -> Bool {
+  opened(state.deliveries.row(delivery_id)) is some(delivery)
+    and delivery.review.acceptance is none
+    and delivery.review.counted_by(now) < delivery.review.period
+    and opened(state.orders.row(delivery.order)) is some(order)
+    and judge(order.proposal.terms, report) returns judgment
+    and judgment.verdict is :blocking_defect
+}
+
 fn file(caller: SignedIn<Text>, request: Request, id: Str, new: NewComplaint) -> Response {
   database.write(request, caller, (state, tx) => {
-    var (viewer, delivery) = access.open(state, caller, state.deliveries.get(id))
+    (viewer, _) = access.open(state, caller, state.deliveries.get(id))
     viewer.permit(tx, :complain)
-    delivery.review.advance(tx.now)
-    delivery.review.require_running()
-    if state.complaints.count_by(it => it.delivery, id) >= max_per_delivery {
-      fail error.conflict("This delivery has as many complaints as it may.", code: "quota")
-    }
-
     report = Report { requirement: new.requirement, device: new.device, result: new.result }
-    filing = Filing {
-      delivery: id,
-      note: new.note,
-      report,
-      covered_by: later_cover(state, viewer, delivery, report),
-      filed: Stamp { by: tx.user_id, at: tx.now },
-    }
-
-    complaint = Complaint(filing, orders.terms_of(state, viewer, delivery.order))
-    complaint_id = tx.new_id()
-    if state.complaints.has(complaint_id) { panic("a new id isn't in use") }
-    save(edit state, viewer, complaint_id, complaint, tx.now)
+    (complaint_id, complaint) = add_complaint(edit state, edit tx, viewer, id, report, new.note)
     Created(view(state, viewer, complaint_id, complaint, tx.now)).respond()
   })
 }
