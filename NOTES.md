@@ -59,5 +59,6 @@ SPEC.md is silent on these. Each has the answer that the service gives today.
 - The limits are 64 KiB for a request, 200 bytes for a name or title, 4,000 for a note or a
   requirement's text, 100 devices for a requirement, 1 MB for a milestone's terms, 2,000 complaints
   for a delivery, and 500 people, past or present, for a side.
+- A delivery that has its 2,000 complaints still takes a blocking defect whenever its clock is running.
 - An account may add 300 MB, in which each record counts as 5 KB, and an order as the memory for its
   terms and its change besides. Each person after a side's fifth counts as 250 bytes.

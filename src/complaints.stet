@@ -32,6 +32,7 @@ pub fn add_routes(edit router: http.Router<Text>) {
   router.read("GET /projects/:id/disputes", list_disputes)
 }
 
+// Past this, a delivery only takes a complaint that stops its clock.
 const max_per_delivery = 2_000
 
 // `order` has the terms that the complaint was judged against.
@@ -192,7 +193,9 @@ fn add_complaint(
   }
 
   complaint = Complaint(filing, orders.terms_of(state, viewer, delivery.order))
-  if state.complaints.count_by(it => it.delivery, delivery_id) >= max_per_delivery {
+  is_full = state.complaints.count_by(it => it.delivery, delivery_id) >= max_per_delivery
+  stops_clock = complaint.hold() is not none and not delivery.review.is_paused(tx.now)
+  if is_full and not stops_clock {
     fail error.conflict("This delivery has as many complaints as it may.", code: "quota")
   }
 
