@@ -1,4 +1,5 @@
 import error
+import tasks
 
 fn requirement(text: Str) -> Requirement {
   Requirement { text: Prose.of(text) else panic("it's short"), target: :works, blocking: true }
@@ -27,4 +28,18 @@ test "a change that makes no sense is refused" {
   set = first_terms().requirements
   expect amend(first_terms(), Change { ..free, set, remove: ["a"] }) fails error.Error(e)
     and e.code == "bad_removal"
+}
+
+// Other writers wait for a draft. These are about the most that the terms and a request can hold.
+test "removing requirements takes time in step with their number" {
+  var terms = first_terms(), one = requirement("More")
+  for i in 0..15_000 { terms.requirements[Key(i.zero_pad(6))] = one }
+  change = Change {
+    remove: terms.requirements.keys().last_items(10_000),
+    review_days: none,
+    price: 0,
+  }
+
+  limits = tasks.Limits { cpu: :total(50ms) }
+  expect tasks.isolated(limits: limits, () => amend(terms, change).requirements.size) == 5_002
 }
