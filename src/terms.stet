@@ -88,7 +88,8 @@ pub fn amend(current: Terms?, change: Change) -> Terms {
     )
   }
 
-  requirements.retain((key, _) => not change.remove.has(key))
+  removed = Set.of(change.remove)
+  requirements.retain((key, _) => not removed.has(key))
   for key, requirement in change.set { requirements[key] = requirement }
   Terms { requirements, review_days, price }
 }
