@@ -132,6 +132,9 @@ pub fn Review.track(edit self, id: Str, hold: Hold?, now: Time) {
   claim if @acceptance is none { @holds.get(id) == hold }
   claim every other: Text { other == id or @holds.get(other) == (old @holds).get(other) }
 
+  // The clock isn't set to start later, which would stop it with nothing holding it.
+  claim @as_of <= max(now, old @as_of)
+
   // This neither brings an acceptance about, nor undoes one that's due.
   claim if old @acceptance is not none { identical(self, old self) }
   claim if old @acceptance is none {
