@@ -297,6 +297,8 @@ fn take_step(
   step: Step,
   note: Prose,
 ) -> Response {
+  proved require step is not :order(_)  // Only an order's second signature takes that step.
+
   database.write(request, caller, (state, tx) => {
     (viewer, _) = access.open(state, caller, state.complaints.get(id))
     complaint = record(edit state, edit tx, viewer, id, step, note)

@@ -208,6 +208,16 @@ pub fn only_extra_work_is_charged(before: State, after: State) -> Bool {
   })
 }
 
+// An ordered complaint can't be disputed, so one side mustn't be able to make it one.
+pub fn ordered_work_is_signed(before: State, after: State) -> Bool {
+  after.complaints.all_changes(before.complaints, (id, _, now) => {
+    some(:ordered(order_id)) = opened(now)?.progress else return true
+    opened(after.orders.get(order_id)) is some(order)
+      and order.is_signed()
+      and order.proposal.complaint == id
+  })
+}
+
 pub fn acceptance_is_earned(before: State, after: State, tx: Tx) -> Bool {
   after.deliveries.all_changes(before.deliveries, (_, was, now) => {
     stored = was else return true

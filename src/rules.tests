@@ -326,6 +326,18 @@ test "a defect can't be charged for" {
   }) == "a complaint is charged for only as extra work, and only once"
 }
 
+test "one signature doesn't turn a complaint into ordered work" {
+  var start = in_review()
+  start.complaint = file(amend(none, Change { review_days: 10, price: 0 }))
+  start.orders["next"] = draft("o", "c")
+
+  // "o" has both signatures, but isn't for this complaint.
+  expect broken("ann", start, rows => {
+    rows.orders["next"] = signed(draft("o", "c"), [(:agency, "ann")])
+    rows.take_step(:order(each("next", "o")), :agency, "ann")
+  }) == "a complaint is only ordered once both sides have signed for it"
+}
+
 test "a delivery isn't accepted early, or by the agency, or taken back" {
   earned = "only the client's sponsor or the full period accepts a delivery, for good"
   expect broken("cy", in_review(), rows => rows.delivery.review.accept("cy", day(5))) == ""

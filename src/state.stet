@@ -153,6 +153,12 @@ pub State is saved_state.Stored {
     )
     proved require kept_charges
 
+    kept_ordering = tx.keeps_rule(
+      "a complaint is only ordered once both sides have signed for it",
+      rules.ordered_work_is_signed(before, after),
+    )
+    proved require kept_ordering
+
     kept_acceptance = tx.keeps_rule(
       "only the client's sponsor or the full period accepts a delivery, for good",
       rules.acceptance_is_earned(before, after, tx),
