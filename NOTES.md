@@ -3,12 +3,25 @@
 ## Open questions
 SPEC.md is silent on these. Each has the answer that the service gives today.
 
+- **Does the clock run while the client can't complain?** Yes. It runs while the server is down or
+  full, or their quota is used up. Anyone can sign up and gets a quota, so a stranger with a few
+  accounts can fill the server. The alternatives are sign-up by invitation, and giving lost time back.
+- **Does a ruling bind a complaint that's filed again?** No, that's judged afresh. So anyone on the
+  client's side can pause the review with a report that both sponsors have ruled extra work. It could
+  inherit their ruling, but then so would a new fault whose result is just "failed" too.
+- **Does an earlier delivery's defect pause the next one's review?** No. If the client's sponsor
+  accepts with a blocking defect open, silence can accept the milestone's next delivery while it's
+  still open, unless the client files it again. The alternative is to carry it over.
+- **Can work be charged for again under a second complaint?** Yes, if both sponsors sign. A
+  complaint's `covered_by` only warns them. The alternative is to refuse an order for one that has it.
+- **Does a former sponsor's unmatched signature or ruling count?** Yes, until the new one declines
+  the order or rules again. The alternative is to drop them at the handover.
 - **Does a dispute pause the review?** Not by itself. The proposed verdict stands until both
   sponsors give the same one. Otherwise a client could stop the clock by disputing any request, and
   an agency could restart it by disputing any defect. A ruling counts from when it's made, so one
   that comes after acceptance gets the client a free fix, but doesn't undo the acceptance.
 - **What if the sponsors never agree?** Nobody breaks the tie. A disputed blocking defect keeps the
-  review paused.
+  review paused until it's closed, as any other does.
 - **Who says that a defect is fixed?** The client. After the agency reports a fix, the defect stays
   open until the client closes it, or lets one whole review period pass without reopening it.
 - **Is "the full review period" one unbroken stretch?** No. The clock resumes where it paused.
@@ -36,22 +49,21 @@ SPEC.md is silent on these. Each has the answer that the service gives today.
 - A person's side of a project is permanent, even after they leave. What they signed or ruled stays.
 - An account can't be renamed or deleted, and its password can't be reset.
 - Either sponsor can decline an order until both have signed it. Once another order is signed for
-  the milestone it's stale, and has to be drafted again.
+  the milestone it's stale. It can't be signed or declined then, and has to be drafted again.
 - A milestone's next delivery needs the last one to be accepted, and a newer signed order. A build
   that only fixes defects is reported on their complaints.
-- A review day is 24 hours, weekends included. The clock also runs while the server is down, and a
-  complaint that arrives at the very deadline is too late. Nobody is sent a reminder.
+- A review day is 24 hours, weekends included. A complaint that arrives at the very deadline is too
+  late. Nobody is sent a reminder.
 - The service takes the client's word for a result. The agency's remedy is a dispute.
 - A result exactly at its limit meets it. A complaint that names no requirement, or one that its
   delivery's terms lack, is extra work.
 - Devices match by their whole name, ignoring case and outer spaces. Units have to match exactly.
   A report in another unit, or with no device where the requirement lists some, is refused.
 - A complaint's `covered_by` is the order in force when it was filed, if those later terms ask for
-  what the delivery's didn't. It's only a hint not to quote for that work again.
+  what the delivery's didn't.
 - A fix can't be reopened with a result that meets its delivery's terms, unless it was proposed as
   extra work and only the sponsors made it a defect. A closed complaint can't be reopened, but the
-  client can file it again until acceptance. That's judged afresh, whatever the sponsors ruled on
-  the first.
+  client can file it again until acceptance.
 - The client's sponsor may accept with defects open. The agency still owes their fixes.
 - A complaint can be disputed, even again or once it's closed, until an order is signed for it.
 - Prices have two decimal places, and a milestone's is at most a trillion. Measurements have six.

@@ -75,17 +75,18 @@ the rules in src/rules.stet, which are checked on each write as well.
 |-|-|
 | 1 | No terms come into force without both signatures. Only a side's sponsor signs for it, and only a sponsor declines. A sponsor can't change the other side's sponsor or people, or the currency. What an order says never changes, and nor does a signed or declined order. An order's whole terms are those of the order that it amends, with just its change applied. |
 | 2 | A delivery keeps the terms that were in force when it was made. Each complaint, and each later step on it, goes by those. It's proposed as a defect exactly when it reports a failure or a missed limit of a signed requirement, on a device that this covers. A fix is reopened only within the period, by a result that breaks those terms, or by any that can be compared with them if only the sponsors made it a defect. |
-| 3 | Until acceptance, the clock's holds are exactly those of the delivery's complaints. It keeps time while nothing holds it, and stands still while something does. So there's no deadline while a blocking defect is open, and none before the client has had a whole period to try its fix or has closed it. Only the client's sponsor or a full period on that clock accepts a delivery. Acceptance is final, and no complaint is filed after the deadline. |
+| 3 | Until acceptance, the clock's holds are exactly those of the delivery's complaints. It keeps time while nothing holds it, and stands still while something does. So there's no deadline while one of its own blocking defects is open, and none before the client has had a whole period to try its fix or has closed it. Filing a blocking defect in time leaves the review paused, however many complaints it has. Only the client's sponsor or a full period on that clock accepts a delivery. Acceptance is final, and no complaint is filed after the deadline. |
 | 4 | A review is paused only while one of its own complaints is a blocking defect that hasn't closed. A complaint with no hold never puts the deadline off, and a dispute changes no hold unless the verdict changes. |
-| 5 | A verdict changes only when both sides' sponsors have given the same one. |
-| 6 | A delivery's amount is the signed price less what was delivered before, and never changes. What counts as delivered moves only with a new delivery. An order for a complaint is only signed for undisputed extra work, and only once. |
+| 5 | A verdict changes only when both sides' sponsors have given the same one, each while they were sponsor. |
+| 6 | A delivery's amount is the signed price less what was delivered before, and never changes. What counts as delivered moves only with a new delivery. An order for a complaint is only signed for undisputed extra work, and only once for that complaint. A complaint only counts as ordered once both sides have signed its order. |
 | 7 | A row's contents are read for a request only if its caller is on that project now, and only such a caller changes it. The one exception is a review that ends by silence. Opening another project's row fails just as opening a missing one does. |
 | 8 | A draft, signature, decline, delivery, acceptance by a sponsor, complaint or step has its caller's id and the time that it was saved. So a fix can't be dated back. A delivery keeps its note and stamp, and a complaint its filing. Each change to a complaint adds to its history, which is never rewritten. Only the agency delivers and fixes, and only the client complains, reopens and closes. |
 
 **Where the proofs stop.** They trust the store to save what it's given, the machine's clock, and the
 library to say who is signed in. They're about changes, so they say nothing of rows that an earlier
 build saved. They don't show that a route saves what the request asked for, that it accepts a valid
-request, or that its reply shows what's saved.
+request, or that its reply shows what's saved. A full quota or a full server still refuses a
+blocking defect, and then the clock runs on.
 
 **Only checked, on every write:** each account's quota, and the sum of a milestone's deliveries
 against what it counts as delivered, which follows from rule 6 but isn't proved as a sum.
@@ -95,5 +96,6 @@ against what it counts as delivered, which follows from rule 6 but isn't proved 
 - The billable list has just the project's accepted deliveries.
 - Outsiders learn nothing from a list, a count, a repeated request or an order that names a complaint.
 - A review ends on time with no request, and a fix shows as closed after a period.
-- Matching the names of devices, `covered_by`, a milestone's status, and the limits.
+- Matching the names of devices, a verdict's `payer`, `covered_by` and a milestone's status.
+- The limits, and that a quota is charged about as much memory as its account's orders take.
 - What happens in a race or a crash.
