@@ -8,8 +8,8 @@ import server/verbs { Verbs }
 import ./access
 import ./paging { Page, Wanted }
 import ./project { Account, Currency, Project, Side }
-import ./space { team_bytes }
-import ./state { database }
+import ./space { newcomer_bytes }
+import ./state { State, database }
 import ./words { Title }
 
 pub fn add_routes(edit router: http.Router<Text>) {
@@ -72,14 +72,13 @@ fn change_team(
   caller: SignedIn<Text>,
   request: Request,
   id: Str,
-  change: fn(edit Project, Side, edit Tx) fails error.Error,
+  change: fn(edit Project, Side, edit State, edit Tx) fails error.Error,
 ) -> Response {
   database.write(request, caller, (state, tx) => {
     viewer = access.viewer_for(state, caller, id)
     viewer.permit(tx, :manage_team)
     var project = viewer.project
-    change(edit project, viewer.side, edit tx)
-    state.use_space(tx.user_id, team_bytes(project) - team_bytes(viewer.project))
+    change(edit project, viewer.side, edit state, edit tx)
     state.projects.put(id, Private(id, project))
     http.json_of(200, view(id, project))
   })
@@ -88,13 +87,15 @@ fn change_team(
 data Named is Json { name: Text }
 
 fn add_person(caller: SignedIn<Text>, request: Request, id: Str, person: Named) -> Response {
-  change_team(caller, request, id, (project, side, tx) => {
-    project.add(side, account_named(tx, person.name))
+  change_team(caller, request, id, (project, side, state, tx) => {
+    account = account_named(tx, person.name)
+    state.use_space(tx.user_id, newcomer_bytes(project, side, account.id))
+    project.add(side, account)
   })
 }
 
 fn remove_person(caller: SignedIn<Text>, request: Request, id: Str, name: Str) -> Response {
-  change_team(caller, request, id, (project, side, tx) => {
+  change_team(caller, request, id, (project, side, _, tx) => {
     leaver = account_named(tx, name)
     project.remove(side, leaver.id)
     tx.withhold_stored_responses(leaver.id)
@@ -102,7 +103,7 @@ fn remove_person(caller: SignedIn<Text>, request: Request, id: Str, name: Str) -
 }
 
 fn hand_over(caller: SignedIn<Text>, request: Request, id: Str, person: Named) -> Response {
-  change_team(caller, request, id, (project, side, tx) => {
+  change_team(caller, request, id, (project, side, _, tx) => {
     project.hand_over(side, account_named(tx, person.name).id)
   })
 }

@@ -32,6 +32,7 @@ fn overhead(requirements: Map<Key, Requirement>) -> Int {
   requirements.map((_, one) => requirement_bytes + one.devices.size * list_item_bytes).sum()
 }
 
-pub fn team_bytes(project: Project) -> Int {
-  Side.all.sum(side => max(project.people_count(side) - free_people, 0) * person_bytes)
+// What it costs to add this person to a side.
+pub fn newcomer_bytes(project: Project, side: Side, id: Str) -> Int {
+  if project.people.has(id) or project.people_count(side) < free_people { 0 } else { person_bytes }
 }
