@@ -3,34 +3,12 @@
 ## Open questions
 SPEC.md is silent on these. Each has the answer that the service gives today.
 
-- **Does the clock run while the client can't complain?** Yes. It runs while the server is down or
+- **Does the clock run while the client can't complain?** Yes. It runs while the server is
   full, or their quota is used up. Anyone can sign up and gets a quota, so a stranger with a few
   accounts can fill the server. The alternatives are sign-up by invitation, and giving lost time back.
 - **Does a ruling bind a complaint that's filed again?** No, that's judged afresh. So anyone on the
   client's side can pause the review with a report that both sponsors have ruled extra work. It could
   inherit their ruling, but then so would a new fault whose result is just "failed" too.
-- **Does an earlier delivery's defect pause the next one's review?** No. If the client's sponsor
-  accepts with a blocking defect open, silence can accept the milestone's next delivery while it's
-  still open, unless the client files it again. The alternative is to carry it over.
-- **Can work be charged for again under a second complaint?** Yes, if both sponsors sign. A
-  complaint's `covered_by` only warns them. The alternative is to refuse an order for one that has it.
-- **Does a former sponsor's unmatched signature or ruling count?** Yes, until the new one declines
-  the order or rules again. The alternative is to drop them at the handover.
-- **Does a dispute pause the review?** Not by itself. The proposed verdict stands until both
-  sponsors give the same one. Otherwise a client could stop the clock by disputing any request, and
-  an agency could restart it by disputing any defect. A ruling counts from when it's made, so one
-  that comes after acceptance gets the client a free fix, but doesn't undo the acceptance.
-- **What if the sponsors never agree?** Nobody breaks the tie. A disputed blocking defect keeps the
-  review paused until it's closed, as any other does.
-- **Who says that a defect is fixed?** The client. After the agency reports a fix, the defect stays
-  open until the client closes it, or lets one whole review period pass without reopening it.
-- **Is "the full review period" one unbroken stretch?** No. The clock resumes where it paused.
-- **Do requirements belong to the project or to a milestone?** To a milestone. One that applies to
-  several has to be signed for each.
-- **What happens to a change order that's signed after the delivery?** It doesn't touch that
-  delivery. It's delivered, reviewed and billed afterward, in another delivery of the milestone.
-- **Is there a warranty, or a refund?** No. An accepted delivery takes no new complaints, and a
-  change order can't take the price below what has already been delivered.
 
 ## Rules that must always hold
 1. Nothing binds us until both sponsors have signed it, and what was signed never changes. An order
@@ -47,13 +25,23 @@ SPEC.md is silent on these. Each has the answer that the service gives today.
 - Whoever creates a project names the client's sponsor, who isn't asked first. A sponsor adds people
   without asking them too.
 - A person's side of a project is permanent, even after they leave. What they signed or ruled stays.
+- A former sponsor's unmatched signature or ruling counts, until the new one declines the order or
+  rules again.
 - An account can't be renamed or deleted, and its password can't be reset.
+- Requirements belong to a milestone. One that applies to several has to be signed for each.
 - Either sponsor can decline an order until both have signed it. Once another order is signed for
   the milestone it's stale. It can't be signed or declined then, and has to be drafted again.
+- A change order that's signed after a delivery doesn't touch it. It's delivered, reviewed and billed
+  afterward, in another delivery of the milestone.
+- There's no warranty and no refund. An accepted delivery takes no new complaints, and a change order
+  can't take the price below what has already been delivered.
 - A milestone's next delivery needs the last one to be accepted, and a newer signed order. A build
   that only fixes defects is reported on their complaints.
 - A review day is 24 hours, weekends included. A complaint that arrives at the very deadline is too
   late. Nobody is sent a reminder.
+- The clock resumes where it paused, and runs while the server is down.
+- A defect that's left open on an earlier delivery doesn't pause the next one's review, unless the
+  client files it again there.
 - The service takes the client's word for a result. The agency's remedy is a dispute.
 - A result exactly at its limit meets it. A complaint that names no requirement, or one that its
   delivery's terms lack, is extra work.
@@ -61,11 +49,19 @@ SPEC.md is silent on these. Each has the answer that the service gives today.
   A report in another unit, or with no device where the requirement lists some, is refused.
 - A complaint's `covered_by` is the order in force when it was filed, if those later terms ask for
   what the delivery's didn't.
+- Work can be charged for again under a second complaint, if both sponsors sign. `covered_by` only
+  warns them.
+- After the agency reports a fix, the defect stays open until the client closes it, or lets one whole
+  review period pass without reopening it.
 - A fix can't be reopened with a result that meets its delivery's terms, unless it was proposed as
   extra work and only the sponsors made it a defect. A closed complaint can't be reopened, but the
   client can file it again until acceptance.
 - The client's sponsor may accept with defects open. The agency still owes their fixes.
 - A complaint can be disputed, even again or once it's closed, until an order is signed for it.
+- A dispute doesn't pause the review by itself. The verdict stands until both sponsors give the same
+  one, and nobody breaks a tie. So a disputed blocking defect keeps the review paused until it's closed.
+- A ruling counts from when it's made. One that comes after acceptance gets the client a free fix, but
+  doesn't undo the acceptance.
 - Prices have two decimal places, and a milestone's is at most a trillion. Measurements have six.
   A review takes 1 to 365 days.
 - The limits are 64 KiB for a request, 200 bytes for a name or title, 4,000 for a note or a
