@@ -174,6 +174,13 @@ test "requests for extra work can't crowd out a blocking defect" with scenarios 
     // Another can wait until the clock runs again.
     expect is_refused(deal.client.post(complaints, slow_search), 409, "quota")
     expect deal.client.post("{defect}/close", note("Fast now")).status() == 200
+    second = deal.complain(delivery, slow_search)
+
+    // A fix leaves the review paused, but silence would now end it.
+    expect deal.agency.post("{second}/fix", note("Done")).status() == 200
+    expect deal.status(delivery) == "paused" and deal.has_deadline(delivery)
+    expect is_refused(deal.client.post(complaints, no_logo), 409, "quota")
     _ = deal.complain(delivery, slow_search)
+    expect not deal.has_deadline(delivery)
   })
 }

@@ -94,6 +94,17 @@ pub fn Deal.new_delivery(self, title: Str = "Beta") -> (Text, Text) {
   (milestone, @deliver(milestone))
 }
 
+// Returns the path of a delivery whose `login` has to work on a Pixel 8 too.
+pub fn Deal.two_phone_delivery(self) -> Text {
+  milestone = @new_milestone()
+  _ = @agree(milestone, first_order.replace(`"iPhone 15"`, `"iPhone 15", "Pixel 8"`))
+  @deliver(milestone)
+}
+
+pub fn Deal.has_deadline(self, delivery: Str) -> Bool {
+  @client.get(delivery).json_at("deadline") != "null"
+}
+
 pub fn Deal.status(self, path: Str) -> Text { @client.get(path).text_at("status") }
 
 // Under `first_order`, these are a blocking defect, a minor one and extra work.
@@ -104,6 +115,10 @@ pub const no_logo = `{"note": "No logo", "requirement": "logo", "result": "faile
 
 pub const android_crash =
   `{"note": "Crash", "requirement": "login", "device": "Pixel 8", "result": "failed"}`
+
+pub fn failed_login(device: Str) -> Text { android_crash.replace("Pixel 8", device) }
+
+pub fn search_took(ms: Int) -> Text { slow_search.replace("450", "{ms}") }
 
 pub fn Deal.complain(self, delivery: Str, body: Str) -> Text {
   created("complaints", @client.post("{delivery}/complaints", body))
