@@ -176,9 +176,11 @@ fn add_complaint(
   note: Prose,
 ) -> (Text, Complaint) {
   // A client who reports a blocking defect in time isn't silent. Even if they're refused, the clock
-  // isn't left running.
+  // isn't left running, or set to start again.
   claim if blocks_in_time(old state, delivery_id, report, tx.now) {
-    opened(state.deliveries.row(delivery_id)) is some(later) and later.review.is_paused(tx.now)
+    opened(state.deliveries.row(delivery_id)) is some(later)
+      and later.review.is_paused(tx.now)
+      and later.review.deadline() is none
   }
 
   var delivery = viewer.read(state.deliveries.get(delivery_id))

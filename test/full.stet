@@ -96,9 +96,26 @@ fn repeat_until(api: web.Client, path: Url, body: Str, refusal: Int) {
 }
 
 // How the client says that there's a blocking defect, on a delivery that has had `fixes` fixes.
-data Attempt { fixes: Int, reopens: Bool = false, note_size: Size = 1, has_key: Bool = false }
+data Attempt { fixes: Int, reopens: Bool, note_size: Size, has_key: Bool }
 
-const attempts = [Attempt { fixes: 0 }, Attempt { fixes: 1, reopens: true }]
+// What a write adds depends on its note, and on whether its reply is kept for a retry. With a power
+// of two of fixes, one more defect also doubles the room for its review's holds.
+fn every_attempt() -> List<Attempt> {
+  var attempts = List<Attempt>()
+  for (fixes, reopens) in [(0, false), (1, false), (1, true)] {
+    for note_size in [1, 1000, 4000] {
+      for has_key in [false, true] {
+        attempts.push(Attempt { fixes, reopens, note_size, has_key })
+      }
+    }
+  }
+
+  for (fixes, reopens) in [(128, false), (128, true), (1024, false)] {
+    attempts.push(Attempt { fixes, reopens, note_size: 4000, has_key: true })
+  }
+
+  attempts
+}
 
 fn Attempt.expect_taken(self, api: web.Client, running: Running) {
   var headers = List<(Str, Str)>()
@@ -130,6 +147,7 @@ fn main() {
 
   (deal, strangers, tess) = (new_deal("shop"), new_deal("stranger"), join("tess"))
   _ = deal.client.post_json<Made>("/projects/{deal.project}/people", `{"name": "tess"}`)
+  attempts = every_attempt()
   for_quota = attempts.map(attempt => deal.deliver(attempt.fixes))
   for_memory = attempts.map(attempt => deal.deliver(attempt.fixes))
 
