@@ -3,9 +3,6 @@
 ## Open questions
 SPEC.md is silent on these. Each has the answer that the service gives today.
 
-- **Does the clock run while the client can't complain?** Yes. It runs while the server is
-  full, or their quota is used up. Anyone can sign up and gets a quota, so a stranger with a few
-  accounts can fill the server. The alternatives are sign-up by invitation, and giving lost time back.
 - **Does a ruling bind a complaint that's filed again?** No, that's judged afresh. So anyone on the
   client's side can pause the review with a report that both sponsors have ruled extra work. It could
   inherit their ruling, but then so would a new fault whose result is just "failed" too.
@@ -20,6 +17,7 @@ SPEC.md is silent on these. Each has the answer that the service gives today.
 6. We're billed only for accepted work, at the signed price, and never twice.
 7. Nobody outside our project can see or change it.
 8. Each side takes only its own steps, and the record of who did what, and when, is true and stays.
+9. A client who reports a blocking defect in time isn't treated as silent for lack of room.
 
 ## Other rules
 - Whoever creates a project names the client's sponsor, who isn't asked first. A sponsor adds people
@@ -67,6 +65,8 @@ SPEC.md is silent on these. Each has the answer that the service gives today.
 - The limits are 64 KiB for a request, 200 bytes for a name or title, 4,000 for a note or a
   requirement's text, 100 devices for a requirement, 1 MB for a milestone's terms, 2,000 complaints
   for a delivery, and 500 people, past or present, for a side.
-- A delivery that has its 2,000 complaints still takes a blocking defect whenever its clock is running.
-- An account may add 300 MB, in which each record counts as 5 KB, and an order as the memory for its
-  terms and its change besides. Each person after a side's fifth counts as 250 bytes.
+- An account may add 300 MB, in which each record counts as 5 KB, a delivery as 8 KB more, and an order
+  as the memory for its terms and its change besides. Each person after a side's fifth counts as 250 bytes.
+- While a delivery shows a `deadline`, even if a fix has it paused, it takes a blocking defect or the
+  reopening of one despite a full server, a used-up quota or its 2,000 complaints. That still counts
+  toward the quota. No other write has this right, not even a ruling that would stop the clock.

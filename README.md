@@ -67,6 +67,18 @@ curl -s $url/deliveries/$delivery -H "authorization: Bearer $cy" | jq .status  #
 - A refusal is `{"error": CODE, "message": …}`. A write can be retried with an `idempotency-key`
   header, apart from the three for accounts.
 
+## When the server is full
+At 75% of its memory (`STET_MEMORY`, or the machine's), a write that adds data gets 507. But each
+delivery that shows a `deadline` has memory of its own set aside, 8 KB or more, for the blocking defect
+or reopening that would end it. No other delivery or account can use that up. The report can still be
+refused, with the clock running, in these cases:
+- The disk is full.
+- Memory is far past 75%, as after a restart with a lower limit. In a trial, reports were taken at
+  86% and refused at 90%.
+- Memory is 76% full, the report has an `idempotency-key`, and its sender has used 1,000 keys in the
+  last day. It's taken if it's sent again without one.
+- Memory is 77% full and the client isn't logged in, since logging in fails from then on.
+
 ## What's proved, and what's only checked
 The numbers are those of the rules in NOTES.md. Most of this is proved for every route and job, from
 the rules in src/rules.stet, which are checked on each write as well.
@@ -75,18 +87,18 @@ the rules in src/rules.stet, which are checked on each write as well.
 |-|-|
 | 1 | No terms come into force without both signatures. Only a side's sponsor signs for it, and only a sponsor declines. A sponsor can't change the other side's sponsor or people, or the currency. What an order says never changes, and nor does a signed or declined order. An order's whole terms are those of the order that it amends, with just its change applied. |
 | 2 | A delivery keeps the terms that were in force when it was made. Each complaint, and each later step on it, goes by those. It's proposed as a defect exactly when it reports a failure or a missed limit of a signed requirement, on a device that this covers. A fix is reopened only within the period, by a result that breaks those terms, or by any that can be compared with them if only the sponsors made it a defect. |
-| 3 | Until acceptance, the clock's holds are exactly those of the delivery's complaints. It keeps time while nothing holds it, and stands still while something does. So there's no deadline while one of its own blocking defects is open, and none before the client has had a whole period to try its fix or has closed it. Filing a blocking defect in time leaves the review paused, however many complaints it has. Only the client's sponsor or a full period on that clock accepts a delivery. Acceptance is final, and no complaint is filed after the deadline. |
+| 3 | Until acceptance, the clock's holds are exactly those of the delivery's complaints. It keeps time while nothing holds it, and stands still while something does. So there's no deadline while one of its own blocking defects is open, and none before the client has had a whole period to try its fix or has closed it. Only the client's sponsor or a full period on that clock accepts a delivery. Acceptance is final, and no complaint is filed after the deadline. |
 | 4 | A review is paused only while one of its own complaints is a blocking defect that hasn't closed. A complaint with no hold never puts the deadline off, and a dispute changes no hold unless the verdict changes. |
 | 5 | A verdict changes only when both sides' sponsors have given the same one, each while they were sponsor. |
 | 6 | A delivery's amount is the signed price less what was delivered before, and never changes. What counts as delivered moves only with a new delivery. An order for a complaint is only signed for undisputed extra work, and only once for that complaint. A complaint only counts as ordered once both sides have signed its order. |
 | 7 | A row's contents are read for a request only if its caller is on that project now, and only such a caller changes it. The one exception is a review that ends by silence. Opening another project's row fails just as opening a missing one does. |
 | 8 | A draft, signature, decline, delivery, acceptance by a sponsor, complaint or step has its caller's id and the time that it was saved. So a fix can't be dated back. A delivery keeps its note and stamp, and a complaint its filing. Each change to a complaint adds to its history, which is never rewritten. Only the agency delivers and fixes, and only the client complains, reopens and closes. |
+| 9 | Filing a blocking defect in time leaves the review paused with no deadline, however many complaints it has, if the store saves it. |
 
 **Where the proofs stop.** They trust the store to save what it's given, the machine's clock, and the
 library to say who is signed in. They're about changes, so they say nothing of rows that an earlier
 build saved. They don't show that a route saves what the request asked for, that it accepts a valid
-request, or that its reply shows what's saved. A full quota or a full server still refuses a
-blocking defect, and then the clock runs on.
+request, or that its reply shows what's saved.
 
 **Only checked, on every write:** each account's quota, and the sum of a milestone's deliveries
 against what it counts as delivered, which follows from rule 6 but isn't proved as a sum.
@@ -97,5 +109,6 @@ against what it counts as delivered, which follows from rule 6 but isn't proved 
 - Outsiders learn nothing from a list, a count, a repeated request or an order that names a complaint.
 - A review ends on time with no request, and a fix shows as closed after a period.
 - Matching the names of devices, a verdict's `payer`, `covered_by` and a milestone's status.
+- A full server and a used-up quota take the reports of rule 9, and no other write on a complaint.
 - The limits, and that a quota is charged about as much memory as its account's orders take.
 - What happens in a race or a crash.

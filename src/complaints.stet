@@ -32,7 +32,7 @@ pub fn add_routes(edit router: http.Router<Text>) {
   router.read("GET /projects/:id/disputes", list_disputes)
 }
 
-// Past this, a delivery only takes a complaint that stops its clock.
+// Past this, a delivery only takes a complaint that ends its deadline.
 const max_per_delivery = 2_000
 
 // `order` has the terms that the complaint was judged against.
@@ -113,8 +113,12 @@ fn save(edit state: State, viewer: Viewer, id: Str, complaint: Complaint, now: T
   })
 
   spec before = state
-  state.complaints.put(id, viewer.own(complaint))
   var delivery = viewer.read(state.deliveries.get(complaint.filing.delivery))
+  if delivery.review.deadline() is not none {
+    delivery.has_used_room = complaint.is_newly_blocking(viewer.find(state.complaints.get(id)))
+  }
+
+  state.complaints.put(id, viewer.own(complaint))
   delivery.review.track(id, complaint.hold(), now)
   state.deliveries.put(complaint.filing.delivery, viewer.own(delivery))
   prove every other: Text {
@@ -152,7 +156,11 @@ spec fn is_saved(
     and only_puts(before.deliveries, after.deliveries, key, viewer.project_id())
     and opened(before.deliveries.row(key)) is some(earlier)
     and opened(after.deliveries.row(key)) is some(later)
-    and identical(later, Delivery { ..earlier, review: later.review })
+    and identical(later, Delivery {
+      ..earlier,
+      review: later.review,
+      has_used_room: later.has_used_room,
+    })
     and later.review.carries_on(earlier.review, now)
 }
 
@@ -196,8 +204,8 @@ fn add_complaint(
 
   complaint = Complaint(filing, orders.terms_of(state, viewer, delivery.order))
   is_full = state.complaints.count_by(it => it.delivery, delivery_id) >= max_per_delivery
-  stops_clock = complaint.hold() is not none and not delivery.review.is_paused(tx.now)
-  if is_full and not stops_clock {
+  ends_deadline = complaint.hold() is not none and delivery.review.deadline() is not none
+  if is_full and not ends_deadline {
     fail error.conflict("This delivery has as many complaints as it may.", code: "quota")
   }
 

@@ -6,6 +6,7 @@ import ./terms { Price, Terms }
 import ./words { Prose }
 
 // `order` has the terms, and `amount` is the part of their price that no earlier delivery has.
+// `has_used_room` is true if a client's report took away its last deadline (see src/space.stet).
 pub data Delivery {
   milestone: Text,
   order: Text,
@@ -13,6 +14,7 @@ pub data Delivery {
   note: Prose,
   delivered: Stamp,
   review: Review,
+  has_used_room: Bool = false,
 }
 
 // Returns the order whose terms the next delivery would have. `latest` is the one before it.

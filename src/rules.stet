@@ -256,6 +256,15 @@ pub fn complaints_come_in_time(before: State, after: State, tx: Tx) -> Bool {
   })
 }
 
+// Whether a client reports a blocking defect on a delivery that shows a deadline.
+pub fn ends_a_deadline(before: State, after: State) -> Bool {
+  not after.complaints.all_changes(before.complaints, (_, was, now) => {
+    complaint = opened(now) else return true
+    not complaint.is_newly_blocking(opened(was))
+      or opened(before.deliveries.get(complaint.filing.delivery))?.review.deadline() is none
+  })
+}
+
 pub fn sponsors_overturn(before: State, after: State, tx: Tx) -> Bool {
   after.complaints.all_changes(before.complaints, (_, was, now) => {
     stored = now else return false

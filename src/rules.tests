@@ -8,6 +8,7 @@ import ./judging { Report }
 import ./order { Milestone, Order, Proposal, Stamp }
 import ./project { Account, Currency, Project, Side }
 import ./review { Review, Time }
+import ./space { quota_bytes }
 import ./state { State }
 import ./terms { Change, Price, Quantity, Requirement, Terms, amend }
 
@@ -439,4 +440,34 @@ test "a complaint's history is complete, and is never rewritten" {
 
   start.take_step(:fix, :agency, "ann")
   expect broken("ann", start, rows => { rows.events[0].note = "Something else" }) == recorded
+}
+
+// Whether Cy may make this change, if it takes him past his quota.
+fn passes_quota<E>(start: Rows, make_change: fn(edit Rows) fails E) -> Bool {
+  expect broken("cy", start, make_change) == ""
+  var (before, after) = states(start, make_change)
+  after.use_space("cy", quota_bytes + 1)
+  var tx = saved_state.fake_tx("cy", day(5))
+  saved_state.run_rules(before, after, edit tx)
+  tx.broken_rule is none
+}
+
+test "only a client's report that ends a deadline gets past their quota" {
+  reopen = Step.reopen(:failed)
+  expect passes_quota(fixed(4), rows => rows.take_step(reopen, :client, "cy"))
+  expect not passes_quota(
+    fixed(4),
+    rows => rows.take_step(each(Step.close, :dispute), :client, "cy"),
+  )
+
+  var accepted = fixed(4)
+  accepted.delivery.review.accept("cy", day(5))
+  expect not passes_quota(accepted, rows => rows.take_step(reopen, :client, "cy"))
+
+  // A ruling can end a deadline too, but it isn't the client's report.
+  var disputed = in_review()
+  disputed.complaint = file(amend(none, Change { review_days: 10, price: 0 }))
+  disputed.take_step(:dispute, :agency, "ann")
+  disputed.take_step(:rule(:blocking_defect), :agency, "ann")
+  expect not passes_quota(disputed, rows => rows.take_step(:rule(:blocking_defect), :client, "cy"))
 }

@@ -1,13 +1,14 @@
 // Roughly how much memory rows take, which is what an account's quota is charged.
 // test/memory.stet holds the figures for orders against the real server.
 import json
+import ./delivery { Delivery }
 import ./order { Proposal }
 import ./project { Project, Side }
 import ./terms { Key, Requirement }
 
 pub const quota_bytes = 300_000_000
 
-// Enough for a row with the longest note. Orders and large teams are charged more.
+// Enough for a row with the longest note. Orders, deliveries and large teams are charged more.
 pub const row_bytes = 5_000
 
 // What these take besides their text. A short one takes many times the size of its JSON.
@@ -19,6 +20,26 @@ const person_bytes = 250
 // A project's own row pays for this many on each side, so that a sponsor whose quota is used up can
 // still bring in someone to act for them.
 const free_people = 5
+
+// Enough for the longest complaint, or for a shorter one and the reply that's kept for its retry.
+pub const report_bytes = 8_000
+
+// One more hold can double the size of a review's Map.
+const hold_bytes = 64
+
+// The memory to set aside for the client's report that would end this delivery's deadline. A full
+// server only takes a change that adds next to nothing, so that report has to free what it needs.
+// No other step on a complaint frees it, not even a ruling that ends the deadline.
+pub fn room_for_report(delivery: Delivery) -> Int {
+  claim if delivery.review.deadline() is not none { result >= report_bytes }
+
+  review = delivery.review
+  if review.acceptance is not none or (delivery.has_used_room and review.deadline() is none) {
+    return 0
+  }
+
+  report_bytes + review.holds.size * hold_bytes
+}
 
 pub fn order_bytes(proposal: Proposal) -> Int {
   json.encode(proposal.terms).size

@@ -8,7 +8,7 @@ import ./holds { holds_agree }
 import ./order { Milestone, Order }
 import ./project { Project }
 import ./rules
-import ./space { quota_bytes, row_bytes }
+import ./space { quota_bytes, report_bytes, room_for_report, row_bytes }
 
 // Each row is private to its project, whose id is the row's owner.
 pub type State {
@@ -24,8 +24,7 @@ pub type State {
   // By complaint, and then in the order that they happened.
   pub events: store.Table<(Text, Text), Private<Event>> = store.Table(),
 
-  // Roughly how many bytes each account has added. Nobody can use up the other side's quota, which
-  // would keep them from complaining while the clock runs.
+  // Roughly how many bytes each account has added. Nobody can use up the other side's quota.
   pub bytes_used: store.Table<Text, Int> = store.Table(),
 }
 
@@ -57,11 +56,13 @@ pub OrderIndexes is store.Indexes<Text, Private<Order>> {
   }
 }
 
-// `accepted` is by project, and then by time.
+// `accepted` is by project, and then by time. Nothing looks in `room`, whose keys only take up the
+// memory that's set aside for a report. As an index, it isn't saved, and is there from each start.
 pub data DeliveryIndexes {
   milestone: store.Index<Text>,
   accepted: store.Index<(Text, Moment)>,
   deadline: store.Due,
+  room: store.Index<(Int, Text)>,
 }
 
 pub DeliveryIndexes is store.Indexes<Text, Private<Delivery>> {
@@ -72,6 +73,10 @@ pub DeliveryIndexes is store.Indexes<Text, Private<Delivery>> {
     if delivery.review.acceptance is some(acceptance) {
       @accepted.add((stored.owner, acceptance.at()))
     }
+
+    // It's in pieces, since a key can't be much longer.
+    room = room_for_report(delivery)
+    for at in 0..room by report_bytes { @room.add((at, " ".repeat(min(room - at, report_bytes)))) }
   }
 }
 
@@ -104,7 +109,10 @@ pub State is saved_state.Stored {
 
   fn add_to_change(before: State, edit after: State, edit tx: Tx) {
     added = after.row_count() - before.row_count()
-    if added > 0 { after.use_space(tx.user_id, added * row_bytes) }
+    delivered = after.deliveries.size() - before.deliveries.size()
+    if added > 0 {
+      after.use_space(tx.user_id, added * row_bytes + delivered * report_bytes)
+    }
   }
 
   fn rules(before: State, after: State, edit tx: Tx) {
@@ -266,10 +274,14 @@ pub State is saved_state.Stored {
       rules.holds_match(before, after),
     )
 
+    // A client who reports a blocking defect in time isn't treated as silent for lack of room.
+    is_urgent = rules.ends_a_deadline(before, after)
+    if is_urgent { tx.allow_when_full() }
+
     fits = bytes_used.all_new_values(before.bytes_used, used => used, used => used <= quota_bytes)
     tx.guard_rule(
       "each account has a quota",
-      fits,
+      fits or is_urgent,
       message: "Your account has used up its storage.",
     )
   }
