@@ -25,6 +25,8 @@ SPEC.md is silent on these. Each has the answer that the service gives today.
 - A person's side of a project is permanent, even after they leave. What they signed or ruled stays.
 - A former sponsor's unmatched signature or ruling counts, until the new one declines the order or
   rules again.
+- Joining without the server's `JOIN_CODE`, if it has one, gets 403 `join_code_needed`, whatever the
+  name. Logging in needs no code. The server won't start if the code is set but empty.
 - An account can't be renamed or deleted, and its password can't be reset.
 - Requirements belong to a milestone. One that applies to several has to be signed for each.
 - Either sponsor can decline an order until both have signed it. Once another order is signed for

@@ -8,7 +8,8 @@ open, and an accepted delivery is billable. NOTES.md has the rules, and the open
 
 ## Running it
 `stet build` writes the server to `tmp/main`. Run that, and it listens on `HOST:PORT`
-(127.0.0.1:8080) and keeps its data in the folder `DATA` (`data`). Then, with curl and jq:
+(127.0.0.1:8080) and keeps its data in the folder `DATA` (`data`). Anyone may join, unless you set
+`JOIN_CODE`. Choose a long one, since wrong guesses aren't limited. Then, with curl and jq:
 
 ```sh
 url=http://127.0.0.1:8080
@@ -38,7 +39,8 @@ curl -s $url/deliveries/$delivery -H "authorization: Bearer $cy" | jq .status  #
 ## Routes
 | Route | Who | Body |
 |-|-|-|
-| `POST /join`, `/login` | Anyone | `name`, `password`. Send the reply's `token` as a bearer token, until `POST /logout` |
+| `POST /join` | Anyone. If `JOIN_CODE` is set, it goes in a `join-code` header | `name`, `password`. Send the reply's `token` as a bearer token, until `POST /logout` |
+| `POST /login` | Anyone | The same |
 | `POST /projects` | Becomes the agency's sponsor | `name`, `currency`, `client_sponsor` |
 | `POST /projects/:id/people`, `DELETE /projects/:id/people/:name` | A sponsor, for their side | `name`, to add |
 | `PUT /projects/:id/sponsor` | A sponsor, to hand over | `name` |
@@ -111,4 +113,5 @@ against what it counts as delivered, which follows from rule 6 but isn't proved 
 - Matching the names of devices, a verdict's `payer`, `covered_by` and a milestone's status.
 - A full server and a used-up quota take the reports of rule 9, and no other write on a complaint.
 - The limits, and that a quota is charged about as much memory as its account's orders take.
+- Joining needs the code, if there is one, and the code isn't logged or saved.
 - What happens in a race or a crash.

@@ -46,6 +46,7 @@ fn main() {
   system.private_file_modes()  // so that this machine's other users can't read what it saves
   host = settings.host("HOST") else "127.0.0.1"
   port = settings.port("PORT") else 8080
+  admission = accounts.read_admission()
 
   http_config = http.Config {
     max_body: 65_536,
@@ -54,7 +55,7 @@ fn main() {
 
   // Check the settings first, since opening the data may upgrade it, and that can't be undone.
   http_config.validate(host)
-  with saved_state.Store = database.open() {
+  with saved_state.Store = database.open(), settings.Given = settings.give(admission) {
     cores.each(config.core_count(port), _ => {
       http.serve(
         host,
