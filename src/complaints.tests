@@ -1,7 +1,7 @@
 import server/scenarios { wait }
 import ./scenes {
-  android_crash, android_order, day, first_order, is_refused, new_deal, no_logo, note, retest,
-  slow_search, with_server,
+  android_crash, android_order, day, failed_login, first_order, is_refused, new_deal, no_logo, note,
+  retest, slow_search, with_server,
 }
 
 test "a complaint is judged by the terms that were signed before its delivery" with scenarios {
@@ -27,6 +27,25 @@ test "a complaint is judged by the terms that were signed before its delivery" w
     late = deal.client.post("{deal.deliver(milestone)}/complaints", android_crash)
     expect late.text_at("verdict") == "blocking_defect" and late.text_at("payer") == "agency"
     expect deal.client.get("{first}/complaints").text_at("items.0.verdict") == "extra_work"
+  })
+}
+
+test "a device is the same whatever its spaces and hyphens, and shows as it was typed"
+    with scenarios {
+  with_server(() => {
+    deal = new_deal()
+    complaints = "{deal.two_phone_delivery()}/complaints"
+    for device in ["iPhone15", "iphone-15", "iPhone\u{a0}15"] {
+      filed = deal.client.post(complaints, failed_login(device))
+      expect filed.text_at("verdict") == "blocking_defect"
+        and filed.text_at("report.device") == device
+    }
+
+    for device in ["iPhone 15 Pro", "iPhone 15+"] {
+      filed = deal.client.post(complaints, failed_login(device))
+      expect filed.text_at("verdict") == "extra_work"
+      expect filed.text_at("proposed.reason") == "device_not_covered"
+    }
   })
 }
 
