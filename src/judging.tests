@@ -1,6 +1,8 @@
 import error
 import json
-import ./terms { Terms }
+import unicode
+import ./terms { Change, Requirement, Terms, amend }
+import ./words { Title }
 
 fn signed_terms() -> Terms {
   json.decode<Terms>("""
@@ -31,6 +33,63 @@ test "a failure is a defect only on a device that was signed for" {
     == (:extra_work, :device_not_covered)
   expect judged(`{"requirement": "scroll", "device": "Nokia 3310", "result": "failed"}`)
     == (:minor_defect, :does_not_work)
+}
+
+// What makes a difference to a device's name, and what doesn't. U+2013 is a dash, but no hyphen.
+const marks = ["x", "\u{e9}", "e", "1", "+", ".", "_", "\u{2013}"]
+
+const gaps = [
+  "",
+  " ",
+  "  ",
+  "\t",
+  "\n",
+  "\u{a0}",
+  "\u{2009}",
+  "\u{202f}",
+  "\u{3000}",
+  "-",
+  " - ",
+  "\u{ad}",
+  "\u{2010}",
+  "\u{2011}",
+  "\u{fe63}",
+  "\u{ff0d}",
+]
+
+type Mark = Int where 0 <= it < marks.size
+type Gap = Int where 0 <= it < gaps.size
+data Typing { gap: Gap, is_upper: Bool }
+type Name = List<Mark> where 1 <= it.size <= 4
+
+fn typed(name: Name, typings: [Typing; 5]) -> Title {
+  var text = copy gaps[typings[4].gap]
+  for i, mark in name {
+    text += if typings[i].is_upper { unicode.upper(marks[mark]) } else { marks[mark] }
+    text += gaps[typings[i].gap]
+  }
+
+  Title(text)
+}
+
+test "who pays depends on a device's name, and not on how either side typed it" (
+  name: Name,
+  other: Name,
+  in_terms: [Typing; 5],
+  in_report: [Typing; 5],
+) {
+  signed = Requirement {
+    text: "Log in",
+    target: :works,
+    devices: [typed(name, in_terms)],
+    blocking: true,
+  }
+
+  terms = amend(none, Change { set: Map.of_pairs([("login", signed)]), review_days: 10, price: 0 })
+  for failed_on in [name, other] {
+    report = Report { requirement: "login", device: typed(failed_on, in_report), result: :failed }
+    expect (judge(terms, report).verdict.payer is :agency) == (failed_on == name)
+  }
 }
 
 test "a result exactly at the limit meets it" {
