@@ -45,8 +45,11 @@ SPEC.md is silent on these. Each has the answer that the service gives today.
 - The service takes the client's word for a result. The agency's remedy is a dispute.
 - A result exactly at its limit meets it. A complaint that names no requirement, or one that its
   delivery's terms lack, is extra work.
-- Devices match by their whole name, ignoring case and outer spaces. Units have to match exactly.
-  A report in another unit, or with no device where the requirement lists some, is refused.
+- Devices match by their whole name, ignoring case, hyphens and all of Unicode's white space. All else
+  counts, even a dash (–) or a zero-width space. A name is shown as it was typed, and a complaint is
+  never judged again.
+- Units have to match exactly. A report in another unit, or with no device where the requirement
+  lists some, is refused.
 - A complaint's `covered_by` is the order in force when it was filed, if those later terms ask for
   what the delivery's didn't.
 - Work can be charged for again under a second complaint, if both sponsors sign. `covered_by` only

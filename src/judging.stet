@@ -101,7 +101,22 @@ fn value_in(unit: Str, found: Quantity) -> Number {
   found.value
 }
 
-fn is_same_device(a: Str, b: Str) -> Bool { unicode.name_key(a) == unicode.name_key(b) }
+fn is_same_device(a: Str, b: Str) -> Bool { device_key(a) == device_key(b) }
+
+// What counts in a device's name, which is all but its case, its white space and its hyphens.
+fn device_key(name: Str) -> Text {
+  var kept = ""
+  for c in name.chars {
+    if not c.is_space() and not is_hyphen(c) { kept.push_char(c) }
+  }
+
+  unicode.name_key(kept)
+}
+
+// The keyboard's, and the soft, typographic, non-breaking, small and full-width ones.
+fn is_hyphen(c: Char) -> Bool {
+  c is '-' | '\u{ad}' | '\u{2010}' | '\u{2011}' | '\u{fe63}' | '\u{ff0d}'
+}
 
 spec fn applies(signed: Requirement, report: Report) -> Bool {
   signed.devices.size == 0
