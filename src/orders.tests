@@ -1,7 +1,7 @@
 import server/scenarios
 import ./scenes {
-  android_crash, android_order, first_order, is_refused, named, new_deal, note, order_for, ruling,
-  slow_search, with_server,
+  android_crash, android_order, created, first_order, is_refused, named, new_deal, note, order_for,
+  ruling, slow_search, with_server,
 }
 
 test "an order binds only once both sponsors have signed it" with scenarios {
@@ -55,6 +55,33 @@ test "a declined or overtaken order can't be signed" with scenarios {
 
     _ = deal.agree(milestone, first_order)
     expect is_refused(deal.client.post("{rival}/sign", ""), 409, "stale")
+  })
+}
+
+test "a credit that a delivery has overtaken is stale" with scenarios {
+  with_server(() => {
+    deal = new_deal()
+    milestone = deal.new_milestone()
+    _ = deal.agree(milestone, first_order)
+    orders = "{milestone}/orders"
+    credit =
+      created("orders", deal.client.post(orders, `{"note": "Less", "change": {"price": -500}}`))
+    extra =
+      created("orders", deal.client.post(orders, `{"note": "More", "change": {"price": 200}}`))
+    expect deal.status(credit) == "proposed"
+    _ = deal.deliver(milestone)
+
+    expect deal.status(credit) == "stale" and deal.status(extra) == "proposed"
+    listed = deal.client.get(orders)
+    expect listed.text_at("items.1.status") == "stale"
+      and listed.text_at("items.2.status") == "proposed"
+    for sponsor in [deal.agency, deal.client] {
+      expect is_refused(sponsor.post("{credit}/sign", ""), 409, "stale")
+      expect is_refused(sponsor.post("{credit}/decline", ""), 409, "stale")
+      expect sponsor.post("{extra}/sign", "").status() == 200
+    }
+
+    expect deal.status(extra) == "signed"
   })
 }
 
