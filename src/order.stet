@@ -84,10 +84,11 @@ pub spec fn Order.adds_signature(self, earlier: Order, side: Side, stamp: Stamp)
 // The second signature puts the order, whose id is `id`, in force.
 pub fn Order.sign(edit self, id: Str, edit milestone: Milestone, side: Side, stamp: Stamp) {
   claim identical(@proposal, old @proposal)
+
+  // A side can sign just what shows as proposed, and that never leads to a refund.
   claim succeeds
-    == ((old self).status(old milestone) is :proposed
-      and (old self).signature(side) is none
-      and @proposal.terms.price >= milestone.delivered_price)
+    == ((old self).status(old milestone) is :proposed and (old self).signature(side) is none)
+  claim if succeeds { @proposal.terms.price >= milestone.delivered_price }
   claim if succeeds { @signature(side) == stamp }
   claim every other: Side {
     other == side or @signature(other) == (old self).signature(other)
