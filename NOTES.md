@@ -29,8 +29,9 @@ SPEC.md is silent on these. Each has the answer that the service gives today.
   name. Logging in needs no code. The server won't start if the code is set but empty.
 - An account can't be renamed or deleted, and its password can't be reset.
 - Requirements belong to a milestone. One that applies to several has to be signed for each.
-- Either sponsor can decline an order until both have signed it. Once another order is signed for
-  the milestone it's stale. It can't be signed or declined then, and has to be drafted again.
+- Either sponsor can decline an order until both have signed it. It's stale once another order is signed
+  for the milestone, or its total is below what has been delivered. It can't be signed or declined
+  then, and has to be drafted again.
 - A change order that's signed after a delivery doesn't touch it. It's delivered, reviewed and billed
   afterward, in another delivery of the milestone.
 - There's no warranty and no refund. An accepted delivery takes no new complaints, and a change order

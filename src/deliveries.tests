@@ -74,7 +74,7 @@ test "a credit can't reach what's been delivered" with scenarios {
     credit = `{"note": "Sorry", "change": {"price": -100}}`
     late = deal.draft(milestone, credit)
     _ = deal.deliver(milestone)
-    expect is_refused(deal.client.post("{late}/sign", ""), 409, "refund")
+    expect is_refused(deal.client.post("{late}/sign", ""), 409, "stale")
     expect is_refused(deal.client.post("{milestone}/orders", credit), 409, "refund")
   })
 }

@@ -47,7 +47,8 @@ pub type Order {
 pub Order is store.Row
 pub Order is Equal
 
-// An order is stale once another has amended the terms that it was drafted against.
+// An order is stale once another has amended the terms that it was drafted against, or more has
+// been delivered than its total.
 pub type Status = proposed | signed | declined | stale
 
 pub fn Order.new(take proposal: Proposal) -> Order { Order { proposal } }
@@ -68,7 +69,9 @@ pub fn Order.is_signed(self) -> Bool {
 pub fn Order.status(self, milestone: Milestone) -> Status {
   if @is_signed() { return :signed }
   if @declined is not none { return :declined }
-  if @proposal.amends == milestone.in_force { :proposed } else { :stale }
+  is_current =
+    @proposal.amends == milestone.in_force and @proposal.terms.price >= milestone.delivered_price
+  if is_current { :proposed } else { :stale }
 }
 
 // This is the `earlier` order, with `stamp` as a signature that `side` hadn't given yet.
@@ -98,7 +101,6 @@ pub fn Order.sign(edit self, id: Str, edit milestone: Milestone, side: Side, sta
     == if succeeds and @is_signed() { some(id) } else { old milestone.in_force }
 
   @require_proposed(milestone)
-  milestone.require_no_refund(@proposal.terms)
   if @signature(side) is not none {
     fail error.conflict("Your side has already signed this order.", code: "already_signed")
   }
@@ -124,6 +126,6 @@ fn Order.require_proposed(self, milestone: Milestone) {
     :proposed => {}
     :signed => fail error.conflict("Both sides have signed this order.", code: "already_signed")
     :declined => fail error.conflict("This order was declined.", code: "declined")
-    :stale => fail error.conflict("The terms have changed since this was drafted.", code: "stale")
+    :stale => fail error.conflict("Another order or a delivery has overtaken this.", code: "stale")
   }
 }
