@@ -1,6 +1,7 @@
 import server/scenarios { wait }
 import ./scenes {
-  android_crash, day, is_refused, new_deal, note, retest, ruling, slow_search, with_server,
+  android_crash, created, day, failed_login, is_refused, new_deal, note, retest, ruling,
+  search_took, slow_search, with_server,
 }
 
 test "a verdict stands until both sponsors give the same one" with scenarios {
@@ -89,5 +90,63 @@ test "a closed complaint can be disputed, but not closed again or reopened" with
 
     expect is_refused(deal.client.post("{request}/reopen", retest(400)), 409, "not_fixed")
     expect deal.verdict(request) == "blocking_defect" and deal.status(delivery) == "in_review"
+  })
+}
+
+test "only the client's sponsor can file again what the sponsors have ruled extra work"
+    with scenarios {
+  with_server(() => {
+    deal = new_deal()
+    (delivery, tess) = (deal.two_phone_delivery(), deal.hire(deal.client, "tess"))
+    complaints = "{delivery}/complaints"
+    first = created("complaints", tess.post(complaints, failed_login("iPhone 15")))
+    deal.settle(first, "extra_work")
+    deadline = tess.get(delivery).text_at("deadline")
+
+    again = tess.post(complaints, failed_login("iphone15"))
+    expect is_refused(again, 409, "already_ruled")
+    expect again.text_at("message").contains(first.trim_prefix("/complaints/"))
+    expect again.text_at("message").contains("client's sponsor")
+    expect tess.get(complaints).int_at("items.size") == 1
+    expect tess.get(delivery).text_at("deadline") == deadline
+
+    for (filer, device) in [(tess, "Pixel 8"), (deal.client, "iPhone 15")] {
+      filed = created("complaints", filer.post(complaints, failed_login(device)))
+      expect deal.verdict(filed) == "blocking_defect"
+    }
+
+    // The sponsor's own report doesn't lift the ruling.
+    expect is_refused(tess.post(complaints, failed_login("iPhone 15")), 409, "already_ruled")
+  })
+}
+
+test "a lowered verdict binds whatever its status or the result, until it's raised again"
+    with scenarios {
+  with_server(() => {
+    deal = new_deal()
+    (delivery, tess) = (deal.two_phone_delivery(), deal.hire(deal.client, "tess"))
+    complaints = "{delivery}/complaints"
+    first = created("complaints", tess.post(complaints, search_took(450)))
+    deal.settle(first, "minor_defect")
+    expect tess.post("{first}/close", note("Never mind")).status() == 200
+
+    expect is_refused(tess.post(complaints, search_took(900)), 409, "already_ruled")
+    expect deal.verdict(created("complaints", tess.post(complaints, search_took(250))))
+      == "extra_work"
+
+    deal.settle(first, "blocking_defect")
+    expect deal.verdict(created("complaints", tess.post(complaints, search_took(900))))
+      == "blocking_defect"
+  })
+}
+
+test "a ruling that agrees with the proposal lowers nothing" with scenarios {
+  with_server(() => {
+    deal = new_deal()
+    (delivery, tess) = (deal.two_phone_delivery(), deal.hire(deal.client, "tess"))
+    complaints = "{delivery}/complaints"
+    deal.settle(created("complaints", tess.post(complaints, search_took(250))), "extra_work")
+    expect deal.verdict(created("complaints", tess.post(complaints, search_took(450))))
+      == "blocking_defect"
   })
 }

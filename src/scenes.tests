@@ -134,6 +134,13 @@ pub fn ruling(verdict: Str) -> Text {
   json.object().put("note", "My view").put("verdict", verdict).finish()
 }
 
+// Disputes a complaint, and has both sponsors give it this verdict.
+pub fn Deal.settle(self, complaint: Str, verdict: Str) {
+  expect @client.post("{complaint}/dispute", note("Let's look at this")).status() == 200
+  expect @agency.post("{complaint}/rule", ruling(verdict)).status() == 200
+  expect @client.post("{complaint}/rule", ruling(verdict)).text_at("verdict") == verdict
+}
+
 // `android_order`, as the price of a complaint's extra work.
 pub fn order_for(complaint: Str) -> Text {
   android_order.replace(
