@@ -1,7 +1,7 @@
 // A complaint about a delivery, and what becomes of it.
 import error
 import server/store
-import ./judging { Judgment, Observed, Report, Verdict, judge }
+import ./judging { Judgment, Observed, Report, Verdict, device_key, judge }
 import ./order { Stamp }
 import ./project { Side }
 import ./review { Hold, Period, Time }
@@ -10,6 +10,30 @@ import ./words { Prose }
 
 // `covered_by` is an order that was signed after the delivery, and whose terms ask for this.
 pub data Filing { delivery: Text, note: Prose, report: Report, covered_by: Text?, filed: Stamp }
+
+// Two filings with the same topic look like the same report, whatever their results.
+pub data Topic { delivery: Text, requirement: Text, has_device: Bool, device: Text }
+pub Topic is Ordered
+
+pub fn Filing.topic(self) -> Topic {
+  Topic {
+    delivery: @delivery,
+    requirement: @report.requirement else "",
+    has_device: @report.device is not none,
+    device: device_key(@report.device else ""),
+  }
+}
+
+pub proof fn topics_match_by_requirement_and_device(a: Filing, b: Filing) {
+  claim (a.topic() == b.topic())
+    == (a.delivery == b.delivery
+      and a.report.requirement == b.report.requirement
+      and match (a.report.device, b.report.device) {
+        (none, none) => true
+        (some(one), some(other)) => device_key(one) == device_key(other)
+        else => false
+      })
+}
 
 // `ordered` has the id of the signed change order that pays for the work.
 pub type Progress = open | fixed(Time) | closed | ordered(Text)
@@ -43,6 +67,15 @@ pub fn Complaint.ruling(self, side: Side) -> Verdict? {
   match side {
     :agency => @dispute?.agency
     :client => @dispute?.client
+  }
+}
+
+// Whether the sponsors have given it a milder verdict than the one that was proposed.
+pub fn Complaint.is_lowered(self) -> Bool {
+  match @proposed.verdict {
+    :blocking_defect => @verdict is not :blocking_defect
+    :minor_defect => @verdict is :extra_work
+    :extra_work => false
   }
 }
 

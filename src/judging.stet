@@ -104,7 +104,7 @@ fn value_in(unit: Str, found: Quantity) -> Number {
 fn is_same_device(a: Str, b: Str) -> Bool { device_key(a) == device_key(b) }
 
 // What counts in a device's name, which is all but its case, its white space and its hyphens.
-fn device_key(name: Str) -> Text {
+pub fn device_key(name: Str) -> Text {
   var kept = ""
   for c in name.chars {
     if not c.is_space() and not is_hyphen(c) { kept.push_char(c) }

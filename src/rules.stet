@@ -282,6 +282,16 @@ pub fn sponsors_overturn(before: State, after: State, tx: Tx) -> Bool {
   })
 }
 
+pub fn rulings_bind_repeats(before: State, after: State, tx: Tx) -> Bool {
+  after.complaints.all_changes(before.complaints, (_, was, now) => {
+    if was is not none { return true }
+    stored = now else return true
+    open(stored).verdict is :extra_work
+      or before.complaints.count_by(it => it.lowered, open(stored).filing.topic()) == 0
+      or is_sponsor(before, stored.owner, :client, tx.user_id)
+  })
+}
+
 // Until a delivery is accepted, its review has the same holds as its complaints.
 pub fn holds_match(before: State, after: State) -> Bool {
   after.complaints.all_changes(before.complaints, (id, _, _) => is_tracked(after, id))

@@ -4,7 +4,7 @@ import server/private_rows { Private }
 import server/saved_state
 import ./complaint { Complaint, Event, Filing, Step }
 import ./delivery { Delivery }
-import ./judging { Report }
+import ./judging { Report, Verdict }
 import ./order { Milestone, Order, Proposal, Stamp }
 import ./project { Account, Currency, Project, Side }
 import ./review { Review, Time }
@@ -73,6 +73,7 @@ data Rows {
   complaint: Complaint?,
   events: List<Event> = [],
   second_delivery: Delivery? = none,
+  second_complaint: Complaint? = none,
   owner: Text = "p",
 }
 
@@ -156,6 +157,7 @@ fn Rows.save(self, edit state: State, was: Rows?) {
     state.complaints.put("c", Private(@owner, complaint))
   }
 
+  if @second_complaint is some(complaint) { state.complaints.put("r", Private(@owner, complaint)) }
   for i, event in @events {
     if was?.events.get(i) != event { state.events.put(("c", "{i}"), Private(@owner, event)) }
   }
@@ -428,6 +430,24 @@ test "one sponsor can't overturn a verdict" {
   expect broken("ann", start, rows => rows.take_step(:rule(:extra_work), :client, "ann"))
     == together
   expect broken("cy", start, rows => rows.take_step(:rule(:extra_work), :client, "cy")) == ""
+}
+
+test "only the client's sponsor makes a new defect of what the sponsors have lowered" {
+  var start = paused()
+  start.project.add(:client, Account { id: "tess", name: "Tess" })
+  (user, verdict) = (each("cy", "tess"), each(Verdict.all))
+  start.take_step(:dispute, :agency, "ann")
+  start.take_step(:rule(verdict), :agency, "ann")
+  start.take_step(:rule(verdict), :client, "cy")
+  expect broken(user, start, rows => {
+    rows.second_complaint = file(first_terms, user)
+    rows.delivery.review.track("r", :open, day(5))
+  })
+    == if user == "cy" or verdict is :blocking_defect {
+      ""
+    } else {
+      "only the client's sponsor makes a new defect of what the sponsors have lowered"
+    }
 }
 
 test "a complaint's history is complete, and is never rewritten" {

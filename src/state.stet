@@ -2,7 +2,7 @@
 import server/private_rows { Private }
 import server/saved_state { Tx }
 import server/store
-import ./complaint { Complaint, Event }
+import ./complaint { Complaint, Event, Topic }
 import ./delivery { Delivery }
 import ./holds { holds_agree }
 import ./order { Milestone, Order }
@@ -81,13 +81,29 @@ pub DeliveryIndexes is store.Indexes<Text, Private<Delivery>> {
 }
 
 // `disputed` is by project.
-pub data ComplaintIndexes { delivery: store.Index<Text>, disputed: store.Index<Text> }
+pub data ComplaintIndexes {
+  delivery: store.Index<Text>,
+  disputed: store.Index<Text>,
+  lowered: store.Index<Topic>,
+}
 
 pub ComplaintIndexes is store.Indexes<Text, Private<Complaint>> {
   fn add_keys(edit self, _id: Text, stored: Private<Complaint>) {
+    // The rule about repeats and the route both go by this index, so a slip here would pass both.
+    spec row = stored.read_for_index(old @delivery)
+    spec is_milder = (row.proposed.verdict, row.verdict) is (
+      :blocking_defect,
+      :minor_defect | :extra_work,
+    ) | (:minor_defect, :extra_work)
+    claim every topic: Topic {
+      @lowered.has(topic)
+        == ((old @lowered).has(topic) or (is_milder and row.filing.topic() == topic))
+    }
+
     complaint = stored.read_for_index(@delivery)
     @delivery.add(complaint.filing.delivery)
     if complaint.dispute is not none { @disputed.add(stored.owner) }
+    if complaint.is_lowered() { @lowered.add(complaint.filing.topic()) }
   }
 }
 
@@ -184,6 +200,12 @@ pub State is saved_state.Stored {
       rules.sponsors_overturn(before, after, tx),
     )
     proved require kept_verdicts
+
+    kept_rulings = tx.keeps_rule(
+      "only the client's sponsor makes a new defect of what the sponsors have lowered",
+      rules.rulings_bind_repeats(before, after, tx),
+    )
+    proved require kept_rulings
 
     kept_closing =
       tx.keeps_rule("only the client closes a complaint", rules.clients_close(before, after, tx))
