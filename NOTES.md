@@ -1,11 +1,7 @@
 # Notes
 
 ## Open questions
-SPEC.md is silent on these. Each has the answer that the service gives today.
-
-- **Does a ruling bind a complaint that's filed again?** No, that's judged afresh. So anyone on the
-  client's side can pause the review with a report that both sponsors have ruled extra work. It could
-  inherit their ruling, but then so would a new fault whose result is just "failed" too.
+None.
 
 ## Rules that must always hold
 1. Nothing binds us until both sponsors have signed it, and what was signed never changes. An order
@@ -18,6 +14,8 @@ SPEC.md is silent on these. Each has the answer that the service gives today.
 7. Nobody outside our project can see or change it.
 8. Each side takes only its own steps, and the record of who did what, and when, is true and stays.
 9. A client who reports a blocking defect in time isn't treated as silent for lack of room.
+10. Once both sponsors have lowered a verdict, nobody but the client's sponsor can make a new defect of
+    the same report on that delivery.
 
 ## Other rules
 - Whoever creates a project names the client's sponsor, who isn't asked first. A sponsor adds people
@@ -59,13 +57,17 @@ SPEC.md is silent on these. Each has the answer that the service gives today.
   review period pass without reopening it.
 - A fix can't be reopened with a result that meets its delivery's terms, unless it was proposed as
   extra work and only the sponsors made it a defect. A closed complaint can't be reopened, but the
-  client can file it again until acceptance.
+  client can file it again until acceptance, within rule 10.
 - The client's sponsor may accept with defects open. The agency still owes their fixes.
 - A complaint can be disputed, even again or once it's closed, until an order is signed for it.
 - A dispute doesn't pause the review by itself. The verdict stands until both sponsors give the same
   one, and nobody breaks a tie. So a disputed blocking defect keeps the review paused until it's closed.
 - A ruling counts from when it's made. One that comes after acceptance gets the client a free fix, but
   doesn't undo the acceptance.
+- A complaint is lowered while its verdict is milder than the one proposed, whatever its status. A report
+  that would be proposed as a defect gets 409 `already_ruled` if its delivery has a lowered complaint with
+  the same requirement and device, or no device in both, whatever the results. That comes before any
+  refusal for lack of room. If several are lowered, the message names the first that was filed.
 - Prices have two decimal places, and a milestone's is at most a trillion. Measurements have six.
   A review takes 1 to 365 days.
 - The limits are 64 KiB for a request, 200 bytes for a name or title, 4,000 for a note or a

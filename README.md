@@ -60,6 +60,11 @@ curl -s $url/deliveries/$delivery -H "authorization: Bearer $cy" | jq .status  #
 - A `target` is `"works"`, or `at_most` or `at_least` a quantity. A requirement with no `devices`
   holds on all of them. A `result` is `"failed"`, or a `measured` quantity.
 - A `verdict` is `blocking_defect`, `minor_defect` or `extra_work`.
+- Once both sponsors have lowered a complaint's verdict, a new defect with its requirement and device
+  on that delivery gets 409 `already_ruled`. The service can't tell a repeat from a new fault that looks
+  the same, so the client's sponsor may still file one, and it's judged afresh. A report that names
+  another device isn't a repeat, even if its requirement holds on all of them, and nor is one that was
+  filed before the ruling.
 - Everyone on a project can `GET` its `/projects/:id`, `/milestones/:id`, `/orders/:id` (with the
   whole terms), `/deliveries/:id` and `/complaints/:id`.
 - The lists are `/projects`, `/projects/:id/milestones`, `/projects/:id/disputes`,
@@ -76,7 +81,7 @@ or reopening that would end it. No other delivery or account can use that up. Th
 refused, with the clock running, in these cases:
 - The disk is full.
 - Memory is far past 75%, as after a restart with a lower limit. In a trial, reports were taken at
-  86% and refused at 90%.
+  about 86% and refused at 90%.
 - Memory is 76% full, the report has an `idempotency-key`, and its sender has used 1,000 keys in the
   last day. It's taken if it's sent again without one.
 - Memory is 77% full and the client isn't logged in, since logging in fails from then on.
@@ -95,12 +100,13 @@ the rules in src/rules.stet, which are checked on each write as well.
 | 6 | A delivery's amount is the signed price less what was delivered before, and never changes. What counts as delivered moves only with a new delivery. An order for a complaint is only signed for undisputed extra work, and only once for that complaint. A complaint only counts as ordered once both sides have signed its order. |
 | 7 | A row's contents are read for a request only if its caller is on that project now, and only such a caller changes it. The one exception is a review that ends by silence. Opening another project's row fails just as opening a missing one does. |
 | 8 | A draft, signature, decline, delivery, acceptance by a sponsor, complaint or step has its caller's id and the time that it was saved. So a fix can't be dated back. A delivery keeps its note and stamp, and a complaint its filing. Each change to a complaint adds to its history, which is never rewritten. Only the agency delivers and fixes, and only the client complains, reopens and closes. |
-| 9 | Filing a blocking defect in time leaves the review paused with no deadline, however many complaints it has, if the store saves it. |
+| 9 | Filing a blocking defect in time leaves the review paused with no deadline, however many complaints it has, unless rule 10 refuses it or the store doesn't save it. |
+| 10 | Only the client's sponsor adds a defect that has the delivery, requirement and device of a lowered complaint. |
 
-**Where the proofs stop.** They trust the store to save what it's given, the machine's clock, and the
-library to say who is signed in. They're about changes, so they say nothing of rows that an earlier
-build saved. They don't show that a route saves what the request asked for, that it accepts a valid
-request, or that its reply shows what's saved.
+**Where the proofs stop.** They trust the store to save what it's given and to index it as it's told, the
+machine's clock, and the library to say who is signed in. They're about changes, so they say nothing of
+rows that an earlier build saved. They don't show that a route saves what the request asked for, that it
+accepts a valid request, or that its reply shows what's saved.
 
 **Only checked, on every write:** each account's quota, and the sum of a milestone's deliveries
 against what it counts as delivered, which follows from rule 6 but isn't proved as a sum.
@@ -110,6 +116,7 @@ against what it counts as delivered, which follows from rule 6 but isn't proved 
 - The billable list has just the project's accepted deliveries.
 - Outsiders learn nothing from a list, a count, a repeated request or an order that names a complaint.
 - A review ends on time with no request, and a fix shows as closed after a period.
+- A repeat's refusal and its message, and that an order shows as stale in just the right cases.
 - Matching the names of devices, a verdict's `payer`, `covered_by` and a milestone's status.
 - A full server and a used-up quota take the reports of rule 9, and no other write on a complaint.
 - The limits, and that a quota is charged about as much memory as its account's orders take.

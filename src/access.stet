@@ -76,14 +76,25 @@ pub fn Viewer.named(self, stamp: Stamp) -> Byline {
 
 type Rank = sponsor | member
 
-pub type Action = manage_team | draft | sign | deliver | accept | complain | fix | dispute | rule
+// To `refile` is to report as a defect what looks like one that the sponsors have lowered.
+pub type Action =
+  | manage_team
+  | draft
+  | sign
+  | deliver
+  | accept
+  | complain
+  | refile
+  | fix
+  | dispute
+  | rule
 
 table may(side: Side, rank: Rank, action: Action) -> Bool {
   _       | :sponsor | :manage_team or :sign or :rule => true
   _       | _        | :draft or :dispute             => true
   :agency | _        | :deliver or :fix               => true
   :client | _        | :complain                      => true
-  :client | :sponsor | :accept                        => true
+  :client | :sponsor | :accept or :refile             => true
   _       | _        | _                              => false
 }
 

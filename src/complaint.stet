@@ -15,14 +15,16 @@ pub data Filing { delivery: Text, note: Prose, report: Report, covered_by: Text?
 pub data Topic { delivery: Text, requirement: Text, has_device: Bool, device: Text }
 pub Topic is Ordered
 
-pub fn Filing.topic(self) -> Topic {
+pub fn topic_of(delivery: Str, report: Report) -> Topic {
   Topic {
-    delivery: @delivery,
-    requirement: @report.requirement else "",
-    has_device: @report.device is not none,
-    device: device_key(@report.device else ""),
+    delivery,
+    requirement: report.requirement else "",
+    has_device: report.device is not none,
+    device: device_key(report.device else ""),
   }
 }
+
+pub fn Filing.topic(self) -> Topic { topic_of(@delivery, @report) }
 
 pub proof fn topics_match_by_requirement_and_device(a: Filing, b: Filing) {
   claim (a.topic() == b.topic())

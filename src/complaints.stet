@@ -5,7 +5,7 @@ import server/http { Created, Reply, Request, Response, SignedIn }
 import server/saved_state { Tx }
 import server/verbs { Verbs }
 import ./access { Action, Byline, Viewer }
-import ./complaint { Complaint, Event, Filing, Step }
+import ./complaint { Complaint, Event, Filing, Step, Topic, topic_of }
 import ./delivery { Delivery }
 import ./holds { holds_agree }
 import ./judging { Observed, Reason, Report, Verdict, is_breach, judge }
@@ -172,6 +172,23 @@ fn later_cover(state: State, viewer: Viewer, delivery: Delivery, report: Report)
   if is_covered { latest } else { none }
 }
 
+fn is_ruled(state: State, topic: Topic) -> Bool {
+  state.complaints.count_by(it => it.lowered, topic) > 0
+}
+
+fn already_ruled(state: State, topic: Topic) -> error.Error {
+  id = state.complaints.all_with_key(it => it.lowered, topic).limit(1).keys()[0]
+  error.with_subject(error.conflict(code: "already_ruled"), id)
+}
+
+// The server's reply to any failure. An error's own message can't have an id in it.
+pub fn errors(request: Request, failure: error.Error) -> Response {
+  if failure.client_code() != "already_ruled" { return http.coded_errors(request, failure) }
+  message = "Both sponsors have lowered the verdict on complaint {failure.subject}, which has the "
+    + "same requirement and device. Only the client's sponsor may file it again."
+  http.json(409, json.object().put("error", "already_ruled").put("message", message).finish())
+}
+
 data NewComplaint is Json { note: Prose, requirement: Key?, device: Title?, result: Observed }
 
 // Files a complaint about one of the viewer's deliveries, and returns it with its id.
@@ -184,8 +201,9 @@ fn add_complaint(
   note: Prose,
 ) -> (Text, Complaint) {
   // A client who reports a blocking defect in time isn't silent. Even if they're refused, the clock
-  // isn't left running, or set to start again.
-  claim if blocks_in_time(old state, delivery_id, report, tx.now) {
+  // isn't left running, or set to start again, unless the sponsors have lowered the same report.
+  claim if blocks_in_time(old state, delivery_id, report, tx.now)
+      and (viewer.is_allowed(:refile) or not is_ruled(old state, topic_of(delivery_id, report))) {
     opened(state.deliveries.row(delivery_id)) is some(later)
       and later.review.is_paused(tx.now)
       and later.review.deadline() is none
@@ -203,6 +221,13 @@ fn add_complaint(
   }
 
   complaint = Complaint(filing, orders.terms_of(state, viewer, delivery.order))
+  topic = topic_of(delivery_id, report)
+  if complaint.verdict is not :extra_work
+      and is_ruled(state, topic)
+      and not viewer.is_allowed(:refile) {
+    fail already_ruled(state, topic)
+  }
+
   is_full = state.complaints.count_by(it => it.delivery, delivery_id) >= max_per_delivery
   ends_deadline = complaint.hold() is not none and delivery.review.deadline() is not none
   if is_full and not ends_deadline {

@@ -1,7 +1,8 @@
-import server/scenarios { wait }
+import runtime { simulate_memory_shortage }
+import server/scenarios { start, wait }
 import ./scenes {
-  android_crash, created, day, failed_login, is_refused, new_deal, note, retest, ruling,
-  search_took, slow_search, with_server,
+  android_crash, created, day, failed_login, is_refused, named, new_deal, no_logo, note, retest,
+  ruling, search_took, slow_search, with_server,
 }
 
 test "a verdict stands until both sponsors give the same one" with scenarios {
@@ -148,5 +149,37 @@ test "a ruling that agrees with the proposal lowers nothing" with scenarios {
     deal.settle(created("complaints", tess.post(complaints, search_took(250))), "extra_work")
     expect deal.verdict(created("complaints", tess.post(complaints, search_took(450))))
       == "blocking_defect"
+  })
+}
+
+test "a lowered verdict binds just its own delivery, requirement and device" with scenarios {
+  with_server(() => {
+    deal = new_deal()
+    (delivery, tess) = (deal.two_phone_delivery(), deal.hire(deal.client, "tess"))
+    complaints = "{delivery}/complaints"
+    deal.settle(deal.complain(delivery, no_logo), "extra_work")
+    expect is_refused(tess.post(complaints, no_logo), 409, "already_ruled")
+
+    // Even a name that's all hyphens is a device.
+    on_a_device = no_logo.replace(`"result"`, `"device": "-", "result"`)
+    expect tess.post(complaints, on_a_device).status() == 201
+    expect tess.post(complaints, slow_search).status() == 201
+    expect tess.post("{deal.two_phone_delivery()}/complaints", no_logo).status() == 201
+  })
+}
+
+test "a ruling outlasts a restart, and binds whoever isn't the sponsor now, even on a full server"
+    with scenarios {
+  with_server(() => {
+    deal = new_deal()
+    (delivery, tess) = (deal.two_phone_delivery(), deal.hire(deal.client, "tess"))
+    complaints = "{delivery}/complaints"
+    deal.settle(deal.complain(delivery, slow_search), "minor_defect")
+    expect deal.client.put("{deal.project}/sponsor", named("tess")).status() == 200
+    start([])
+
+    simulate_memory_shortage(true)
+    expect is_refused(deal.client.post(complaints, slow_search), 409, "already_ruled")
+    expect tess.post(complaints, slow_search).status() == 201
   })
 }

@@ -62,7 +62,7 @@ fn main() {
         port,
         http_config,
         sign_in,
-        http.coded_errors,
+        complaints.errors,
         add_routes,
         store: database.upkeep(),
       )

@@ -1,8 +1,10 @@
 // Both sides act at the same time, or the server fails while they do.
 import tasks
+import time
 import server/scenarios { power_loss, start, wait }
 import ./scenes {
-  android_crash, android_order, created, day, first_order, new_deal, note, slow_search, with_server,
+  android_crash, android_order, created, day, first_order, is_refused, new_deal, note, ruling,
+  slow_search, with_server,
 }
 
 test "of two rival orders that are signed at once, one takes effect" with scenarios {
@@ -68,6 +70,33 @@ test "a defect that's reported as another is closed keeps the review paused" wit
     expect replies.map(reply => reply.status()) == [200, 201]
     wait(11 * day)
     expect deal.status(delivery) == "paused"
+  })
+}
+
+test "a repeat that races the second ruling is filed before it, or refused" with scenarios {
+  with_server(() => {
+    deal = new_deal()
+    (_, delivery) = deal.new_delivery()
+    (first, tester) = (deal.complain(delivery, slow_search), deal.hire(deal.client, "tess"))
+    expect deal.agency.post("{first}/dispute", note("Why")).status() == 200
+    expect deal.agency.post("{first}/rule", ruling("extra_work")).status() == 200
+    replies = simulate(only: [], () => tasks.map_index(2, i => {
+      if i == 0 {
+        deal.client.post("{first}/rule", ruling("extra_work"))
+      } else {
+        tester.post("{delivery}/complaints", slow_search)
+      }
+    }))
+
+    expect replies[0].status() == 200
+    if deal.has_deadline(delivery) {
+      expect is_refused(replies[1], 409, "already_ruled")
+    } else {
+      ruled_at = deal.client.get("{first}/history").text_at("items.2.taken.at")
+      expect time.parse(replies[1].text_at("filed.at")) is some(filed)
+        and time.parse(ruled_at) is some(ruled)
+        and filed <= ruled
+    }
   })
 }
 
