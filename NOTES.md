@@ -1,7 +1,8 @@
 # Notes
 
 ## Open questions
-None.
+- **Is an order stale once another has paid for its complaint?** Not if that was on another milestone.
+  It still shows as `proposed`, though signing it gets 409 `ordered`, and a sponsor can decline it.
 
 ## Rules that must always hold
 1. Nothing binds us until both sponsors have signed it, and what was signed never changes. An order
