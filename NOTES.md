@@ -1,8 +1,9 @@
 # Notes
 
 ## Open questions
-- **Is an order stale once another has paid for its complaint?** Not if that was on another milestone.
-  It still shows as `proposed`, though signing it gets 409 `ordered`, and a sponsor can decline it.
+- **Does a later delivery supersede a defect that's already filed?** No, only a new report is refused.
+  So a fix can still be reopened by a result that the later terms allow, and that keeps the holdback held
+  until the client closes the defect, both sponsors lower it, or the client's sponsor releases the money.
 
 ## Rules that must always hold
 1. Nothing binds us until both sponsors have signed it, and what was signed never changes. An order
@@ -17,6 +18,10 @@
 9. A client who reports a blocking defect in time isn't treated as silent for lack of room.
 10. Once both sponsors have lowered a verdict, nobody but the client's sponsor can make a new defect of
     the same report on that delivery.
+11. A holdback is billable only once the client's sponsor has released it, or the whole warranty has
+    passed and no blocking defect is open.
+12. What has become billable stays so, and a delivery's lines never add up to more than its amount.
+13. A complaint under warranty never undoes an acceptance or stops any review's clock.
 
 ## Other rules
 - Whoever creates a project names the client's sponsor, who isn't asked first. A sponsor adds people
@@ -31,10 +36,11 @@
 - Either sponsor can decline an order until both have signed it. It's stale once another order is signed
   for the milestone, or its total is below what has been delivered. It can't be signed or declined
   then, and has to be drafted again.
+- An order whose complaint has been paid for on another milestone still shows as `proposed`, though
+  signing it gets 409 `ordered`. A sponsor can decline it.
 - A change order that's signed after a delivery doesn't touch it. It's delivered, reviewed and billed
   afterward, in another delivery of the milestone.
-- There's no warranty and no refund. An accepted delivery takes no new complaints, and a change order
-  can't take the price below what has already been delivered.
+- There's no refund. A change order can't take the price below what has already been delivered.
 - A milestone's next delivery needs the last one to be accepted, and a newer signed order. A build
   that only fixes defects is reported on their complaints.
 - A review day is 24 hours, weekends included. A complaint that arrives at the very deadline is too
@@ -58,17 +64,34 @@
   review period pass without reopening it.
 - A fix can't be reopened with a result that meets its delivery's terms, unless it was proposed as
   extra work and only the sponsors made it a defect. A closed complaint can't be reopened, but the
-  client can file it again until acceptance, within rule 10.
+  client can file it again until acceptance or the warranty's end, within rule 10.
 - The client's sponsor may accept with defects open. The agency still owes their fixes.
 - A complaint can be disputed, even again or once it's closed, until an order is signed for it.
 - A dispute doesn't pause the review by itself. The verdict stands until both sponsors give the same
   one, and nobody breaks a tie. So a disputed blocking defect keeps the review paused until it's closed.
 - A ruling counts from when it's made. One that comes after acceptance gets the client a free fix, but
-  doesn't undo the acceptance.
+  doesn't undo the acceptance, or a release.
 - A complaint is lowered while its verdict is milder than the one proposed, whatever its status. A report
   that would be proposed as a defect gets 409 `already_ruled` if its delivery has a lowered complaint with
   the same requirement and device, or no device in both, whatever the results. That comes before any
   refusal for lack of room. If several are lowered, the message names the first that was filed.
+- Terms have 0 to 365 `warranty_days` and a whole `holdback_percent` of 0 to 50. Each is 0 until a change
+  gives it. A draft whose terms would have a holdback but no warranty gets 400 `warranty_needed`. A
+  delivery keeps the figures of its own order.
+- A warranty starts at acceptance, and its days are 24 hours. Until it ends, complaints are filed as in
+  the review, and `already_ruled` and the limit of 2,000 count those of both. From its very end, filing
+  gets 409 `warranty_over`, though what's filed carries on. With no warranty, it gets 409 `accepted`.
+- A warranty report that would be a defect gets 409 `superseded`, whoever sends it, if the terms of the
+  milestone's latest delivery wouldn't make it one, or can't be compared with it. That comes before
+  `already_ruled`. If they'd make it a milder or a worse defect, its own delivery's terms decide.
+- A holdback is rounded down to a cent. It's released at the first moment, from the warranty's end on, at
+  which none of its delivery's blocking defects is open or has a fix that can be reopened, whenever
+  they were filed. That happens on time even if the server is down.
+- The client's sponsor may release a holdback sooner, even with defects open. That gets 409
+  `not_accepted` before acceptance, and 409 `nothing_held` if it's 0.00 or released. A release is final,
+  and doesn't shorten the warranty.
+- Billable lines are in the order that they became billable. Those of the same moment are in the order of
+  their deliveries, with a delivery's `acceptance` before its `holdback`.
 - Prices have two decimal places, and a milestone's is at most a trillion. Measurements have six.
   A review takes 1 to 365 days.
 - The limits are 64 KiB for a request, 200 bytes for a name or title, 4,000 for a note or a
@@ -76,6 +99,7 @@
   for a delivery, and 500 people, past or present, for a side.
 - An account may add 300 MB, in which each record counts as 5 KB, a delivery as 8 KB more, and an order
   as the memory for its terms and its change besides. Each person after a side's fifth counts as 250 bytes.
-- While a delivery shows a `deadline`, even if a fix has it paused, it takes a blocking defect or the
-  reopening of one despite a full server, a used-up quota or its 2,000 complaints. That still counts
-  toward the quota. No other write has this right, not even a ruling that would stop the clock.
+- While a delivery shows a `deadline` or a `release_at`, even if a fix has put that off, it takes a
+  blocking defect or the reopening of one despite a full server, a used-up quota or its 2,000 complaints.
+  That still counts toward the quota. No other write has this right, not even a ruling that would stop
+  the clock.
