@@ -1,7 +1,7 @@
 import server/scenarios
 import ./scenes {
-  android_crash, android_order, created, first_order, is_refused, named, new_deal, note, order_for,
-  ruling, slow_search, with_server,
+  android_crash, android_order, created, first_order, free_order, warranty_order, is_refused, named,
+  new_deal, note, order_for, ruling, slow_search, with_server,
 }
 
 test "an order binds only once both sponsors have signed it" with scenarios {
@@ -124,5 +124,46 @@ test "an order can't charge for a defect, or for what may turn out to be one" wi
     stranger = new_deal("bank")
     elsewhere = stranger.agency.post("{stranger.new_milestone()}/orders", order_for(request))
     expect is_refused(elsewhere, 400, "unknown_complaint")
+  })
+}
+
+test "a warranty and a holdback are 0 until they're given, and then they stay" with scenarios {
+  with_server(() => {
+    deal = new_deal()
+    milestone = deal.new_milestone()
+    for (body, days, percent) in [
+      (copy first_order, 0, 0),
+      (free_order(`"warranty_days": 365`), 365, 0),
+      (free_order(`"holdback_percent": 50`), 365, 50),
+      (copy android_order, 365, 50),
+      (free_order(`"warranty_days": 0, "holdback_percent": 0`), 0, 0),
+    ] {
+      order = deal.client.get(deal.agree(milestone, body))
+      expect order.int_at("terms.warranty_days") == days
+      expect order.int_at("terms.holdback_percent") == percent
+    }
+  })
+}
+
+test "a warranty and a holdback have limits, and a holdback needs a warranty" with scenarios {
+  with_server(() => {
+    deal = new_deal()
+    milestone = deal.new_milestone()
+    orders = "{milestone}/orders"
+    expect is_refused(deal.agency.post(orders, warranty_order(days: 0)), 400, "warranty_needed")
+
+    _ = deal.agree(milestone, warranty_order())
+    for field in [
+      `"warranty_days": 366`,
+      `"warranty_days": -1`,
+      `"holdback_percent": 51`,
+      `"holdback_percent": 2.5`,
+      `"holdback_percent": -1`,
+    ] {
+      expect deal.agency.post(orders, free_order(field)).status() == 400
+    }
+
+    no_warranty = free_order(`"warranty_days": 0`)
+    expect is_refused(deal.agency.post(orders, no_warranty), 400, "warranty_needed")
   })
 }

@@ -259,13 +259,15 @@ test "an outsider can't change a project's rows, or take them" {
 test "an order's terms say nothing that its change doesn't" {
   var proposal = copy draft("o").proposal
   login = proposal.terms.requirements.get("login") else panic("the change sets it")
-  match each(0..7) {
+  match each(0..9) {
     0 => proposal.terms.price = 201
     1 => proposal.terms.review_days = 1
     2 => proposal.terms.requirements["logo"] = login
     3 => proposal.terms.requirements["login"] = Requirement { ..login, blocking: false }
     4 => proposal.amends = none
     5 => proposal.change = Change { remove: ["login"], review_days: none, price: 100 }
+    6 => proposal.terms.warranty_days = 1
+    7 => proposal.terms.holdback_percent = 1
     else => {
       proposal.change.set.clear()
       proposal.terms.requirements.clear()

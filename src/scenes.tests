@@ -62,6 +62,19 @@ pub const android_order = `
     "login": {"text": "Log in", "target": "works", "devices": ["iPhone 15", "Pixel 8"], "blocking": true}}}}
   `
 
+// `first_order`, with a warranty and a holdback.
+pub fn warranty_order(days: Int = 30, percent: Int = 10) -> Text {
+  first_order.replace(
+    `"price"`,
+    "\"warranty_days\": {days}, \"holdback_percent\": {percent}, \"price\"",
+  )
+}
+
+// An order whose change has just these fields, and costs nothing.
+pub fn free_order(fields: Str) -> Text {
+  "\{\"note\": \"No charge\", \"change\": \{\"price\": 0, {fields}}}"
+}
+
 pub fn Deal.new_milestone(self, title: Str = "Beta") -> Text {
   body = json.object().put("title", title).finish()
   created("milestones", @agency.post("{@project}/milestones", body))

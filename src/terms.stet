@@ -11,6 +11,8 @@ pub type PriceChange = Amount
 
 pub type Price = Amount where 0 <= it <= 1_000_000_000_000, "must be from 0 to a trillion"
 pub type ReviewDays = Int where 1 <= it <= 365
+pub type WarrantyDays = Int where 0 <= it <= 365
+pub type HoldbackPercent = Int where 0 <= it <= 50
 
 // A requirement keeps its key from one version of the terms to the next.
 pub type Key = Text
@@ -29,7 +31,14 @@ pub type Devices = List<Title> where it.size <= 100, "must list at most 100 devi
 pub data Requirement { text: Prose, target: Target, devices: Devices = [], blocking: Bool }
 
 // The price is that of the whole milestone.
-pub data Terms { requirements: Map<Key, Requirement>, review_days: ReviewDays, price: Price }
+pub data Terms {
+  requirements: Map<Key, Requirement>,
+  review_days: ReviewDays,
+  price: Price,
+  warranty_days: WarrantyDays = 0,
+  holdback_percent: HoldbackPercent = 0,
+}
+
 pub Terms is Json
 
 pub fn Terms.review_period(self) -> Period {
@@ -44,6 +53,8 @@ pub data Change {
   remove: List<Key> = [],
   review_days: ReviewDays?,
   price: PriceChange,
+  warranty_days: WarrantyDays? = none,
+  holdback_percent: HoldbackPercent? = none,
 }
 
 pub Change is Json
@@ -54,6 +65,8 @@ pub fn Terms.is_amendment(self, current: Terms?, change: Change) -> Bool {
   removed = Set.of(change.remove)
   @price == (current?.price else 0) + change.price
     and @review_days == (change.review_days else current?.review_days)
+    and @warranty_days == (change.warranty_days else current?.warranty_days else 0)
+    and @holdback_percent == (change.holdback_percent else current?.holdback_percent else 0)
     and change.set.all((key, requirement) => @requirements.get(key) == requirement)
     and @requirements.all((key, requirement) => {
       change.set.has(key)
@@ -74,11 +87,20 @@ pub fn amend(current: Terms?, change: Change) -> Terms {
   claim if succeeds { changes_only_named(current, change, result) }
   claim if succeeds { result.is_amendment(current, change) }
 
+  // A holdback with no warranty would never be released by itself.
+  claim if succeeds { result.holdback_percent == 0 or result.warranty_days > 0 }
+
   review_days = change.review_days
     else current?.review_days
     else fail error.bad_request("The first terms need review_days.", code: "review_days_needed")
   price = Price.of((current?.price else 0) + change.price)
     else fail error.conflict("The total would be below 0 or over a trillion.", code: "bad_total")
+
+  warranty_days = change.warranty_days else current?.warranty_days else 0
+  holdback_percent = change.holdback_percent else current?.holdback_percent else 0
+  if holdback_percent > 0 and warranty_days == 0 {
+    fail error.bad_request("A holdback needs a warranty.", code: "warranty_needed")
+  }
 
   var requirements = current?.requirements else Map<Key, Requirement>()
   if change.remove.any(key => not requirements.has(key) or change.set.has(key)) {
@@ -91,7 +113,7 @@ pub fn amend(current: Terms?, change: Change) -> Terms {
   removed = Set.of(change.remove)
   requirements.retain((key, _) => not removed.has(key))
   for key, requirement in change.set { requirements[key] = requirement }
-  Terms { requirements, review_days, price }
+  Terms { requirements, review_days, price, warranty_days, holdback_percent }
 }
 
 // A requirement changes only if the change names it.
