@@ -9,7 +9,14 @@ import ./terms { Terms }
 import ./words { Prose }
 
 // `covered_by` is an order that was signed after the delivery, and whose terms ask for this.
-pub data Filing { delivery: Text, note: Prose, report: Report, covered_by: Text?, filed: Stamp }
+pub data Filing {
+  delivery: Text,
+  note: Prose,
+  report: Report,
+  covered_by: Text?,
+  filed: Stamp,
+  under_warranty: Bool = false,
+}
 
 // Two filings with the same topic look like the same report, whatever their results.
 pub data Topic { delivery: Text, requirement: Text, has_device: Bool, device: Text }

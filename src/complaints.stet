@@ -49,6 +49,7 @@ data ComplaintView {
   note: Text,
   report: Report,
   filed: Byline,
+  under_warranty: Bool,
   proposed: ProposalView,
   covered_by: Text?,
   verdict: Verdict,
@@ -77,6 +78,7 @@ fn view(state: State, viewer: Viewer, id: Str, complaint: Complaint, now: Moment
     note: complaint.filing.note,
     report: complaint.filing.report,
     filed: viewer.named(complaint.filing.filed),
+    under_warranty: complaint.filing.under_warranty,
     proposed: ProposalView {
       verdict: complaint.proposed.verdict,
       reason: complaint.proposed.reason,
@@ -211,13 +213,14 @@ fn add_complaint(
 
   var delivery = viewer.read(state.deliveries.get(delivery_id))
   delivery.review.advance(tx.now)
-  delivery.review.require_running()
+  delivery.require_open_to_complaints(tx.now)
   filing = Filing {
     delivery: delivery_id,
     note,
     report,
     covered_by: later_cover(state, viewer, delivery, report),
     filed: Stamp { by: tx.user_id, at: tx.now },
+    under_warranty: delivery.review.acceptance is not none,
   }
 
   complaint = Complaint(filing, orders.terms_of(state, viewer, delivery.order))

@@ -53,6 +53,7 @@ data DeliveryView {
   seconds_left: time.Seconds?,
   deadline: Moment?,
   accepted: AcceptanceView?,
+  warranty_until: Moment?,
 }
 
 DeliveryView is Json { writes_null = true }
@@ -71,6 +72,7 @@ fn view(viewer: Viewer, id: Str, delivery: Delivery, now: Moment) -> DeliveryVie
     seconds_left: if delivery.review.acceptance is none { time.Seconds(left) } else { none },
     deadline: delivery.review.deadline(),
     accepted: delivery.review.acceptance.map(acceptance => acceptance_view(viewer, acceptance)),
+    warranty_until: delivery.warranty_until(),
   }
 }
 
@@ -90,6 +92,7 @@ fn deliver(caller: SignedIn<Text>, request: Request, id: Str, new: NewDelivery) 
       note: new.note,
       delivered: Stamp { by: tx.user_id, at: tx.now },
       review: Review(terms.review_period(), tx.now),
+      warranty_days: terms.warranty_days,
     }
 
     delivery_id = tx.new_id()

@@ -2,7 +2,7 @@
 import error
 import ./order { Milestone, Stamp }
 import ./review { Review }
-import ./terms { Price, Terms }
+import ./terms { Price, Terms, WarrantyDays }
 import ./words { Prose }
 
 // `order` has the terms, and `amount` is the part of their price that no earlier delivery has.
@@ -15,6 +15,27 @@ pub data Delivery {
   delivered: Stamp,
   review: Review,
   has_used_room: Bool = false,
+  warranty_days: WarrantyDays = 0,
+}
+
+// Returns none before acceptance, or if there's no warranty.
+pub fn Delivery.warranty_until(self) -> Moment? {
+  acceptance = try @review.acceptance
+  if @warranty_days == 0 { none } else { acceptance.at() + @warranty_days * 24h }
+}
+
+// Fails unless its review or its warranty is running.
+pub fn Delivery.require_open_to_complaints(self, now: Moment) {
+  claim succeeds
+    == (@review.acceptance is none
+      or (@review.acceptance is some(acceptance)
+        and @warranty_days > 0
+        and now < acceptance.at() + @warranty_days * 24h))
+
+  end = @warranty_until() else return @review.require_running()
+  if now >= end {
+    fail error.conflict("This delivery's warranty has ended.", code: "warranty_over")
+  }
 }
 
 // Returns the order whose terms the next delivery would have. `latest` is the one before it.

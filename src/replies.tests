@@ -1,12 +1,7 @@
 // What's saved is proved right, but a reply could still show something else.
-import time
-import server/scenarios { Reply, wait }
+import server/scenarios { wait }
 import ./scenes {
-  day, first_order, new_deal, no_logo, note, retest, ruling, slow_search, with_server,
-}
-
-fn time_at(reply: Reply, path: Str) -> Moment {
-  time.parse(reply.text_at(path)) else panic("it isn't a time")
+  day, first_order, new_deal, no_logo, note, retest, ruling, slow_search, time_at, with_server,
 }
 
 test "an order shows who drafted, signed and declined it" with scenarios {

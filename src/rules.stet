@@ -124,7 +124,8 @@ pub fn deliveries_are_pinned(before: State, after: State, tx: Tx) -> Bool {
     delivery = opened(now) else return false
     if opened(was) is some(earlier) {
       return (delivery.milestone, delivery.order, delivery.amount)
-        == (earlier.milestone, earlier.order, earlier.amount)
+          == (earlier.milestone, earlier.order, earlier.amount)
+        and delivery.warranty_days == earlier.warranty_days
     }
 
     milestone = opened(after.milestones.get(delivery.milestone)) else return false
@@ -133,6 +134,7 @@ pub fn deliveries_are_pinned(before: State, after: State, tx: Tx) -> Bool {
       and milestone.delivered_price == order.proposal.terms.price
       and delivery.review.period == order.proposal.terms.review_days * 24h
       and delivery.review.deadline() == tx.now + delivery.review.period
+      and delivery.warranty_days == order.proposal.terms.warranty_days
   })
 }
 
@@ -250,8 +252,13 @@ pub fn complaints_are_judged(before: State, after: State) -> Bool {
 pub fn complaints_come_in_time(before: State, after: State, tx: Tx) -> Bool {
   after.complaints.all_changes(before.complaints, (_, was, now) => {
     if was is not none { return true }
-    complaint = opened(now) else return true
-    review = opened(before.deliveries.get(complaint.filing.delivery))?.review else return false
+    filing = opened(now)?.filing else return true
+    if filing.under_warranty {
+      return opened(after.deliveries.get(filing.delivery))?.warranty_until() is some(end)
+        and tx.now < end
+    }
+
+    review = opened(before.deliveries.get(filing.delivery))?.review else return false
     review.acceptance is none and review.counted_by(tx.now) < review.period
   })
 }

@@ -10,7 +10,7 @@ import ./project { Account, Currency, Project, Side }
 import ./review { Review, Time }
 import ./space { quota_bytes }
 import ./state { State }
-import ./terms { Change, Price, Quantity, Requirement, Terms, amend }
+import ./terms { Change, Price, Quantity, Requirement, Terms, WarrantyDays, amend }
 
 fn day(n: Int) -> Time {
   Time.of(Moment.epoch() + n * 24h) else panic("it's close to 1970")
@@ -51,10 +51,17 @@ fn declined(take order: Order, by: Str) -> Order {
   order
 }
 
-fn file(terms: Terms, by: Str = "cy") -> Complaint {
+fn file(terms: Terms, by: Str = "cy", under_warranty: Bool = false) -> Complaint {
   report = Report { requirement: "login", device: none, result: :failed }
   Complaint(
-    Filing { delivery: "d", note: "Broken", report, covered_by: none, filed: stamp(by) },
+    Filing {
+      delivery: "d",
+      note: "Broken",
+      report,
+      covered_by: none,
+      filed: stamp(by),
+      under_warranty,
+    },
     terms,
   )
 }
@@ -282,6 +289,12 @@ test "a delivery keeps its terms and its price" {
   pinned = "a delivery keeps the terms that were in force when it was made"
   expect broken("ann", in_review(), rows => { rows.delivery.order = "next" }) == pinned
   expect broken("ann", in_review(), rows => { rows.delivery.amount = 101 }) == pinned
+  expect broken("ann", in_review(), rows => { rows.delivery.warranty_days = 1 }) == pinned
+  expect broken("ann", amended(), rows => {
+    rows.delivery.warranty_days = 1
+    rows.deliver_again("ann", 100)
+    rows.delivery.warranty_days = 0
+  }) == pinned
 }
 
 test "nothing is billed twice, or left out" {
@@ -369,7 +382,26 @@ test "a complaint at the very deadline is too late, even if no job has ended the
   expect broken("cy", start, rows => {
     rows.complaint = file(first_terms)
     rows.delivery.review.track("c", :open, day(5))
-  }) == if delivered_on == -4 { "" } else { "a complaint is filed before its review ends" }
+  })
+    == if delivered_on == -4 {
+      ""
+    } else {
+      "a complaint is filed before its review or its warranty ends"
+    }
+}
+
+test "a complaint is under warranty only from acceptance until just before the warranty's end" {
+  in_time = "a complaint is filed before its review or its warranty ends"
+  (days, is_accepted, under_warranty) =
+    (each(WarrantyDays(0), 4, 5), each(false, true), each(false, true))
+  var start = in_review()
+  start.delivery.warranty_days = days
+  if is_accepted { start.delivery.review.accept("cy", day(1)) }
+  is_right = if is_accepted { under_warranty and days == 5 } else { not under_warranty }
+  expect broken("cy", start, rows => {
+    rows.complaint = file(first_terms, under_warranty: under_warranty)
+    rows.delivery.review.track("c", :open, day(5))
+  }) == if is_right { "" } else { in_time }
 }
 
 test "the clock stops for open blocking defects, and for nothing else" {

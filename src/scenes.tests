@@ -1,6 +1,7 @@
 // Steps for the tests that run the real server on a simulated network, disk and clock.
 import json
-import server/scenarios { Reply, TestClient, anonymous, as_user }
+import time
+import server/scenarios { Reply, TestClient, anonymous, as_user, checkpoint, wait }
 import ./main
 
 pub fn with_server(scene: fn()) { scenarios.run(main.main, scene) }
@@ -16,6 +17,10 @@ pub fn log_in(name: Str) -> TestClient {
 
 pub fn is_refused(reply: Reply, status: Int, code: Str) -> Bool {
   reply.status() == status and reply.text_at("error") == code
+}
+
+pub fn time_at(reply: Reply, path: Str) -> Moment {
+  time.parse(reply.text_at(path)) else panic("it isn't a time")
 }
 
 // Returns the path of what the reply created, such as /projects/ID.
@@ -161,3 +166,51 @@ pub fn order_for(complaint: Str) -> Text {
     "\"complaint\": \"{complaint.trim_prefix("/complaints/")}\", \"note\"",
   )
 }
+
+// A milestone and its first delivery, which was made on day 0. Tess is on the client's side.
+pub data Launch { deal: Deal, tess: TestClient, milestone: Text, delivery: Text, began: Moment }
+
+pub fn new_launch(order: Str) -> Launch {
+  deal = new_deal()
+  (tess, milestone) = (deal.hire(deal.client, "tess"), deal.new_milestone())
+  _ = deal.agree(milestone, order)
+  delivery = deal.deliver(milestone)
+  began = time_at(deal.client.get(delivery), "delivered.at")
+  Launch { deal, tess, milestone, delivery, began }
+}
+
+// The client's sponsor accepts it on day 2.
+pub fn accepted_launch(order: Str) -> Launch {
+  var launch = new_launch(order)
+  launch.go_to(2)
+  _ = launch.accept()
+  launch
+}
+
+pub fn Launch.day(self, n: Int) -> Moment { @began + n * day }
+
+// Waits until a minute into this day.
+pub fn Launch.go_to(edit self, n: Int) { @wait_until(@day(n) + 1m) }
+
+// A session doesn't last as long as a warranty, so everyone logs in again afterward.
+pub fn Launch.wait_until(edit self, moment: Moment) {
+  wait(moment - Moment.from_ms(checkpoint().at))
+  @log_in()
+}
+
+pub fn Launch.log_in(edit self) {
+  @deal.agency = log_in("shop-agency")
+  @deal.client = log_in("shop-client")
+  @tess = log_in("tess")
+}
+
+pub fn Launch.accept(self) -> Reply {
+  accepted = @deal.client.post("{@delivery}/accept", "")
+  expect accepted.status() == 200
+  accepted
+}
+
+pub fn Launch.shown(self) -> Reply { @deal.agency.get(@delivery) }
+
+// Tess files a complaint on the first delivery.
+pub fn Launch.report(self, body: Str) -> Reply { @tess.post("{@delivery}/complaints", body) }

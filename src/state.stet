@@ -276,7 +276,7 @@ pub State is saved_state.Stored {
     proved require kept_amounts
 
     kept_deadline = tx.keeps_rule(
-      "a complaint is filed before its review ends",
+      "a complaint is filed before its review or its warranty ends",
       rules.complaints_come_in_time(before, after, tx),
     )
     proved require kept_deadline
