@@ -174,6 +174,16 @@ fn later_cover(state: State, viewer: Viewer, delivery: Delivery, report: Report)
   if is_covered { latest } else { none }
 }
 
+// The agency doesn't warrant what it has since been told to change, once it has delivered that.
+fn require_still_owed(state: State, viewer: Viewer, delivery: Delivery, report: Report) {
+  latest_id = viewer.read(state.milestones.get(delivery.milestone)).latest_delivery
+    else panic("the milestone has this delivery")
+  latest = viewer.read(state.deliveries.get(latest_id))
+  if not is_breach(orders.terms_of(state, viewer, latest.order), report) {
+    fail error.conflict("A later delivery's terms don't make this a defect.", code: "superseded")
+  }
+}
+
 fn is_ruled(state: State, topic: Topic) -> Bool {
   state.complaints.count_by(it => it.lowered, topic) > 0
 }
@@ -224,6 +234,10 @@ fn add_complaint(
   }
 
   complaint = Complaint(filing, orders.terms_of(state, viewer, delivery.order))
+  if complaint.filing.under_warranty and complaint.verdict is not :extra_work {
+    require_still_owed(state, viewer, delivery, report)
+  }
+
   topic = topic_of(delivery_id, report)
   if complaint.verdict is not :extra_work
       and is_ruled(state, topic)

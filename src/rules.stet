@@ -263,6 +263,19 @@ pub fn complaints_come_in_time(before: State, after: State, tx: Tx) -> Bool {
   })
 }
 
+pub fn warranty_defects_are_current(before: State, after: State) -> Bool {
+  after.complaints.all_changes(before.complaints, (_, was, now) => {
+    if was is not none { return true }
+    complaint = opened(now) else return true
+    if not complaint.filing.under_warranty or complaint.verdict is :extra_work { return true }
+    opened(before.deliveries.get(complaint.filing.delivery)) is some(delivery)
+      and opened(before.milestones.get(delivery.milestone))?.latest_delivery is some(latest_id)
+      and opened(before.deliveries.get(latest_id)) is some(latest)
+      and opened(before.orders.get(latest.order)) is some(order)
+      and is_breach(order.proposal.terms, complaint.filing.report)
+  })
+}
+
 // Whether a client reports a blocking defect on a delivery that shows a deadline.
 pub fn ends_a_deadline(before: State, after: State) -> Bool {
   not after.complaints.all_changes(before.complaints, (_, was, now) => {

@@ -404,6 +404,26 @@ test "a complaint is under warranty only from acceptance until just before the w
   }) == if is_right { "" } else { in_time }
 }
 
+test "a defect under warranty has to break the latest delivery's terms too" {
+  var start = amended()
+  start.delivery.warranty_days = 30
+  is_dropped = each(false, true)
+  var proposal = copy draft("o").proposal
+  if is_dropped { proposal.terms.requirements.clear() }
+  start.orders["next"] = agreed(Order(proposal))
+  is_delivered = each(false, true)
+  if is_delivered { start.deliver_again("ann", 100) }
+  expect broken("cy", start, rows => {
+    rows.complaint = file(first_terms, under_warranty: true)
+    rows.delivery.review.track("c", :open, day(5))
+  })
+    == if is_dropped and is_delivered {
+      "a new defect under warranty also breaks the terms of the latest delivery"
+    } else {
+      ""
+    }
+}
+
 test "the clock stops for open blocking defects, and for nothing else" {
   tracked = "the clock stops for open blocking defects, and for nothing else"
   expect broken("cy", in_review(), rows => { rows.complaint = paused().complaint }) == tracked

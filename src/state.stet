@@ -281,6 +281,12 @@ pub State is saved_state.Stored {
     )
     proved require kept_deadline
 
+    kept_warranty = tx.keeps_rule(
+      "a new defect under warranty also breaks the terms of the latest delivery",
+      rules.warranty_defects_are_current(before, after),
+    )
+    proved require kept_warranty
+
     // `rules.holds_match`, below, checks the same on each write.
     if not tx.skips_proof {
       proved require if holds_agree(before) { holds_agree(after) }

@@ -1,8 +1,9 @@
 // Complaints after acceptance.
 import server/scenarios
 import ./scenes {
-  accepted_launch, android_crash, created, day, failed_login, first_order, is_refused, new_launch,
-  no_logo, note, order_for, retest, search_took, slow_search, time_at, warranty_order, with_server,
+  accepted_launch, android_crash, created, day, failed_login, first_order, free_order, is_refused,
+  new_launch, no_logo, note, order_for, retest, search_took, slow_search, time_at, warranty_order,
+  with_server,
 }
 
 test "a warranty runs from acceptance, by either means, to its very end" with scenarios {
@@ -65,5 +66,54 @@ test "a ruling in the review binds the warranty's reports" with scenarios {
     expect is_refused(launch.report(search_took(900)), 409, "already_ruled")
     expect launch.deal.verdict(launch.deal.complain(launch.delivery, search_took(900)))
       == "blocking_defect"
+  })
+}
+
+// Changes after which a search of 450 ms is no defect, or can't be judged.
+const overtaking_changes: List<Text> = [
+  `"set": {"search": {"text": "S", "target": {"at_most": {"value": 450, "unit": "ms"}}, "blocking": true}}`,
+  `"set": {"search": {"text": "S", "target": {"at_most": {"value": 0.1, "unit": "s"}}, "blocking": true}}`,
+  `"set": {"search": {"text": "S", "target": "works", "devices": ["iPad"], "blocking": true}}`,
+  `"remove": ["search"]`,
+]
+
+test "a later delivery supersedes a report, and an undelivered order doesn't" with scenarios {
+  with_server(() => {
+    launch = accepted_launch(warranty_order())
+    deal = launch.deal
+    _ = deal.agree(launch.milestone, free_order(each(overtaking_changes)))
+    (lowered, fixed) = (
+      created("complaints", launch.report(slow_search)),
+      deal.complain(launch.delivery, slow_search),
+    )
+    deal.settle(lowered, "minor_defect")
+    expect is_refused(launch.report(slow_search), 409, "already_ruled")
+
+    _ = deal.deliver(launch.milestone)
+    for person in [launch.tess, deal.client] {
+      expect is_refused(person.post("{launch.delivery}/complaints", slow_search), 409, "superseded")
+    }
+
+    // It doesn't touch extra work, another requirement or a defect that's been filed.
+    expect launch.report(search_took(250)).text_at("verdict") == "extra_work"
+    expect launch.report(no_logo).text_at("verdict") == "minor_defect"
+    expect deal.agency.post("{fixed}/fix", note("Done")).status() == 200
+    expect launch.tess.post("{fixed}/reopen", retest(450)).text_at("status") == "open"
+  })
+}
+
+test "only the latest delivery supersedes, and a report's own terms still judge it" with scenarios {
+  with_server(() => {
+    launch = accepted_launch(warranty_order())
+    deal = launch.deal
+    _ = deal.agree(launch.milestone, free_order(`"remove": ["search", "logo"]`))
+    expect deal.client.post("{deal.deliver(launch.milestone)}/accept", "").status() == 200
+    expect is_refused(launch.report(no_logo), 409, "superseded")
+
+    minor_search = `"set": {"search": {"text": "S", "target": {"at_most": {"value": 100, "unit": "ms"}}, "blocking": false}}`
+    _ = deal.agree(launch.milestone, free_order(minor_search))
+    _ = deal.deliver(launch.milestone)
+    expect launch.report(slow_search).text_at("verdict") == "blocking_defect"
+    expect launch.report(search_took(250)).text_at("verdict") == "extra_work"
   })
 }
