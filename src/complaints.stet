@@ -107,7 +107,7 @@ fn save(edit state: State, viewer: Viewer, id: Str, complaint: Complaint, now: T
   claim if holds_agree(old state) { holds_agree(state) }
   claim is_saved(old state, state, viewer, id, complaint, now)
   claim opened(state.deliveries.row(key)) is some(later)
-    and (later.review.acceptance is not none or later.review.holds.get(id) == complaint.hold())
+    and later.review.holds.get(id) == complaint.hold()
   claim identical(state, State {
     ..old state,
     complaints: state.complaints,
@@ -141,7 +141,7 @@ fn save(edit state: State, viewer: Viewer, id: Str, complaint: Complaint, now: T
     }
 
   prove opened(state.deliveries.row(key)) is some(later)
-    and (later.review.acceptance is not none or later.review.holds.get(id) == complaint.hold())
+    and later.review.holds.get(id) == complaint.hold()
 }
 
 spec fn is_saved(

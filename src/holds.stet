@@ -4,12 +4,13 @@ import ./review { Time }
 import ./rows { opened }
 import ./state { State }
 
-// Until a delivery is accepted, its review has each of its complaints' holds, and no others.
+// A delivery's review has each of its complaints' holds, and no others. That leaves out one that's
+// accepted with no warranty, since an earlier build stopped tracking those.
 pub spec fn holds_agree(state: State) -> Bool {
   (every id: Text {
     if opened(state.complaints.row(id)) is some(complaint) {
       opened(state.deliveries.row(complaint.filing.delivery)) is some(delivery)
-        and (delivery.review.acceptance is not none
+        and ((delivery.review.acceptance is not none and delivery.warranty_days == 0)
           or delivery.review.holds.get(id) == complaint.hold())
     }
   })

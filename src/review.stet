@@ -1,5 +1,6 @@
 // The clock of one delivery's review. It runs whenever no blocking defect is open, and the delivery
-// is accepted once it has run for the whole period.
+// is accepted once it has run for the whole period. The defects are still tracked after that, since
+// they also delay the release of a holdback.
 import error
 import server/store
 import ./order { Stamp }
@@ -49,8 +50,8 @@ spec fn Review.is_held_at(self, moment: Moment) -> Bool {
   }
 }
 
-// When the clock starts to run, if nobody acts. Returns none if it waits for a fix.
-fn Review.runs_from(self) -> Moment? {
+// When nothing holds the clock any more, if nobody acts. Returns none if it waits for a fix.
+pub fn Review.runs_from(self) -> Moment? {
   claim (result is none) == any _, hold in @holds { hold is :open }
   claim if result is some(start) {
     @as_of <= start <= Moment.from_seconds(300_000_000_000)
@@ -116,9 +117,10 @@ pub fn Review.advance(edit self, now: Time) {
 
 // This is the `earlier` review at `now`, if no sponsor has accepted it in between.
 pub spec fn Review.carries_on(self, earlier: Review, now: Time) -> Bool {
-  if earlier.acceptance is not none { return identical(self, earlier) }
+  if @period != earlier.period { return false }
+  if earlier.acceptance is not none { return @acceptance == earlier.acceptance }
   match @acceptance {
-    none => @period == earlier.period and @counted_by(now) == earlier.counted_by(now)
+    none => @counted_by(now) == earlier.counted_by(now)
     some(:by_silence(at)) => earlier.deadline() == at and at <= now
     some(:by_sponsor(_)) => false
   }
@@ -127,16 +129,15 @@ pub spec fn Review.carries_on(self, earlier: Review, now: Time) -> Bool {
 // Sets a complaint's hold on the clock, which is none unless it's an open blocking defect.
 pub fn Review.track(edit self, id: Str, hold: Hold?, now: Time) {
   // No time is gained or lost, and only this complaint's hold changes.
-  claim @period == old @period and @counted_by(now) == (old self).counted_by(now)
   claim @carries_on(old self, now)
-  claim if @acceptance is none { @holds.get(id) == hold }
+  claim @holds.get(id) == hold
   claim every other: Text { other == id or @holds.get(other) == (old @holds).get(other) }
 
-  // The clock isn't set to start later, which would stop it with nothing holding it.
-  claim @as_of <= max(now, old @as_of)
+  // A hold ends when it's taken off. Any later would stop the clock with nothing holding it.
+  claim @as_of == if (old @holds).get(id) == hold { old @as_of } else { max(now, old @as_of) }
 
   // This neither brings an acceptance about, nor undoes one that's due.
-  claim if old @acceptance is not none { identical(self, old self) }
+  claim if old @acceptance is not none { @acceptance == old @acceptance }
   claim if old @acceptance is none {
     (@acceptance is none) == ((old self).counted_by(now) < @period)
   }
@@ -147,11 +148,11 @@ pub fn Review.track(edit self, id: Str, hold: Hold?, now: Time) {
   }
 
   @advance(now)
-  if @acceptance is not none or @holds.get(id) == hold { return }
+  if @holds.get(id) == hold { return }
 
   // If the machine's clock has been set back, time that was already counted isn't counted again.
   moment = max(now, @as_of)
-  @counted = @counted_by(moment)
+  if @acceptance is none { @counted = @counted_by(moment) }
   @as_of = moment
   if hold is some(held) { @holds[id] = held } else { _ = @holds.swap_remove(id) }
 }

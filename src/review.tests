@@ -30,6 +30,17 @@ test "setting the machine's clock back doesn't count an hour twice" {
   expect review.deadline() == hour(110)
 }
 
+test "a hold after acceptance is tracked, and doesn't start the review again" {
+  var review = Review(10h, hour(0))
+  review.track("a", :open, hour(20))
+  expect review.runs_from() is none
+  review.track("a", :fixed(hour(30)), hour(30))
+  expect review.runs_from() == hour(40)
+  review.track("a", none, hour(35))
+  expect review.runs_from() == hour(35)
+  expect review.acceptance == :by_silence(hour(10)) and review.deadline() is none
+}
+
 type Defect = Int where 0 <= it < 3
 type Step = pass_an_hour | open(Defect) | report_fix(Defect) | close(Defect)
 

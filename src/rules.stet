@@ -224,10 +224,10 @@ pub fn acceptance_is_earned(before: State, after: State, tx: Tx) -> Bool {
   after.deliveries.all_changes(before.deliveries, (_, was, now) => {
     stored = was else return true
     (earlier, later) = (open(stored).review, opened(now)?.review else return false)
-    if earlier.acceptance is not none { return later == earlier }
+    if later.period != earlier.period { return false }
+    if earlier.acceptance is not none { return later.acceptance == earlier.acceptance }
     match later.acceptance {
-      none =>
-        later.period == earlier.period and later.counted_by(tx.now) == earlier.counted_by(tx.now)
+      none => later.counted_by(tx.now) == earlier.counted_by(tx.now)
       some(:by_silence(at)) => earlier.deadline() == at and at <= tx.now
       some(:by_sponsor(stamp)) =>
         is_own_stamp(stamp, tx) and is_sponsor(before, stored.owner, :client, tx.user_id)
@@ -312,7 +312,7 @@ pub fn rulings_bind_repeats(before: State, after: State, tx: Tx) -> Bool {
   })
 }
 
-// Until a delivery is accepted, its review has the same holds as its complaints.
+// A delivery's review has the same holds as its complaints.
 pub fn holds_match(before: State, after: State) -> Bool {
   after.complaints.all_changes(before.complaints, (id, _, _) => is_tracked(after, id))
     and after.deliveries.all_changes(before.deliveries, (delivery_id, was, now) => {
@@ -329,7 +329,7 @@ pub fn holds_match(before: State, after: State) -> Bool {
 fn is_tracked(state: State, complaint_id: Str) -> Bool {
   complaint = opened(state.complaints.get(complaint_id)) else return false
   review = opened(state.deliveries.get(complaint.filing.delivery))?.review else return false
-  review.acceptance is not none or review.holds.get(complaint_id) == complaint.hold()
+  review.holds.get(complaint_id) == complaint.hold()
 }
 
 pub fn clients_close(before: State, after: State, tx: Tx) -> Bool {

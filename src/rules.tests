@@ -436,6 +436,18 @@ test "the clock stops for open blocking defects, and for nothing else" {
     == "only the client closes a complaint"
 }
 
+test "a delivery's blocking defects are still tracked once it's accepted" {
+  tracked = "the clock stops for open blocking defects, and for nothing else"
+  var start = paused()
+  start.delivery.review.accept("cy", day(1))
+  expect broken("ann", start, rows => rows.take_step(:fix, :agency, "ann")) == ""
+  expect broken("ann", start, rows => rows.delivery.review.track("c", none, day(5))) == tracked
+  expect broken("ann", start, rows => {
+    rows.take_step(:fix, :agency, "ann")
+    rows.delivery = start.delivery
+  }) == tracked
+}
+
 test "only the agency reports a fix, and it can't choose the time" {
   dated = "only the agency reports a fix, and its time is when it does"
   on = each(-5, 4, 5, 6)
