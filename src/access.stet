@@ -110,11 +110,12 @@ pub fn Viewer.permit(self, tx: Tx, action: Action) {
   }
 }
 
-// The step that runs at a delivery's deadline. It acts for nobody, and so it returns nothing.
-pub fn end_review(edit state: State, edit tx: Tx, id: Str) {
+// The step that ends a review or releases a holdback. It acts for nobody, and so it returns
+// nothing.
+pub fn let_time_pass(edit state: State, edit tx: Tx, id: Str) {
   stored = state.deliveries.get(id) else panic("a row that's due is there")
   found = stored.read(private_rows.read_as(stored.owner)) else panic("it has this owner")
   var delivery = copy found
-  delivery.review.advance(tx.now)
+  delivery.advance(tx.now)
   state.deliveries.put(id, Private(stored.owner, delivery))
 }

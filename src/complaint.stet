@@ -88,7 +88,7 @@ pub fn Complaint.is_lowered(self) -> Bool {
   }
 }
 
-// What this complaint does to its delivery's review clock.
+// What this complaint does to its delivery's review clock, and to the release of its holdback.
 pub fn Complaint.hold(self) -> Hold? {
   claim (result is not none) == (@verdict is :blocking_defect and @progress is not :closed)
   claim if result is some(:fixed(at)) { @progress == :fixed(at) }

@@ -98,7 +98,7 @@ fn view(state: State, viewer: Viewer, id: Str, complaint: Complaint, now: Moment
   }
 }
 
-// Saves a complaint along with what it does to the review clock.
+// Saves a complaint along with what it does to the review clock and the holdback.
 fn save(edit state: State, viewer: Viewer, id: Str, complaint: Complaint, now: Time) {
   proved require state.complaints.row(id) is none
     or state.complaints.row(id)?.owner == viewer.project_id()
@@ -121,7 +121,7 @@ fn save(edit state: State, viewer: Viewer, id: Str, complaint: Complaint, now: T
   }
 
   state.complaints.put(id, viewer.own(complaint))
-  delivery.review.track(id, complaint.hold(), now)
+  delivery.track(id, complaint.hold(), now)
   state.deliveries.put(complaint.filing.delivery, viewer.own(delivery))
   prove every other: Text {
     other == key
@@ -162,6 +162,7 @@ spec fn is_saved(
       ..earlier,
       review: later.review,
       has_used_room: later.has_used_room,
+      released: later.released,
     })
     and later.review.carries_on(earlier.review, now)
 }

@@ -6,7 +6,7 @@ import server/jobs
 import server/saved_state { Tx }
 import server/verbs { Verbs }
 import ./access { Byline, Viewer }
-import ./delivery { Delivery, Status, charge, order_to_deliver }
+import ./delivery { Delivery, Status, charge, holdback_of, order_to_deliver }
 import ./holds { holds_agree }
 import ./order { Stamp }
 import ./orders
@@ -24,11 +24,11 @@ pub fn add_routes(edit router: http.Router<Text>) {
   router.write("POST /deliveries/:id/accept", accept)
   router.read("GET /projects/:id/billable", list_billable)
   router.background(() => {
-    jobs.when_due(database, s => s.deliveries.times(it => it.deadline), access.end_review)
+    jobs.when_due(database, s => s.deliveries.times(it => it.due), access.let_time_pass)
   })
 }
 
-// `by` is none if it was accepted by silence.
+// `by` is none if it was accepted, or released, by silence.
 data AcceptanceView { by: Text?, at: Moment }
 AcceptanceView is Json { writes_null = true }
 
@@ -46,6 +46,7 @@ data DeliveryView {
   milestone: Text,
   order: Text,
   amount: Price,
+  holdback: Price,
   currency: Text,
   note: Text,
   delivered: Byline,
@@ -54,6 +55,8 @@ data DeliveryView {
   deadline: Moment?,
   accepted: AcceptanceView?,
   warranty_until: Moment?,
+  release_at: Moment?,
+  released: AcceptanceView?,
 }
 
 DeliveryView is Json { writes_null = true }
@@ -65,6 +68,7 @@ fn view(viewer: Viewer, id: Str, delivery: Delivery, now: Moment) -> DeliveryVie
     milestone: delivery.milestone,
     order: delivery.order,
     amount: delivery.amount,
+    holdback: delivery.holdback,
     currency: viewer.project.currency,
     note: delivery.note,
     delivered: viewer.named(delivery.delivered),
@@ -73,6 +77,8 @@ fn view(viewer: Viewer, id: Str, delivery: Delivery, now: Moment) -> DeliveryVie
     deadline: delivery.review.deadline(),
     accepted: delivery.review.acceptance.map(acceptance => acceptance_view(viewer, acceptance)),
     warranty_until: delivery.warranty_until(),
+    release_at: delivery.release_at(),
+    released: delivery.released.map(release => acceptance_view(viewer, release)),
   }
 }
 
@@ -85,14 +91,16 @@ fn deliver(caller: SignedIn<Text>, request: Request, id: Str, new: NewDelivery) 
     latest = milestone.latest_delivery.map(key => viewer.read(state.deliveries.get(key)))
     order = order_to_deliver(milestone, latest)
     terms = orders.terms_of(state, viewer, order)
+    amount = charge(edit milestone, terms)
     delivery = Delivery {
       milestone: id,
       order,
-      amount: charge(edit milestone, terms),
+      amount,
       note: new.note,
       delivered: Stamp { by: tx.user_id, at: tx.now },
       review: Review(terms.review_period(), tx.now),
       warranty_days: terms.warranty_days,
+      holdback: holdback_of(amount, terms.holdback_percent),
     }
 
     delivery_id = tx.new_id()

@@ -1,11 +1,15 @@
 // A delivery of a milestone, which is judged and billed by the terms in force when it was made.
 import error
 import ./order { Milestone, Stamp }
-import ./review { Review }
-import ./terms { Price, Terms, WarrantyDays }
+import ./review { Acceptance, Hold, Review, Time }
+import ./terms { Amount, HoldbackPercent, Price, Terms, WarrantyDays }
 import ./words { Prose }
 
+// Like an acceptance, a release comes from the client's sponsor or from the client's silence.
+pub type Release = Acceptance
+
 // `order` has the terms, and `amount` is the part of their price that no earlier delivery has.
+// `holdback` is the part of that amount which waits for a release.
 // `has_used_room` is true if a client's report took away its last deadline (see src/space.stet).
 pub data Delivery {
   milestone: Text,
@@ -16,6 +20,8 @@ pub data Delivery {
   review: Review,
   has_used_room: Bool = false,
   warranty_days: WarrantyDays = 0,
+  holdback: Price = 0,
+  released: Release? = none,
 }
 
 // Returns none before acceptance, or if there's no warranty.
@@ -36,6 +42,30 @@ pub fn Delivery.require_open_to_complaints(self, now: Moment) {
   if now >= end {
     fail error.conflict("This delivery's warranty has ended.", code: "warranty_over")
   }
+}
+
+pub fn Delivery.is_holding_back(self) -> Bool { @holdback > 0 and @released is none }
+
+// When the holdback will be released, if nobody acts.
+pub fn Delivery.release_at(self) -> Moment? {
+  if not @is_holding_back() { return none }
+  max(try @warranty_until(), try @review.runs_from())
+}
+
+// When the client's silence will next make something billable.
+pub fn Delivery.due(self) -> Moment? { @review.deadline() else @release_at() }
+
+// Records the acceptance and the release, if their times have come.
+pub fn Delivery.advance(edit self, now: Time) {
+  @review.advance(now)
+  if @release_at() is some(at) and at <= now { @released = :by_silence(at) }
+}
+
+// Sets a complaint's hold. That's too late for a release that's due, and may bring one about.
+pub fn Delivery.track(edit self, id: Str, hold: Hold?, now: Time) {
+  @advance(now)
+  @review.track(id, hold, now)
+  @advance(now)
 }
 
 // Returns the order whose terms the next delivery would have. `latest` is the one before it.
@@ -70,6 +100,12 @@ pub fn charge(edit milestone: Milestone, terms: Terms) -> Price {
     else panic("no order takes the price below what's delivered")
   milestone.delivered_price = terms.price
   amount
+}
+
+pub fn holdback_of(amount: Price, percent: HoldbackPercent) -> Price {
+  claim result.units == amount.units * percent / 100
+
+  Price(Amount(amount).mul_div(percent, 100, :down) else panic("it's at most half of the amount"))
 }
 
 // Only a milestone can be unsigned or in progress.

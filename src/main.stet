@@ -19,11 +19,11 @@ import ./orders
 import ./projects
 import ./state { database }
 
-// A project's rows can only be read for someone who is on it, to end a review on time, or to check
-// a change against the rules.
+// A project's rows can only be read for someone who is on it, to end a review or release a
+// holdback on time, or to check a change against the rules.
 claim never uses private_rows.read_as except [
   access.viewer_for,
-  access.end_review,
+  access.let_time_pass,
   state.State.rules,
 ]
 

@@ -7,6 +7,7 @@ import ./delivery { Delivery }
 import ./judging { Report, is_breach, judge }
 import ./order { Stamp }
 import ./project { Side }
+import ./review { Review }
 import ./rows { open, opened }
 import ./state { State }
 import ./terms { Terms }
@@ -45,10 +46,15 @@ pub fn outsiders_change_nothing(before: State, after: State, tx: Tx) -> Bool {
     )
     and after.events.all_changes(before.events, (_, was, now) => is_insider(before, was, now, tx))
     and after.deliveries.all_changes(before.deliveries, (_, was, now) => {
-      // A review ends at its deadline with no caller.
       is_insider(before, was, now, tx)
-        or (was?.owner == now?.owner and opened(now)?.review.acceptance is some(:by_silence(_)))
+        or (was?.owner == now?.owner and ends_by_silence(opened(was), opened(now)))
     })
+}
+
+// A review ends, and a holdback is released, on time and with no caller.
+fn ends_by_silence(was: Delivery?, now: Delivery?) -> Bool {
+  (was?.review.acceptance is none and now?.review.acceptance is some(:by_silence(_)))
+    or (was?.released is none and now?.released is some(:by_silence(_)))
 }
 
 // Whether the caller is on the row's project, and the row stays in it.
@@ -126,6 +132,7 @@ pub fn deliveries_are_pinned(before: State, after: State, tx: Tx) -> Bool {
       return (delivery.milestone, delivery.order, delivery.amount)
           == (earlier.milestone, earlier.order, earlier.amount)
         and delivery.warranty_days == earlier.warranty_days
+        and delivery.holdback == earlier.holdback
     }
 
     milestone = opened(after.milestones.get(delivery.milestone)) else return false
@@ -135,6 +142,8 @@ pub fn deliveries_are_pinned(before: State, after: State, tx: Tx) -> Bool {
       and delivery.review.period == order.proposal.terms.review_days * 24h
       and delivery.review.deadline() == tx.now + delivery.review.period
       and delivery.warranty_days == order.proposal.terms.warranty_days
+      and delivery.holdback.units
+        == delivery.amount.units * order.proposal.terms.holdback_percent / 100
   })
 }
 
@@ -233,6 +242,25 @@ pub fn acceptance_is_earned(before: State, after: State, tx: Tx) -> Bool {
         is_own_stamp(stamp, tx) and is_sponsor(before, stored.owner, :client, tx.user_id)
     }
   })
+}
+
+pub fn releases_are_earned(before: State, after: State, tx: Tx) -> Bool {
+  after.deliveries.all_changes(before.deliveries, (_, was, now) => {
+    later = opened(now) else return false
+    earlier = opened(was) else return later.released is none
+    if earlier.released is not none { return later.released == earlier.released }
+
+    // It may have been due before this change, or be due because of it.
+    due = release_due(later, earlier.review, tx.now) else release_due(later, later.review, tx.now)
+    if due is some(at) { return later.released == some(:by_silence(at)) }
+    later.released is none
+  })
+}
+
+// The first moment from the warranty's end with none of `review`'s holds, if that has come.
+fn release_due(delivery: Delivery, review: Review, now: Moment) -> Moment? {
+  at = max(try delivery.warranty_until(), try review.runs_from())
+  if delivery.holdback > 0 and at <= now { at } else { none }
 }
 
 pub fn complaints_are_judged(before: State, after: State) -> Bool {

@@ -146,7 +146,7 @@ fn Rows.take_step(
 ) {
   edit complaint = @complaint else panic("there's no complaint")
   complaint.apply(step, side, terms, day(on))
-  @delivery.review.track("c", complaint.hold(), day(5))
+  @delivery.track("c", complaint.hold(), day(5))
   @events.push(Event { step, note: "Why", stamp: stamp(by) })
 }
 
@@ -290,10 +290,11 @@ test "a delivery keeps its terms and its price" {
   expect broken("ann", in_review(), rows => { rows.delivery.order = "next" }) == pinned
   expect broken("ann", in_review(), rows => { rows.delivery.amount = 101 }) == pinned
   expect broken("ann", in_review(), rows => { rows.delivery.warranty_days = 1 }) == pinned
+  expect broken("ann", in_review(), rows => { rows.delivery.holdback = 1 }) == pinned
   expect broken("ann", amended(), rows => {
-    rows.delivery.warranty_days = 1
     rows.deliver_again("ann", 100)
-    rows.delivery.warranty_days = 0
+    edit second = rows.second_delivery else panic("it's just been delivered")
+    if each(false, true) { second.warranty_days = 1 } else { second.holdback = 0.01 }
   }) == pinned
 }
 
@@ -367,6 +368,33 @@ test "a delivery isn't accepted early, or by the agency, or taken back" {
   var accepted = in_review()
   accepted.delivery.review.accept("cy", day(1))
   expect broken("cy", accepted, rows => { rows.delivery = in_review().delivery }) == earned
+}
+
+// The delivery holds 10 back, and was accepted on day 1.
+fn under_warranty(take rows: Rows, days: WarrantyDays) -> Rows {
+  rows.delivery.warranty_days = days
+  rows.delivery.holdback = 10
+  rows.delivery.review.accept("cy", day(1))
+  rows
+}
+
+test "a holdback isn't released early, or over a defect, or late, or taken back" {
+  earned = "a holdback is released when it's due, for good"
+  (days, on) = (each(WarrantyDays(3), 5), each(3, 4, 5, 6))
+  (start, is_clear) = each((in_review(), true), (paused(), false), (fixed(0), false))
+  expect broken("", under_warranty(start, days), rows => {
+    rows.delivery.released = :by_silence(day(on))
+  }) == if is_clear and days == 3 and on == 4 { "" } else { earned }
+
+  var released = under_warranty(in_review(), 3)
+  released.delivery.advance(day(5))
+  expect broken("cy", released, rows => { rows.delivery.released = none }) == earned
+
+  // Closing the last defect after the warranty has to release it.
+  expect broken("cy", under_warranty(paused(), 3), rows => {
+    rows.take_step(:close, :client, "cy")
+    rows.delivery.released = none
+  }) == earned
 }
 
 test "a complaint is judged against its delivery's terms" {

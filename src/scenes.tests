@@ -212,5 +212,14 @@ pub fn Launch.accept(self) -> Reply {
 
 pub fn Launch.shown(self) -> Reply { @deal.agency.get(@delivery) }
 
+// The day that the first delivery shows in this field, or none if it's null.
+pub fn Launch.day_shown(self, field: Str) -> Int? {
+  shown = @shown()
+  if shown.json_at(field) == "null" { return none }
+  (time_at(shown, field) - @began).seconds() / day.seconds()
+}
+
+pub fn Launch.is_released(self) -> Bool { @shown().json_at("released") != "null" }
+
 // Tess files a complaint on the first delivery.
 pub fn Launch.report(self, body: Str) -> Reply { @tess.post("{@delivery}/complaints", body) }

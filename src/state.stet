@@ -61,7 +61,7 @@ pub OrderIndexes is store.Indexes<Text, Private<Order>> {
 pub data DeliveryIndexes {
   milestone: store.Index<Text>,
   accepted: store.Index<(Text, Moment)>,
-  deadline: store.Due,
+  due: store.Due,
   room: store.Index<(Int, Text)>,
 }
 
@@ -69,7 +69,7 @@ pub DeliveryIndexes is store.Indexes<Text, Private<Delivery>> {
   fn add_keys(edit self, _id: Text, stored: Private<Delivery>) {
     delivery = stored.read_for_index(@milestone)
     @milestone.add(delivery.milestone)
-    @deadline.add(delivery.review.deadline())
+    @due.add(delivery.due())
     if delivery.review.acceptance is some(acceptance) {
       @accepted.add((stored.owner, acceptance.at()))
     }
@@ -188,6 +188,12 @@ pub State is saved_state.Stored {
       rules.acceptance_is_earned(before, after, tx),
     )
     proved require kept_acceptance
+
+    kept_releases = tx.keeps_rule(
+      "a holdback is released when it's due, for good",
+      rules.releases_are_earned(before, after, tx),
+    )
+    proved require kept_releases
 
     kept_judgments = tx.keeps_rule(
       "a complaint is judged against its delivery's terms",

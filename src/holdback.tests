@@ -1,0 +1,159 @@
+// When a holdback is released, and what's billable before and after.
+import server/scenarios { kill, start, wait }
+import ./scenes {
+  Launch, accepted_launch, android_crash, created, day, failed_login, first_order, is_refused,
+  new_launch, no_logo, note, ruling, search_took, slow_search, time_at, warranty_order, with_server,
+}
+
+test "silence releases the holdback when the warranty ends" with scenarios {
+  with_server(() => {
+    var launch = new_launch(warranty_order())
+    launch.go_to(9)
+    expect launch.shown().json_at("amount") == "9000.00"
+    expect launch.shown().json_at("holdback") == "900.00"
+    for field in ["warranty_until", "release_at", "released"] {
+      expect launch.shown().json_at(field) == "null"
+    }
+
+    if each(false, true) {
+      kill()
+      wait(36 * day)
+      start([])
+      launch.wait_until(launch.day(45) + 2m)
+    } else {
+      launch.go_to(10)
+      expect time_at(launch.shown(), "warranty_until") == launch.day(40)
+      launch.wait_until(launch.day(40) - 1s)
+      expect time_at(launch.shown(), "release_at") == launch.day(40) and not launch.is_released()
+      launch.go_to(40)
+    }
+
+    expect is_refused(launch.report(slow_search), 409, "warranty_over")
+    shown = launch.shown()
+    expect time_at(shown, "accepted.at") == launch.day(10)
+    expect time_at(shown, "released.at") == launch.day(40)
+      and shown.json_at("released.by") == "null"
+    expect shown.json_at("release_at") == "null"
+  })
+}
+
+test "a blocking defect keeps the holdback until its fix can't be reopened" with scenarios {
+  with_server(() => {
+    var launch = accepted_launch(warranty_order())
+    launch.go_to(30)
+    defect = created("complaints", launch.report(failed_login("iPhone 15")))
+    expect launch.day_shown("release_at") is none
+
+    launch.go_to(35)
+    fixed = launch.deal.agency.post("{defect}/fix", note("Done"))
+    expect launch.day_shown("release_at") == 45
+    expect time_at(launch.shown(), "release_at") == time_at(fixed, "reopen_by")
+    launch.go_to(44)
+    expect launch.tess.post("{defect}/reopen", `{"note": "No", "result": "failed"}`).status() == 200
+    expect launch.day_shown("release_at") is none
+    launch.go_to(46)
+    expect launch.deal.agency.post("{defect}/fix", note("Done")).status() == 200
+    expect launch.day_shown("release_at") == 56
+
+    launch.go_to(47)
+    expect not launch.is_released()
+    closes = each(false, true)
+    if closes {
+      expect launch.tess.post("{defect}/close", note("Fine")).status() == 200
+    } else {
+      launch.go_to(57)
+    }
+
+    expect launch.day_shown("released.at") == if closes { 47 } else { 56 }
+    expect launch.shown().json_at("released.by") == "null"
+    expect launch.day_shown("warranty_until") == 32
+  })
+}
+
+test "minor defects, extra work and disputes don't delay a release, and a ruling doesn't undo it"
+    with scenarios {
+  with_server(() => {
+    var launch = accepted_launch(warranty_order())
+    launch.go_to(5)
+    extra = created("complaints", launch.report(android_crash))
+    expect launch.deal.verdict(extra) == "extra_work"
+    expect launch.tess.post("{extra}/dispute", note("It's a bug")).status() == 200
+    expect launch.report(no_logo).text_at("verdict") == "minor_defect"
+
+    launch.go_to(33)
+    expect launch.day_shown("released.at") == 32
+    released = launch.shown().body
+    for sponsor in [launch.deal.agency, launch.deal.client] {
+      expect sponsor.post("{extra}/rule", ruling("blocking_defect")).status() == 200
+    }
+
+    expect launch.deal.verdict(extra) == "blocking_defect" and launch.shown().body == released
+    expect launch.deal.agency.post("{extra}/fix", note("Done")).status() == 200
+  })
+}
+
+test "a defect from the review keeps the holdback, and a ruling counts from when it's made"
+    with scenarios {
+  with_server(() => {
+    var launch = new_launch(warranty_order())
+    launch.go_to(1)
+    defect = created("complaints", launch.report(slow_search))
+    launch.go_to(2)
+    expect launch.accept().json_at("release_at") == "null"
+    expect launch.tess.get(defect).json_at("under_warranty") == "false"
+
+    launch.go_to(3)
+    launch.deal.settle(defect, "extra_work")
+    expect launch.day_shown("release_at") == 32
+    launch.go_to(4)
+    expect is_refused(launch.report(search_took(900)), 409, "already_ruled")
+    second = launch.deal.complain(launch.delivery, search_took(900))
+    expect launch.day_shown("release_at") is none
+
+    launch.go_to(40)
+    expect not launch.is_released()
+    launch.deal.settle(second, "minor_defect")
+    expect launch.day_shown("released.at") == 40
+  })
+}
+
+const second_order = `
+  {"note": "Slower", "change": {"price": 333.39, "warranty_days": 60, "set": {
+    "search": {"text": "Search", "target": {"at_most": {"value": 500, "unit": "ms"}}, "blocking": true}}}}
+  `
+
+test "each delivery has its own warranty and holdback" with scenarios {
+  with_server(() => {
+    var launch = accepted_launch(warranty_order())
+    launch.go_to(3)
+    _ = launch.deal.agree(launch.milestone, second_order)
+    expect launch.day_shown("warranty_until") == 32
+    expect launch.report(search_took(450)).text_at("verdict") == "blocking_defect"
+
+    launch.go_to(4)
+    second = Launch { ..launch, delivery: launch.deal.deliver(launch.milestone) }
+    delivered = second.shown()
+    expect delivered.json_at("amount") == "333.39" and delivered.json_at("holdback") == "33.33"
+    expect is_refused(launch.report(search_took(450)), 409, "superseded")
+    expect launch.report(search_took(600)).text_at("verdict") == "blocking_defect"
+    expect second.shown().json_at("deadline") == delivered.json_at("deadline")
+
+    launch.go_to(75)
+    expect not launch.is_released()
+    launch.delivery = second.delivery
+    expect launch.day_shown("accepted.at") == 14 and launch.day_shown("released.at") == 74
+  })
+}
+
+test "a holdback of 0.00 is never released" with scenarios {
+  with_server(() => {
+    order =
+      each(copy first_order, warranty_order(percent: 0), warranty_order().replace("9000", "0.09"))
+    var launch = accepted_launch(order)
+    expect launch.shown().json_at("holdback") == "0.00" and launch.day_shown("release_at") is none
+    launch.go_to(20)
+    expect launch.report(no_logo).status() == if order == first_order { 409 } else { 201 }
+    launch.go_to(33)
+    expect not launch.is_released() and launch.day_shown("release_at") is none
+  })
+}
