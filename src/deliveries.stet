@@ -1,4 +1,5 @@
 // The routes for deliveries, their acceptance and what's billable.
+import format
 import json { Json }
 import time
 import server/http { Created, Reply, Request, Response, SignedIn }
@@ -6,15 +7,15 @@ import server/jobs
 import server/saved_state { Tx }
 import server/verbs { Verbs }
 import ./access { Byline, Viewer }
-import ./delivery { Delivery, Status, charge, holdback_of, order_to_deliver }
+import ./delivery { Delivery, Part, Status, charge, holdback_of, order_to_deliver }
 import ./holds { holds_agree }
 import ./order { Stamp }
 import ./orders
 import ./paging { Page, Wanted }
 import ./review { Acceptance, Review }
 import ./rows { only_puts, opened }
-import ./state { State, database }
-import ./terms { Price }
+import ./state { LineKey, State, database }
+import ./terms { Amount, Price }
 import ./words { Prose }
 
 pub fn add_routes(edit router: http.Router<Text>) {
@@ -45,7 +46,7 @@ data DeliveryView {
   id: Text,
   milestone: Text,
   order: Text,
-  amount: Price,
+  amount: Amount,
   holdback: Price,
   currency: Text,
   note: Text,
@@ -157,18 +158,44 @@ fn list(caller: SignedIn<Text>, request: Request, id: Str, wanted: Wanted) -> Pa
   })
 }
 
+// The delivery's `amount` is just this part's.
+data LineView { delivery: format.Flat<DeliveryView>, part: Part, billable_at: Moment }
+LineView is Json
+
+fn line_view(viewer: Viewer, id: Str, delivery: Delivery, part: Part, now: Moment) -> LineView {
+  line = delivery.line(part) else panic("only a billable part is listed")
+  shown = DeliveryView { ..view(viewer, id, delivery, now), amount: line.amount }
+  LineView { delivery: format.Flat(shown), part, billable_at: line.at }
+}
+
+fn cursor_for(line: LineView) -> Text { "{line.delivery.value.id}.{line.part.name}" }
+
+// Returns none, and so the first page, unless the cursor is for one of the project's lines.
+fn key_at(state: State, viewer: Viewer, cursor: Str) -> LineKey? {
+  (id, name) = cursor.cut('.')
+  part = try Part.from_name(try name)
+  line = try viewer.find(state.deliveries.get(id))?.line(part)
+  (viewer.project_id(), line.at, id, Int(part))
+}
+
+// A delivery can be in this index twice, and the store's `page` wouldn't say for which part.
 fn list_billable(
   caller: SignedIn<Text>,
   request: Request,
   id: Str,
   wanted: Wanted,
-) -> Page<DeliveryView> {
+) -> Page<LineView> {
   now = Clock.now()
   database.read(request, state => {
     viewer = access.viewer_for(state, caller, id)
-    rows = state.deliveries.all_by(it => it.accepted).under(id)
-    paging.reply(
-      rows.page(wanted.from, wanted.limit, (key, row) => view(viewer, key, viewer.read(row), now))
-    )
+    rows =
+      state.deliveries.all_by(it => it.billable).under(id).after(key_at(state, viewer, wanted.from))
+    var items = rows.limit(wanted.limit + 1).map(row => {
+      line_view(viewer, row.key(), viewer.read(row.value()), Part.all[row.walk_key().3], now)
+    })
+
+    next = if items.size > wanted.limit { some(cursor_for(items[wanted.limit - 1])) } else { none }
+    items.truncate(wanted.limit)
+    Page { items, next }
   })
 }

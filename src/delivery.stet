@@ -68,6 +68,19 @@ pub fn Delivery.track(edit self, id: Str, hold: Hold?, now: Time) {
   @advance(now)
 }
 
+pub type Part = acceptance | holdback
+
+// A part of a delivery's amount, and when it became billable.
+pub data Line { amount: Amount, at: Moment }
+
+// Returns none until that part is billable.
+pub fn Delivery.line(self, part: Part) -> Line? {
+  match part {
+    :acceptance => Line { amount: Amount(@amount) - @holdback, at: try @review.acceptance?.at() }
+    :holdback => Line { amount: @holdback, at: try @released?.at() }
+  }
+}
+
 // Returns the order whose terms the next delivery would have. `latest` is the one before it.
 pub fn order_to_deliver(milestone: Milestone, latest: Delivery?) -> Text {
   claim succeeds

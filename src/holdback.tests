@@ -2,7 +2,8 @@
 import server/scenarios { kill, start, wait }
 import ./scenes {
   Launch, accepted_launch, android_crash, created, day, failed_login, first_order, is_refused,
-  new_launch, no_logo, note, ruling, search_took, slow_search, time_at, warranty_order, with_server,
+  log_in, new_deal, new_launch, no_logo, note, ruling, search_took, slow_search, time_at,
+  warranty_order, with_server,
 }
 
 test "silence releases the holdback when the warranty ends" with scenarios {
@@ -15,6 +16,7 @@ test "silence releases the holdback when the warranty ends" with scenarios {
       expect launch.shown().json_at(field) == "null"
     }
 
+    expect launch.lines().is_empty()
     if each(false, true) {
       kill()
       wait(36 * day)
@@ -25,6 +27,7 @@ test "silence releases the holdback when the warranty ends" with scenarios {
       expect time_at(launch.shown(), "warranty_until") == launch.day(40)
       launch.wait_until(launch.day(40) - 1s)
       expect time_at(launch.shown(), "release_at") == launch.day(40) and not launch.is_released()
+      expect launch.lines() == ["acceptance 8100.00 on day 10"]
       launch.go_to(40)
     }
 
@@ -34,6 +37,7 @@ test "silence releases the holdback when the warranty ends" with scenarios {
     expect time_at(shown, "released.at") == launch.day(40)
       and shown.json_at("released.by") == "null"
     expect shown.json_at("release_at") == "null"
+    expect launch.lines() == ["acceptance 8100.00 on day 10", "holdback 900.00 on day 40"]
   })
 }
 
@@ -89,6 +93,7 @@ test "minor defects, extra work and disputes don't delay a release, and a ruling
 
     expect launch.deal.verdict(extra) == "blocking_defect" and launch.shown().body == released
     expect launch.deal.agency.post("{extra}/fix", note("Done")).status() == 200
+    expect launch.lines() == ["acceptance 8100.00 on day 2", "holdback 900.00 on day 32"]
   })
 }
 
@@ -142,6 +147,8 @@ test "each delivery has its own warranty and holdback" with scenarios {
     expect not launch.is_released()
     launch.delivery = second.delivery
     expect launch.day_shown("accepted.at") == 14 and launch.day_shown("released.at") == 74
+    expect launch.lines()
+      == ["acceptance 8100.00 on day 2", "acceptance 300.06 on day 14", "holdback 33.33 on day 74"]
   })
 }
 
@@ -155,5 +162,61 @@ test "a holdback of 0.00 is never released" with scenarios {
     expect launch.report(no_logo).status() == if order == first_order { 409 } else { 201 }
     launch.go_to(33)
     expect not launch.is_released() and launch.day_shown("release_at") is none
+    expect launch.lines() == ["acceptance {launch.shown().json_at("amount")} on day 2"]
+  })
+}
+
+test "a line has its delivery's fields, and its own amount and time" with scenarios {
+  with_server(() => {
+    var launch = accepted_launch(warranty_order())
+    launch.go_to(33)
+    (shown, page) = (launch.shown(), launch.tess.get("{launch.deal.project}/billable"))
+    for i, (part, amount, event) in [
+      ("acceptance", "8100.00", "accepted"),
+      ("holdback", "900.00", "released"),
+    ] {
+      fields = shown.body.replace("9000.00", amount).trim_suffix("}")
+      own = "\"part\":\"{part}\",\"billable_at\":{shown.json_at("{event}.at")}"
+      expect page.json_at("items.{i}") == "{fields},{own}}"
+    }
+  })
+}
+
+test "each line is on one page, in the order that they became billable" with scenarios {
+  with_server(() => {
+    var launch = accepted_launch(warranty_order())
+    other = launch.deal.new_milestone()
+    _ = launch.deal.agree(other, warranty_order(days: 5, percent: 50))
+    _ = launch.deal.deliver(other)
+    launch.go_to(33)
+
+    (billable, limit) = ("{launch.deal.project}/billable", each(1..=5))
+    var amounts = List<Text>(), from: Text = each("", "nonsense", "a.holdback")
+    loop {
+      page = launch.tess.get("{billable}?limit={limit}&from={from}")
+      expect page.int_at("items.size") == min(limit, 4 - amounts.size)
+      for i in 0..page.int_at("items.size") {
+        amounts.push("{page.text_at("items.{i}.part")} {page.json_at("items.{i}.amount")}")
+      }
+
+      expect (page.json_at("next") == "null") == (amounts.size == 4)
+      if amounts.size == 4 { break }
+      from = page.text_at("next")
+    }
+
+    expect amounts
+      == ["acceptance 8100.00", "acceptance 4500.00", "holdback 4500.00", "holdback 900.00"]
+  })
+}
+
+test "another project's cursor says nothing about its lines" with scenarios {
+  with_server(() => {
+    bank = new_deal("bank")
+    expect bank.client.post("{bank.new_delivery().1}/accept", "").status() == 200
+    launch = accepted_launch(warranty_order())
+    cursor = "{launch.shown().text_at("id")}.acceptance"
+    expect launch.tess.get("{launch.deal.project}/billable?from={cursor}").int_at("items.size") == 0
+    expect log_in("bank-client").get("{bank.project}/billable?from={cursor}").int_at("items.size")
+      == 1
   })
 }

@@ -3,7 +3,7 @@
 import server/private_rows { Private }
 import server/saved_state { Tx }
 import ./complaint { Complaint }
-import ./delivery { Delivery }
+import ./delivery { Delivery, Part }
 import ./judging { Report, is_breach, judge }
 import ./order { Stamp }
 import ./project { Side }
@@ -196,6 +196,17 @@ pub fn work_is_billed_once(before: State, after: State) -> Bool {
           and not before.deliveries.has(latest)
           and opened(after.deliveries.get(latest))?.milestone == id)
     })
+}
+
+pub fn lines_stand(before: State, after: State) -> Bool {
+  after.deliveries.all_changes(before.deliveries, (_, was, now) => {
+    later = opened(now) else return false
+    (first, second) = (later.line(:acceptance)?.amount else 0, later.line(:holdback)?.amount else 0)
+    first + second <= later.amount
+      and Part.all.all(
+        part => opened(was)?.line(part) is none or opened(was)?.line(part) == later.line(part)
+      )
+  })
 }
 
 pub fn amounts_add_up(before: State, after: State) -> Bool {

@@ -311,6 +311,20 @@ test "nothing is billed twice, or left out" {
     == if amount == 100 { "" } else { once }
 }
 
+// This is checked after the rules for acceptances and releases, which would hide it.
+test "a billable line never changes or goes" {
+  var start = under_warranty(in_review(), 3)
+  start.delivery.advance(day(5))
+  (before, after) = states(start, rows => match each(0..4) {
+    0 => rows.delivery.holdback = 20
+    1 => rows.delivery.released = none
+    2 => rows.delivery.released = :by_silence(day(5))
+    else => rows.delivery.review = in_review().delivery.review
+  })
+
+  expect not lines_stand(before, after)
+}
+
 test "a delivery keeps its note and its stamp, even as it's accepted" {
   expect broken("cy", in_review(), rows => {
     rows.delivery.review.accept("cy", day(5))

@@ -189,6 +189,8 @@ pub fn accepted_launch(order: Str) -> Launch {
 
 pub fn Launch.day(self, n: Int) -> Moment { @began + n * day }
 
+fn Launch.day_of(self, moment: Moment) -> Int { (moment - @began).seconds() / day.seconds() }
+
 // Waits until a minute into this day.
 pub fn Launch.go_to(edit self, n: Int) { @wait_until(@day(n) + 1m) }
 
@@ -216,10 +218,19 @@ pub fn Launch.shown(self) -> Reply { @deal.agency.get(@delivery) }
 pub fn Launch.day_shown(self, field: Str) -> Int? {
   shown = @shown()
   if shown.json_at(field) == "null" { return none }
-  (time_at(shown, field) - @began).seconds() / day.seconds()
+  @day_of(time_at(shown, field))
 }
 
 pub fn Launch.is_released(self) -> Bool { @shown().json_at("released") != "null" }
+
+// The project's billable lines, such as "holdback 900.00 on day 32".
+pub fn Launch.lines(self) -> List<Text> {
+  page = @deal.agency.get("{@deal.project}/billable")
+  List.filled_by(page.int_at("items.size"), i => {
+    on = @day_of(time_at(page, "items.{i}.billable_at"))
+    "{page.text_at("items.{i}.part")} {page.json_at("items.{i}.amount")} on day {on}"
+  })
+}
 
 // Tess files a complaint on the first delivery.
 pub fn Launch.report(self, body: Str) -> Reply { @tess.post("{@delivery}/complaints", body) }

@@ -3,7 +3,7 @@ import server/private_rows { Private }
 import server/saved_state { Tx }
 import server/store
 import ./complaint { Complaint, Event, Topic }
-import ./delivery { Delivery }
+import ./delivery { Delivery, Part }
 import ./holds { holds_agree }
 import ./order { Milestone, Order }
 import ./project { Project }
@@ -56,22 +56,25 @@ pub OrderIndexes is store.Indexes<Text, Private<Order>> {
   }
 }
 
-// `accepted` is by project, and then by time. Nothing looks in `room`, whose keys only take up the
-// memory that's set aside for a report. As an index, it isn't saved, and is there from each start.
+// A billable line's project, its time, its delivery's id and its part's position.
+pub type LineKey = (Text, Moment, Text, Int)
+
+// Nothing looks in `room`, whose keys only take up the memory that's set aside for a report. As an
+// index, it isn't saved, and is there from each start.
 pub data DeliveryIndexes {
   milestone: store.Index<Text>,
-  accepted: store.Index<(Text, Moment)>,
+  billable: store.Index<LineKey>,
   due: store.Due,
   room: store.Index<(Int, Text)>,
 }
 
 pub DeliveryIndexes is store.Indexes<Text, Private<Delivery>> {
-  fn add_keys(edit self, _id: Text, stored: Private<Delivery>) {
+  fn add_keys(edit self, id: Text, stored: Private<Delivery>) {
     delivery = stored.read_for_index(@milestone)
     @milestone.add(delivery.milestone)
     @due.add(delivery.due())
-    if delivery.review.acceptance is some(acceptance) {
-      @accepted.add((stored.owner, acceptance.at()))
+    for part in Part.all {
+      if delivery.line(part) is some(line) { @billable.add((stored.owner, line.at, id, Int(part))) }
     }
 
     // It's in pieces, since a key can't be much longer.
@@ -280,6 +283,12 @@ pub State is saved_state.Stored {
       rules.work_is_billed_once(before, after),
     )
     proved require kept_amounts
+
+    kept_lines = tx.keeps_rule(
+      "what's billable stays so, and is never more than its delivery's amount",
+      rules.lines_stand(before, after),
+    )
+    proved require kept_lines
 
     kept_deadline = tx.keeps_rule(
       "a complaint is filed before its review or its warranty ends",
