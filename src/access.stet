@@ -83,6 +83,7 @@ pub type Action =
   | sign
   | deliver
   | accept
+  | release
   | complain
   | refile
   | fix
@@ -94,7 +95,7 @@ table may(side: Side, rank: Rank, action: Action) -> Bool {
   _       | _        | :draft or :dispute             => true
   :agency | _        | :deliver or :fix               => true
   :client | _        | :complain                      => true
-  :client | :sponsor | :accept or :refile             => true
+  :client | :sponsor | :accept or :release or :refile => true
   _       | _        | _                              => false
 }
 

@@ -2,7 +2,7 @@
 import server/scenarios { Reply, TestClient }
 import ./scenes {
   created, first_order, is_refused, named, new_deal, note, retest, ruling, sign_up, slow_search,
-  with_server,
+  warranty_order, with_server,
 }
 
 type Role = agency_sponsor | developer | client_sponsor | tester | leaver | other_sponsor
@@ -52,7 +52,7 @@ test "each route works for just the people who may use it" with scenarios {
     order = created("orders", cast.post(everyone, "{milestone}/orders", first_order))
     _ = cast.post(sponsors, "{order}/sign", "")
     _ = cast.post(sponsors, "{order}/decline", "")
-    _ = deal.agree(milestone, first_order)
+    _ = deal.agree(milestone, warranty_order())
 
     delivery = created("deliveries", cast.post(agency, "{milestone}/deliveries", note("Build")))
     complaint = created("complaints", cast.post(client, "{delivery}/complaints", slow_search))
@@ -62,6 +62,8 @@ test "each route works for just the people who may use it" with scenarios {
     _ = cast.post(sponsors, "{complaint}/rule", ruling("minor_defect"))
     _ = cast.post(client, "{complaint}/close", note("Fine"))
     _ = cast.post([:client_sponsor], "{delivery}/accept", "")
+    _ = cast.post(client, "{delivery}/complaints", slow_search)
+    _ = cast.post([:client_sponsor], "{delivery}/release", "")
 
     reads = [
       deal.project,

@@ -23,6 +23,7 @@ pub fn add_routes(edit router: http.Router<Text>) {
   router.read("GET /milestones/:id/deliveries", list)
   router.read("GET /deliveries/:id", show)
   router.write("POST /deliveries/:id/accept", accept)
+  router.write("POST /deliveries/:id/release", release)
   router.read("GET /projects/:id/billable", list_billable)
   router.background(() => {
     jobs.when_due(database, s => s.deliveries.times(it => it.due), access.let_time_pass)
@@ -79,7 +80,7 @@ fn view(viewer: Viewer, id: Str, delivery: Delivery, now: Moment) -> DeliveryVie
     accepted: delivery.review.acceptance.map(acceptance => acceptance_view(viewer, acceptance)),
     warranty_until: delivery.warranty_until(),
     release_at: delivery.release_at(),
-    released: delivery.released.map(release => acceptance_view(viewer, release)),
+    released: delivery.released.map(released => acceptance_view(viewer, released)),
   }
 }
 
@@ -135,6 +136,16 @@ fn accept(caller: SignedIn<Text>, request: Request, id: Str) -> Response {
     (viewer, _) = access.open(state, caller, state.deliveries.get(id))
     viewer.permit(tx, :accept)
     delivery = add_acceptance(edit state, tx, viewer, id)
+    http.json_of(200, view(viewer, id, delivery, tx.now))
+  })
+}
+
+fn release(caller: SignedIn<Text>, request: Request, id: Str) -> Response {
+  database.write(request, caller, (state, tx) => {
+    var (viewer, delivery) = access.open(state, caller, state.deliveries.get(id))
+    viewer.permit(tx, :release)
+    delivery.release(tx.user_id, tx.now)
+    state.deliveries.put(id, viewer.own(delivery))
     http.json_of(200, view(viewer, id, delivery, tx.now))
   })
 }

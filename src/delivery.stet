@@ -68,6 +68,20 @@ pub fn Delivery.track(edit self, id: Str, hold: Hold?, now: Time) {
   @advance(now)
 }
 
+// The client's sponsor may release it at any time after acceptance, even with defects open.
+pub fn Delivery.release(edit self, by: Str, now: Time) {
+  @advance(now)
+  if @review.acceptance is none {
+    fail error.conflict("This delivery hasn't been accepted yet.", code: "not_accepted")
+  }
+
+  if not @is_holding_back() {
+    fail error.conflict("Nothing is held back from this delivery.", code: "nothing_held")
+  }
+
+  @released = :by_sponsor(Stamp { by, at: now })
+}
+
 pub type Part = acceptance | holdback
 
 // A part of a delivery's amount, and when it became billable.

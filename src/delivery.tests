@@ -29,6 +29,11 @@ test "a defect at the warranty's very end is too late, even if no job has run" {
     and e.code == "warranty_over"
 }
 
+test "a sponsor can't put their name on a release that's due, even if no job has run" {
+  var delivery = delivered(30)
+  expect delivery.release("cy", day(33)) fails error.Error(e) and e.code == "nothing_held"
+}
+
 type Defect = Int where 0 <= it < 3
 type Step = pass_a_day | accept | open(Defect) | report_fix(Defect) | close(Defect)
 

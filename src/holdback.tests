@@ -2,7 +2,7 @@
 import server/scenarios { kill, start, wait }
 import ./scenes {
   Launch, accepted_launch, android_crash, created, day, failed_login, first_order, is_refused,
-  log_in, new_deal, new_launch, no_logo, note, ruling, search_took, slow_search, time_at,
+  log_in, new_deal, new_launch, no_logo, note, ruling, search_took, sign_up, slow_search, time_at,
   warranty_order, with_server,
 }
 
@@ -122,6 +122,38 @@ test "a defect from the review keeps the holdback, and a ruling counts from when
   })
 }
 
+test "the client's sponsor may release it sooner, which doesn't shorten the warranty"
+    with scenarios {
+  with_server(() => {
+    var launch = new_launch(warranty_order())
+    release = "{launch.delivery}/release"
+    launch.go_to(1)
+    expect is_refused(launch.deal.client.post(release, ""), 409, "not_accepted")
+    launch.go_to(2)
+    _ = launch.accept()
+    if each(false, true) { expect launch.report(slow_search).status() == 201 }
+
+    launch.go_to(3)
+    for other in [launch.deal.agency, launch.tess] {
+      expect is_refused(other.post(release, ""), 403, "not_allowed")
+    }
+
+    expect sign_up("eve").post(release, "").status() == 404
+    released = launch.deal.client.post(release, "")
+    expect released.status() == 200 and released.body == launch.shown().body
+    expect released.text_at("released.by") == "shop-client" and launch.day_shown("released.at") == 3
+    expect released.json_at("release_at") == "null"
+    expect launch.lines() == ["acceptance 8100.00 on day 2", "holdback 900.00 on day 3"]
+    expect is_refused(launch.deal.client.post(release, ""), 409, "nothing_held")
+
+    launch.go_to(20)
+    expect launch.report(failed_login("iPhone 15")).text_at("verdict") == "blocking_defect"
+    launch.go_to(33)
+    expect launch.shown().body == released.body
+    expect launch.lines() == ["acceptance 8100.00 on day 2", "holdback 900.00 on day 3"]
+  })
+}
+
 const second_order = `
   {"note": "Slower", "change": {"price": 333.39, "warranty_days": 60, "set": {
     "search": {"text": "Search", "target": {"at_most": {"value": 500, "unit": "ms"}}, "blocking": true}}}}
@@ -158,6 +190,7 @@ test "a holdback of 0.00 is never released" with scenarios {
       each(copy first_order, warranty_order(percent: 0), warranty_order().replace("9000", "0.09"))
     var launch = accepted_launch(order)
     expect launch.shown().json_at("holdback") == "0.00" and launch.day_shown("release_at") is none
+    expect is_refused(launch.deal.client.post("{launch.delivery}/release", ""), 409, "nothing_held")
     launch.go_to(20)
     expect launch.report(no_logo).status() == if order == first_order { 409 } else { 201 }
     launch.go_to(33)

@@ -4,8 +4,8 @@ import server/request_search
 import server/scenarios { anonymous }
 import server/two_worlds
 import ./scenes {
-  android_crash, android_order, created, order_for, log_in, named, new_deal, no_logo, note,
-  project_body, retest, ruling, slow_search, with_server,
+  android_crash, android_order, created, new_launch, order_for, log_in, named, new_deal, no_logo,
+  note, project_body, retest, ruling, sign_up, slow_search, warranty_order, with_server,
 }
 
 // A customer is one project, with the people of both its sides.
@@ -16,11 +16,14 @@ fn set_up_customer(name: Str) -> Customer {
   _ = deal.hire(deal.agency, "{name}-intern")
   expect deal.agency.delete("{deal.project}/people/{name}-intern").status() == 200
   expect deal.agency.put("{deal.project}/sponsor", named("{name}-agency")).status() == 200
-  (milestone, delivery) = deal.new_delivery("{name} beta")
+  milestone = deal.new_milestone("{name} beta")
+  _ = deal.agree(milestone, warranty_order())
+  delivery = deal.deliver(milestone)
   minor = deal.complain(delivery, no_logo.replace("No logo", name))
   expect developer.post("{minor}/fix", note(name)).status() == 200
   extra = deal.complain(delivery, android_crash)
   expect deal.client.post("{delivery}/accept", "").status() == 200
+  _ = deal.complain(delivery, slow_search.replace("Slow", name))
   _ = deal.agree(milestone, android_order)
   second = deal.deliver(milestone)
   defect = deal.complain(second, slow_search.replace("Slow", name))
@@ -81,5 +84,16 @@ test "an outsider can't tell what happens on a project" with scenarios {
       _ = outsider.post("{created("complaints", complaint)}/reopen", retest(400))
       _ = outsider.post("{bank_milestone}/orders", order_for(created("complaints", complaint)))
     }
+  })
+}
+
+test "an outsider can't tell what happens under a warranty" with scenarios {
+  set_time_limit(5m)
+  two_worlds.run(with_server, worlds => {
+    launch = new_launch(warranty_order())
+    _ = launch.accept()
+    (owner, outsiders) = (launch.deal.client, [sign_up("eve"), anonymous()])
+    _ = worlds.secretly(owner, outsiders, () => launch.report(slow_search))
+    _ = worlds.secretly(owner, outsiders, () => owner.post("{launch.delivery}/release", ""))
   })
 }

@@ -1,10 +1,10 @@
 // Both sides act at the same time, or the server fails while they do.
 import tasks
 import time
-import server/scenarios { power_loss, start, wait }
+import server/scenarios { checkpoint, power_loss, start, wait }
 import ./scenes {
-  android_crash, android_order, created, day, first_order, is_refused, new_deal, note, ruling,
-  slow_search, with_server,
+  accepted_launch, android_crash, android_order, created, day, first_order, is_refused, new_deal,
+  note, ruling, slow_search, time_at, warranty_order, with_server,
 }
 
 test "of two rival orders that are signed at once, one takes effect" with scenarios {
@@ -131,5 +131,43 @@ test "whatever fails at the deadline, the delivery is billable once" with scenar
     billable = deal.agency.get("{deal.project}/billable")
     expect billable.int_at("items.size") == 1
       and billable.text_at("items.0.accepted.at") == deadline
+  })
+}
+
+test "of a release, a second one and the last defect's closing, one releases the holdback"
+    with scenarios {
+  with_server(() => {
+    var launch = accepted_launch(warranty_order())
+    defect = created("complaints", launch.report(slow_search))
+    launch.go_to(33)
+    replies = simulate(only: [], () => tasks.map_index(3, i => {
+      if i == 0 {
+        launch.tess.post("{defect}/close", note("Fine"))
+      } else {
+        launch.deal.client.post("{launch.delivery}/release", "")
+      }
+    }))
+
+    by_sponsor = launch.shown().json_at("released.by") != "null"
+    expect replies.map(reply => reply.status()).sorted()
+      == if by_sponsor { [200, 200, 409] } else { [200, 409, 409] }
+    expect launch.lines() == ["acceptance 8100.00 on day 2", "holdback 900.00 on day 33"]
+  })
+}
+
+test "whatever fails at the warranty's end, either a defect is filed or the holdback is released"
+    with scenarios {
+  with_server(() => {
+    var launch = accepted_launch(warranty_order())
+    end = time_at(launch.shown(), "warranty_until")
+    launch.wait_until(end - 1m)
+    wait(end - Moment.from_ms(checkpoint().at) - 5ms)
+    filed = simulate(() => launch.report(slow_search))
+    wait(1h)
+
+    saved = launch.tess.get("{launch.delivery}/complaints").int_at("items.size")
+    if filed.end is :status(201) { expect saved == 1 }
+    expect launch.lines().size == 2 - saved
+    if saved == 0 { expect time_at(launch.shown(), "released.at") == end }
   })
 }

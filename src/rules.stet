@@ -258,13 +258,21 @@ pub fn acceptance_is_earned(before: State, after: State, tx: Tx) -> Bool {
 pub fn releases_are_earned(before: State, after: State, tx: Tx) -> Bool {
   after.deliveries.all_changes(before.deliveries, (_, was, now) => {
     later = opened(now) else return false
-    earlier = opened(was) else return later.released is none
+    stored = was else return later.released is none
+    earlier = open(stored)
     if earlier.released is not none { return later.released == earlier.released }
 
     // It may have been due before this change, or be due because of it.
     due = release_due(later, earlier.review, tx.now) else release_due(later, later.review, tx.now)
     if due is some(at) { return later.released == some(:by_silence(at)) }
-    later.released is none
+    match later.released {
+      none => true
+      some(:by_silence(_)) => false
+      some(:by_sponsor(stamp)) => later.holdback > 0
+        and later.review.acceptance is not none
+        and is_own_stamp(stamp, tx)
+        and is_sponsor(before, stored.owner, :client, tx.user_id)
+    }
   })
 }
 

@@ -392,23 +392,41 @@ fn under_warranty(take rows: Rows, days: WarrantyDays) -> Rows {
   rows
 }
 
+const earned_release = "a holdback is released when it's due or by the client's sponsor, for good"
+
 test "a holdback isn't released early, or over a defect, or late, or taken back" {
-  earned = "a holdback is released when it's due, for good"
   (days, on) = (each(WarrantyDays(3), 5), each(3, 4, 5, 6))
   (start, is_clear) = each((in_review(), true), (paused(), false), (fixed(0), false))
   expect broken("", under_warranty(start, days), rows => {
     rows.delivery.released = :by_silence(day(on))
-  }) == if is_clear and days == 3 and on == 4 { "" } else { earned }
+  }) == if is_clear and days == 3 and on == 4 { "" } else { earned_release }
 
   var released = under_warranty(in_review(), 3)
   released.delivery.advance(day(5))
-  expect broken("cy", released, rows => { rows.delivery.released = none }) == earned
+  expect broken("cy", released, rows => { rows.delivery.released = none }) == earned_release
 
   // Closing the last defect after the warranty has to release it.
   expect broken("cy", under_warranty(paused(), 3), rows => {
     rows.take_step(:close, :client, "cy")
     rows.delivery.released = none
-  }) == earned
+  }) == earned_release
+}
+
+test "only the client's sponsor releases a holdback sooner, and only once it's accepted" {
+  var start = under_warranty(paused(), 30)
+  start.project.add(:client, Account { id: "tess", name: "Tess" })
+  (user, by, on) = (each("ann", "cy", "tess"), each("ann", "cy", "tess"), each(4, 5))
+  expect broken(user, start, rows => rows.delivery.release(by, day(on)))
+    == if (user, by, on) == ("cy", "cy", 5) { "" } else { earned_release }
+
+  if each(false, true) {
+    start.delivery.holdback = 0
+  } else {
+    start.delivery.review = paused().delivery.review
+  }
+
+  expect broken("cy", start, rows => { rows.delivery.released = :by_sponsor(stamp("cy")) })
+    == earned_release
 }
 
 test "a complaint is judged against its delivery's terms" {

@@ -193,7 +193,7 @@ pub State is saved_state.Stored {
     proved require kept_acceptance
 
     kept_releases = tx.keeps_rule(
-      "a holdback is released when it's due, for good",
+      "a holdback is released when it's due or by the client's sponsor, for good",
       rules.releases_are_earned(before, after, tx),
     )
     proved require kept_releases
