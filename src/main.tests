@@ -81,6 +81,7 @@ test "an outsider can't tell what happens on a project" with scenarios {
     // The test makes up the outsiders' other requests, and compares all of their replies.
     for outsider in outsiders {
       _ = outsider.post("{created("orders", order)}/decline", "")
+      _ = outsider.post("{delivery}/release", "")
       _ = outsider.post("{created("complaints", complaint)}/reopen", retest(400))
       _ = outsider.post("{bank_milestone}/orders", order_for(created("complaints", complaint)))
     }
@@ -93,7 +94,12 @@ test "an outsider can't tell what happens under a warranty" with scenarios {
     launch = new_launch(warranty_order())
     _ = launch.accept()
     (owner, outsiders) = (launch.deal.client, [sign_up("eve"), anonymous()])
-    _ = worlds.secretly(owner, outsiders, () => launch.report(slow_search))
+    complaint = worlds.secretly(owner, outsiders, () => launch.report(slow_search))
     _ = worlds.secretly(owner, outsiders, () => owner.post("{launch.delivery}/release", ""))
+    order = launch.shown().text_at("order")
+    for outsider in outsiders {
+      _ = outsider.post("/orders/{order}/decline", "")
+      _ = outsider.post("{created("complaints", complaint)}/reopen", retest(400))
+    }
   })
 }
