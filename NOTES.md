@@ -103,3 +103,4 @@
   blocking defect or the reopening of one despite a full server, a used-up quota or its 2,000 complaints.
   That still counts toward the quota. No other write has this right, not even a ruling that would stop
   the clock.
+- A holdback doesn't keep a full server from accepting its delivery, or from releasing it on time.

@@ -32,7 +32,7 @@ pub fn add_routes(edit router: http.Router<Text>) {
   router.read("GET /projects/:id/disputes", list_disputes)
 }
 
-// Past this, a delivery only takes a complaint that ends its deadline.
+// Past this, a delivery only takes a complaint that ends its deadline or stops its release.
 const max_per_delivery = 2_000
 
 // `order` has the terms that the complaint was judged against.
@@ -116,7 +116,7 @@ fn save(edit state: State, viewer: Viewer, id: Str, complaint: Complaint, now: T
 
   spec before = state
   var delivery = viewer.read(state.deliveries.get(complaint.filing.delivery))
-  if delivery.review.deadline() is not none {
+  if delivery.due() is not none {
     delivery.has_used_room = complaint.is_newly_blocking(viewer.find(state.complaints.get(id)))
   }
 
@@ -223,7 +223,7 @@ fn add_complaint(
   }
 
   var delivery = viewer.read(state.deliveries.get(delivery_id))
-  delivery.review.advance(tx.now)
+  delivery.advance(tx.now)
   delivery.require_open_to_complaints(tx.now)
   filing = Filing {
     delivery: delivery_id,
@@ -247,8 +247,8 @@ fn add_complaint(
   }
 
   is_full = state.complaints.count_by(it => it.delivery, delivery_id) >= max_per_delivery
-  ends_deadline = complaint.hold() is not none and delivery.review.deadline() is not none
-  if is_full and not ends_deadline {
+  is_urgent = complaint.hold() is not none and delivery.due() is not none
+  if is_full and not is_urgent {
     fail error.conflict("This delivery has as many complaints as it may.", code: "quota")
   }
 

@@ -10,7 +10,7 @@ pub type Release = Acceptance
 
 // `order` has the terms, and `amount` is the part of their price that no earlier delivery has.
 // `holdback` is the part of that amount which waits for a release.
-// `has_used_room` is true if a client's report took away its last deadline (see src/space.stet).
+// `has_used_room` is true if a client's report took away its last `due` time (see src/space.stet).
 pub data Delivery {
   milestone: Text,
   order: Text,

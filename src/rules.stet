@@ -323,12 +323,12 @@ pub fn warranty_defects_are_current(before: State, after: State) -> Bool {
   })
 }
 
-// Whether a client reports a blocking defect on a delivery that shows a deadline.
-pub fn ends_a_deadline(before: State, after: State) -> Bool {
+// Whether a client reports a blocking defect on a delivery that shows a deadline or a release time.
+pub fn is_urgent_report(before: State, after: State) -> Bool {
   not after.complaints.all_changes(before.complaints, (_, was, now) => {
     complaint = opened(now) else return true
     not complaint.is_newly_blocking(opened(was))
-      or opened(before.deliveries.get(complaint.filing.delivery))?.review.deadline() is none
+      or opened(before.deliveries.get(complaint.filing.delivery))?.due() is none
   })
 }
 

@@ -598,7 +598,7 @@ fn passes_quota<E>(start: Rows, make_change: fn(edit Rows) fails E) -> Bool {
   tx.broken_rule is none
 }
 
-test "only a client's report that ends a deadline gets past their quota" {
+test "only a client's report that ends a deadline or stops a release gets past their quota" {
   reopen = Step.reopen(:failed)
   expect passes_quota(fixed(4), rows => rows.take_step(reopen, :client, "cy"))
   expect not passes_quota(
@@ -609,6 +609,10 @@ test "only a client's report that ends a deadline gets past their quota" {
   var accepted = fixed(4)
   accepted.delivery.review.accept("cy", day(5))
   expect not passes_quota(accepted, rows => rows.take_step(reopen, :client, "cy"))
+
+  held = under_warranty(fixed(4), 30)
+  expect passes_quota(held, rows => rows.take_step(reopen, :client, "cy"))
+  expect not passes_quota(held, rows => rows.take_step(:close, :client, "cy"))
 
   // A ruling can end a deadline too, but it isn't the client's report.
   var disputed = in_review()

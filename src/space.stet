@@ -27,18 +27,28 @@ pub const report_bytes = 8_000
 // One more hold can double the size of a review's Map.
 const hold_bytes = 64
 
-// The memory to set aside for the client's report that would end this delivery's deadline. A full
-// server only takes a change that adds next to nothing, so that report has to free what it needs.
-// No other step on a complaint frees it, not even a ruling that ends the deadline.
+// On a full server, an acceptance has to free more than it adds too. One with a holdback can't free
+// the room for a report, which the warranty still needs, so it frees this.
+const acceptance_bytes = 1_000
+
+// The memory to set aside for the client's report that would end this delivery's deadline, or stop
+// its holdback's release. A full server only takes a change that adds next to nothing, so that
+// report has to free what it needs. A ruling that does the same doesn't free it.
 pub fn room_for_report(delivery: Delivery) -> Int {
   claim if delivery.review.deadline() is not none { result >= report_bytes }
+  claim if delivery.release_at() is not none { result >= report_bytes }
 
   review = delivery.review
-  if review.acceptance is not none or (delivery.has_used_room and review.deadline() is none) {
-    return 0
+  is_all_billable = review.acceptance is not none and not delivery.is_holding_back()
+  if is_all_billable or (delivery.has_used_room and delivery.due() is none) { return 0 }
+
+  for_acceptance = if review.acceptance is none and delivery.holdback > 0 {
+    acceptance_bytes
+  } else {
+    0
   }
 
-  report_bytes + review.holds.size * hold_bytes
+  report_bytes + review.holds.size * hold_bytes + for_acceptance
 }
 
 pub fn order_bytes(proposal: Proposal) -> Int {

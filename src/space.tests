@@ -1,9 +1,10 @@
 // What a full server still takes. test/full.stet fills a real one, and uses up a quota.
 import runtime { simulate_memory_shortage }
-import server/scenarios
+import server/scenarios { wait }
 import ./judging { Verdict }
 import ./scenes {
-  failed_login, new_deal, no_logo, note, ruling, search_took, slow_search, with_server,
+  Launch, accepted_launch, day, failed_login, first_order, new_deal, new_launch, no_logo, note,
+  ruling, search_took, slow_search, warranty_order, with_server,
 }
 
 const failed_again = `{"note": "Still broken", "result": "failed"}`
@@ -35,6 +36,35 @@ test "a full server takes a blocking defect, but not extra work" with scenarios 
   })
 }
 
+test "a full server takes the blocking defect that stops a release, and no more" with scenarios {
+  with_server(() => {
+    var launch = accepted_launch(warranty_order())
+    launch.go_to(5)
+    simulate_memory_shortage(true)
+    expect launch.report(no_logo).status() == 507
+    expect launch.report(failed_login("iPhone 15")).status() == 201
+    expect launch.day_shown("release_at") is none
+    expect launch.report(slow_search).status() == 507
+
+    simulate_memory_shortage(false)
+    launch.go_to(33)
+    expect launch.lines() == ["acceptance 8100.00 on day 2"]
+  })
+}
+
+test "a full server still accepts a delivery, and releases its holdback" with scenarios {
+  with_server(() => {
+    launch = new_launch(warranty_order(days: 5, percent: each(0, 10)))
+    has_holdback = launch.shown().json_at("holdback") != "0.00"
+    simulate_memory_shortage(true)
+    if each(false, true) { _ = launch.accept() }
+    wait(10 * day + 1m)
+    expect launch.deal.status(launch.delivery) == "accepted"
+    wait(5 * day)
+    expect launch.is_released() == has_holdback
+  })
+}
+
 // The ways to write about a delivery or its complaint. To `rule` is to give the second ruling.
 type Write = file | fix | reopen | close | dispute | rule
 
@@ -49,13 +79,19 @@ fn report_for(verdict: Verdict) -> Text {
   }
 }
 
-test "a full server takes just the client's reports of blocking defects that end a deadline"
+fn is_counting_down(launch: Launch) -> Bool {
+  ["deadline", "release_at"].any(field => launch.day_shown(field) is not none)
+}
+
+test "a full server takes just the client's reports of blocking defects that are urgent"
     with scenarios {
   set_time_limit(5m)
   with_server(() => {
     (write, stage, verdict) = (each(Write.all), each(Stage.all), each(Verdict.all))
-    deal = new_deal()
-    (_, delivery) = deal.new_delivery()
+    is_under_warranty = each(false, true)
+    launch = new_launch(if is_under_warranty { warranty_order() } else { copy first_order })
+    (deal, delivery) = (launch.deal, launch.delivery)
+    if is_under_warranty and stage is not :fixed_and_accepted { _ = launch.accept() }
     complaint = deal.complain(delivery, report_for(verdict))
     if stage is not :open { _ = deal.agency.post("{complaint}/fix", note("Done")) }
     if stage is :fixed_beside_a_defect { _ = deal.complain(delivery, slow_search) }
@@ -74,12 +110,12 @@ test "a full server takes just the client's reports of blocking defects that end
     }
 
     is_urgent =
-      write is :file | :reopen and verdict is :blocking_defect and deal.has_deadline(delivery)
+      write is :file | :reopen and verdict is :blocking_defect and is_counting_down(launch)
     simulate_memory_shortage(true)
     status = sender.post(path, body).status()
     simulate_memory_shortage(false)
     if is_urgent {
-      expect status is 200 | 201 and not deal.has_deadline(delivery)
+      expect status is 200 | 201 and not is_counting_down(launch)
     } else {
       // It's refused for lack of room, unless it would have been refused anyway.
       expect status == if sender.post(path, body).status() == 409 { 409 } else { 507 }

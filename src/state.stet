@@ -318,7 +318,7 @@ pub State is saved_state.Stored {
     )
 
     // A client who reports a blocking defect in time isn't treated as silent for lack of room.
-    is_urgent = rules.ends_a_deadline(before, after)
+    is_urgent = rules.is_urgent_report(before, after)
     if is_urgent { tx.allow_when_full() }
 
     fits = bytes_used.all_new_values(before.bytes_used, used => used, used => used <= quota_bytes)

@@ -117,3 +117,21 @@ test "only the latest delivery supersedes, and a report's own terms still judge 
     expect launch.report(search_took(250)).text_at("verdict") == "extra_work"
   })
 }
+
+test "the limit of 2,000 counts the review's complaints, and lets past one that stops a release"
+    with scenarios {
+  set_time_limit(5m)
+  with_server(() => {
+    launch = new_launch(warranty_order())
+    for _ in 0..1_999 { expect launch.report(android_crash).status() == 201 }
+    _ = launch.accept()
+    expect launch.report(no_logo).status() == 201
+    expect is_refused(launch.report(no_logo), 409, "quota")
+
+    defect = created("complaints", launch.report(slow_search))
+    expect is_refused(launch.report(slow_search), 409, "quota")
+    expect launch.deal.agency.post("{defect}/fix", note("Done")).status() == 200
+    expect launch.report(slow_search).status() == 201
+    expect launch.day_shown("release_at") is none
+  })
+}

@@ -1,5 +1,5 @@
 // A tester uses up her quota, and then a stranger fills the server. Her blocking defects still have
-// to stop the clock, however large they are.
+// to stop the clock or a holdback's release, however large they are.
 import exec
 import json { Json }
 import settings
@@ -8,7 +8,7 @@ import web
 data Login is Json { name: Text, password: Text }
 data Joined is Json { token: Text }
 data Made is Json { id: Text }
-data Shown is Json { status: Text, deadline: Text? }
+data Shown is Json { status: Text, deadline: Text?, release_at: Text? }
 
 fn join(name: Str) -> web.Client {
   url = settings.url("URL") else panic("URL isn't set")
@@ -26,7 +26,8 @@ fn status_of(api: web.Client, path: Url, body: Str, headers: [(Str, Str)] = []) 
 }
 
 const terms = `
-  {"note": "Version 1", "change": {"review_days": 10, "price": 9000, "set": {
+  {"note": "Version 1", "change": {"review_days": 10, "price": 9000,
+    "warranty_days": 30, "holdback_percent": 10, "set": {
     "search": {"text": "Search", "target": {"at_most": {"value": 300, "unit": "ms"}}, "blocking": true}}}}
   `
 
@@ -54,10 +55,10 @@ fn Deal.new_milestone(self) -> Text {
   @agency.post_json<Made>("/projects/{@project}/milestones", `{"title": "Beta"}`).id
 }
 
-// A delivery that shows a deadline. `fixed` is the last of its fixed defects.
+// A delivery that shows a deadline or a release time. `fixed` is the last of its fixed defects.
 data Running { delivery: Text, fixed: Text? }
 
-fn Deal.deliver(self, fixes: Int) -> Running {
+fn Deal.deliver(self, fixes: Int, is_accepted: Bool) -> Running {
   milestone = @new_milestone()
   order = @agency.post_json<Made>("/milestones/{milestone}/orders", terms).id
   for sponsor in [@agency, @client] { _ = sponsor.post_json<Made>("/orders/{order}/sign", "\{}") }
@@ -69,7 +70,12 @@ fn Deal.deliver(self, fixes: Int) -> Running {
     fixed = id
   }
 
+  if is_accepted { @accept(delivery) }
   Running { delivery, fixed }
+}
+
+fn Deal.accept(self, delivery: Str) {
+  _ = @client.post_json<Made>("/deliveries/{delivery}/accept", "\{}")
 }
 
 // Adds large drafts and then small rows, until each is refused with `refusal`.
@@ -96,7 +102,13 @@ fn repeat_until(api: web.Client, path: Url, body: Str, refusal: Int) {
 }
 
 // How the client says that there's a blocking defect, on a delivery that has had `fixes` fixes.
-data Attempt { fixes: Int, reopens: Bool, note_size: Size, has_key: Bool }
+data Attempt {
+  fixes: Int,
+  reopens: Bool,
+  note_size: Size,
+  has_key: Bool,
+  is_accepted: Bool = false,
+}
 
 // What a write adds depends on its note, and on whether its reply is kept for a retry. With a power
 // of two of fixes, one more defect also doubles the room for its review's holds.
@@ -114,7 +126,7 @@ fn every_attempt() -> List<Attempt> {
     attempts.push(Attempt { fixes, reopens, note_size: 4000, has_key: true })
   }
 
-  attempts
+  attempts + attempts.map(attempt => Attempt { ..attempt, is_accepted: true })
 }
 
 fn Attempt.expect_taken(self, api: web.Client, running: Running) {
@@ -128,7 +140,11 @@ fn Attempt.expect_taken(self, api: web.Client, running: Running) {
 
   shown = api.get_json<Shown>("/deliveries/{running.delivery}")
   if status != (if @reopens { 200 } else { 201 })
-      or shown != Shown { status: "paused", deadline: none } {
+      or shown != Shown {
+        status: if @is_accepted { "accepted" } else { "paused" },
+        deadline: none,
+        release_at: none,
+      } {
     panic("{self} got {status}, and its delivery is {shown.status}")
   }
 }
@@ -148,8 +164,9 @@ fn main() {
   (deal, strangers, tess) = (new_deal("shop"), new_deal("stranger"), join("tess"))
   _ = deal.client.post_json<Made>("/projects/{deal.project}/people", `{"name": "tess"}`)
   attempts = every_attempt()
-  for_quota = attempts.map(attempt => deal.deliver(attempt.fixes))
-  for_memory = attempts.map(attempt => deal.deliver(attempt.fixes))
+  for_quota = attempts.map(attempt => deal.deliver(attempt.fixes, attempt.is_accepted))
+  for_memory = attempts.map(attempt => deal.deliver(attempt.fixes, attempt.is_accepted))
+  accepted_when_full = deal.deliver(0, false)
 
   fill(tess, deal.project, deal.new_milestone(), 409)
   for i, attempt in attempts {
@@ -170,6 +187,17 @@ fn main() {
     fill(strangers.agency, strangers.project, drafts, 507)
     attempt.expect_taken(tess, for_memory[i])
   }
+
+  fill(strangers.agency, strangers.project, drafts, 507)
+  deal.accept(accepted_when_full.delivery)
+  fill(strangers.agency, strangers.project, drafts, 507)
+  Attempt {
+    fixes: 0,
+    reopens: false,
+    note_size: 4000,
+    has_key: true,
+    is_accepted: true,
+  }.expect_taken(tess, accepted_when_full)
 
   _ = exec.stop(server, :kill, 0s)
 }

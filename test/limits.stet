@@ -31,7 +31,12 @@ fn large_order(batch: Int) -> Text {
     .put("blocking", true)
   one = requirement.finish_raw()
   set = json.object().put("a{batch}", one).put("b{batch}", one).finish_raw()
-  change = json.object().put("set", set).put("review_days", 365).put("price", 40_000_000_000)
+  change = json.object()
+    .put("set", set)
+    .put("review_days", 365)
+    .put("price", 40_000_000_000)
+    .put("warranty_days", 365)
+    .put("holdback_percent", 50)
   longest_note().put("change", change.finish_raw()).finish()
 }
 
@@ -86,7 +91,16 @@ fn main() {
     .put("device", "99".pad_start(200, 'D'))
     .put("result", "failed")
     .finish()
-  complaints = fill(2000, _ => client.post_json<Made>("/deliveries/{delivery}/complaints", report))
+
+  // The last 200 are filed under warranty.
+  complaints = fill(2000, filed => {
+    if filed == 1800 {
+      _ = client.post_json<Made>("/deliveries/{delivery}/accept", "\{}")
+    }
+
+    client.post_json<Made>("/deliveries/{delivery}/complaints", report)
+  })
+
   if complaints.size != 2000 { panic("the complaints didn't reach their limit") }
 
   retest = longest_note().put("result", "failed").finish()
@@ -112,7 +126,9 @@ fn main() {
   drafts = fill(250, _ => agency.post_json<Made>("/milestones/{milestone}/orders", large_order(0)))
   if drafts.size < 200 { panic("the quota is too small") }
   _ = client.post_json<Made>("/projects/{project}/milestones", new_milestone)
-  _ = client.post_json<Made>("/deliveries/{delivery}/accept", "\{}")
+  _ = client.post_json<Made>("/deliveries/{delivery}/release", "\{}")
+  lines = count(from => agency.get_json<Listed>("/projects/{project}/billable?limit=1&from={from}"))
+  if lines != 2 { panic("there are {lines} billable lines") }
 
   // A sponsor with no room for another row can still bring in a few people, but not a whole team.
   _ = fill(1000, _ => agency.post_json<Made>("/projects/{project}/milestones", new_milestone))
