@@ -167,15 +167,7 @@ pub fn Complaint.apply(edit self, step: Step, side: Side, terms: Terms, now: Tim
   claim if old @progress is :ordered(_) { fails }
 
   claim if step is :reopen(found) { succeeds == (old self).may_reopen(found, terms, now) }
-  claim if succeeds {
-    match step {
-      :fix => old @progress is :open and @progress == :fixed(now)
-      :reopen(_) => @progress is :open
-      :close => @progress is :closed
-      :dispute | :rule(_) => @progress == old @progress
-      :order(id) => @progress == :ordered(id)
-    }
-  }
+  claim if succeeds { @follows(old self, step, side, terms, now) }
 
   @require_unordered()
   progress = @progress_at(now, terms.review_period())
@@ -235,10 +227,30 @@ fn Complaint.rule(edit self, side: Side, given: Verdict) {
   }
 }
 
-// What `apply` makes of this complaint.
-pub spec fn Complaint.after(self, step: Step, side: Side, terms: Terms, now: Time) -> Complaint
-    fails error.Error {
-  var next = self
-  next.apply(step, side, terms, now)
-  next
+// All that the rules on the data need to know about a step that `side` took on `earlier`.
+pub spec fn Complaint.follows(
+  self,
+  earlier: Complaint,
+  step: Step,
+  side: Side,
+  terms: Terms,
+  now: Time,
+) -> Bool {
+  opaque
+
+  is_overturned =
+    step is :rule(given) and earlier.ruling(side.other()) == given and @verdict == given
+  identical(@filing, earlier.filing)
+    and @proposed == earlier.proposed
+    and earlier.progress is not :ordered(_)
+    and (@verdict == earlier.verdict or is_overturned)
+    and (@ruling(side.other()) is none or @ruling(side.other()) == earlier.ruling(side.other()))
+    and (step is :rule(_) or @ruling(side) == earlier.ruling(side))
+    and match step {
+      :fix => earlier.progress is :open and @progress == :fixed(now)
+      :reopen(found) => earlier.may_reopen(found, terms, now) and @progress is :open
+      :close => @progress is :closed
+      :dispute | :rule(_) => @progress == earlier.progress
+      :order(id) => @progress == :ordered(id)
+    }
 }

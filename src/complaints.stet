@@ -158,13 +158,7 @@ spec fn is_saved(
     and only_puts(before.deliveries, after.deliveries, key, viewer.project_id())
     and opened(before.deliveries.row(key)) is some(earlier)
     and opened(after.deliveries.row(key)) is some(later)
-    and identical(later, Delivery {
-      ..earlier,
-      review: later.review,
-      has_used_room: later.has_used_room,
-      released: later.released,
-    })
-    and later.review.carries_on(earlier.review, now)
+    and later.carries_on(earlier, now)
 }
 
 // Finds out if what's asked for has been ordered since the delivery, so that it isn't quoted again.
@@ -222,6 +216,23 @@ fn add_complaint(
       and later.review.deadline() is none
   }
 
+  // Nor is a holdback left to be released over one that's reported under warranty.
+  claim if blocks_under_warranty(old state, delivery_id, report, tx.now)
+      and (viewer.is_allowed(:refile) or not is_ruled(old state, topic_of(delivery_id, report))) {
+    opened(state.deliveries.row(delivery_id)) is some(later)
+      and later.release_at() is none
+      and later.released == opened((old state).deliveries.row(delivery_id))?.released
+  }
+
+  // The rules' proofs for the route go by these.
+  claim if succeeds {
+    is_saved(old state, state, viewer, result.0, result.1, tx.now)
+  }
+
+  claim if succeeds and result.1.filing.under_warranty {
+    opened(state.deliveries.row(delivery_id))?.warranty_until() is some(end) and tx.now < end
+  }
+
   var delivery = viewer.read(state.deliveries.get(delivery_id))
   delivery.advance(tx.now)
   delivery.require_open_to_complaints(tx.now)
@@ -257,6 +268,8 @@ fn add_complaint(
   save(edit state, viewer, id, complaint, tx.now)
   prove opened(state.deliveries.row(delivery_id)) is some(later)
     and later.review.holds.get(id) == complaint.hold()
+  prove opened(state.deliveries.row(delivery_id)) is some(later)
+    and later.review.acceptance == delivery.review.acceptance
   (id, complaint)
 }
 
@@ -267,6 +280,19 @@ spec fn blocks_in_time(state: State, delivery_id: Str, report: Report, now: Time
     and opened(state.orders.row(delivery.order)) is some(order)
     and judge(order.proposal.terms, report) returns judgment
     and judgment.verdict is :blocking_defect
+}
+
+spec fn blocks_under_warranty(state: State, delivery_id: Str, report: Report, now: Time) -> Bool {
+  opened(state.deliveries.row(delivery_id)) is some(delivery)
+    and delivery.warranty_until() is some(end)
+    and now < end
+    and opened(state.orders.row(delivery.order)) is some(order)
+    and judge(order.proposal.terms, report) returns judgment
+    and judgment.verdict is :blocking_defect
+    and opened(state.milestones.row(delivery.milestone))?.latest_delivery is some(latest_id)
+    and opened(state.deliveries.row(latest_id)) is some(latest)
+    and opened(state.orders.row(latest.order)) is some(current)
+    and is_breach(current.proposal.terms, report)
 }
 
 fn file(caller: SignedIn<Text>, request: Request, id: Str, new: NewComplaint) -> Response {
@@ -300,8 +326,7 @@ pub fn record(
   claim if succeeds {
     was is some(earlier)
       and delivered_terms(old state, was) is some(terms)
-      and earlier.after(step, viewer.side, terms, tx.now) returns later
-      and identical(result, later)
+      and result.follows(earlier, step, viewer.side, terms, tx.now)
       and is_saved(old state, state, viewer, id, result, tx.now)
       and adds_event(old state, state, viewer, id, Event {
         step,

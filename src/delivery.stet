@@ -22,10 +22,15 @@ pub data Delivery {
   warranty_days: WarrantyDays = 0,
   holdback: Price = 0,
   released: Release? = none,
-}
+} where holdback <= amount
 
 // Returns none before acceptance, or if there's no warranty.
 pub fn Delivery.warranty_until(self) -> Moment? {
+  claim (result is not none) == (@review.acceptance is not none and @warranty_days > 0)
+  claim if result is some(end) and @review.acceptance is some(accepted) {
+    end == accepted.at() + @warranty_days * 24h
+  }
+
   acceptance = try @review.acceptance
   if @warranty_days == 0 { none } else { acceptance.at() + @warranty_days * 24h }
 }
@@ -55,6 +60,41 @@ pub fn Delivery.release_at(self) -> Moment? {
 // When the client's silence will next make something billable.
 pub fn Delivery.due(self) -> Moment? { @review.deadline() else @release_at() }
 
+// When the holdback came due, if it has by `now`. That may be before the change from `earlier`, or
+// because of it. This doesn't call `release_at`, since it's what checks that function's callers.
+pub fn Delivery.release_due(self, earlier: Delivery, now: Time) -> Moment? {
+  // The client has had the whole warranty.
+  claim if result is some(at) {
+    @review.acceptance is some(accepted) and accepted.at() + @warranty_days * 24h <= at <= now
+  }
+
+  end = try @warranty_until()
+  if @holdback == 0 or now < end { return none }
+  if earlier.review.runs_from() is some(clear) and clear <= now { return max(end, clear) }
+  if @review.runs_from() is some(clear) and clear <= now { max(end, clear) } else { none }
+}
+
+// This is the `earlier` delivery at `now`, if no sponsor has accepted or released it in between.
+pub spec fn Delivery.carries_on(self, earlier: Delivery, now: Time) -> Bool {
+  identical(self, Delivery {
+    ..earlier,
+    review: @review,
+    has_used_room: @has_used_room,
+    released: @released,
+  })
+    and @review.carries_on(earlier.review, now)
+    and (earlier.released is none or @released == earlier.released)
+    and @is_released_when_due(earlier, now)
+}
+
+spec fn Delivery.is_released_when_due(self, earlier: Delivery, now: Time) -> Bool {
+  opaque
+
+  if earlier.released is not none { return true }
+  @released
+    == if @release_due(earlier, now) is some(at) { some(Release.by_silence(at)) } else { none }
+}
+
 // Records the acceptance and the release, if their times have come.
 pub fn Delivery.advance(edit self, now: Time) {
   @review.advance(now)
@@ -63,6 +103,12 @@ pub fn Delivery.advance(edit self, now: Time) {
 
 // Sets a complaint's hold. That's too late for a release that's due, and may bring one about.
 pub fn Delivery.track(edit self, id: Str, hold: Hold?, now: Time) {
+  claim @carries_on(old self, now)
+  claim @review.holds.get(id) == hold
+  claim every other: Text {
+    other == id or @review.holds.get(other) == (old @review).holds.get(other)
+  }
+
   @advance(now)
   @review.track(id, hold, now)
   @advance(now)
@@ -70,6 +116,12 @@ pub fn Delivery.track(edit self, id: Str, hold: Hold?, now: Time) {
 
 // The client's sponsor may release it at any time after acceptance, even with defects open.
 pub fn Delivery.release(edit self, by: Str, now: Time) {
+  claim if (old @review).acceptance is not none and (old self).is_holding_back() {
+    succeeds or ((old self).release_at() is some(at) and at <= now)
+  }
+
+  claim if succeeds { @released == some(:by_sponsor(Stamp { by, at: now })) }
+
   @advance(now)
   if @review.acceptance is none {
     fail error.conflict("This delivery hasn't been accepted yet.", code: "not_accepted")
@@ -92,6 +144,17 @@ pub fn Delivery.line(self, part: Part) -> Line? {
   match part {
     :acceptance => Line { amount: Amount(@amount) - @holdback, at: try @review.acceptance?.at() }
     :holdback => Line { amount: @holdback, at: try @released?.at() }
+  }
+}
+
+// The holdback comes out of the first line, and nothing is lost by that.
+pub proof fn lines_add_up(delivery: Delivery) {
+  claim if delivery.line(:acceptance) is some(first) {
+    first.amount >= 0 and first.amount + delivery.holdback == delivery.amount
+  }
+
+  claim if delivery.line(:holdback) is some(second) {
+    delivery.released is not none and second.amount == delivery.holdback
   }
 }
 

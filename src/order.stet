@@ -115,6 +115,8 @@ pub fn Order.sign(edit self, id: Str, edit milestone: Milestone, side: Side, sta
 
 // A sponsor can also use this to take back a signature that the other hasn't matched yet.
 pub fn Order.decline(edit self, milestone: Milestone, stamp: Stamp) {
+  claim identical(self, Order { ..old self, declined: @declined })
+  claim if succeeds { not @is_signed() and old @declined is none }
   claim if (old self).is_signed() { fails and identical(self, old self) }
 
   @require_proposed(milestone)

@@ -101,6 +101,7 @@ pub proof fn counts_only_free_time(review: Review, from: Time, to: Time) {
 // Records the acceptance, if the period has run out.
 pub fn Review.advance(edit self, now: Time) {
   claim identical(self, Review { ..old self, acceptance: @acceptance })
+  claim @runs_from() == (old self).runs_from()
   claim if old @acceptance is not none {
     @acceptance == old @acceptance
   } else if (old self).counted_by(now) < @period {
@@ -117,10 +118,12 @@ pub fn Review.advance(edit self, now: Time) {
 
 // This is the `earlier` review at `now`, if no sponsor has accepted it in between.
 pub spec fn Review.carries_on(self, earlier: Review, now: Time) -> Bool {
+  opaque
+
   if @period != earlier.period { return false }
   if earlier.acceptance is not none { return @acceptance == earlier.acceptance }
   match @acceptance {
-    none => @counted_by(now) == earlier.counted_by(now)
+    none => @counted_by(now) == earlier.counted_by(now) and @counted_by(now) < @period
     some(:by_silence(at)) => earlier.deadline() == at and at <= now
     some(:by_sponsor(_)) => false
   }

@@ -7,7 +7,6 @@ import ./delivery { Delivery, Part }
 import ./judging { Report, is_breach, judge }
 import ./order { Stamp }
 import ./project { Side }
-import ./review { Review }
 import ./rows { open, opened }
 import ./state { State }
 import ./terms { Terms }
@@ -130,9 +129,7 @@ pub fn deliveries_are_pinned(before: State, after: State, tx: Tx) -> Bool {
     delivery = opened(now) else return false
     if opened(was) is some(earlier) {
       return (delivery.milestone, delivery.order, delivery.amount)
-          == (earlier.milestone, earlier.order, earlier.amount)
-        and delivery.warranty_days == earlier.warranty_days
-        and delivery.holdback == earlier.holdback
+        == (earlier.milestone, earlier.order, earlier.amount)
     }
 
     milestone = opened(after.milestones.get(delivery.milestone)) else return false
@@ -141,9 +138,20 @@ pub fn deliveries_are_pinned(before: State, after: State, tx: Tx) -> Bool {
       and milestone.delivered_price == order.proposal.terms.price
       and delivery.review.period == order.proposal.terms.review_days * 24h
       and delivery.review.deadline() == tx.now + delivery.review.period
-      and delivery.warranty_days == order.proposal.terms.warranty_days
-      and delivery.holdback.units
-        == delivery.amount.units * order.proposal.terms.holdback_percent / 100
+  })
+}
+
+pub fn warranties_are_pinned(before: State, after: State) -> Bool {
+  after.deliveries.all_changes(before.deliveries, (_, was, now) => {
+    delivery = opened(now) else return false
+    if opened(was) is some(earlier) {
+      return delivery.warranty_days == earlier.warranty_days
+        and delivery.holdback == earlier.holdback
+    }
+
+    terms = opened(after.orders.get(delivery.order))?.proposal.terms else return false
+    delivery.warranty_days == terms.warranty_days
+      and delivery.holdback.units == delivery.amount.units * terms.holdback_percent / 100
   })
 }
 
@@ -261,10 +269,10 @@ pub fn releases_are_earned(before: State, after: State, tx: Tx) -> Bool {
     stored = was else return later.released is none
     earlier = open(stored)
     if earlier.released is not none { return later.released == earlier.released }
+    if later.release_due(earlier, tx.now) is some(at) {
+      return later.released == some(:by_silence(at))
+    }
 
-    // It may have been due before this change, or be due because of it.
-    due = release_due(later, earlier.review, tx.now) else release_due(later, later.review, tx.now)
-    if due is some(at) { return later.released == some(:by_silence(at)) }
     match later.released {
       none => true
       some(:by_silence(_)) => false
@@ -274,12 +282,6 @@ pub fn releases_are_earned(before: State, after: State, tx: Tx) -> Bool {
         and is_sponsor(before, stored.owner, :client, tx.user_id)
     }
   })
-}
-
-// The first moment from the warranty's end with none of `review`'s holds, if that has come.
-fn release_due(delivery: Delivery, review: Review, now: Moment) -> Moment? {
-  at = max(try delivery.warranty_until(), try review.runs_from())
-  if delivery.holdback > 0 and at <= now { at } else { none }
 }
 
 pub fn complaints_are_judged(before: State, after: State) -> Bool {

@@ -289,6 +289,10 @@ test "a delivery keeps its terms and its price" {
   pinned = "a delivery keeps the terms that were in force when it was made"
   expect broken("ann", in_review(), rows => { rows.delivery.order = "next" }) == pinned
   expect broken("ann", in_review(), rows => { rows.delivery.amount = 101 }) == pinned
+}
+
+test "a delivery keeps the warranty and the holdback of its own order" {
+  pinned = "a delivery keeps the warranty and the holdback of its own order"
   expect broken("ann", in_review(), rows => { rows.delivery.warranty_days = 1 }) == pinned
   expect broken("ann", in_review(), rows => { rows.delivery.holdback = 1 }) == pinned
   expect broken("ann", amended(), rows => {

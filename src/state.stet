@@ -192,12 +192,6 @@ pub State is saved_state.Stored {
     )
     proved require kept_acceptance
 
-    kept_releases = tx.keeps_rule(
-      "a holdback is released when it's due or by the client's sponsor, for good",
-      rules.releases_are_earned(before, after, tx),
-    )
-    proved require kept_releases
-
     kept_judgments = tx.keeps_rule(
       "a complaint is judged against its delivery's terms",
       rules.complaints_are_judged(before, after),
@@ -284,12 +278,6 @@ pub State is saved_state.Stored {
     )
     proved require kept_amounts
 
-    kept_lines = tx.keeps_rule(
-      "what's billable stays so, and is never more than its delivery's amount",
-      rules.lines_stand(before, after),
-    )
-    proved require kept_lines
-
     kept_deadline = tx.keeps_rule(
       "a complaint is filed before its review or its warranty ends",
       rules.complaints_come_in_time(before, after, tx),
@@ -301,6 +289,24 @@ pub State is saved_state.Stored {
       rules.warranty_defects_are_current(before, after),
     )
     proved require kept_warranty
+
+    kept_releases = tx.keeps_rule(
+      "a holdback is released when it's due or by the client's sponsor, for good",
+      rules.releases_are_earned(before, after, tx),
+    )
+    proved require kept_releases
+
+    kept_lines = tx.keeps_rule(
+      "what's billable stays so, and is never more than its delivery's amount",
+      rules.lines_stand(before, after),
+    )
+    proved require kept_lines
+
+    kept_figures = tx.keeps_rule(
+      "a delivery keeps the warranty and the holdback of its own order",
+      rules.warranties_are_pinned(before, after),
+    )
+    proved require kept_figures
 
     // `rules.holds_match`, below, checks the same on each write.
     if not tx.skips_proof {
