@@ -4,6 +4,9 @@
 - **Does a later delivery supersede a defect that's already filed?** No, only a new report is refused.
   So a fix can still be reopened by a result that the later terms allow, and that keeps the holdback held
   until the client closes the defect, both sponsors lower it, or the client's sponsor releases the money.
+- **Should a second blocking defect be taken when there's no room?** It isn't while the first is open,
+  since `release_at` is null then. A review waits for it, but a warranty runs on, so it may be too late
+  to file by the time that the first is fixed.
 
 ## Rules that must always hold
 1. Nothing binds us until both sponsors have signed it, and what was signed never changes. An order
