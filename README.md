@@ -108,7 +108,7 @@ the rules in src/rules.stet, which are checked on each write as well.
 | 6 | A delivery's amount is the signed price less what was delivered before, and never changes. What counts as delivered moves only with a new delivery. An order for a complaint is only signed for undisputed extra work, and only once for that complaint. A complaint only counts as ordered once both sides have signed its order. |
 | 7 | A row's contents are read for a request only if its caller is on that project now, and only such a caller changes it. The exceptions are a review that ends, and a holdback that's released, by silence. Opening another project's row fails just as opening a missing one does. |
 | 8 | A draft, signature, decline, delivery, acceptance or release by a sponsor, complaint or step has its caller's id and the time that it was saved. So a fix can't be dated back. A delivery keeps its note and stamp, and a complaint its filing. Each change to a complaint adds to its history, which is never rewritten. Only the agency delivers and fixes, and only the client complains, reopens and closes. |
-| 9 | Filing a blocking defect in time leaves the review paused with no deadline, however many complaints it has, unless rule 10 refuses it or the store doesn't save it. In the same way, one under warranty leaves no `release_at`, unless it's superseded. |
+| 9 | Filing a blocking defect in time leaves the review paused with no deadline, however many complaints it has, unless rule 10 refuses it or the store doesn't save it. In the same way, filing one before the `warranty_until` that a delivery shows leaves no `release_at`, unless it's superseded. |
 | 10 | Only the client's sponsor adds a defect that has the delivery, requirement and device of a lowered complaint. |
 | 11 | Only the client's sponsor releases a holdback early, and only after acceptance. Otherwise it's released no sooner than the warranty's end, and at a moment when each of its delivery's blocking defects is closed or has a fix that's too old to reopen. A step that comes after that moment is too late to stop it. Only an unfixed blocking defect leaves a holdback under warranty with no `release_at`. A release is final. |
 | 12 | A delivery's line never changes or goes. Its first is its amount less its holdback, and its second is the holdback, once that's released. |
