@@ -1,12 +1,14 @@
 # Notes
 
 ## Open questions
-- **Does a later delivery supersede a defect that's already filed?** No, only a new report is refused.
-  So a fix can still be reopened by a result that the later terms allow, and that keeps the holdback held
-  until the client closes the defect, both sponsors lower it, or the client's sponsor releases the money.
-- **Should a second blocking defect be taken when there's no room?** It isn't while the first is open,
-  since `release_at` is null then. A review waits for it, but a warranty runs on, so it may be too late
-  to file by the time that the first is fixed.
+- **May the agency mark a defect as a duplicate of a complaint that won't get it dealt with?** The ticket
+  for duplicates lets anyone. But the agency alone could then restart a review or release a holdback over
+  a blocking defect that nobody has fixed, or turn a free fix into paid work, against rules 3, 5 and 11. So
+  those markings get 409 `not_covered`, as described below. The client's go through, since the client could
+  close the complaint anyway.
+- **Should that also protect a minor defect whose original is fixed or closed?** It doesn't, since no rule
+  clashes with the ticket there. So the agency can end one that has come back, and the client has to file
+  it again, if there's still time.
 
 ## Rules that must always hold
 1. Nothing binds us until both sponsors have signed it, and what was signed never changes. An order
@@ -25,6 +27,8 @@
     passed and no blocking defect is open.
 12. What has become billable stays so, and a delivery's lines never add up to more than its amount.
 13. A complaint under warranty never undoes an acceptance or stops any review's clock.
+14. Marking a duplicate never changes the original, or the duplicate's own report and verdict.
+15. A duplicate is never charged for.
 
 ## Other rules
 - Whoever creates a project names the client's sponsor, who isn't asked first. A sponsor adds people
@@ -69,7 +73,7 @@
   extra work and only the sponsors made it a defect. A closed complaint can't be reopened, but the
   client can file it again until acceptance or the warranty's end, within rule 10.
 - The client's sponsor may accept with defects open. The agency still owes their fixes.
-- A complaint can be disputed, even again or once it's closed, until an order is signed for it.
+- A complaint can be disputed, even again or once it's closed, until it's ordered or marked as a duplicate.
 - A dispute doesn't pause the review by itself. The verdict stands until both sponsors give the same
   one, and nobody breaks a tie. So a disputed blocking defect keeps the review paused until it's closed.
 - A ruling counts from when it's made. One that comes after acceptance gets the client a free fix, but
@@ -78,6 +82,20 @@
   that would be proposed as a defect gets 409 `already_ruled` if its delivery has a lowered complaint with
   the same requirement and device, or no device in both, whatever the results. That comes before any
   refusal for lack of room. If several are lowered, the message names the first that was filed.
+- Anyone on a project may mark a complaint as a duplicate. It then counts as closed, and any step on it, or
+  drafting or signing an order for it, gets 409 `duplicate`. Such an order still shows as `proposed`, and
+  can be declined. A duplicate still counts toward its delivery's 2,000, and as lowered if it was.
+- A marking gets the first of these that fits: 400 `unknown_complaint`, and then 409 `duplicate`, `ordered`,
+  `not_open` if it's fixed or closed, `disputed`, `not_a_repeat` and `not_covered`.
+- An original has to be another complaint with the same delivery, requirement and device, matched as for
+  `already_ruled`, and not a duplicate. Their results and the order of their filing don't matter. If it's
+  marked as a duplicate later, its own duplicates still name it.
+- The agency's marking of a defect gets 409 `not_covered` in these cases:
+  - The original's verdict is milder, or the client's sponsor has given a milder one in its open dispute.
+  - Only the sponsors made it a defect, and the original breaks the terms, so that a fix which just meets
+    them couldn't be reopened.
+  - It's blocking, and the original is closed, even by a fix that's too old to reopen.
+  - It's blocking, and it or any of its own duplicates has been filed or reopened since the original's fix.
 - Terms have 0 to 365 `warranty_days` and a whole `holdback_percent` of 0 to 50. Each is 0 until a change
   gives it. A draft whose terms would have a holdback but no warranty gets 400 `warranty_needed`. A
   delivery keeps the figures of its own order.
@@ -87,6 +105,8 @@
 - A warranty report that would be a defect gets 409 `superseded`, whoever sends it, if the terms of the
   milestone's latest delivery wouldn't make it one, or can't be compared with it. That comes before
   `already_ruled`. If they'd make it a milder or a worse defect, its own delivery's terms decide.
+- A later delivery doesn't supersede a defect that's already filed. Its fix can still be reopened by a
+  result that the later terms allow, and that keeps the holdback held.
 - A holdback is rounded down to a cent. It's released at the first moment, from the warranty's end on, at
   which none of its delivery's blocking defects is open or has a fix that can be reopened, whenever
   they were filed. That happens on time even if the server is down.

@@ -94,6 +94,10 @@ report can still be refused, with the clock running, in these cases:
   last day. It's taken if it's sent again without one.
 - Memory is 77% full and the client isn't logged in, since logging in fails from then on.
 
+**There's room for only one open blocking defect at a time.** On a full server, with a used-up quota or at a
+delivery's 2,000 complaints, a second is refused while the first is open. A review waits for it, but a
+warranty runs on, so it may be too late to file the second by the time that the first is fixed.
+
 ## What's proved, and what's only checked
 The numbers are those of the rules in NOTES.md. Most of this is proved for every route and job, from
 the rules in src/rules.stet, which are checked on each write as well.
