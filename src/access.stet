@@ -89,14 +89,15 @@ pub type Action =
   | fix
   | dispute
   | rule
+  | mark_duplicate
 
 table may(side: Side, rank: Rank, action: Action) -> Bool {
-  _       | :sponsor | :manage_team or :sign or :rule => true
-  _       | _        | :draft or :dispute             => true
-  :agency | _        | :deliver or :fix               => true
-  :client | _        | :complain                      => true
-  :client | :sponsor | :accept or :release or :refile => true
-  _       | _        | _                              => false
+  _       | :sponsor | :manage_team or :sign or :rule        => true
+  _       | _        | :draft or :dispute or :mark_duplicate => true
+  :agency | _        | :deliver or :fix                      => true
+  :client | _        | :complain                             => true
+  :client | :sponsor | :accept or :release or :refile        => true
+  _       | _        | _                                     => false
 }
 
 pub fn Viewer.is_allowed(self, action: Action) -> Bool {

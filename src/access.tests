@@ -1,8 +1,8 @@
 // README.md's table of who may use each route, tried by every kind of person.
 import server/scenarios { Reply, TestClient }
 import ./scenes {
-  created, first_order, is_refused, named, new_deal, note, retest, ruling, sign_up, slow_search,
-  warranty_order, with_server,
+  created, duplicate_of, first_order, is_refused, named, new_deal, note, retest, ruling, sign_up,
+  slow_search, warranty_order, with_server,
 }
 
 type Role = agency_sponsor | developer | client_sponsor | tester | leaver | other_sponsor
@@ -56,6 +56,8 @@ test "each route works for just the people who may use it" with scenarios {
 
     delivery = created("deliveries", cast.post(agency, "{milestone}/deliveries", note("Build")))
     complaint = created("complaints", cast.post(client, "{delivery}/complaints", slow_search))
+    repeat = deal.complain(delivery, slow_search)
+    _ = cast.post(everyone, "{repeat}/duplicate", duplicate_of(complaint))
     _ = cast.post(agency, "{complaint}/fix", note("Done"))
     _ = cast.post(client, "{complaint}/reopen", retest(400))
     _ = cast.post(everyone, "{complaint}/dispute", note("Why"))

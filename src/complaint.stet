@@ -44,8 +44,9 @@ pub proof fn topics_match_by_requirement_and_device(a: Filing, b: Filing) {
       })
 }
 
-// `ordered` has the id of the signed change order that pays for the work.
-pub type Progress = open | fixed(Time) | closed | ordered(Text)
+// `ordered` has the id of the signed change order that pays for the work, and `duplicate` has that
+// of the original complaint.
+pub type Progress = open | fixed(Time) | closed | ordered(Text) | duplicate(Text)
 
 // The verdict that each side's sponsor has given so far.
 pub data Dispute { agency: Verdict? = none, client: Verdict? = none }
@@ -90,14 +91,14 @@ pub fn Complaint.is_lowered(self) -> Bool {
 
 // What this complaint does to its delivery's review clock, and to the release of its holdback.
 pub fn Complaint.hold(self) -> Hold? {
-  claim (result is not none) == (@verdict is :blocking_defect and @progress is not :closed)
+  claim (result is not none) == (@verdict is :blocking_defect and @progress is :open | :fixed(_))
   claim if result is some(:fixed(at)) { @progress == :fixed(at) }
 
   if @verdict is not :blocking_defect { return none }
   match @progress {
     :open => :open
     :fixed(at) => :fixed(at)
-    :closed | :ordered(_) => none
+    :closed | :ordered(_) | :duplicate(_) => none
   }
 }
 
@@ -113,7 +114,7 @@ pub fn Complaint.progress_at(self, now: Moment, period: Period) -> Progress {
 
 // Fails unless a change order may charge for this.
 pub fn Complaint.require_chargeable(self) {
-  @require_unordered()
+  @require_changeable()
   if @verdict is not :extra_work {
     fail error.conflict("The agency fixes a defect for free.", code: "not_extra_work")
   }
@@ -121,10 +122,25 @@ pub fn Complaint.require_chargeable(self) {
   @require_undisputed()
 }
 
-fn Complaint.require_unordered(self) {
+// Fails unless this may be marked as a duplicate, given a fitting original.
+pub fn Complaint.require_markable(self) {
+  @require_changeable()
+  @require_open()
+  @require_undisputed()
+}
+
+fn Complaint.require_changeable(self) {
   if @progress is :ordered(_) {
     fail error.conflict("A change order has been signed for this.", code: "ordered")
   }
+
+  if @progress is :duplicate(_) {
+    fail error.conflict("This is a duplicate of another complaint.", code: "duplicate")
+  }
+}
+
+fn Complaint.require_open(self) {
+  if @progress is not :open { fail error.conflict("This isn't open.", code: "not_open") }
 }
 
 fn Complaint.require_undisputed(self) {
@@ -133,8 +149,19 @@ fn Complaint.require_undisputed(self) {
   }
 }
 
+pub fn Complaint.is_repeat_of(self, original: Complaint) -> Bool {
+  @filing.topic() == original.filing.topic() and original.progress is not :duplicate(_)
+}
+
 // What someone can do about a complaint. To reopen one, the client reports a new result.
-pub type Step = fix | reopen(Observed) | close | dispute | rule(Verdict) | order(Text)
+pub type Step =
+  | fix
+  | reopen(Observed)
+  | close
+  | dispute
+  | rule(Verdict)
+  | order(Text)
+  | duplicate(Text)
 
 // A step as the complaint's history keeps it.
 pub data Event { step: Step, note: Prose, stamp: Stamp }
@@ -163,17 +190,17 @@ pub fn Complaint.apply(edit self, step: Step, side: Side, terms: Terms, now: Tim
   // Neither side can stop or start the clock just by disagreeing.
   claim if step is :dispute | :rule(_) and @verdict == old @verdict { @hold() == (old self).hold() }
 
-  // The same work is never ordered twice.
-  claim if old @progress is :ordered(_) { fails }
+  // The same work is never ordered twice, and a duplicate is never ordered at all.
+  claim if old @progress is :ordered(_) | :duplicate(_) { fails }
 
   claim if step is :reopen(found) { succeeds == (old self).may_reopen(found, terms, now) }
   claim if succeeds { @follows(old self, step, side, terms, now) }
 
-  @require_unordered()
+  @require_changeable()
   progress = @progress_at(now, terms.review_period())
   match step {
     :fix => {
-      if progress is not :open { fail error.conflict("This isn't open.", code: "not_open") }
+      @require_open()
       if @verdict is :extra_work {
         fail error.conflict("Extra work needs a change order.", code: "not_a_defect")
       }
@@ -209,6 +236,10 @@ pub fn Complaint.apply(edit self, step: Step, side: Side, terms: Terms, now: Tim
       @require_chargeable()
       @progress = :ordered(id)
     }
+    :duplicate(id) => {
+      @require_markable()
+      @progress = :duplicate(id)
+    }
   }
 }
 
@@ -242,7 +273,7 @@ pub spec fn Complaint.follows(
     step is :rule(given) and earlier.ruling(side.other()) == given and @verdict == given
   identical(@filing, earlier.filing)
     and @proposed == earlier.proposed
-    and earlier.progress is not :ordered(_)
+    and earlier.progress is not :ordered(_) | :duplicate(_)
     and (@verdict == earlier.verdict or is_overturned)
     and (@ruling(side.other()) is none or @ruling(side.other()) == earlier.ruling(side.other()))
     and (step is :rule(_) or @ruling(side) == earlier.ruling(side))
@@ -252,5 +283,6 @@ pub spec fn Complaint.follows(
       :close => @progress is :closed
       :dispute | :rule(_) => @progress == earlier.progress
       :order(id) => @progress == :ordered(id)
+      :duplicate(id) => earlier.progress is :open and @progress == :duplicate(id)
     }
 }

@@ -29,6 +29,7 @@ pub fn add_routes(edit router: http.Router<Text>) {
   router.write("POST /complaints/:id/close", close)
   router.write("POST /complaints/:id/dispute", dispute)
   router.write("POST /complaints/:id/rule", rule)
+  router.write("POST /complaints/:id/duplicate", mark_duplicate)
   router.read("GET /projects/:id/disputes", list_disputes)
 }
 
@@ -38,7 +39,7 @@ const max_per_delivery = 2_000
 // `order` has the terms that the complaint was judged against.
 data ProposalView { verdict: Verdict, reason: Reason, explanation: Text, order: Text }
 
-type Status = open | fixed | closed | ordered
+type Status = open | fixed | closed | ordered | duplicate
 
 data DisputeView { agency_ruling: Verdict?, client_ruling: Verdict? }
 DisputeView is Json { writes_null = true }
@@ -58,6 +59,7 @@ data ComplaintView {
   reopen_by: Moment?,
   dispute: DisputeView?,
   change_order: Text?,
+  duplicate_of: Text?,
 }
 
 ComplaintView is Json { writes_null = true }
@@ -70,6 +72,7 @@ fn view(state: State, viewer: Viewer, id: Str, complaint: Complaint, now: Moment
     :fixed(_) => :fixed
     :closed => :closed
     :ordered(_) => :ordered
+    :duplicate(_) => :duplicate
   }
 
   ComplaintView {
@@ -91,6 +94,7 @@ fn view(state: State, viewer: Viewer, id: Str, complaint: Complaint, now: Moment
     status,
     reopen_by: if progress is :fixed(at) { at + delivery.review.period } else { none },
     change_order: if progress is :ordered(order_id) { order_id } else { none },
+    duplicate_of: if progress is :duplicate(original_id) { original_id } else { none },
     dispute: complaint.dispute.map(rulings => DisputeView {
       agency_ruling: rulings.agency,
       client_ruling: rulings.client,
@@ -375,7 +379,8 @@ fn take_step(
   step: Step,
   note: Prose,
 ) -> Response {
-  proved require step is not :order(_)  // Only an order's second signature takes that step.
+  // These steps depend on another row, so only `orders.sign` and `mark_duplicate` take them.
+  proved require step is not :order(_) | :duplicate(_)
 
   database.write(request, caller, (state, tx) => {
     (viewer, _) = access.open(state, caller, state.complaints.get(id))
@@ -391,12 +396,14 @@ fn action_for(step: Step) -> Action {
     :dispute => :dispute
     :rule(_) => :rule
     :order(_) => :sign
+    :duplicate(_) => :mark_duplicate
   }
 }
 
 data Noted is Json { note: Prose }
 data Retest is Json { note: Prose, result: Observed }
 data Ruling is Json { note: Prose, verdict: Verdict }
+data Marking is Json { note: Prose, of: Text }
 
 fn fix(caller: SignedIn<Text>, request: Request, id: Str, body: Noted) -> Response {
   take_step(caller, request, id, :fix, body.note)
@@ -416,6 +423,33 @@ fn dispute(caller: SignedIn<Text>, request: Request, id: Str, body: Noted) -> Re
 
 fn rule(caller: SignedIn<Text>, request: Request, id: Str, body: Ruling) -> Response {
   take_step(caller, request, id, :rule(body.verdict), body.note)
+}
+
+// Finds a complaint that a request's body names.
+pub fn named(state: State, viewer: Viewer, id: Str) -> Complaint {
+  viewer.find(state.complaints.get(id))
+    else fail error.bad_request("This project has no such complaint.", code: "unknown_complaint")
+}
+
+// Fails unless the viewer may mark this complaint as a duplicate of that original.
+fn require_duplicate(state: State, viewer: Viewer, id: Str, original_id: Str) {
+  (repeat, original) = (viewer.read(state.complaints.get(id)), named(state, viewer, original_id))
+  repeat.require_markable()
+  if id == original_id or not repeat.is_repeat_of(original) {
+    fail error.conflict(
+      "The original has to be another complaint with this delivery, requirement and device, and not a duplicate.",
+      code: "not_a_repeat",
+    )
+  }
+}
+
+fn mark_duplicate(caller: SignedIn<Text>, request: Request, id: Str, body: Marking) -> Response {
+  database.write(request, caller, (state, tx) => {
+    (viewer, _) = access.open(state, caller, state.complaints.get(id))
+    require_duplicate(state, viewer, id, body.of)
+    complaint = record(edit state, edit tx, viewer, id, :duplicate(body.of), body.note)
+    http.json_of(200, view(state, viewer, id, complaint, tx.now))
+  })
 }
 
 fn list(caller: SignedIn<Text>, request: Request, id: Str, wanted: Wanted) -> Page<ComplaintView> {

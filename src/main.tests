@@ -4,8 +4,8 @@ import server/request_search
 import server/scenarios { anonymous }
 import server/two_worlds
 import ./scenes {
-  android_crash, android_order, created, new_launch, order_for, log_in, named, new_deal, no_logo,
-  note, project_body, retest, ruling, sign_up, slow_search, warranty_order, with_server,
+  android_crash, android_order, created, new_launch, order_for, log_in, mark, named, new_deal,
+  no_logo, note, project_body, retest, ruling, sign_up, slow_search, warranty_order, with_server,
 }
 
 // A customer is one project, with the people of both its sides.
@@ -27,6 +27,8 @@ fn set_up_customer(name: Str) -> Customer {
   _ = deal.agree(milestone, android_order)
   second = deal.deliver(milestone)
   defect = deal.complain(second, slow_search.replace("Slow", name))
+  expect mark(developer, deal.complain(second, slow_search), defect).status() == 200
+  _ = deal.complain(second, slow_search)
   expect developer.post("{defect}/fix", note(name)).status() == 200
   expect tester.post("{defect}/reopen", retest(400)).status() == 200
   expect developer.post("{defect}/dispute", note(name)).status() == 200
@@ -62,7 +64,8 @@ test "an outsider can't tell what happens on a project" with scenarios {
   two_worlds.run(with_server, worlds => {
     (deal, bank) = (new_deal(), new_deal("bank"))
     (milestone, delivery) = deal.new_delivery()
-    (bank_milestone, _) = bank.new_delivery()
+    (bank_milestone, bank_delivery) = bank.new_delivery()
+    bank_complaint = bank.complain(bank_delivery, slow_search)
     leaver = deal.hire(deal.client, "lee")
     expect deal.client.delete("{deal.project}/people/lee").status() == 200
 
@@ -84,6 +87,8 @@ test "an outsider can't tell what happens on a project" with scenarios {
       _ = outsider.post("{delivery}/release", "")
       _ = outsider.post("{created("complaints", complaint)}/reopen", retest(400))
       _ = outsider.post("{bank_milestone}/orders", order_for(created("complaints", complaint)))
+      _ = mark(outsider, bank_complaint, created("complaints", complaint))
+      _ = mark(outsider, created("complaints", complaint), bank_complaint)
     }
   })
 }
@@ -100,6 +105,7 @@ test "an outsider can't tell what happens under a warranty" with scenarios {
     for outsider in outsiders {
       _ = outsider.post("/orders/{order}/decline", "")
       _ = outsider.post("{created("complaints", complaint)}/reopen", retest(400))
+      _ = mark(outsider, created("complaints", complaint), created("complaints", complaint))
     }
   })
 }

@@ -67,9 +67,7 @@ pub fn terms_of(state: State, viewer: Viewer, order_id: Str) -> Terms {
 }
 
 fn require_chargeable(state: State, viewer: Viewer, complaint_id: Str) {
-  complaint = viewer.find(state.complaints.get(complaint_id))
-    else fail error.bad_request("This project has no such complaint.", code: "unknown_complaint")
-  complaint.require_chargeable()
+  complaints.named(state, viewer, complaint_id).require_chargeable()
 }
 
 data Draft is Json { complaint: Text?, note: Prose, change: Change }
@@ -137,7 +135,7 @@ fn sign(caller: SignedIn<Text>, request: Request, id: Str) -> Response {
     viewer.permit(tx, :sign)
     (order, milestone) = add_signature(edit state, viewer, id, Stamp { by: tx.user_id, at: tx.now })
 
-    // The complaint may have been disputed or overturned since the order was drafted.
+    // The complaint may have been disputed, overturned or marked as a duplicate since the draft.
     if order.proposal.complaint is some(complaint_id) {
       require_chargeable(state, viewer, complaint_id)
       if order.is_signed() {

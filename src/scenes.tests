@@ -159,12 +159,19 @@ pub fn Deal.settle(self, complaint: Str, verdict: Str) {
   expect @client.post("{complaint}/rule", ruling(verdict)).text_at("verdict") == verdict
 }
 
+pub fn id_of(complaint: Str) -> Text { complaint.trim_prefix("/complaints/") }
+
+pub fn duplicate_of(original: Str) -> Text {
+  json.object().put("note", "The same again").put("of", id_of(original)).finish()
+}
+
+pub fn mark(person: TestClient, repeat: Str, original: Str) -> Reply {
+  person.post("{repeat}/duplicate", duplicate_of(original))
+}
+
 // `android_order`, as the price of a complaint's extra work.
 pub fn order_for(complaint: Str) -> Text {
-  android_order.replace(
-    `"note"`,
-    "\"complaint\": \"{complaint.trim_prefix("/complaints/")}\", \"note\"",
-  )
+  android_order.replace(`"note"`, "\"complaint\": \"{id_of(complaint)}\", \"note\"")
 }
 
 // A milestone and its first delivery, which was made on day 0. Tess is on the client's side.

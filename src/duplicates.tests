@@ -1,0 +1,198 @@
+// Marking a complaint as a duplicate of another.
+import server/scenarios { start }
+import ./scenes {
+  Launch, accepted_launch, android_crash, created, failed_login, id_of, is_refused, log_in, mark,
+  new_deal, new_launch, no_logo, note, order_for, retest, ruling, search_took, sign_up, time_at,
+  warranty_order, with_server,
+}
+
+fn Launch.file(self, body: Str) -> Text { created("complaints", @report(body)) }
+
+// What's shown of a complaint, with its history.
+fn Launch.snapshot(self, complaint: Str) -> (Text, Text) {
+  (@tess.get(complaint).body, @tess.get("{complaint}/history").body)
+}
+
+// Whether the agency's sponsor gets this refusal, and it changes nothing.
+fn Launch.refuses(self, repeat: Str, original: Str, code: Str) -> Bool {
+  before = (@snapshot(repeat), @shown().json_at("deadline"), @day_shown("release_at"))
+  status = if code == "unknown_complaint" { 400 } else { 409 }
+  is_refused(mark(@deal.agency, repeat, original), status, code)
+    and before == (@snapshot(repeat), @shown().json_at("deadline"), @day_shown("release_at"))
+}
+
+test "only the original of a duplicate has to be dealt with" with scenarios {
+  with_server(() => {
+    var launch = new_launch(warranty_order())
+    _ = launch.deal.hire(launch.deal.agency, "dev")
+    launch.go_to(1)
+    first = launch.file(failed_login("iPhone 15"))
+    launch.go_to(2)
+    repeat = launch.deal.complain(launch.delivery, failed_login("iphone-15"))
+    launch.go_to(3)
+    (untouched, report) = (launch.snapshot(first), launch.tess.get(repeat).json_at("report"))
+    marked = mark(log_in("dev"), repeat, first)
+    expect marked.status() == 200
+    restarts = each(false, true)
+    if restarts { start([]) }
+
+    expect launch.tess.get(repeat).body == marked.body
+    expect marked.text_at("status") == "duplicate"
+      and marked.text_at("duplicate_of") == id_of(first)
+    expect marked.text_at("verdict") == "blocking_defect" and marked.json_at("report") == report
+    history = launch.tess.get("{repeat}/history")
+    expect history.int_at("items.size") == 1
+    expect history.text_at("items.0.step.duplicate") == id_of(first)
+    expect history.text_at("items.0.note") == "The same again"
+    expect history.text_at("items.0.taken.by") == "dev"
+    expect launch.day(3) <= time_at(history, "items.0.taken.at") < launch.day(3) + 2m
+
+    expect launch.snapshot(first) == untouched and launch.deal.status(first) == "open"
+    expect launch.tess.get(first).json_at("duplicate_of") == "null"
+    expect launch.deal.status(launch.delivery) == "paused"
+
+    launch.go_to(4)
+    expect launch.deal.agency.post("{first}/fix", note("Done")).status() == 200
+    launch.go_to(5)
+    expect launch.tess.post("{first}/close", note("It works")).status() == 200
+    if restarts { start([]) }
+    expect (time_at(launch.shown(), "deadline") - launch.day(14)).seconds().abs() < 60
+  })
+}
+
+test "a holdback waits for the original's fix, and not for its duplicate" with scenarios {
+  with_server(() => {
+    var launch = accepted_launch(warranty_order())
+    launch.go_to(30)
+    first = launch.file(search_took(450))
+    repeat = launch.deal.complain(launch.delivery, search_took(600))
+    expect mark(launch.deal.agency, repeat, first).status() == 200
+    expect launch.day_shown("release_at") is none
+
+    launch.go_to(35)
+    expect launch.deal.agency.post("{first}/fix", note("Done")).status() == 200
+    expect launch.day_shown("release_at") == 45
+    launch.go_to(46)
+    expect launch.lines() == ["acceptance 8100.00 on day 2", "holdback 900.00 on day 45"]
+  })
+}
+
+test "a duplicate takes no further step, and still names an original that's marked later"
+    with scenarios {
+  with_server(() => {
+    var launch = new_launch(warranty_order())
+    launch.go_to(1)
+    (tess, ann) = (launch.tess, launch.deal.agency)
+    (a, b, c) = (launch.file(no_logo), launch.file(no_logo), launch.file(no_logo))
+    expect mark(tess, a, b).status() == 200
+    marked = launch.snapshot(a)
+    expect mark(tess, b, c).status() == 200
+    expect tess.get(a).text_at("duplicate_of") == id_of(b)
+    expect is_refused(mark(tess, c, a), 409, "not_a_repeat")
+
+    steps = [
+      ann.post("{a}/fix", note("Done")),
+      tess.post("{a}/reopen", retest(400)),
+      tess.post("{a}/close", note("Fine")),
+      tess.post("{a}/dispute", note("Why")),
+      ann.post("{a}/rule", ruling("extra_work")),
+      mark(tess, a, c),
+      ann.post("{launch.milestone}/orders", order_for(a)),
+    ]
+    for reply in steps { expect is_refused(reply, 409, "duplicate") }
+    expect launch.snapshot(a) == marked
+    expect tess.get("{launch.delivery}/complaints").int_at("items.size") == 3
+    expect time_at(launch.shown(), "deadline") == launch.day(10)
+  })
+}
+
+fn order_of_500(complaint: Str) -> Text { order_for(complaint).replace("2500.5", "500") }
+
+test "a duplicate isn't charged for, even by an order that was drafted earlier" with scenarios {
+  with_server(() => {
+    launch = new_launch(warranty_order())
+    (deal, milestone) = (launch.deal, launch.milestone)
+    (first, repeat) = (launch.file(android_crash), launch.file(android_crash))
+    (order, unsigned) =
+      (deal.draft(milestone, order_of_500(repeat)), deal.draft(milestone, order_of_500(repeat)))
+    expect deal.agency.post("{order}/sign", "").status() == 200
+    expect mark(launch.tess, repeat, first).status() == 200
+
+    for draft in [order, unsigned] {
+      expect is_refused(deal.client.post("{draft}/sign", ""), 409, "duplicate")
+    }
+
+    expect is_refused(
+      deal.agency.post("{milestone}/orders", order_of_500(repeat)),
+      409,
+      "duplicate",
+    )
+    expect deal.status(order) == "proposed"
+    expect deal.client.post("{order}/decline", "").text_at("status") == "declined"
+
+    _ = deal.agree(milestone, order_of_500(first))
+    in_force = deal.client.get(milestone).text_at("order_in_force")
+    expect deal.client.get("/orders/{in_force}").json_at("terms.price") == "9500.00"
+  })
+}
+
+test "an original has to be another complaint with the same delivery, requirement and device"
+    with scenarios {
+  with_server(() => {
+    launch = new_launch(warranty_order())
+    a = launch.file(no_logo)
+    b = launch.file(failed_login("Pixel 8").replace("login", "logo"))
+    c = launch.file(failed_login("iPhone 15"))
+    d = launch.file(failed_login("iPhone 15").replace("login", "search"))
+    e = launch.deal.complain(launch.deal.new_delivery("Other").1, no_logo)
+    for (repeat, original) in [(a, a), (a, b), (a, e), (c, d)] {
+      expect launch.refuses(repeat, original, "not_a_repeat")
+    }
+
+    bank = new_deal("bank")
+    foreign = bank.complain(bank.new_delivery().1, no_logo)
+    for unknown in [foreign, "made-up", "", "x".repeat(60_000)] {
+      expect launch.refuses(a, unknown, "unknown_complaint")
+      expect mark(launch.tess, a, unknown).body == mark(launch.tess, a, foreign).body
+    }
+
+    for outsider in [bank.agency, sign_up("eve")] {
+      expect mark(outsider, a, foreign).status() == 404
+    }
+
+    for complaint in [a, b, c, d, e] {
+      expect launch.deal.status(complaint) == "open"
+      expect launch.tess.get("{complaint}/history").int_at("items.size") == 0
+    }
+  })
+}
+
+test "only an open and undisputed complaint is marked, and the first refusal that fits is given"
+    with scenarios {
+  with_server(() => {
+    launch = new_launch(warranty_order())
+    (tess, ann) = (launch.tess, launch.deal.agency)
+    (a, b, c, d) =
+      (launch.file(no_logo), launch.file(no_logo), launch.file(no_logo), launch.file(no_logo))
+    expect ann.post("{b}/fix", note("Done")).status() == 200
+    expect tess.post("{c}/close", note("Fine")).status() == 200
+    expect ann.post("{d}/dispute", note("Why")).status() == 200
+    (e, f) = (launch.file(android_crash), launch.file(android_crash))
+    _ = launch.deal.agree(launch.milestone, order_for(f))
+
+    for (repeat, code) in [(b, "not_open"), (c, "not_open"), (d, "disputed"), (f, "ordered")] {
+      for original in [a, e, repeat] { expect launch.refuses(repeat, original, code) }
+      expect launch.refuses(repeat, "made-up", "unknown_complaint")
+    }
+
+    expect ann.post("{b}/dispute", note("Why")).status() == 200
+    expect launch.refuses(b, a, "not_open")
+
+    // None of that stops a complaint from being an original.
+    for original in [b, c, d] {
+      expect mark(ann, launch.file(no_logo), original).status() == 200
+    }
+
+    expect mark(ann, e, f).status() == 200
+  })
+}
