@@ -153,6 +153,18 @@ pub fn Complaint.is_repeat_of(self, original: Complaint) -> Bool {
   @filing.topic() == original.filing.topic() and original.progress is not :duplicate(_)
 }
 
+// Whether the agency owes at least as much for this as for `repeat`, and can't change that alone.
+pub fn Complaint.weighs_as_much_as(self, repeat: Complaint) -> Bool {
+  if repeat.verdict is :extra_work { return true }
+  if @verdict.is_milder_than(repeat.verdict) { return false }
+
+  // The agency's sponsor could match this ruling, which wasn't given with `repeat` in mind.
+  if @ruling(:client) is some(given) and given.is_milder_than(repeat.verdict) { return false }
+
+  // If only the sponsors made `repeat` a defect, a fix that just meets the terms isn't enough.
+  repeat.proposed.reason.is_breach or not @proposed.reason.is_breach
+}
+
 // What someone can do about a complaint. To reopen one, the client reports a new result.
 pub type Step =
   | fix

@@ -441,6 +441,15 @@ fn require_duplicate(state: State, viewer: Viewer, id: Str, original_id: Str) {
       code: "not_a_repeat",
     )
   }
+
+  // Whoever could close it may give it up. For anyone else, the original has to take its place.
+  if viewer.is_allowed(action_for(:close)) { return }
+  if not original.weighs_as_much_as(repeat) {
+    fail error.conflict(
+      "The original may oblige the agency to less, so only the client can mark this.",
+      code: "not_covered",
+    )
+  }
 }
 
 fn mark_duplicate(caller: SignedIn<Text>, request: Request, id: Str, body: Marking) -> Response {

@@ -1,5 +1,6 @@
 // Marking a complaint as a duplicate of another.
 import server/scenarios { start }
+import ./judging { Verdict }
 import ./scenes {
   Launch, accepted_launch, android_crash, created, failed_login, id_of, is_refused, log_in, mark,
   new_deal, new_launch, no_logo, note, order_for, retest, ruling, search_took, sign_up, time_at,
@@ -194,5 +195,73 @@ test "only an open and undisputed complaint is marked, and the first refusal tha
     }
 
     expect mark(ann, e, f).status() == 200
+  })
+}
+
+// A slow search that the sponsors have given this verdict.
+fn Launch.file_as(self, verdict: Verdict) -> Text {
+  complaint = @deal.complain(@delivery, search_took(450))
+  @deal.settle(complaint, verdict.name)
+  complaint
+}
+
+test "the agency can't make a defect milder by marking it, but the client may give it up"
+    with scenarios {
+  with_server(() => {
+    launch = new_launch(warranty_order())
+    verdicts = (each(Verdict.all), each(Verdict.all))
+    (repeat, original) = (launch.file_as(verdicts.0), launch.file_as(verdicts.1))
+    if verdicts is (:blocking_defect, :minor_defect)
+        | (:blocking_defect | :minor_defect, :extra_work) {
+      expect launch.refuses(repeat, original, "not_covered")
+      expect mark(launch.tess, repeat, original).status() == 200
+    } else {
+      expect mark(launch.deal.agency, repeat, original).status() == 200
+    }
+
+    expect launch.deal.verdict(repeat) == verdicts.0.name
+  })
+}
+
+test "a result that meets the terms can't stand in for one that misses them" with scenarios {
+  with_server(() => {
+    launch = new_launch(warranty_order())
+    (fast, slow) = (launch.file(search_took(250)), launch.file(search_took(450)))
+    expect launch.refuses(slow, fast, "not_covered")
+    expect mark(launch.deal.agency, fast, slow).status() == 200
+    expect not launch.deal.has_deadline(launch.delivery)
+  })
+}
+
+test "the agency can't stretch the client's ruling on one complaint to another" with scenarios {
+  with_server(() => {
+    launch = new_launch(warranty_order())
+    (original, repeat) = (launch.file(search_took(301)), launch.file(search_took(9000)))
+    expect launch.deal.agency.post("{original}/dispute", note("That's close")).status() == 200
+    expect launch.deal.client.post("{original}/rule", ruling("minor_defect")).status() == 200
+    expect launch.refuses(repeat, original, "not_covered")
+
+    expect launch.deal.client.post("{original}/rule", ruling("blocking_defect")).status() == 200
+    expect mark(launch.deal.agency, repeat, original).status() == 200
+  })
+}
+
+test "the agency can't trade a defect that only the sponsors made for one that the terms limit"
+    with scenarios {
+  with_server(() => {
+    launch = new_launch(warranty_order())
+    (raised, slow) = (launch.file(search_took(290)), launch.file(search_took(450)))
+    launch.deal.settle(raised, "blocking_defect")
+    expect launch.refuses(raised, slow, "not_covered")
+    expect mark(launch.deal.agency, slow, raised).status() == 200
+  })
+}
+
+test "a lowered complaint still binds once it's a duplicate" with scenarios {
+  with_server(() => {
+    launch = new_launch(warranty_order())
+    original = launch.file(search_took(450))
+    expect mark(launch.tess, launch.file_as(:extra_work), original).status() == 200
+    expect is_refused(launch.report(search_took(450)), 409, "already_ruled")
   })
 }

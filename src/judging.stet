@@ -20,6 +20,8 @@ pub table Verdict | payer: Side {
 
 pub Verdict is Json
 
+pub fn Verdict.is_milder_than(self, other: Verdict) -> Bool { Int(self) > Int(other) }
+
 pub table Reason     | is_breach: Bool | sentence: Str {
   not_in_terms       | false           | "No requirement that was signed for this delivery asks for this."
   device_not_covered | false           | "The requirement wasn't signed for this device."
