@@ -431,8 +431,29 @@ pub fn named(state: State, viewer: Viewer, id: Str) -> Complaint {
     else fail error.bad_request("This project has no such complaint.", code: "unknown_complaint")
 }
 
+// Returns the id of the event for a fixed complaint's last fix.
+fn last_fix(state: State, viewer: Viewer, id: Str) -> Text {
+  for row in state.events.all().under(id).reversed() {
+    if viewer.read(row.value()).step is :fix { return row.key().1 }
+  }
+
+  panic("a fix is in its complaint's history")
+}
+
+// Whether this complaint, or one that it stands for, has been filed or reopened since that event.
+// This goes by ids, which are in order even if times are the same or the clock was set back.
+fn is_reported_since(state: State, viewer: Viewer, id: Str, event_id: Str) -> Bool {
+  if id > event_id { return true }
+  for row in state.events.all().under(id).after((id, event_id)) {
+    if viewer.read(row.value()).step is :reopen(_) { return true }
+  }
+
+  duplicates = state.complaints.all_with_key(it => it.original, id).keys()
+  duplicates.any(duplicate_id => is_reported_since(state, viewer, duplicate_id, event_id))
+}
+
 // Fails unless the viewer may mark this complaint as a duplicate of that original.
-fn require_duplicate(state: State, viewer: Viewer, id: Str, original_id: Str) {
+fn require_duplicate(state: State, viewer: Viewer, id: Str, original_id: Str, now: Time) {
   (repeat, original) = (viewer.read(state.complaints.get(id)), named(state, viewer, original_id))
   repeat.require_markable()
   if id == original_id or not repeat.is_repeat_of(original) {
@@ -450,12 +471,27 @@ fn require_duplicate(state: State, viewer: Viewer, id: Str, original_id: Str) {
       code: "not_covered",
     )
   }
+
+  delivery = viewer.read(state.deliveries.get(repeat.filing.delivery))
+  if repeat.hold() is none or delivery.is_all_billable() { return }
+  takes_over_hold = match original.progress_at(now, delivery.review.period) {
+    :open => true
+    :fixed(_) => not is_reported_since(state, viewer, id, last_fix(state, viewer, original_id))
+    :closed | :ordered(_) | :duplicate(_) => false
+  }
+
+  if not takes_over_hold {
+    fail error.conflict(
+      "The original is closed, or its fix is older than this defect, so only the client can mark this.",
+      code: "not_covered",
+    )
+  }
 }
 
 fn mark_duplicate(caller: SignedIn<Text>, request: Request, id: Str, body: Marking) -> Response {
   database.write(request, caller, (state, tx) => {
     (viewer, _) = access.open(state, caller, state.complaints.get(id))
-    require_duplicate(state, viewer, id, body.of)
+    require_duplicate(state, viewer, id, body.of, tx.now)
     complaint = record(edit state, edit tx, viewer, id, :duplicate(body.of), body.note)
     http.json_of(200, view(state, viewer, id, complaint, tx.now))
   })

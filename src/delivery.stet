@@ -51,6 +51,10 @@ pub fn Delivery.require_open_to_complaints(self, now: Moment) {
 
 pub fn Delivery.is_holding_back(self) -> Bool { @holdback > 0 and @released is none }
 
+pub fn Delivery.is_all_billable(self) -> Bool {
+  @review.acceptance is not none and not @is_holding_back()
+}
+
 // When the holdback will be released, if nobody acts.
 pub fn Delivery.release_at(self) -> Moment? {
   if not @is_holding_back() { return none }

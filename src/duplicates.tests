@@ -2,9 +2,9 @@
 import server/scenarios { start }
 import ./judging { Verdict }
 import ./scenes {
-  Launch, accepted_launch, android_crash, created, failed_login, id_of, is_refused, log_in, mark,
-  new_deal, new_launch, no_logo, note, order_for, retest, ruling, search_took, sign_up, time_at,
-  warranty_order, with_server,
+  Launch, accepted_launch, android_crash, created, failed_login, first_order, id_of, is_refused,
+  log_in, mark, new_deal, new_launch, no_logo, note, order_for, retest, ruling, search_took,
+  sign_up, time_at, warranty_order, with_server,
 }
 
 fn Launch.file(self, body: Str) -> Text { created("complaints", @report(body)) }
@@ -263,5 +263,99 @@ test "a lowered complaint still binds once it's a duplicate" with scenarios {
     original = launch.file(search_took(450))
     expect mark(launch.tess, launch.file_as(:extra_work), original).status() == 200
     expect is_refused(launch.report(search_took(450)), 409, "already_ruled")
+  })
+}
+
+// A delivery whose review is running, or whose holdback is waiting for its warranty.
+fn waiting_launch() -> Launch {
+  launch = new_launch(warranty_order())
+  if each(false, true) { _ = launch.accept() }
+  launch
+}
+
+fn Launch.is_held_up(self) -> Bool {
+  @day_shown("deadline") is none and @day_shown("release_at") is none and @lines().size < 2
+}
+
+fn Launch.fix(self, complaint: Str) {
+  expect @deal.agency.post("{complaint}/fix", note("Done")).status() == 200
+}
+
+test "the agency can't end a blocking defect by marking it as a duplicate of a closed one"
+    with scenarios {
+  with_server(() => {
+    var launch = waiting_launch()
+    (original, repeat) = (launch.file(search_took(450)), launch.file(search_took(450)))
+    if each(false, true) {
+      launch.fix(original)
+    } else {
+      expect launch.tess.post("{original}/close", note("We have another")).status() == 200
+    }
+
+    launch.go_to(each(10, 40))
+    expect launch.refuses(repeat, original, "not_covered") and launch.is_held_up()
+    expect mark(launch.tess, repeat, original).status() == 200 and not launch.is_held_up()
+  })
+}
+
+test "a fix covers the reports that came before it" with scenarios {
+  with_server(() => {
+    var launch = new_launch(warranty_order())
+    (a, b, c) =
+      (launch.file(search_took(450)), launch.file(search_took(500)), launch.file(search_took(600)))
+    launch.fix(b)
+    expect launch.tess.post("{b}/reopen", retest(400)).status() == 200
+    launch.go_to(4)
+    launch.fix(a)
+    launch.go_to(5)
+    for (repeat, original) in [(c, b), (b, a)] {
+      expect mark(launch.deal.agency, repeat, original).status() == 200
+    }
+
+    expect launch.deal.status(launch.delivery) == "paused"
+    expect (time_at(launch.shown(), "deadline") - launch.day(24)).seconds().abs() < 120
+    expect launch.tess.post("{a}/reopen", retest(400)).status() == 200 and launch.is_held_up()
+  })
+}
+
+test "a fix doesn't cover what's been reported since, even by way of other duplicates"
+    with scenarios {
+  with_server(() => {
+    launch = waiting_launch()
+    (ann, slow) = (launch.deal.agency, search_took(450))
+    (original, early, middle) = (launch.file(slow), launch.file(slow), launch.file(slow))
+    reopened = launch.file(slow)
+    for defect in [reopened, original] { launch.fix(defect) }
+    expect launch.tess.post("{reopened}/reopen", retest(400)).status() == 200
+    late = launch.file(slow)
+
+    // A later step on the original doesn't make its fix any newer.
+    expect ann.post("{original}/dispute", note("Why")).status() == 200
+    for repeat in [late, reopened] { expect launch.refuses(repeat, original, "not_covered") }
+
+    expect mark(ann, each(late, reopened), middle).status() == 200
+    expect mark(ann, middle, early).status() == 200
+    if each(false, true) { start([]) }
+    expect launch.refuses(early, original, "not_covered") and launch.is_held_up()
+
+    expect launch.tess.post("{original}/reopen", retest(400)).status() == 200
+    launch.fix(original)
+    expect mark(ann, early, original).status() == 200
+  })
+}
+
+test "a blocking defect that holds nothing up can be marked as a duplicate of a closed one"
+    with scenarios {
+  with_server(() => {
+    has_holdback = each(false, true)
+    launch = new_launch(if has_holdback { warranty_order() } else { copy first_order })
+    (original, repeat) = (launch.file(search_took(450)), launch.file(search_took(450)))
+    expect launch.tess.post("{original}/close", note("Fine")).status() == 200
+    _ = launch.accept()
+    if has_holdback {
+      expect launch.deal.client.post("{launch.delivery}/release", "").status() == 200
+    }
+
+    expect mark(launch.deal.agency, repeat, original).status() == 200
   })
 }

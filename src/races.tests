@@ -4,7 +4,7 @@ import time
 import server/scenarios { checkpoint, power_loss, start, wait }
 import ./scenes {
   accepted_launch, android_crash, android_order, created, day, first_order, is_refused, new_deal,
-  note, ruling, slow_search, time_at, warranty_order, with_server,
+  order_for, mark, note, ruling, slow_search, time_at, warranty_order, with_server,
 }
 
 test "of two rival orders that are signed at once, one takes effect" with scenarios {
@@ -169,5 +169,39 @@ test "whatever fails at the warranty's end, either a defect is filed or the hold
     if filed.end is :status(201) { expect saved == 1 }
     expect launch.lines().size == 2 - saved
     if saved == 0 { expect time_at(launch.shown(), "released.at") == end }
+  })
+}
+
+test "of two defects that are marked as each other's duplicates at once, one stays open"
+    with scenarios {
+  with_server(() => {
+    deal = new_deal()
+    (_, delivery) = deal.new_delivery()
+    defects = [deal.complain(delivery, slow_search), deal.complain(delivery, slow_search)]
+    people = [deal.agency, deal.client]
+    replies =
+      simulate(only: [], () => tasks.map_index(2, i => mark(people[i], defects[i], defects[1 - i])))
+    expect replies.map(reply => reply.status()).sorted() == [200, 409]
+    expect defects.map(defect => deal.status(defect)).sorted() == ["duplicate", "open"]
+    expect not deal.has_deadline(delivery)
+  })
+}
+
+test "a complaint that's marked as its order is signed is either a duplicate or charged for"
+    with scenarios {
+  with_server(() => {
+    deal = new_deal()
+    (milestone, delivery) = deal.new_delivery()
+    (first, repeat) =
+      (deal.complain(delivery, android_crash), deal.complain(delivery, android_crash))
+    order = deal.draft(milestone, order_for(repeat))
+    expect deal.agency.post("{order}/sign", "").status() == 200
+    replies = simulate(only: [], () => tasks.map_index(2, i => {
+      if i == 0 { mark(deal.agency, repeat, first) } else { deal.client.post("{order}/sign", "") }
+    }))
+
+    expect replies.map(reply => reply.status()).sorted() == [200, 409]
+    outcome = (deal.status(repeat), deal.status(order))
+    expect outcome == ("duplicate", "proposed") or outcome == ("ordered", "signed")
   })
 }

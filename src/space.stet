@@ -39,8 +39,7 @@ pub fn room_for_report(delivery: Delivery) -> Int {
   claim if delivery.release_at() is not none { result >= report_bytes }
 
   review = delivery.review
-  is_all_billable = review.acceptance is not none and not delivery.is_holding_back()
-  if is_all_billable or (delivery.has_used_room and delivery.due() is none) { return 0 }
+  if delivery.is_all_billable() or (delivery.has_used_room and delivery.due() is none) { return 0 }
 
   for_acceptance = if review.acceptance is none and delivery.holdback > 0 {
     acceptance_bytes
