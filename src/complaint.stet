@@ -61,6 +61,9 @@ pub type Complaint {
   // The client never pays for a defect, and never gets for free what they've ordered.
   claim if @progress is :ordered(_) { @verdict is :extra_work and @dispute is none }
 
+  // Nobody can rule on a duplicate, so it mustn't be left waiting for the sponsors.
+  claim if @progress is :duplicate(_) { @dispute is none }
+
 pub Complaint is store.Row
 pub Complaint is Equal
 

@@ -327,6 +327,11 @@ pub fn record(
   claim if succeeds and holds_agree(old state) { holds_agree(state) }
 
   // The rules' proofs for the routes go by these, which is far quicker than reading the body.
+  claim tx.user_id == old tx.user_id and tx.now == old tx.now
+  claim if succeeds {
+    viewer.id == tx.user_id and viewer.is_allowed(action_for(step))
+  }
+
   claim if succeeds {
     was is some(earlier)
       and delivered_terms(old state, was) is some(terms)
@@ -337,8 +342,6 @@ pub fn record(
         note,
         stamp: Stamp { by: tx.user_id, at: tx.now },
       })
-      and viewer.is_allowed(action_for(step))
-      and viewer.id == tx.user_id
   }
 
   claim identical(state, State {
@@ -443,13 +446,16 @@ fn last_fix(state: State, viewer: Viewer, id: Str) -> Text {
 // Whether this complaint, or one that it stands for, has been filed or reopened since that event.
 // This goes by ids, which are in order even if times are the same or the clock was set back.
 fn is_reported_since(state: State, viewer: Viewer, id: Str, event_id: Str) -> Bool {
-  if id > event_id { return true }
-  for row in state.events.all().under(id).after((id, event_id)) {
-    if viewer.read(row.value()).step is :reopen(_) { return true }
-  }
+  var waiting: List<Text> = [id]
+  loop {
+    next = waiting.pop() else return false
+    if next > event_id { return true }
+    for row in state.events.all().under(next).after((next, event_id)) {
+      if viewer.read(row.value()).step is :reopen(_) { return true }
+    }
 
-  duplicates = state.complaints.all_with_key(it => it.original, id).keys()
-  duplicates.any(duplicate_id => is_reported_since(state, viewer, duplicate_id, event_id))
+    waiting.append(state.complaints.all_with_key(it => it.original, next).keys())
+  }
 }
 
 // Fails unless the viewer may mark this complaint as a duplicate of that original.

@@ -28,14 +28,14 @@ pub spec fn holds_agree(state: State) -> Bool {
 pub proof fn holds_agree_at_first() { claim holds_agree(State {}) }
 
 // Silence never accepts a delivery over a blocking defect that the client can still reopen, or that
-// nobody has fixed.
+// nobody has fixed. For a duplicate, see `rules.markings_drop_no_defect`.
 pub proof fn no_deadline_during_a_defect(state: State, id: Text) {
   require holds_agree(state)
   claim if opened(state.complaints.row(id)) is some(complaint)
       and complaint.verdict is :blocking_defect
       and opened(state.deliveries.row(complaint.filing.delivery)) is some(delivery)
       and delivery.review.deadline() is some(deadline) {
-    complaint.progress is :closed
+    complaint.progress is :closed | :duplicate(_)
       or (complaint.progress is :fixed(at) and at + delivery.review.period < deadline)
   }
 }
@@ -62,7 +62,7 @@ pub proof fn no_release_during_a_defect(state: State, id: Text, release: Moment,
       and complaint.verdict is :blocking_defect
       and opened(state.deliveries.row(complaint.filing.delivery)) is some(delivery)
       and (delivery.release_at() == release or delivery.release_due(delivery, now) == release) {
-    complaint.progress is :closed
+    complaint.progress is :closed | :duplicate(_)
       or (complaint.progress is :fixed(at) and at + delivery.review.period <= release)
   }
 }

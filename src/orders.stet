@@ -136,8 +136,8 @@ fn sign(caller: SignedIn<Text>, request: Request, id: Str) -> Response {
     (order, milestone) = add_signature(edit state, viewer, id, Stamp { by: tx.user_id, at: tx.now })
 
     // The complaint may have been disputed, overturned or marked as a duplicate since the draft.
+    // Its `order` step is refused for the same reasons.
     if order.proposal.complaint is some(complaint_id) {
-      require_chargeable(state, viewer, complaint_id)
       if order.is_signed() {
         _ = complaints.record(
           edit state,
@@ -147,6 +147,8 @@ fn sign(caller: SignedIn<Text>, request: Request, id: Str) -> Response {
           :order(id),
           order.proposal.note,
         )
+      } else {
+        require_chargeable(state, viewer, complaint_id)
       }
     }
 

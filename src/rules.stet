@@ -432,3 +432,44 @@ pub fn history_is_kept(before: State, after: State) -> Bool {
       was is none or after.events.count_under(id) > before.events.count_under(id)
     })
 }
+
+// With `only_extra_work_is_charged`, this also keeps a duplicate from being charged for.
+pub fn duplicates_repeat_originals(before: State, after: State) -> Bool {
+  after.complaints.all_changes(before.complaints, (id, was, now) => {
+    if opened(was)?.progress is some(:duplicate(_)) { return false }
+    later = opened(now) else return true
+    :duplicate(original_id) = later.progress else return true
+    opened(was) is some(earlier)
+      and earlier.progress is :open
+      and earlier.dispute is none
+      and later.verdict == earlier.verdict
+      and original_id != id
+      and opened(before.complaints.get(original_id)) is some(original)
+      and opened(after.complaints.get(original_id)) == original
+      and original.progress is not :duplicate(_)
+      and original.filing.topic() == earlier.filing.topic()
+  })
+}
+
+// A duplicate has no hold, and is never fixed. So unless the client gives a defect up, its original
+// has to be as bad, and has to keep the client's money waiting in its place.
+pub fn markings_drop_no_defect(before: State, after: State, tx: Tx) -> Bool {
+  after.complaints.all_changes(before.complaints, (_, _, now) => {
+    stored = now else return true
+    repeat = open(stored)
+    :duplicate(original_id) = repeat.progress else return true
+    if is_on(before, stored.owner, :client, tx.user_id) { return true }
+    original = opened(before.complaints.get(original_id)) else return false
+    delivery = opened(before.deliveries.get(repeat.filing.delivery)) else return false
+    is_money_waiting =
+      delivery.review.acceptance is none or (delivery.holdback > 0 and delivery.released is none)
+    match repeat.verdict {
+      :extra_work => true
+      :minor_defect => original.verdict is not :extra_work
+      :blocking_defect => original.verdict is :blocking_defect
+        and (not is_money_waiting
+          or original.progress is :open
+          or (original.progress is :fixed(at) and tx.now < at + delivery.review.period))
+    }
+  })
+}

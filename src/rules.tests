@@ -164,7 +164,10 @@ fn Rows.save(self, edit state: State, was: Rows?) {
     state.complaints.put("c", Private(@owner, complaint))
   }
 
-  if @second_complaint is some(complaint) { state.complaints.put("r", Private(@owner, complaint)) }
+  if @second_complaint is some(complaint) and was?.second_complaint != complaint {
+    state.complaints.put("r", Private(@owner, complaint))
+  }
+
   for i, event in @events {
     if was?.events.get(i) != event { state.events.put(("c", "{i}"), Private(@owner, event)) }
   }
@@ -590,6 +593,77 @@ test "a complaint's history is complete, and is never rewritten" {
 
   start.take_step(:fix, :agency, "ann")
   expect broken("ann", start, rows => { rows.events[0].note = "Something else" }) == recorded
+}
+
+// "c" repeats "r", on which each side has taken these steps on this day.
+fn repeated(steps: [(Step, Side)], on: Int = 0) -> Rows {
+  var rows = paused(), original = file(first_terms)
+  for (step, side) in steps { original.apply(step, side, first_terms, day(on)) }
+  rows.delivery.review.track("r", original.hold(), day(0))
+  rows.second_complaint = original
+  rows
+}
+
+const true_duplicate =
+  "a duplicate repeats an original that's left as it was, and never changes again"
+
+test "a duplicate has to repeat another complaint that isn't one" {
+  original_id = each("r", "c", "missing")
+  expect broken("cy", repeated([]), rows => rows.take_step(:duplicate(original_id), :client, "cy"))
+    == if original_id == "r" { "" } else { true_duplicate }
+
+  var start = repeated([(:duplicate("c"), :client)])
+  if each(false, true) {
+    var filing = copy file(first_terms).filing
+    filing.report.device = "iPad"
+    start.second_complaint = Complaint(filing, first_terms)
+  }
+
+  expect broken("cy", start, rows => rows.take_step(:duplicate("r"), :client, "cy"))
+    == true_duplicate
+}
+
+// This is checked after the rules for histories and verdicts, which would hide it.
+test "a marking changes neither the original nor a verdict, and is final" {
+  var start = repeated([])
+  slip = each(0..3)
+  if slip == 2 { start.take_step(:duplicate("r"), :client, "cy") }
+  (before, after) = states(start, rows => match slip {
+    0 => {
+      rows.take_step(:duplicate("r"), :client, "cy")
+      rows.second_complaint = repeated([(:close, :client)]).second_complaint
+    }
+    1 => {
+      for (step, side) in lowering(:extra_work) { rows.take_step(step, side, "cy") }
+      rows.take_step(:duplicate("r"), :client, "cy")
+    }
+    else => rows.complaint = file(first_terms)
+  })
+
+  expect not duplicates_repeat_originals(before, after)
+}
+
+fn lowering(verdict: Verdict) -> List<(Step, Side)> {
+  [(:dispute, :agency), (:rule(verdict), :agency), (:rule(verdict), :client)]
+}
+
+test "only the client gives up a defect by marking it as a duplicate" {
+  (start, is_covered) = each(
+    (repeated([]), true),
+    (repeated([(:fix, :agency)], on: -4), true),
+    (repeated([(:fix, :agency)], on: -5), false),
+    (repeated([(:close, :client)]), false),
+    (under_warranty(repeated([(:close, :client)]), 30), false),
+    (repeated(lowering(:minor_defect)), false),
+    (repeated(lowering(:extra_work)), false),
+  )
+  expect broken("cy", start, rows => rows.take_step(:duplicate("r"), :client, "cy")) == ""
+  expect broken("ann", start, rows => rows.take_step(:duplicate("r"), :agency, "ann"))
+    == if is_covered {
+      ""
+    } else {
+      "only the client gives up a defect by marking it as a duplicate"
+    }
 }
 
 // Whether Cy may make this change, if it takes him past his quota.

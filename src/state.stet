@@ -310,6 +310,18 @@ pub State is saved_state.Stored {
     )
     proved require kept_figures
 
+    kept_duplicates = tx.keeps_rule(
+      "a duplicate repeats an original that's left as it was, and never changes again",
+      rules.duplicates_repeat_originals(before, after),
+    )
+    proved require kept_duplicates
+
+    kept_defects = tx.keeps_rule(
+      "only the client gives up a defect by marking it as a duplicate",
+      rules.markings_drop_no_defect(before, after, tx),
+    )
+    proved require kept_defects
+
     // `rules.holds_match`, below, checks the same on each write.
     if not tx.skips_proof {
       proved require if holds_agree(before) { holds_agree(after) }
