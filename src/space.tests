@@ -3,8 +3,8 @@ import runtime { simulate_memory_shortage }
 import server/scenarios { wait }
 import ./judging { Verdict }
 import ./scenes {
-  Launch, accepted_launch, day, failed_login, first_order, new_deal, new_launch, no_logo, note,
-  ruling, search_took, slow_search, warranty_order, with_server,
+  Launch, accepted_launch, day, duplicate_of, failed_login, first_order, new_deal, new_launch,
+  no_logo, note, ruling, search_took, slow_search, warranty_order, with_server,
 }
 
 const failed_again = `{"note": "Still broken", "result": "failed"}`
@@ -66,7 +66,7 @@ test "a full server still accepts a delivery, and releases its holdback" with sc
 }
 
 // The ways to write about a delivery or its complaint. To `rule` is to give the second ruling.
-type Write = file | fix | reopen | close | dispute | rule
+type Write = file | fix | reopen | close | dispute | rule | duplicate
 
 // Where the complaint, and so the clock, stands before that.
 type Stage = open | fixed | fixed_beside_a_defect | fixed_and_accepted
@@ -93,6 +93,7 @@ test "a full server takes just the client's reports of blocking defects that are
     (deal, delivery) = (launch.deal, launch.delivery)
     if is_under_warranty and stage is not :fixed_and_accepted { _ = launch.accept() }
     complaint = deal.complain(delivery, report_for(verdict))
+    repeat = if write is :duplicate { deal.complain(delivery, report_for(verdict)) } else { "" }
     if stage is not :open { _ = deal.agency.post("{complaint}/fix", note("Done")) }
     if stage is :fixed_beside_a_defect { _ = deal.complain(delivery, slow_search) }
     if stage is :fixed_and_accepted { _ = deal.client.post("{delivery}/accept", "") }
@@ -107,6 +108,7 @@ test "a full server takes just the client's reports of blocking defects that are
       :reopen => (deal.client, "{complaint}/reopen", copy failed_again)
       :close | :dispute => (deal.client, "{complaint}/{write.name}", note("Why"))
       :rule => (deal.client, "{complaint}/rule", ruling("blocking_defect"))
+      :duplicate => (deal.client, "{repeat}/duplicate", duplicate_of(complaint))
     }
 
     is_urgent =
