@@ -56,6 +56,7 @@ curl -s $url/deliveries/$delivery -H "authorization: Bearer $cy" | jq .status  #
 | `POST /complaints/:id/close`, `/reopen` | The client | `note`, and a new `result` to reopen |
 | `POST /complaints/:id/dispute` | Either side | `note` |
 | `POST /complaints/:id/rule` | A sponsor | `note`, `verdict` |
+| `POST /complaints/:id/duplicate` | Either side | `note`, and the original's id in `of` |
 
 - A `change` has a `price`, which is added to the milestone's. It may `set` requirements by key,
   `remove` a list of keys, and give `review_days`, which the first order has to. It may also give
@@ -73,6 +74,11 @@ curl -s $url/deliveries/$delivery -H "authorization: Bearer $cy" | jq .status  #
   the same, so the client's sponsor may still file one, and it's judged afresh. A report that names
   another device isn't a repeat, even if its requirement holds on all of them, and nor is one that was
   filed before the ruling.
+- An open complaint that repeats another's delivery, requirement and device can be marked as its duplicate.
+  Its `status` is then `duplicate`, and its `duplicate_of`, which is otherwise null, names the original. It
+  counts as closed, can't be charged for, and takes no further step, so a marking can't be undone. The agency
+  gets 409 `not_covered` if the original wouldn't take a defect's place, as when its verdict is milder, or
+  it's closed and the defect is holding up a review or a holdback. The client can still mark those.
 - Everyone on a project can `GET` its `/projects/:id`, `/milestones/:id`, `/orders/:id` (with the
   whole terms), `/deliveries/:id` and `/complaints/:id`.
 - The lists are `/projects`, `/projects/:id/milestones`, `/projects/:id/disputes`,
@@ -106,17 +112,19 @@ the rules in src/rules.stet, which are checked on each write as well.
 |-|-|
 | 1 | No terms come into force without both signatures. Only a side's sponsor signs for it, and only a sponsor declines. A sponsor can't change the other side's sponsor or people, or the currency. What an order says never changes, and nor does a signed or declined order. An order's whole terms are those of the order that it amends, with just its change applied. |
 | 2 | A delivery keeps the terms that were in force when it was made, with their warranty and their share of its amount as its holdback. Each complaint, and each later step on it, goes by those. It's proposed as a defect exactly when it reports a failure or a missed limit of a signed requirement, on a device that this covers. A fix is reopened only within the period, by a result that breaks those terms, or by any that can be compared with them if only the sponsors made it a defect. A new defect under warranty also breaks the terms of the milestone's latest delivery. |
-| 3 | Until acceptance, the clock's holds are exactly those of the delivery's complaints. It keeps time while nothing holds it, and stands still while something does. So there's no deadline while one of its own blocking defects is open, and none before the client has had a whole period to try its fix or has closed it. Only the client's sponsor or a full period on that clock accepts a delivery. Acceptance is final, and a complaint after it or the deadline is only taken under warranty, before that ends. |
+| 3 | Until acceptance, the clock's holds are exactly those of the delivery's complaints. It keeps time while nothing holds it, and stands still while something does. So there's no deadline while one of its own blocking defects is open, and none before the client has had a whole period to try its fix or has closed it. A duplicate counts as closed. Unless the client marks it, a blocking defect that holds up a review or a holdback only becomes a duplicate of one that's open, or whose fix can still be reopened. Only the client's sponsor or a full period on that clock accepts a delivery. Acceptance is final, and a complaint after it or the deadline is only taken under warranty, before that ends. |
 | 4 | A review is paused only while one of its own complaints is a blocking defect that hasn't closed. A complaint with no hold never puts the deadline off, and a dispute changes no hold unless the verdict changes. |
-| 5 | A verdict changes only when both sides' sponsors have given the same one, each while they were sponsor. |
+| 5 | A verdict changes only when both sides' sponsors have given the same one, each while they were sponsor. Only the client marks a defect as a duplicate of a complaint with a milder verdict. |
 | 6 | A delivery's amount is the signed price less what was delivered before, and never changes. What counts as delivered moves only with a new delivery. An order for a complaint is only signed for undisputed extra work, and only once for that complaint. A complaint only counts as ordered once both sides have signed its order. |
 | 7 | A row's contents are read for a request only if its caller is on that project now, and only such a caller changes it. The exceptions are a review that ends, and a holdback that's released, by silence. Opening another project's row fails just as opening a missing one does. |
 | 8 | A draft, signature, decline, delivery, acceptance or release by a sponsor, complaint or step has its caller's id and the time that it was saved. So a fix can't be dated back. A delivery keeps its note and stamp, and a complaint its filing. Each change to a complaint adds to its history, which is never rewritten. Only the agency delivers and fixes, and only the client complains, reopens and closes. |
 | 9 | Filing a blocking defect in time leaves the review paused with no deadline, however many complaints it has, unless rule 10 refuses it or the store doesn't save it. In the same way, filing one before the `warranty_until` that a delivery shows leaves no `release_at`, unless it's superseded. |
 | 10 | Only the client's sponsor adds a defect that has the delivery, requirement and device of a lowered complaint. |
-| 11 | Only the client's sponsor releases a holdback early, and only after acceptance. Otherwise it's released no sooner than the warranty's end, and at a moment when each of its delivery's blocking defects is closed or has a fix that's too old to reopen. A step that comes after that moment is too late to stop it. Only an unfixed blocking defect leaves a holdback under warranty with no `release_at`. A release is final. |
+| 11 | Only the client's sponsor releases a holdback early, and only after acceptance. Otherwise it's released no sooner than the warranty's end, and at a moment when each of its delivery's blocking defects is closed, has a fix that's too old to reopen, or was marked as a duplicate within rule 3. A step that comes after that moment is too late to stop it. Only an unfixed blocking defect leaves a holdback under warranty with no `release_at`. A release is final. |
 | 12 | A delivery's line never changes or goes. Its first is its amount less its holdback, and its second is the holdback, once that's released. |
 | 13 | A complaint is only under warranty on an accepted delivery. By rules 3 and 4, it can't undo that or pause another delivery's review. |
+| 14 | A marking leaves the original as it was, and the duplicate's report and verdict too. Only an open, undisputed complaint is marked, and its original is another with the same delivery, requirement and device, which isn't a duplicate at the time. A duplicate never changes again. |
+| 15 | An order never gets its second signature for a duplicate, and an ordered complaint never becomes one. |
 
 **Where the proofs stop.** They trust the store to save what it's given and to index it as it's told, the
 machine's clock, and the library to say who is signed in. They're about changes, so they say nothing of
@@ -134,6 +142,8 @@ against what it counts as delivered, which follows from rule 6 but isn't proved 
 - A review ends and a holdback is released on time with no request, even on a full server, and a fix shows as closed after a period.
 - A repeat's refusal and its message, which code a late or superseded report gets, and that an order
   shows as stale in just the right cases.
+- Which code a refused marking gets, and the rest of `not_covered`: a report that's newer than the
+  original's fix, the client's ruling in the original's dispute, and a defect that only the sponsors made.
 - Matching the names of devices, a verdict's `payer`, `covered_by` and a milestone's status.
 - A full server and a used-up quota take the reports of rule 9, and no other write on a complaint.
 - The limits, and that a quota is charged about as much memory as its account's orders take.
