@@ -105,26 +105,61 @@ delivery's 2,000 complaints, a second is refused while the first is open. A revi
 warranty runs on, so it may be too late to file the second by the time that the first is fixed.
 
 ## What's proved, and what's only checked
-The numbers are those of the rules in NOTES.md. Most of this is proved for every route and job, from
-the rules in src/rules.stet, which are checked on each write as well.
+The numbers are those of the rules in NOTES.md, and under each is the part of it that's proved. Most of that
+holds for every route and job, by the rules in src/rules.stet, which are checked on each write as well.
 
-| Rule | Proved |
-|-|-|
-| 1 | No terms come into force without both signatures. Only a side's sponsor signs for it, and only a sponsor declines. A sponsor can't change the other side's sponsor or people, or the currency. What an order says never changes, and nor does a signed or declined order. An order's whole terms are those of the order that it amends, with just its change applied. |
-| 2 | A delivery keeps the terms that were in force when it was made, with their warranty and their share of its amount as its holdback. Each complaint, and each later step on it, goes by those. It's proposed as a defect exactly when it reports a failure or a missed limit of a signed requirement, on a device that this covers. A fix is reopened only within the period, by a result that breaks those terms, or by any that can be compared with them if only the sponsors made it a defect. A new defect under warranty also breaks the terms of the milestone's latest delivery. |
-| 3 | Until acceptance, the clock's holds are exactly those of the delivery's complaints. It keeps time while nothing holds it, and stands still while something does. So there's no deadline while one of its own blocking defects is open, and none before the client has had a whole period to try its fix or has closed it. A duplicate counts as closed. Unless the client marks it, a blocking defect that holds up a review or a holdback only becomes a duplicate of one that's open, or whose fix can still be reopened. Only the client's sponsor or a full period on that clock accepts a delivery. Acceptance is final, and a complaint after it or the deadline is only taken under warranty, before that ends. |
-| 4 | A review is paused only while one of its own complaints is a blocking defect that hasn't closed. A complaint with no hold never puts the deadline off, and a dispute changes no hold unless the verdict changes. |
-| 5 | A verdict changes only when both sides' sponsors have given the same one, each while they were sponsor. Only the client marks a defect as a duplicate of a complaint with a milder verdict. |
-| 6 | A delivery's amount is the signed price less what was delivered before, and never changes. What counts as delivered moves only with a new delivery. An order for a complaint is only signed for undisputed extra work, and only once for that complaint. A complaint only counts as ordered once both sides have signed its order. |
-| 7 | A row's contents are read for a request only if its caller is on that project now, and only such a caller changes it. The exceptions are a review that ends, and a holdback that's released, by silence. Opening another project's row fails just as opening a missing one does. |
-| 8 | A draft, signature, decline, delivery, acceptance or release by a sponsor, complaint or step has its caller's id and the time that it was saved. So a fix can't be dated back. A delivery keeps its note and stamp, and a complaint its filing. Each change to a complaint adds to its history, which is never rewritten. Only the agency delivers and fixes, and only the client complains, reopens and closes. |
-| 9 | Filing a blocking defect in time leaves the review paused with no deadline, however many complaints it has, unless rule 10 refuses it or the store doesn't save it. In the same way, filing one before the `warranty_until` that a delivery shows leaves no `release_at`, unless it's superseded. |
-| 10 | Only the client's sponsor adds a defect that has the delivery, requirement and device of a lowered complaint. |
-| 11 | Only the client's sponsor releases a holdback early, and only after acceptance. Otherwise it's released no sooner than the warranty's end, and at a moment when each of its delivery's blocking defects is closed, has a fix that's too old to reopen, or was marked as a duplicate within rule 3. A step that comes after that moment is too late to stop it. Only an unfixed blocking defect leaves a holdback under warranty with no `release_at`. A release is final. |
-| 12 | A delivery's line never changes or goes. Its first is its amount less its holdback, and its second is the holdback, once that's released. |
-| 13 | A complaint is only under warranty on an accepted delivery. By rules 3 and 4, it can't undo that or pause another delivery's review. |
-| 14 | A marking leaves the original as it was, and the duplicate's report and verdict too. Only an open, undisputed complaint is marked, and its original is another with the same delivery, requirement and device, which isn't a duplicate at the time. A duplicate never changes again. |
-| 15 | An order never gets its second signature for a duplicate, and an ordered complaint never becomes one. |
+1. **Signing.** No terms come into force without both signatures. Only a side's sponsor signs for it, and only
+   a sponsor declines. A sponsor can't change the other side's sponsor or people, or the currency. What an order
+   says never changes, and nothing about it does once it's signed or declined. Its terms are the earlier ones
+   with just its change applied.
+2. **Judging.** A delivery keeps the terms, warranty and holdback that were in force when it was made, and its
+   complaints go by those. A complaint is proposed as a defect exactly when it reports a failure or a missed
+   limit of a signed requirement, on a device that the requirement covers. A new defect under warranty has to
+   break the latest delivery's terms too. A fix is only reopened within one review period, by a result that
+   breaks the terms. If only the sponsors made it a defect, the result may meet them.
+3. **Silence.** Only the client's sponsor or a full period on the review's clock accepts a delivery, and that's
+   final. The clock stands still while one of the delivery's blocking defects is open, or has a fix that can
+   still be reopened. No complaint is taken after acceptance or the deadline, except during a warranty.
+4. **Extra work.** Nothing but such a blocking defect pauses a review. No other complaint puts the deadline
+   off, and nor does a dispute, unless the verdict changes.
+5. **Verdicts.** A verdict changes only when both sides' sponsors have given the same one, each while they
+   were sponsor.
+6. **Prices.** A delivery's amount is the signed price less what was delivered before, and never changes. An
+   order for a complaint only comes into force for undisputed extra work, and only once for that complaint. A
+   complaint only counts as ordered once both sides have signed for it. That nothing is billable before
+   acceptance is only tested.
+7. **Outsiders.** Only someone who is on a project now can open or change its records, and anyone else gets
+   the same refusal as for one that doesn't exist. Acceptance and release by silence need no caller.
+8. **The record.** Each draft, signature, decline, delivery, complaint and step has who made it and when it was
+   saved, and so does a sponsor's acceptance or release. So a fix can't be dated back. A delivery's note and a
+   complaint's report never change. Each change to a complaint adds to its history, which is never rewritten.
+   Only the agency delivers and fixes, and only the client complains, reopens and closes, though either side
+   can end a complaint by marking it as a duplicate.
+9. **Room to complain.** After a blocking defect is reported in time, its delivery has no `deadline`, however
+   many complaints it has. After one under warranty, it has no `release_at`. That leaves out a report that gets
+   `already_ruled` or `superseded`, or that the store doesn't save. It doesn't say that the report is kept, since
+   one can be refused while another is open (see "When the server is full").
+10. **Lowered verdicts.** Only the client's sponsor files a new defect with the same delivery, requirement and
+    device as a complaint that the sponsors have lowered.
+11. **Holdbacks.** Only the client's sponsor releases one early, and only after acceptance. Otherwise it waits
+    for the warranty's end, and until none of its delivery's blocking defects is open or has a fix that can still
+    be reopened. Nothing that's done after that stops it, and a release is final. A holdback under warranty only
+    lacks a `release_at` while a blocking defect is unfixed.
+12. **Billable lines.** A line never changes or goes. A delivery's first is its amount less its holdback. Its
+    second is the holdback, and never comes before the release.
+13. **Warranties.** A complaint is only under warranty on an accepted delivery. It can't undo that acceptance,
+    or pause another delivery's review.
+14. **Marking a duplicate.** A marking leaves the original as it was, and the duplicate's report and verdict too.
+    Only an open, undisputed complaint is marked, and it never changes again. Its original is another complaint
+    with the same delivery, requirement and device, which isn't a duplicate at the time.
+15. **Charging for a duplicate.** An order never gets its second signature for a duplicate, and an ordered
+    complaint never becomes one.
+
+**A duplicate counts as closed in all of these, even if nobody has fixed it.** Two things are proved of a defect
+that the agency marks. Its original's verdict is no milder. And if the defect is holding up a review or a holdback,
+its original is open, or has a fix that can still be reopened. Both are about the moment of the marking alone. That
+fix may have only a minute left, and if the sponsors lower the original later, its duplicates don't come back.
+REVIEWS.md has examples.
 
 **Where the proofs stop.** They trust the store to save what it's given and to index it as it's told, the
 machine's clock, and the library to say who is signed in. They're about changes, so they say nothing of
@@ -136,7 +171,8 @@ against what it counts as delivered, which follows from rule 6 but isn't proved 
 
 **Only tested:**
 - Each route works for everyone who may use it, and saves and shows the right values.
-- The billable list has just the project's lines, in order, and each on one page.
+- A line appears at its acceptance or release, with that time. The billable list has just the project's lines,
+  in order, and each on one page.
 - A holdback is released at the very first moment that it may be, and `release_at` foretells that.
 - Outsiders learn nothing from a list, a count, a repeated request or an order that names a complaint.
 - A review ends and a holdback is released on time with no request, even on a full server, and a fix shows as closed after a period.
