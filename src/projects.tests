@@ -1,5 +1,5 @@
-import server/scenarios
-import ./scenes { is_refused, named, new_deal, project_body, sign_up, with_server }
+import server/scenarios { anonymous, as_user, start }
+import ./scenes { created, is_refused, named, new_deal, project_body, sign_up, with_server }
 
 test "a project is seen by its two sponsors and nobody else" with scenarios {
   with_server(() => {
@@ -69,5 +69,50 @@ test "someone who has left can't have an old reply sent again" with scenarios {
     expect deal.client.delete("{deal.project}/people/tess").status() == 200
     expect not tester.post(milestones, body).contains("Secret plan")
     expect deal.client.get(milestones).int_at("items.size") == 1
+  })
+}
+
+test "an email address is a name like any other" with scenarios {
+  with_server(() => {
+    (bo, cy, dev) = (sign_up("bo@agency.com"), sign_up("cy@client.com"), sign_up("dev"))
+    _ = sign_up("tess@qa")
+    if each(false, true) { start([]) }
+
+    project = created("projects", bo.post("/projects", project_body("App", "cy@client.com")))
+    (people, sponsor) = ("{project}/people", "{project}/sponsor")
+    expect bo.post(people, named("dev")).status() == 200
+    expect bo.put(sponsor, named("dev")).status() == 200
+    expect dev.put(sponsor, named("Bo@Agency.com")).status() == 200
+    expect bo.put(sponsor, named("dev")).status() == 200
+    expect dev.delete("{people}/bo@agency.com").status() == 200
+    expect cy.post(people, named("tess@qa")).status() == 200
+
+    for path in [project, "{project}/billable"] { expect bo.get(path).status() == 404 }
+    expect is_refused(cy.post(people, named("nobody@client.com")), 400, "unknown_person")
+  })
+}
+
+// Names are made of what means something in an address, a path or a query.
+const pieces = ["@", "@x.com", "Bo", "\u{c9}", ".", "/", "\\", "%2F", "?", "#", "+", " ", ":", "*"]
+
+type Piece = Int where 0 <= it < pieces.size
+type Spelling = List<Piece> where 1 <= it.size <= 4
+
+test "whoever can join can be named, added, handed over to and removed" (spelling: Spelling)
+    with scenarios {
+  with_server(() => {
+    name = spelling.map(piece => pieces[piece]).join("")
+    login = json.object().put("name", name).put("password", "a long password").finish()
+    joined = anonymous().post("/join", login)
+    if joined.status() == 400 { return }
+
+    (person, deal) = (as_user("person").with_login(joined), new_deal())
+    (people, sponsor) = ("{deal.project}/people", "{deal.project}/sponsor")
+    expect deal.agency.post("/projects", project_body("Other", name)).status() == 201
+    expect deal.agency.post(people, named(name)).status() == 200
+    expect deal.agency.put(sponsor, named(name)).status() == 200
+    expect person.put(sponsor, named("shop-agency")).status() == 200
+    expect deal.agency.delete("{people}/{name.percent_encode()}").status() == 200
+    expect person.get(deal.project).status() == 404
   })
 }
