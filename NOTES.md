@@ -30,6 +30,7 @@
 13. A complaint under warranty never undoes an acceptance or stops any review's clock.
 14. Marking a duplicate never changes the original, or the duplicate's own report and verdict.
 15. A duplicate is never charged for.
+16. A sponsor can remove anyone else on their side, whatever their name.
 
 ## Other rules
 - Whoever creates a project names the client's sponsor, who isn't asked first. A sponsor adds people

@@ -58,6 +58,8 @@ curl -s $url/deliveries/$delivery -H "authorization: Bearer $cy" | jq .status  #
 | `POST /complaints/:id/rule` | A sponsor | `note`, `verdict` |
 | `POST /complaints/:id/duplicate` | Either side | `note`, and the original's id in `of` |
 
+- A person's `name` may be an email address, which is a name like any other. **Nobody checks who owns it,**
+  so ask someone what name they joined with before you put them on a project.
 - A `change` has a `price`, which is added to the milestone's. It may `set` requirements by key,
   `remove` a list of keys, and give `review_days`, which the first order has to. It may also give
   `warranty_days` (0 to 365) and `holdback_percent` (0 to 50), which are 0 at first.
@@ -183,5 +185,6 @@ against what it counts as delivered, which follows from rule 6 but isn't proved 
 - Matching the names of devices, a verdict's `payer`, `covered_by` and a milestone's status.
 - A full server and a used-up quota take the reports of rule 9, and no other write on a complaint.
 - The limits, and that a quota is charged about as much memory as its account's orders take.
+- Any name that can join can be named as a sponsor, added and removed.
 - Joining needs the code, if there is one, and the code isn't logged or saved.
 - What happens in a race or a crash.

@@ -33,8 +33,9 @@ fn view(id: Str, project: Project) -> ProjectView {
   ProjectView { id, name: project.name, currency: project.currency, people }
 }
 
+// An email address is just a name here. Nobody confirms one, so `by_name` would never find it.
 fn account_named(tx: Tx, name: Str) -> Account {
-  member = tx.members.by_name(name)
+  member = tx.members.any_by_name(name)
     else fail error.bad_request("Nobody has signed up with that name.", code: "unknown_person")
   Account { id: member.id, name: member.name }
 }
