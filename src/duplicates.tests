@@ -2,9 +2,9 @@
 import server/scenarios { start }
 import ./judging { Verdict }
 import ./scenes {
-  Launch, accepted_launch, android_crash, created, failed_login, first_order, id_of, is_refused,
-  log_in, mark, new_deal, new_launch, no_logo, note, order_for, retest, ruling, search_took,
-  sign_up, time_at, warranty_order, with_server,
+  Launch, accepted_launch, android_crash, created, failed_login, failed_search, first_order, id_of,
+  is_refused, log_in, mark, new_deal, new_launch, no_logo, note, order_for, retest, ruling,
+  search_took, sign_up, time_at, warranty_order, with_server,
 }
 
 fn Launch.file(self, body: Str) -> Text { created("complaints", @report(body)) }
@@ -357,5 +357,39 @@ test "a blocking defect that holds nothing up can be marked as a duplicate of a 
     }
 
     expect mark(launch.deal.agency, repeat, original).status() == 200
+  })
+}
+
+test "the agency can't end a complaint by marking it, even if no money is waiting" with scenarios {
+  with_server(() => {
+    launch = new_launch(first_order)
+    dev = launch.deal.hire(launch.deal.agency, "dev")
+    report = each(failed_login("iPhone 15"), no_logo, `{"note": "Odd", "result": "failed"}`)
+    original = launch.file(report)
+    expect launch.tess.post("{original}/close", note("It works")).status() == 200
+    repeat = launch.file(report)
+    _ = launch.accept()
+
+    expect is_refused(mark(dev, repeat, original), 409, "not_covered")
+    expect launch.deal.status(repeat) == "open"
+    expect launch.tess.get("{repeat}/history").int_at("items.size") == 0
+    expect mark(launch.tess, repeat, original).status() == 200
+  })
+}
+
+test "the agency can't release a holdback by a marking, just before the original's fix lapses"
+    with scenarios {
+  with_server(() => {
+    var launch = accepted_launch(warranty_order())
+    launch.go_to(30)
+    (original, repeat) = (launch.file(failed_search), launch.file(failed_search))
+    launch.go_to(31)
+    launch.fix(original)
+
+    launch.go_to(40)
+    expect launch.refuses(repeat, original, "not_covered")
+    expect launch.day_shown("release_at") is none
+    launch.fix(repeat)
+    expect launch.day_shown("release_at") == 50
   })
 }

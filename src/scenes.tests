@@ -134,6 +134,8 @@ pub const no_logo = `{"note": "No logo", "requirement": "logo", "result": "faile
 pub const android_crash =
   `{"note": "Crash", "requirement": "login", "device": "Pixel 8", "result": "failed"}`
 
+pub const failed_search = `{"note": "Crash", "requirement": "search", "result": "failed"}`
+
 pub fn failed_login(device: Str) -> Text { android_crash.replace("Pixel 8", device) }
 
 pub fn search_took(ms: Int) -> Text { slow_search.replace("450", "{ms}") }
