@@ -451,8 +451,8 @@ pub fn duplicates_repeat_originals(before: State, after: State) -> Bool {
   })
 }
 
-// A duplicate has no hold, and is never fixed. So unless the client gives a defect up, its original
-// has to be as bad, and has to keep the client's money waiting in its place.
+// A duplicate has no hold, and is never fixed or ruled on. So unless the client gives a complaint
+// up, its original has to be still waiting for that, with a verdict that's no milder.
 pub fn markings_drop_no_defect(before: State, after: State, tx: Tx) -> Bool {
   after.complaints.all_changes(before.complaints, (_, _, now) => {
     stored = now else return true
@@ -460,16 +460,10 @@ pub fn markings_drop_no_defect(before: State, after: State, tx: Tx) -> Bool {
     :duplicate(original_id) = repeat.progress else return true
     if is_on(before, stored.owner, :client, tx.user_id) { return true }
     original = opened(before.complaints.get(original_id)) else return false
-    delivery = opened(before.deliveries.get(repeat.filing.delivery)) else return false
-    is_money_waiting =
-      delivery.review.acceptance is none or (delivery.holdback > 0 and delivery.released is none)
-    match repeat.verdict {
+    original.progress is :open and match repeat.verdict {
       :extra_work => true
       :minor_defect => original.verdict is not :extra_work
       :blocking_defect => original.verdict is :blocking_defect
-        and (not is_money_waiting
-          or original.progress is :open
-          or (original.progress is :fixed(at) and tx.now < at + delivery.review.period))
     }
   })
 }

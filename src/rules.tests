@@ -647,13 +647,20 @@ fn lowering(verdict: Verdict) -> List<(Step, Side)> {
   [(:dispute, :agency), (:rule(verdict), :agency), (:rule(verdict), :client)]
 }
 
-test "only the client gives up a defect by marking it as a duplicate" {
+fn all_billable(take rows: Rows) -> Rows {
+  rows.delivery.review.accept("cy", day(1))
+  rows
+}
+
+test "only the client gives up a complaint by marking it as a duplicate" {
   (start, is_covered) = each(
     (repeated([]), true),
-    (repeated([(:fix, :agency)], on: -4), true),
+    (repeated([(:fix, :agency), (:reopen(:failed), :client)]), true),
+    (repeated([(:fix, :agency)], on: -4), false),
     (repeated([(:fix, :agency)], on: -5), false),
     (repeated([(:close, :client)]), false),
     (under_warranty(repeated([(:close, :client)]), 30), false),
+    (all_billable(repeated([(:close, :client)])), false),
     (repeated(lowering(:minor_defect)), false),
     (repeated(lowering(:extra_work)), false),
   )
@@ -662,7 +669,7 @@ test "only the client gives up a defect by marking it as a duplicate" {
     == if is_covered {
       ""
     } else {
-      "only the client gives up a defect by marking it as a duplicate"
+      "only the client gives up a complaint by marking it as a duplicate"
     }
 }
 

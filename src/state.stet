@@ -317,7 +317,7 @@ pub State is saved_state.Stored {
     proved require kept_duplicates
 
     kept_defects = tx.keeps_rule(
-      "only the client gives up a defect by marking it as a duplicate",
+      "only the client gives up a complaint by marking it as a duplicate",
       rules.markings_drop_no_defect(before, after, tx),
     )
     proved require kept_defects
