@@ -1,15 +1,7 @@
 # Notes
 
 ## Open questions
-- **May the agency mark a defect as a duplicate of a complaint that won't get it dealt with?** The ticket
-  for duplicates lets anyone. But the agency alone could then restart a review or release a holdback over
-  a blocking defect that nobody has fixed, or turn a free fix into paid work, against rules 3, 5 and 11. So
-  those markings get 409 `not_covered`, as described below. The client's go through, since the client could
-  close the complaint anyway.
-- **Should the agency be able to mark a defect that holds nothing up, if its original is fixed or closed?**
-  It can, since no rule clashes with the ticket there. That's a minor defect, or a blocking one once its whole
-  delivery is billable. So the agency can end one that has come back, and the client has to file it again, if
-  there's still time.
+None.
 
 ## Rules that must always hold
 1. Nothing binds us until both sponsors have signed it, and what was signed never changes. An order
@@ -92,13 +84,11 @@
 - An original has to be another complaint with the same delivery, requirement and device, matched as for
   `already_ruled`, and not a duplicate. Their results and the order of their filing don't matter. If it's
   marked as a duplicate later, its own duplicates still name it.
-- The agency's marking of a defect gets 409 `not_covered` in these cases:
+- The agency's marking of any complaint gets 409 `not_covered` unless the original is `open`. Its marking of
+  a defect does in these cases too:
   - The original's verdict is milder, or the client's sponsor has given a milder one in its open dispute.
   - Only the sponsors made it a defect, and the original breaks the terms, so that a fix which just meets
     them couldn't be reopened.
-  - It holds up a review or a holdback, and the original is closed, even by a fix that's too old to reopen.
-  - It holds up either, the original shows as fixed, and it or any of its own duplicates has been filed or
-    reopened since that fix. If all of them are older, the client has what's left of that fix's period.
 - Terms have 0 to 365 `warranty_days` and a whole `holdback_percent` of 0 to 50. Each is 0 until a change
   gives it. A draft whose terms would have a holdback but no warranty gets 400 `warranty_needed`. A
   delivery keeps the figures of its own order.

@@ -79,8 +79,8 @@ curl -s $url/deliveries/$delivery -H "authorization: Bearer $cy" | jq .status  #
 - An open complaint that repeats another's delivery, requirement and device can be marked as its duplicate.
   Its `status` is then `duplicate`, and its `duplicate_of`, which is otherwise null, names the original. It
   counts as closed, can't be charged for, and takes no further step, so a marking can't be undone. The agency
-  gets 409 `not_covered` if the original wouldn't take a defect's place, as when its verdict is milder, or
-  it's closed and the defect is holding up a review or a holdback. The client can still mark those.
+  gets 409 `not_covered` if the original isn't `open`, or wouldn't take a defect's place, as when its verdict
+  is milder. The client can still mark those.
 - Everyone on a project can `GET` its `/projects/:id`, `/milestones/:id`, `/orders/:id` (with the
   whole terms), `/deliveries/:id` and `/complaints/:id`.
 - The lists are `/projects`, `/projects/:id/milestones`, `/projects/:id/disputes`,
@@ -157,11 +157,9 @@ holds for every route and job, by the rules in src/rules.stet, which are checked
 15. **Charging for a duplicate.** An order never gets its second signature for a duplicate, and an ordered
     complaint never becomes one.
 
-**A duplicate counts as closed in all of these, even if nobody has fixed it.** Two things are proved of a defect
-that the agency marks. Its original's verdict is no milder. And if the defect is holding up a review or a holdback,
-its original is open, or has a fix that can still be reopened. Both are about the moment of the marking alone. That
-fix may have only a minute left, and if the sponsors lower the original later, its duplicates don't come back.
-REVIEWS.md has examples.
+**A duplicate counts as closed in all of these, even if nobody has fixed it.** When the agency marks one, it's proved
+that the original is open, and that its verdict is no milder. That's about the moment of the marking alone. If the
+sponsors lower the original later, its duplicates don't come back.
 
 **Where the proofs stop.** They trust the store to save what it's given and to index it as it's told, the
 machine's clock, and the library to say who is signed in. They're about changes, so they say nothing of
@@ -180,8 +178,8 @@ against what it counts as delivered, which follows from rule 6 but isn't proved 
 - A review ends and a holdback is released on time with no request, even on a full server, and a fix shows as closed after a period.
 - A repeat's refusal and its message, which code a late or superseded report gets, and that an order
   shows as stale in just the right cases.
-- Which code a refused marking gets, and the rest of `not_covered`: a report that's newer than the
-  original's fix, the client's ruling in the original's dispute, and a defect that only the sponsors made.
+- Which code a refused marking gets, and the rest of `not_covered`: the client's ruling in the original's
+  dispute, and a defect that only the sponsors made.
 - Matching the names of devices, a verdict's `payer`, `covered_by` and a milestone's status.
 - A full server and a used-up quota take the reports of rule 9, and no other write on a complaint.
 - The limits, and that a quota is charged about as much memory as its account's orders take.

@@ -434,32 +434,8 @@ pub fn named(state: State, viewer: Viewer, id: Str) -> Complaint {
     else fail error.bad_request("This project has no such complaint.", code: "unknown_complaint")
 }
 
-// Returns the id of the event for a fixed complaint's last fix.
-fn last_fix(state: State, viewer: Viewer, id: Str) -> Text {
-  for row in state.events.all().under(id).reversed() {
-    if viewer.read(row.value()).step is :fix { return row.key().1 }
-  }
-
-  panic("a fix is in its complaint's history")
-}
-
-// Whether this complaint, or one that it stands for, has been filed or reopened since that event.
-// This goes by ids, which are in order even if times are the same or the clock was set back.
-fn is_reported_since(state: State, viewer: Viewer, id: Str, event_id: Str) -> Bool {
-  var waiting: List<Text> = [id]
-  loop {
-    next = waiting.pop() else return false
-    if next > event_id { return true }
-    for row in state.events.all().under(next).after((next, event_id)) {
-      if viewer.read(row.value()).step is :reopen(_) { return true }
-    }
-
-    waiting.append(state.complaints.all_with_key(it => it.original, next).keys())
-  }
-}
-
 // Fails unless the viewer may mark this complaint as a duplicate of that original.
-fn require_duplicate(state: State, viewer: Viewer, id: Str, original_id: Str, now: Time) {
+fn require_duplicate(state: State, viewer: Viewer, id: Str, original_id: Str) {
   (repeat, original) = (viewer.read(state.complaints.get(id)), named(state, viewer, original_id))
   repeat.require_markable()
   if id == original_id or not repeat.is_repeat_of(original) {
@@ -471,24 +447,16 @@ fn require_duplicate(state: State, viewer: Viewer, id: Str, original_id: Str, no
 
   // Whoever could close it may give it up. For anyone else, the original has to take its place.
   if viewer.is_allowed(action_for(:close)) { return }
-  if not original.weighs_as_much_as(repeat) {
+  if original.progress is not :open {
     fail error.conflict(
-      "The original may oblige the agency to less, so only the client can mark this.",
+      "The original isn't open, so only the client can mark this.",
       code: "not_covered",
     )
   }
 
-  delivery = viewer.read(state.deliveries.get(repeat.filing.delivery))
-  if repeat.hold() is none or delivery.is_all_billable() { return }
-  takes_over_hold = match original.progress_at(now, delivery.review.period) {
-    :open => true
-    :fixed(_) => not is_reported_since(state, viewer, id, last_fix(state, viewer, original_id))
-    :closed | :ordered(_) | :duplicate(_) => false
-  }
-
-  if not takes_over_hold {
+  if not original.weighs_as_much_as(repeat) {
     fail error.conflict(
-      "The original is closed, or its fix is older than this defect, so only the client can mark this.",
+      "The original may oblige the agency to less, so only the client can mark this.",
       code: "not_covered",
     )
   }
@@ -497,7 +465,7 @@ fn require_duplicate(state: State, viewer: Viewer, id: Str, original_id: Str, no
 fn mark_duplicate(caller: SignedIn<Text>, request: Request, id: Str, body: Marking) -> Response {
   database.write(request, caller, (state, tx) => {
     (viewer, _) = access.open(state, caller, state.complaints.get(id))
-    require_duplicate(state, viewer, id, body.of, tx.now)
+    require_duplicate(state, viewer, id, body.of)
     complaint = record(edit state, edit tx, viewer, id, :duplicate(body.of), body.note)
     http.json_of(200, view(state, viewer, id, complaint, tx.now))
   })

@@ -189,12 +189,12 @@ test "only an open and undisputed complaint is marked, and the first refusal tha
     expect ann.post("{b}/dispute", note("Why")).status() == 200
     expect launch.refuses(b, a, "not_open")
 
-    // None of that stops a complaint from being an original.
-    for original in [b, c, d] {
-      expect mark(ann, launch.file(no_logo), original).status() == 200
+    // None of that stops a complaint from being the client's original. The agency's has to be open.
+    expect mark(ann, launch.file(no_logo), d).status() == 200
+    for (repeat, original) in [(launch.file(no_logo), b), (launch.file(no_logo), c), (e, f)] {
+      expect launch.refuses(repeat, original, "not_covered")
+      expect mark(tess, repeat, original).status() == 200
     }
-
-    expect mark(ann, e, f).status() == 200
   })
 }
 
@@ -298,65 +298,35 @@ test "the agency can't end a blocking defect by marking it as a duplicate of a c
   })
 }
 
-test "a fix covers the reports that came before it" with scenarios {
-  with_server(() => {
-    var launch = new_launch(warranty_order())
-    (a, b, c) =
-      (launch.file(search_took(450)), launch.file(search_took(500)), launch.file(search_took(600)))
-    launch.fix(b)
-    expect launch.tess.post("{b}/reopen", retest(400)).status() == 200
-    launch.go_to(4)
-    launch.fix(a)
-    launch.go_to(5)
-    for (repeat, original) in [(c, b), (b, a)] {
-      expect mark(launch.deal.agency, repeat, original).status() == 200
-    }
-
-    expect launch.deal.status(launch.delivery) == "paused"
-    expect (time_at(launch.shown(), "deadline") - launch.day(24)).seconds().abs() < 120
-    expect launch.tess.post("{a}/reopen", retest(400)).status() == 200 and launch.is_held_up()
-  })
-}
-
-test "a fix doesn't cover what's been reported since, even by way of other duplicates"
+test "a fix covers no other report, old or new, and the agency can mark one once it's reopened"
     with scenarios {
   with_server(() => {
     launch = waiting_launch()
-    (ann, slow) = (launch.deal.agency, search_took(450))
-    (original, early, middle) = (launch.file(slow), launch.file(slow), launch.file(slow))
-    reopened = launch.file(slow)
+    slow = search_took(450)
+    (original, early, reopened) = (launch.file(slow), launch.file(slow), launch.file(slow))
     for defect in [reopened, original] { launch.fix(defect) }
     expect launch.tess.post("{reopened}/reopen", retest(400)).status() == 200
-    late = launch.file(slow)
-
-    // A later step on the original doesn't make its fix any newer.
-    expect ann.post("{original}/dispute", note("Why")).status() == 200
-    for repeat in [late, reopened] { expect launch.refuses(repeat, original, "not_covered") }
-
-    expect mark(ann, each(late, reopened), middle).status() == 200
-    expect mark(ann, middle, early).status() == 200
+    repeats = [early, reopened, launch.file(slow)]
     if each(false, true) { start([]) }
-    expect launch.refuses(early, original, "not_covered") and launch.is_held_up()
+    for repeat in repeats {
+      expect launch.refuses(repeat, original, "not_covered") and launch.is_held_up()
+    }
 
     expect launch.tess.post("{original}/reopen", retest(400)).status() == 200
-    launch.fix(original)
-    expect mark(ann, early, original).status() == 200
+    for repeat in repeats {
+      expect mark(launch.deal.agency, repeat, original).status() == 200 and launch.is_held_up()
+    }
   })
 }
 
-test "a blocking defect that holds nothing up can be marked as a duplicate of a closed one"
-    with scenarios {
+test "the agency can't end a blocking defect once its holdback is released either" with scenarios {
   with_server(() => {
-    has_holdback = each(false, true)
-    launch = new_launch(if has_holdback { warranty_order() } else { copy first_order })
+    launch = new_launch(warranty_order())
     (original, repeat) = (launch.file(search_took(450)), launch.file(search_took(450)))
     expect launch.tess.post("{original}/close", note("Fine")).status() == 200
     _ = launch.accept()
-    if has_holdback {
-      expect launch.deal.client.post("{launch.delivery}/release", "").status() == 200
-    }
-
-    expect mark(launch.deal.agency, repeat, original).status() == 200
+    expect launch.deal.client.post("{launch.delivery}/release", "").status() == 200
+    expect launch.refuses(repeat, original, "not_covered")
   })
 }
 

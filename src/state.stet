@@ -83,12 +83,11 @@ pub DeliveryIndexes is store.Indexes<Text, Private<Delivery>> {
   }
 }
 
-// `disputed` is by project, and `original` finds a complaint's duplicates.
+// `disputed` is by project.
 pub data ComplaintIndexes {
   delivery: store.Index<Text>,
   disputed: store.Index<Text>,
   lowered: store.Index<Topic>,
-  original: store.Index<Text>,
 }
 
 pub ComplaintIndexes is store.Indexes<Text, Private<Complaint>> {
@@ -108,7 +107,6 @@ pub ComplaintIndexes is store.Indexes<Text, Private<Complaint>> {
     @delivery.add(complaint.filing.delivery)
     if complaint.dispute is not none { @disputed.add(stored.owner) }
     if complaint.is_lowered() { @lowered.add(complaint.filing.topic()) }
-    if complaint.progress is :duplicate(original_id) { @original.add(original_id) }
   }
 }
 

@@ -113,8 +113,7 @@ fn main() {
     _ = client.post_json<Made>("/complaints/{id}/close", noted)
   }
 
-  // The rest become one chain of duplicates, all of which the last marking compares with a fix.
-  _ = agency.post_json<Made>("/complaints/{complaints[1799]}/fix", noted)
+  // The rest become one chain of duplicates.
   for i in 0..1799 {
     marking = longest_note().put("of", complaints[i + 1]).finish()
     _ = agency.post_json<Made>("/complaints/{complaints[i]}/duplicate", marking)
