@@ -2,9 +2,9 @@
 import server/scenarios { start }
 import ./judging { Verdict }
 import ./scenes {
-  Launch, accepted_launch, android_crash, created, failed_login, failed_search, first_order, id_of,
-  is_refused, log_in, mark, new_deal, new_launch, no_logo, note, order_for, retest, ruling,
-  search_took, sign_up, time_at, warranty_order, with_server,
+  Launch, accepted_launch, android_crash, created, failed_again, failed_login, failed_search,
+  first_order, free_order, id_of, is_refused, log_in, mark, new_deal, new_launch, no_logo, note,
+  order_for, retest, ruling, search_took, sign_up, time_at, warranty_order, with_server,
 }
 
 fn Launch.file(self, body: Str) -> Text { created("complaints", @report(body)) }
@@ -361,5 +361,94 @@ test "the agency can't release a holdback by a marking, just before the original
     expect launch.day_shown("release_at") is none
     launch.fix(repeat)
     expect launch.day_shown("release_at") == 50
+  })
+}
+
+test "a ruling on a near miss doesn't end a crash" with scenarios {
+  with_server(() => {
+    var launch = new_launch(warranty_order())
+    launch.go_to(1)
+    (near_miss, crash) = (launch.file(search_took(301)), launch.file(failed_search))
+    (slow, as_slow) = (launch.file(search_took(450)), launch.file(search_took(450)))
+    for worse in [crash, slow] { expect launch.refuses(worse, near_miss, "not_covered") }
+    for (repeat, original) in [(as_slow, slow), (slow, crash)] {
+      expect mark(launch.deal.agency, repeat, original).status() == 200
+    }
+
+    expect launch.deal.agency.post("{near_miss}/dispute", note("That's 1 ms")).status() == 200
+    for sponsor in [launch.deal.agency, launch.deal.client] {
+      expect sponsor.post("{near_miss}/rule", ruling("extra_work")).status() == 200
+    }
+
+    launch.go_to(11)
+    expect launch.deal.status(crash) == "open" and launch.deal.status(launch.delivery) == "paused"
+    expect launch.lines().is_empty()
+  })
+}
+
+const scroll_requirement = `"scroll": {"text": "Scroll", "target": {"at_least": {"value": 60, "unit": "fps"}}, "blocking": true}`
+
+fn scrolled_at(fps: Int) -> Text {
+  search_took(fps).replace("search", "scroll").replace(`"ms"`, `"fps"`)
+}
+
+test "under a lower limit, the lower result is the worse" with scenarios {
+  with_server(() => {
+    launch = new_launch(warranty_order().replace(`"logo"`, "{scroll_requirement}, \"logo\""))
+    (jerky, smoother) = (launch.file(scrolled_at(30)), launch.file(scrolled_at(50)))
+
+    // It's the delivery's own terms that count, and not those that are signed later.
+    turned = scroll_requirement.replace("at_least", "at_most")
+    if each(false, true) {
+      _ = launch.deal.agree(launch.milestone, free_order("\"set\": \{{turned}}"))
+    }
+
+    expect launch.refuses(jerky, smoother, "not_covered")
+    expect mark(launch.deal.agency, smoother, jerky).status() == 200
+  })
+}
+
+fn Launch.fix_and_reopen(self, complaint: Str, retest_body: Str) {
+  @fix(complaint)
+  expect @tess.post("{complaint}/reopen", retest_body).status() == 200
+}
+
+test "each of a defect's reopenings counts, and none of its original's" with scenarios {
+  with_server(() => {
+    launch = new_launch(warranty_order())
+    (original, repeat) = (launch.file(search_took(450)), launch.file(search_took(400)))
+    launch.fix_and_reopen(repeat, each(copy failed_again, retest(451)))
+    if each(false, true) {
+      launch.fix_and_reopen(repeat, retest(400))
+      launch.fix_and_reopen(original, failed_again)
+      start([])
+    }
+
+    expect launch.refuses(repeat, original, "not_covered")
+    expect mark(launch.tess, repeat, original).status() == 200
+  })
+}
+
+test "results that the terms don't rank have to be equal, but only for a defect" with scenarios {
+  with_server(() => {
+    launch = new_launch(warranty_order())
+
+    // The terms set no limit on these, so only the sponsors can make them defects.
+    subject = each(`"requirement": "logo",`, `"requirement": "unsigned",`, "")
+    took = search_took(450).replace(`"requirement": "search",`, subject)
+    others = [took.replace("450", "449"), took.replace("450", "451"), took.replace("ms", "s")]
+    original = launch.file(took)
+    launch.deal.settle(original, "minor_defect")
+    for report in others[..] + [took.replace("450", "450.0")] {
+      expect mark(launch.deal.agency, launch.file(report), original).status() == 200
+
+      defect = launch.file(report)
+      launch.deal.settle(defect, "minor_defect")
+      if others.has(report) {
+        expect launch.refuses(defect, original, "not_covered")
+      } else {
+        expect mark(launch.deal.agency, defect, original).status() == 200
+      }
+    }
   })
 }

@@ -150,6 +150,8 @@ pub fn retest(ms: Int) -> Text {
   "\{\"note\": \"Tried it\", \"result\": \{\"measured\": \{\"value\": {ms}, \"unit\": \"ms\"}}}"
 }
 
+pub const failed_again = `{"note": "Still broken", "result": "failed"}`
+
 pub fn ruling(verdict: Str) -> Text {
   json.object().put("note", "My view").put("verdict", verdict).finish()
 }
