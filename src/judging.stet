@@ -3,7 +3,7 @@ import error
 import json { Json }
 import unicode
 import ./project { Side }
-import ./terms { Key, Number, Quantity, Requirement, Terms }
+import ./terms { Key, Number, Quantity, Requirement, Target, Terms }
 import ./words { Title }
 
 pub type Observed = failed | measured(Quantity)
@@ -74,6 +74,33 @@ pub fn judge(terms: Terms, report: Report) -> Judgment {
 // A report that can't be compared with the terms doesn't show a breach of them.
 pub fn is_breach(terms: Terms, report: Report) -> Bool {
   judge(terms, report).reason.is_breach catch _ { false }
+}
+
+// Whether this report's result is at least as bad as `other`, which is for the same requirement.
+pub fn Report.is_as_bad_as(self, other: Observed, terms: Terms) -> Bool {
+  claim if @result is :failed or @result == other { result }
+
+  // No measurement stands for a failure, or for another that may be worse.
+  spec signed = if @requirement is some(key) { terms.requirements.get(key) } else { none }
+  claim if result and @result is :measured(own) {
+    other is :measured(found)
+      and found.unit == own.unit
+      and (found.value <= own.value or signed?.target is some(:at_least(_)))
+      and (found.value >= own.value or signed?.target is some(:at_most(_)))
+  }
+
+  :measured(own) = @result else return true
+  :measured(found) = other else return false
+  if own.unit != found.unit { return false }
+  match @target_in(terms) {
+    some(:at_most(_)) => own.value >= found.value
+    some(:at_least(_)) => own.value <= found.value
+    some(:works) | none => own.value == found.value
+  }
+}
+
+fn Report.target_in(self, terms: Terms) -> Target? {
+  terms.requirements.get(try @requirement)?.target
 }
 
 fn compare(signed: Requirement, report: Report) -> Reason {

@@ -1,7 +1,7 @@
 import error
 import json
 import unicode
-import ./terms { Change, Requirement, Terms, amend }
+import ./terms { Change, Key, Number, Quantity, Requirement, Terms, amend }
 import ./words { Title }
 
 fn signed_terms() -> Terms {
@@ -112,3 +112,25 @@ test "a report that can't be compared is refused" {
 }
 
 expect Verdict.all.map(verdict => verdict.payer) == [:agency, :agency, :client]
+
+fn result_of(text: Str) -> Observed {
+  (value, some(unit)) = text.cut(' ') else return :failed
+  :measured(Quantity { value: json.decode<Number>(value), unit: Title(unit) })
+}
+
+fn is_as_bad(requirement: Key?, own: Str, other: Str) -> Bool {
+  report = Report { requirement, device: none, result: result_of(own) }
+  report.is_as_bad_as(result_of(other), signed_terms())
+}
+
+test "a failure is the worst result, and a limit only ranks measurements in one unit" {
+  key = each<Key?>("search", "scroll", "login", "dark-mode", none)
+  expect is_as_bad(key, "failed", "failed") and is_as_bad(key, "failed", "9000 ms")
+  expect not is_as_bad(key, "9000 ms", "failed")
+
+  // That unit needn't be the limit's own.
+  expect is_as_bad(key, "2 s", "2.0 s")
+  expect is_as_bad(key, "2.000001 s", "2 s") == (key == "search")
+  expect is_as_bad(key, "-2 s", "2 s") == (key == "scroll")
+  for value in [1, 2, 3] { expect not is_as_bad(key, "2 s", "{value} ms") }
+}

@@ -467,3 +467,23 @@ pub fn markings_drop_no_defect(before: State, after: State, tx: Tx) -> Bool {
     }
   })
 }
+
+// The sponsors' ruling on an original ends its duplicates too, so it has to show them the worst.
+pub fn markings_hide_no_result(before: State, after: State, tx: Tx) -> Bool {
+  after.complaints.all_changes(before.complaints, (id, _, now) => {
+    stored = now else return true
+    repeat = open(stored)
+    :duplicate(original_id) = repeat.progress else return true
+    if repeat.verdict is :extra_work or is_on(before, stored.owner, :client, tx.user_id) {
+      return true
+    }
+
+    shown = opened(before.complaints.get(original_id))?.filing.report else return false
+    terms = delivered_terms(before, repeat) else return false
+    shown.is_as_bad_as(repeat.filing.report.result, terms)
+      and before.events.all().under(id).keys().all(key => {
+        some(:reopen(found)) = opened(before.events.get(key))?.step else return true
+        shown.is_as_bad_as(found, terms)
+      })
+  })
+}

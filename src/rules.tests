@@ -4,7 +4,7 @@ import server/private_rows { Private }
 import server/saved_state
 import ./complaint { Complaint, Event, Filing, Step }
 import ./delivery { Delivery }
-import ./judging { Report, Verdict }
+import ./judging { Observed, Report, Verdict }
 import ./order { Milestone, Order, Proposal, Stamp }
 import ./project { Account, Currency, Project, Side }
 import ./review { Review, Time }
@@ -670,6 +670,44 @@ test "only the client gives up a complaint by marking it as a duplicate" {
       ""
     } else {
       "only the client gives up a complaint by marking it as a duplicate"
+    }
+}
+
+const timed_terms = amend(none, json.decode<Change>(`
+  {"review_days": 10, "price": 100, "set": {"login": {"text": "Log in",
+    "target": {"at_most": {"value": 1, "unit": "s"}}, "blocking": true}}}
+  `))
+
+// These all break `timed_terms`, and go from bad to worse.
+const breaches: List<Observed> = [
+  :measured(Quantity { value: 2, unit: "s" }),
+  :measured(Quantity { value: 3, unit: "s" }),
+  :failed,
+]
+
+fn file_breach(rank: Int) -> Complaint {
+  var filing = copy file(first_terms).filing
+  filing.report.result = breaches[rank]
+  Complaint(filing, timed_terms)
+}
+
+test "the agency only marks a defect as a duplicate of a report that's at least as bad" {
+  (shown, filed, reopened) = (each(0..3), each(0..3), each(0..3))
+  var start = repeated([])
+  start.orders["o"] = agreed(Order(Proposal { ..draft(none).proposal, terms: timed_terms }))
+  start.second_complaint = file_breach(shown)
+  start.complaint = file_breach(filed)
+  for rank in [reopened, 0] {
+    start.take_step(:fix, :agency, "ann")
+    start.take_step(:reopen(breaches[rank]), :client, "cy", terms: timed_terms)
+  }
+
+  expect broken("cy", start, rows => rows.take_step(:duplicate("r"), :client, "cy")) == ""
+  expect broken("ann", start, rows => rows.take_step(:duplicate("r"), :agency, "ann"))
+    == if shown >= max(filed, reopened) {
+      ""
+    } else {
+      "the agency only marks a defect as a duplicate of a report that's at least as bad"
     }
 }
 

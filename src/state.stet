@@ -320,6 +320,12 @@ pub State is saved_state.Stored {
     )
     proved require kept_defects
 
+    kept_results = tx.keeps_rule(
+      "the agency only marks a defect as a duplicate of a report that's at least as bad",
+      rules.markings_hide_no_result(before, after, tx),
+    )
+    proved require kept_results
+
     // `rules.holds_match`, below, checks the same on each write.
     if not tx.skips_proof {
       proved require if holds_agree(before) { holds_agree(after) }
