@@ -23,6 +23,7 @@ None.
 14. Marking a duplicate never changes the original, or the duplicate's own report and verdict.
 15. A duplicate is never charged for.
 16. A sponsor can remove anyone else on their side, whatever their name.
+17. The agency can only mark a defect as a duplicate of an open complaint that's at least as bad.
 
 ## Other rules
 - Whoever creates a project names the client's sponsor, who isn't asked first. A sponsor adds people
@@ -82,13 +83,17 @@ None.
 - A marking gets the first of these that fits: 400 `unknown_complaint`, and then 409 `duplicate`, `ordered`,
   `not_open` if it's fixed or closed, `disputed`, `not_a_repeat` and `not_covered`.
 - An original has to be another complaint with the same delivery, requirement and device, matched as for
-  `already_ruled`, and not a duplicate. Their results and the order of their filing don't matter. If it's
+  `already_ruled`, and not a duplicate. The order of their filing doesn't matter. If it's
   marked as a duplicate later, its own duplicates still name it.
 - The agency's marking of any complaint gets 409 `not_covered` unless the original is `open`. Its marking of
   a defect does in these cases too:
   - The original's verdict is milder, or the client's sponsor has given a milder one in its open dispute.
   - Only the sponsors made it a defect, and the original breaks the terms, so that a fix which just meets
     them couldn't be reopened.
+  - The result that the original was filed with isn't at least as bad as each of the defect's own, from its
+    filing and its reopenings. The original's reopenings don't count, and nor do the duplicates of either.
+- `failed` is the worst result. Of two measurements in one unit, the higher is worse if the delivery's
+  requirement is `at_most`, and the lower if it's `at_least`. Any other two have to be equal.
 - Terms have 0 to 365 `warranty_days` and a whole `holdback_percent` of 0 to 50. Each is 0 until a change
   gives it. A draft whose terms would have a holdback but no warranty gets 400 `warranty_needed`. A
   delivery keeps the figures of its own order.

@@ -80,7 +80,9 @@ curl -s $url/deliveries/$delivery -H "authorization: Bearer $cy" | jq .status  #
   Its `status` is then `duplicate`, and its `duplicate_of`, which is otherwise null, names the original. It
   counts as closed, can't be charged for, and takes no further step, so a marking can't be undone. The agency
   gets 409 `not_covered` if the original isn't `open`, or wouldn't take a defect's place, as when its verdict
-  is milder. The client can still mark those.
+  is milder, or it was filed with a better result than one that the defect was filed or reopened with. The client
+  can still mark those. **Notes aren't compared,** so the agency can mark two different faults as one if their
+  results allow it, as when both are `failed`.
 - Everyone on a project can `GET` its `/projects/:id`, `/milestones/:id`, `/orders/:id` (with the
   whole terms), `/deliveries/:id` and `/complaints/:id`.
 - The lists are `/projects`, `/projects/:id/milestones`, `/projects/:id/disputes`,
@@ -156,10 +158,13 @@ holds for every route and job, by the rules in src/rules.stet, which are checked
     with the same delivery, requirement and device, which isn't a duplicate at the time.
 15. **Charging for a duplicate.** An order never gets its second signature for a duplicate, and an ordered
     complaint never becomes one.
+16. **Names.** This is only tested.
+17. **The agency's markings.** The original is open, and its verdict is no milder. If the duplicate is a defect,
+    the original was filed as `failed`, or with a measurement in the same unit that's no better than any that the
+    defect was filed or reopened with.
 
-**A duplicate counts as closed in all of these, even if nobody has fixed it.** When the agency marks one, it's proved
-that the original is open, and that its verdict is no milder. That's about the moment of the marking alone. If the
-sponsors lower the original later, its duplicates don't come back.
+**A duplicate counts as closed in all of these, even if nobody has fixed it.** Rule 17 is about the moment of the
+marking alone. If the sponsors lower the original later, its duplicates don't come back.
 
 **Where the proofs stop.** They trust the store to save what it's given and to index it as it's told, the
 machine's clock, and the library to say who is signed in. They're about changes, so they say nothing of

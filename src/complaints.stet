@@ -15,6 +15,7 @@ import ./paging { Page, Wanted }
 import ./project { Side }
 import ./review { Time }
 import ./rows { only_puts, opened }
+import ./rules
 import ./state { State, database }
 import ./terms { Key, Terms }
 import ./words { Prose, Title }
@@ -434,6 +435,16 @@ pub fn named(state: State, viewer: Viewer, id: Str) -> Complaint {
     else fail error.bad_request("This project has no such complaint.", code: "unknown_complaint")
 }
 
+// Whether the `shown` report is at least as bad as each result that reopened this complaint.
+fn covers_reopenings(state: State, viewer: Viewer, id: Str, shown: Report, terms: Terms) -> Bool {
+  claim result == rules.is_never_reopened_worse(state, id, shown, terms)
+
+  state.events.all().under(id).keys().all(key => {
+    :reopen(found) = viewer.read(state.events.get(key)).step else return true
+    shown.is_as_bad_as(found, terms)
+  })
+}
+
 // Fails unless the viewer may mark this complaint as a duplicate of that original.
 fn require_duplicate(state: State, viewer: Viewer, id: Str, original_id: Str) {
   (repeat, original) = (viewer.read(state.complaints.get(id)), named(state, viewer, original_id))
@@ -457,6 +468,17 @@ fn require_duplicate(state: State, viewer: Viewer, id: Str, original_id: Str) {
   if not original.weighs_as_much_as(repeat) {
     fail error.conflict(
       "The original may oblige the agency to less, so only the client can mark this.",
+      code: "not_covered",
+    )
+  }
+
+  if repeat.verdict is :extra_work { return }
+  order_id = viewer.read(state.deliveries.get(repeat.filing.delivery)).order
+  (shown, terms) = (original.filing.report, orders.terms_of(state, viewer, order_id))
+  if not shown.is_as_bad_as(repeat.filing.report.result, terms)
+      or not covers_reopenings(state, viewer, id, shown, terms) {
+    fail error.conflict(
+      "This has a result that may be worse than the original's, so only the client can mark it.",
       code: "not_covered",
     )
   }

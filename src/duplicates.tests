@@ -65,13 +65,14 @@ test "a holdback waits for the original's fix, and not for its duplicate" with s
   with_server(() => {
     var launch = accepted_launch(warranty_order())
     launch.go_to(30)
-    first = launch.file(search_took(450))
-    repeat = launch.deal.complain(launch.delivery, search_took(600))
-    expect mark(launch.deal.agency, repeat, first).status() == 200
+    repeat = launch.file(search_took(450))
+    original = launch.deal.complain(launch.delivery, search_took(600))
+    expect launch.refuses(original, repeat, "not_covered")
+    expect mark(launch.deal.agency, repeat, original).status() == 200
     expect launch.day_shown("release_at") is none
 
     launch.go_to(35)
-    expect launch.deal.agency.post("{first}/fix", note("Done")).status() == 200
+    expect launch.deal.agency.post("{original}/fix", note("Done")).status() == 200
     expect launch.day_shown("release_at") == 45
     launch.go_to(46)
     expect launch.lines() == ["acceptance 8100.00 on day 2", "holdback 900.00 on day 45"]
@@ -236,7 +237,7 @@ test "a result that meets the terms can't stand in for one that misses them" wit
 test "the agency can't stretch the client's ruling on one complaint to another" with scenarios {
   with_server(() => {
     launch = new_launch(warranty_order())
-    (original, repeat) = (launch.file(search_took(301)), launch.file(search_took(9000)))
+    (original, repeat) = (launch.file(search_took(301)), launch.file(search_took(301)))
     expect launch.deal.agency.post("{original}/dispute", note("That's close")).status() == 200
     expect launch.deal.client.post("{original}/rule", ruling("minor_defect")).status() == 200
     expect launch.refuses(repeat, original, "not_covered")
@@ -253,7 +254,11 @@ test "the agency can't trade a defect that only the sponsors made for one that t
     (raised, slow) = (launch.file(search_took(290)), launch.file(search_took(450)))
     launch.deal.settle(raised, "blocking_defect")
     expect launch.refuses(raised, slow, "not_covered")
-    expect mark(launch.deal.agency, slow, raised).status() == 200
+    expect launch.refuses(slow, raised, "not_covered")
+
+    also_raised = launch.file(search_took(295))
+    launch.deal.settle(also_raised, "blocking_defect")
+    expect mark(launch.deal.agency, raised, also_raised).status() == 200
   })
 }
 

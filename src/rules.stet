@@ -481,9 +481,25 @@ pub fn markings_hide_no_result(before: State, after: State, tx: Tx) -> Bool {
     shown = opened(before.complaints.get(original_id))?.filing.report else return false
     terms = delivered_terms(before, repeat) else return false
     shown.is_as_bad_as(repeat.filing.report.result, terms)
-      and before.events.all().under(id).keys().all(key => {
-        some(:reopen(found)) = opened(before.events.get(key))?.step else return true
-        shown.is_as_bad_as(found, terms)
-      })
+      and has_no_worse_reopening(before, id, shown, terms)
   })
+}
+
+fn has_no_worse_reopening(state: State, id: Str, shown: Report, terms: Terms) -> Bool {
+  claim result == is_never_reopened_worse(state, id, shown, terms)
+
+  state.events.all().under(id).keys().all(key => {
+    some(:reopen(found)) = opened(state.events.get(key))?.step else return true
+    shown.is_as_bad_as(found, terms)
+  })
+}
+
+pub spec fn is_never_reopened_worse(state: State, id: Str, shown: Report, terms: Terms) -> Bool {
+  opaque
+
+  every event_id: Text {
+    if opened(state.events.row((id, event_id)))?.step is some(:reopen(found)) {
+      shown.is_as_bad_as(found, terms)
+    }
+  }
 }

@@ -3,8 +3,8 @@ import runtime { simulate_memory_shortage }
 import server/scenarios { wait }
 import ./judging { Verdict }
 import ./scenes {
-  Launch, accepted_launch, day, duplicate_of, failed_again, failed_login, first_order, new_deal, new_launch,
-  no_logo, note, ruling, search_took, slow_search, warranty_order, with_server,
+  Launch, accepted_launch, day, duplicate_of, failed_again, failed_login, first_order, new_deal,
+  new_launch, no_logo, note, ruling, search_took, slow_search, warranty_order, with_server,
 }
 
 test "a full server takes the reopening that stops the clock, and no more" with scenarios {
