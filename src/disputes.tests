@@ -1,8 +1,8 @@
 import runtime { simulate_memory_shortage }
 import server/scenarios { start, wait }
 import ./scenes {
-  android_crash, created, day, failed_login, is_refused, named, new_deal, no_logo, note, retest,
-  ruling, search_took, slow_search, with_server,
+  android_crash, created, day, failed_again, failed_login, is_refused, named, new_deal, new_launch,
+  no_logo, note, retest, ruling, search_took, slow_search, time_at, warranty_order, with_server,
 }
 
 test "a verdict stands until both sponsors give the same one" with scenarios {
@@ -181,5 +181,53 @@ test "a ruling outlasts a restart, and binds whoever isn't the sponsor now, even
     simulate_memory_shortage(true)
     expect is_refused(deal.client.post(complaints, slow_search), 409, "already_ruled")
     expect tess.post(complaints, slow_search).status() == 201
+  })
+}
+
+test "the agency can't keep the client's ruling until a worse result comes in" with scenarios {
+  with_server(() => {
+    var launch = new_launch(warranty_order())
+    launch.go_to(1)
+    defect = created("complaints", launch.report(search_took(301)))
+    rule = "{defect}/rule"
+    expect launch.deal.agency.post("{defect}/dispute", note("That's 1 ms")).status() == 200
+    expect launch.deal.client.post(rule, ruling("extra_work")).status() == 200
+    launch.go_to(2)
+    expect launch.deal.agency.post("{defect}/fix", note("Done")).status() == 200
+
+    launch.go_to(3)
+    expect launch.tess.post("{defect}/reopen", failed_again).status() == 200
+    if each(false, true) { start([]) }
+    expect launch.tess.get(defect).json_at("dispute")
+      == `{"agency_ruling":null,"client_ruling":null}`
+    history = launch.tess.get("{defect}/history")
+    expect history.text_at("items.1.step.rule") == "extra_work"
+      and history.text_at("items.1.taken.by") == "shop-client"
+
+    expect launch.deal.agency.post(rule, ruling("extra_work")).status() == 200
+    launch.go_to(11)
+    expect launch.deal.verdict(defect) == "blocking_defect"
+    expect launch.deal.status(launch.delivery) == "paused"
+
+    launch.go_to(12)
+    expect launch.deal.client.post(rule, ruling("extra_work")).text_at("verdict") == "extra_work"
+    expect (time_at(launch.shown(), "deadline") - launch.day(21)).seconds().abs() < 60
+  })
+}
+
+test "a reopening leaves the agency's ruling, and the client's if it's no milder" with scenarios {
+  with_server(() => {
+    launch = new_launch(warranty_order())
+    (deal, defect) = (launch.deal, created("complaints", launch.report(no_logo)))
+    given = each("blocking_defect", "minor_defect")
+    expect deal.client.post("{defect}/dispute", note("It blocks us")).status() == 200
+    expect deal.client.post("{defect}/rule", ruling(given)).status() == 200
+    expect deal.agency.post("{defect}/rule", ruling("extra_work")).status() == 200
+    expect deal.agency.post("{defect}/fix", note("Done")).status() == 200
+
+    reopened = launch.tess.post("{defect}/reopen", failed_again)
+    expect reopened.text_at("dispute.client_ruling") == given
+    expect reopened.text_at("dispute.agency_ruling") == "extra_work"
+    expect reopened.text_at("verdict") == "minor_defect"
   })
 }
