@@ -351,6 +351,16 @@ pub fn sponsors_overturn(before: State, after: State, tx: Tx) -> Bool {
   })
 }
 
+// By `sponsors_overturn`, it then takes a new ruling from the client to lower the verdict.
+pub fn reopenings_leave_no_concession(before: State, after: State) -> Bool {
+  after.complaints.all_changes(before.complaints, (_, was, now) => {
+    (earlier, later) = (opened(was) else return true, opened(now) else return true)
+    if earlier.progress is :open or later.progress is not :open { return true }
+    not later.verdict.is_milder_than(earlier.verdict)
+      and not (later.ruling(:client) is some(given) and given.is_milder_than(later.verdict))
+  })
+}
+
 pub fn rulings_bind_repeats(before: State, after: State, tx: Tx) -> Bool {
   after.complaints.all_changes(before.complaints, (_, was, now) => {
     if was is not none { return true }

@@ -565,6 +565,24 @@ test "one sponsor can't overturn a verdict" {
   expect broken("cy", start, rows => rows.take_step(:rule(:extra_work), :client, "cy")) == ""
 }
 
+test "a verdict isn't lowered by a ruling that the client gave before a reopening" {
+  given = each(Verdict.all)
+  var start = paused()
+  start.take_step(:dispute, :agency, "ann")
+  start.take_step(:rule(given), :client, "cy")
+  open_with_ruling = start.complaint
+  start.take_step(:fix, :agency, "ann")
+  expect broken("cy", start, rows => {
+    rows.take_step(:reopen(:failed), :client, "cy")
+    rows.complaint = open_with_ruling
+  })
+    == if given is :blocking_defect {
+      ""
+    } else {
+      "a verdict isn't lowered by a ruling that the client gave before a reopening"
+    }
+}
+
 test "only the client's sponsor makes a new defect of what the sponsors have lowered" {
   var start = paused()
   start.project.add(:client, Account { id: "tess", name: "Tess" })

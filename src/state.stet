@@ -326,6 +326,12 @@ pub State is saved_state.Stored {
     )
     proved require kept_results
 
+    kept_concessions = tx.keeps_rule(
+      "a verdict isn't lowered by a ruling that the client gave before a reopening",
+      rules.reopenings_leave_no_concession(before, after),
+    )
+    proved require kept_concessions
+
     // `rules.holds_match`, below, checks the same on each write.
     if not tx.skips_proof {
       proved require if holds_agree(before) { holds_agree(after) }
