@@ -30,7 +30,7 @@ None.
   without asking them too.
 - A person's side of a project is permanent, even after they leave. What they signed or ruled stays.
 - A former sponsor's unmatched signature or ruling counts, until the new one declines the order or
-  rules again.
+  rules again, or a reopening withdraws the ruling.
 - Joining without the server's `JOIN_CODE`, if it has one, gets 403 `join_code_needed`, whatever the
   name. Logging in needs no code. The server won't start if the code is set but empty.
 - An account can't be renamed or deleted, and its password can't be reset.
@@ -71,6 +71,8 @@ None.
 - A complaint can be disputed, even again or once it's closed, until it's ordered or marked as a duplicate.
 - A dispute doesn't pause the review by itself. The verdict stands until both sponsors give the same
   one, and nobody breaks a tie. So a disputed blocking defect keeps the review paused until it's closed.
+- A reopening withdraws the client's unmatched ruling if that's milder than the complaint's verdict, whatever
+  the new result. The dispute stays open, any other ruling stands, and the history keeps them all.
 - A ruling counts from when it's made. One that comes after acceptance gets the client a free fix, but
   doesn't undo the acceptance, or a release.
 - A complaint is lowered while its verdict is milder than the one proposed, whatever its status. A report

@@ -70,7 +70,8 @@ curl -s $url/deliveries/$delivery -H "authorization: Bearer $cy" | jq .status  #
   part `acceptance` is the amount less the holdback, and `holdback` appears on release.
 - A `target` is `"works"`, or `at_most` or `at_least` a quantity. A requirement with no `devices`
   holds on all of them. A `result` is `"failed"`, or a `measured` quantity.
-- A `verdict` is `blocking_defect`, `minor_defect` or `extra_work`.
+- A `verdict` is `blocking_defect`, `minor_defect` or `extra_work`. If the client's sponsor has given a milder
+  one in a dispute, reopening the complaint withdraws that ruling, and they can give it again.
 - Once both sponsors have lowered a complaint's verdict, a new defect with its requirement and device
   on that delivery gets 409 `already_ruled`. The service can't tell a repeat from a new fault that looks
   the same, so the client's sponsor may still file one, and it's judged afresh. A report that names
@@ -127,7 +128,8 @@ holds for every route and job, by the rules in src/rules.stet, which are checked
 4. **Extra work.** Nothing but such a blocking defect pauses a review. No other complaint puts the deadline
    off, and nor does a dispute, unless the verdict changes.
 5. **Verdicts.** A verdict changes only when both sides' sponsors have given the same one, each while they
-   were sponsor.
+   were sponsor. A reopening leaves no ruling of the client's that's milder than the verdict, so the agency can't
+   match one that was given before it.
 6. **Prices.** A delivery's amount is the signed price less what was delivered before, and never changes. An
    order for a complaint only comes into force for undisputed extra work, and only once for that complaint. A
    complaint only counts as ordered once both sides have signed for it. That nothing is billable before

@@ -83,6 +83,12 @@ pub fn Complaint.ruling(self, side: Side) -> Verdict? {
   }
 }
 
+// Whether the agency's sponsor could get a milder verdict than this by matching the client's
+// ruling.
+fn Complaint.concedes_below(self, verdict: Verdict) -> Bool {
+  @ruling(:client) is some(given) and given.is_milder_than(verdict)
+}
+
 // Whether the sponsors have given it a milder verdict than the one that was proposed.
 pub fn Complaint.is_lowered(self) -> Bool {
   match @proposed.verdict {
@@ -161,8 +167,8 @@ pub fn Complaint.weighs_as_much_as(self, repeat: Complaint) -> Bool {
   if repeat.verdict is :extra_work { return true }
   if @verdict.is_milder_than(repeat.verdict) { return false }
 
-  // The agency's sponsor could match this ruling, which wasn't given with `repeat` in mind.
-  if @ruling(:client) is some(given) and given.is_milder_than(repeat.verdict) { return false }
+  // That ruling wasn't given with `repeat` in mind.
+  if @concedes_below(repeat.verdict) { return false }
 
   // If only the sponsors made `repeat` a defect, a fix that just meets the terms isn't enough.
   repeat.proposed.reason.is_breach or not @proposed.reason.is_breach
@@ -199,7 +205,16 @@ pub fn Complaint.apply(edit self, step: Step, side: Side, terms: Terms, now: Tim
   claim if step is :rule(given) and (old self).ruling(side.other()) == given {
     succeeds and @verdict == given and @dispute is none
   } else {
-    @verdict == old @verdict and @ruling(side.other()) == (old self).ruling(side.other())
+    @verdict == old @verdict
+      and (step is :reopen(_) or @ruling(side.other()) == (old self).ruling(side.other()))
+  }
+
+  // A reopening withdraws a milder ruling of the client's, and leaves the rest of the dispute.
+  claim if succeeds and step is :reopen(_) {
+    (@dispute is none) == (old @dispute is none)
+      and @ruling(:agency) == (old self).ruling(:agency)
+      and @ruling(:client)
+        == if (old self).concedes_below(@verdict) { none } else { (old self).ruling(:client) }
   }
 
   // Neither side can stop or start the clock just by disagreeing.
@@ -233,6 +248,9 @@ pub fn Complaint.apply(edit self, step: Step, side: Side, terms: Terms, now: Tim
       }
 
       @progress = :open
+
+      // The client gave that ruling before this result was known.
+      if @concedes_below(@verdict) { @dispute = Dispute { agency: @ruling(:agency) } }
     }
     :close => {
       if progress is :closed {
@@ -291,10 +309,14 @@ pub spec fn Complaint.follows(
     and earlier.progress is not :ordered(_) | :duplicate(_)
     and (@verdict == earlier.verdict or is_overturned)
     and (@ruling(side.other()) is none or @ruling(side.other()) == earlier.ruling(side.other()))
-    and (step is :rule(_) or @ruling(side) == earlier.ruling(side))
+    and (step is :rule(_)
+      or @ruling(side) == earlier.ruling(side)
+      or (step is :reopen(_) and @ruling(side) is none))
     and match step {
       :fix => earlier.progress is :open and @progress == :fixed(now)
-      :reopen(found) => earlier.may_reopen(found, terms, now) and @progress is :open
+      :reopen(found) => earlier.may_reopen(found, terms, now)
+        and @progress is :open
+        and not @concedes_below(@verdict)
       :close => @progress is :closed
       :dispute | :rule(_) => @progress == earlier.progress
       :order(id) => @progress == :ordered(id)
