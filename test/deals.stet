@@ -1,6 +1,5 @@
 // Steps for the scripts that fill a real server.
 import exec
-import io
 import json { Json }
 import settings
 import web
@@ -133,7 +132,8 @@ pub fn Attempt.expect_taken(self, api: web.Client, running: Running) {
   }
 }
 
-pub fn with_server<E>(memory: Setting, scene: fn() fails E) {
+// The server is killed afterward, and the next one starts with its data.
+pub fn with_server<T: Owned, E>(memory: Setting, scene: fn() -> T fails E) -> T {
   program = settings.program("PROGRAM") else panic("PROGRAM isn't set")
   options = exec.Start {
     output: :pipe,
@@ -144,7 +144,7 @@ pub fn with_server<E>(memory: Setting, scene: fn() fails E) {
 
   :started(server) = exec.start(program, options) else panic("the server didn't start")
   if Exec.stream(server, :output)?.next() is none { panic("the server didn't start") }
-  scene()
+  outcome = scene()
   _ = exec.stop(server, :kill, 0s)
-  io.remove_tree("data")
+  outcome
 }
