@@ -1,7 +1,9 @@
 # Notes
 
 ## Open questions
-None.
+- **Should a server start if it can't set aside every delivery's room?** It doesn't, since it couldn't keep
+  rule 18. Earlier builds set aside far less than they said, so one that's nearly full and has thousands of
+  running deliveries needs a higher `STET_MEMORY` to upgrade. The error says how high, and no data is lost.
 
 ## Rules that must always hold
 1. Nothing binds us until both sponsors have signed it, and what was signed never changes. An order
@@ -24,6 +26,7 @@ None.
 15. A duplicate is never charged for.
 16. A sponsor can remove anyone else on their side, whatever their name.
 17. The agency can only mark a defect as a duplicate of an open complaint that's at least as bad.
+18. Other accounts can't use up a delivery's room for a blocking defect.
 
 ## Other rules
 - Whoever creates a project names the client's sponsor, who isn't asked first. A sponsor adds people

@@ -97,7 +97,10 @@ curl -s $url/deliveries/$delivery -H "authorization: Bearer $cy" | jq .status  #
 At 75% of its memory (`STET_MEMORY`, or the machine's), a write that adds data gets 507. But each
 delivery that shows a `deadline` or a `release_at` has memory of its own set aside, 8 KB or more, for
 the blocking defect or reopening that would end it. No other delivery or account can use that up. The
-report can still be refused, with the clock running, in these cases:
+room counts toward the 75%, so a server of 200 MB holds about 11,000 such deliveries. It's set aside
+again at each start, and the server won't start if that doesn't fit.
+
+The report can still be refused, with the clock running, in these cases:
 - The disk is full.
 - Memory is far past 75%, as after a restart with a lower limit. In a trial, reports were taken at
   about 86% and refused at 90%.
@@ -164,6 +167,7 @@ holds for every route and job, by the rules in src/rules.stet, which are checked
 17. **The agency's markings.** The original is open, and its verdict is no milder. If the duplicate is a defect,
     the original was filed as `failed`, or with a measurement in the same unit that's no better than any that the
     defect was filed or reopened with.
+18. **Other accounts' reports.** This is only tested.
 
 **A duplicate counts as closed in all of these, even if nobody has fixed it.** Rule 17 is about the moment of the
 marking alone. If the sponsors lower the original later, its duplicates don't come back.
@@ -189,6 +193,7 @@ against what it counts as delivered, which follows from rule 6 but isn't proved 
   dispute, and a defect that only the sponsors made.
 - Matching the names of devices, a verdict's `payer`, `covered_by` and a milestone's status.
 - A full server and a used-up quota take the reports of rule 9, and no other write on a complaint.
+- A delivery's room is real memory, and more than its report takes, so others' reports can't use it up.
 - The limits, and that a quota is charged about as much memory as its account's orders take.
 - Any name that can join can be named as a sponsor, added and removed.
 - Joining needs the code, if there is one, and the code isn't logged or saved.

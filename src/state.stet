@@ -65,7 +65,7 @@ pub data DeliveryIndexes {
   milestone: store.Index<Text>,
   billable: store.Index<LineKey>,
   due: store.Due,
-  room: store.Index<(Int, Text)>,
+  room: store.Index<(Text, Int, Text)>,
 }
 
 pub DeliveryIndexes is store.Indexes<Text, Private<Delivery>> {
@@ -77,9 +77,12 @@ pub DeliveryIndexes is store.Indexes<Text, Private<Delivery>> {
       if delivery.line(part) is some(line) { @billable.add((stored.owner, line.at, id, Int(part))) }
     }
 
-    // It's in pieces, since a key can't be much longer.
+    // It's in pieces, since a key can't be much longer. Each begins with what sets it apart, since
+    // the store may keep what neighboring keys begin with only once.
     room = room_for_report(delivery)
-    for at in 0..room by report_bytes { @room.add((at, " ".repeat(min(room - at, report_bytes)))) }
+    for at in 0..room by report_bytes {
+      @room.add((id, at, " ".repeat(min(room - at, report_bytes))))
+    }
   }
 }
 

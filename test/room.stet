@@ -34,12 +34,12 @@ fn Crowd.expect_to_free_memory(self, filler: Deal, drafts: Str) {
 }
 
 fn main() {
-  (filler, crowds) = with_server("200M", () => {
+  (filler, crowds) = with_server("300M", () => {
     (new_deal("filler"), List.filled_by(kinds.size, i => gather("crowd{i}", kinds[i])))
   })
 
   // The room isn't saved, so a restart has to set it aside again.
-  with_server("200M", () => {
+  with_server("300M", () => {
     drafts = filler.new_milestone()
     for crowd in crowds { crowd.expect_to_free_memory(filler, drafts) }
   })
