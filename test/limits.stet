@@ -113,7 +113,12 @@ fn main() {
     _ = client.post_json<Made>("/complaints/{id}/close", noted)
   }
 
-  // The rest become one chain of duplicates.
+  // The rest become one chain of duplicates. The first marking has a long history to compare.
+  for _ in 0..2000 {
+    _ = agency.post_json<Made>("/complaints/{complaints[0]}/fix", noted)
+    _ = client.post_json<Made>("/complaints/{complaints[0]}/reopen", retest)
+  }
+
   for i in 0..1799 {
     marking = longest_note().put("of", complaints[i + 1]).finish()
     _ = agency.post_json<Made>("/complaints/{complaints[i]}/duplicate", marking)
