@@ -131,8 +131,8 @@ holds for every route and job, by the rules in src/rules.stet, which are checked
 4. **Extra work.** Nothing but such a blocking defect pauses a review. No other complaint puts the deadline
    off, and nor does a dispute, unless the verdict changes.
 5. **Verdicts.** A verdict changes only when both sides' sponsors have given the same one, each while they
-   were sponsor. A reopening leaves no ruling of the client's that's milder than the verdict, so the agency can't
-   match one that was given before it.
+   were sponsor. A reopening leaves no ruling of the client's that's milder than the verdict, so it takes a new
+   one to lower it.
 6. **Prices.** A delivery's amount is the signed price less what was delivered before, and never changes. An
    order for a complaint only comes into force for undisputed extra work, and only once for that complaint. A
    complaint only counts as ordered once both sides have signed for it. That nothing is billable before

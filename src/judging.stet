@@ -22,6 +22,12 @@ pub Verdict is Json
 
 pub fn Verdict.is_milder_than(self, other: Verdict) -> Bool { Int(self) > Int(other) }
 
+// The rule about reopenings and the route both go by that, so a slip there would pass both.
+pub proof fn verdicts_go_from_blocking_to_extra_work(one: Verdict, other: Verdict) {
+  claim one.is_milder_than(other)
+    == (one != other and (one is :extra_work or other is :blocking_defect))
+}
+
 pub table Reason     | is_breach: Bool | sentence: Str {
   not_in_terms       | false           | "No requirement that was signed for this delivery asks for this."
   device_not_covered | false           | "The requirement wasn't signed for this device."
