@@ -345,6 +345,18 @@ pub fn record(
       })
   }
 
+  // This follows from the above. `orders.sign` needs it spelled out, but it slows the other routes.
+  claim if succeeds and step is :order(_) {
+    (every key: Text {
+      opened(state.complaints.row(key))?.filing.filed
+        == opened((old state).complaints.row(key))?.filing.filed
+    })
+      and (every key: (Text, Text) {
+        identical(state.events.row(key), (old state).events.row(key))
+          or opened(state.events.row(key))?.stamp == Stamp { by: tx.user_id, at: tx.now }
+      })
+  }
+
   claim identical(state, State {
     ..old state,
     complaints: state.complaints,
