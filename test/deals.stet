@@ -145,6 +145,8 @@ pub fn with_server<T: Owned, E>(memory: Setting, scene: fn() -> T fails E) -> T 
   :started(server) = exec.start(program, options) else panic("the server didn't start")
   if Exec.stream(server, :output)?.next() is none { panic("the server didn't start") }
   outcome = scene()
-  _ = exec.stop(server, :kill, 0s)
+
+  // `stop` only waits for a second, and a server that's stuck on the disk still holds its folder.
+  while exec.stop(server, :kill, 0s) is :timed_out {}
   outcome
 }
