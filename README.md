@@ -5,7 +5,7 @@ measurable requirements, and amend them by priced change orders. Each complaint 
 terms that were signed for its delivery, to propose who pays: the agency for a defect, or the client
 for extra work. Disputes go to the two sponsors. The review clock pauses while a blocking defect is
 open, and an accepted delivery is billable. The terms may add a warranty after that, and hold part of
-the amount back until it has passed. NOTES.md has the rules, and the open questions.
+the amount back until it has passed. NOTES.md has the finer rules.
 
 ## Running it
 `stet build` writes the server to `tmp/main`. Run that, and it listens on `HOST:PORT`
@@ -93,12 +93,24 @@ curl -s $url/deliveries/$delivery -H "authorization: Bearer $cy" | jq .status  #
 - A refusal is `{"error": CODE, "message": …}`. A write can be retried with an `idempotency-key`
   header, apart from the three for accounts.
 
+## Known limits
+- One account can fill a server of 500 MB within its quota of 300 MB, by sending large orders with idempotency keys.
+- On a full server, accepting a delivery that has a holdback can get 507 if the request has an idempotency key.
+  It's taken without one.
+- A closed complaint that's then ruled a defect can't be fixed or reopened, and doesn't pause the review.
+- Closing a request for extra work doesn't take back a signature on its order. The sponsor has to decline the order.
+- Once a later delivery changes a requirement's unit, the earlier delivery's warranty takes no measurement of it
+  as a defect.
+- Two reports with no requirement and the same device count as repeats, whatever their notes say.
+- A stranger can put anyone on a project without asking them, and a sponsor can't leave without a successor.
+
 ## When the server is full
 At 75% of its memory (`STET_MEMORY`, or the machine's), a write that adds data gets 507. But each
 delivery that shows a `deadline` or a `release_at` has memory of its own set aside, 8 KB or more, for
 the blocking defect or reopening that would end it. No other delivery or account can use that up. The
 room counts toward the 75%, so a server of 200 MB holds about 11,000 such deliveries. It's set aside
-again at each start, and the server won't start if that doesn't fit.
+again at each start, and the server won't start if that doesn't fit. Earlier builds set aside far less, so
+**an upgrade may need more memory.** The error says how high `STET_MEMORY` has to be, and no data is lost.
 
 The report can still be refused, with the clock running, in these cases:
 - The disk is full.
@@ -112,89 +124,90 @@ The report can still be refused, with the clock running, in these cases:
 delivery's 2,000 complaints, a second is refused while the first is open. A review waits for it, but a
 warranty runs on, so it may be too late to file the second by the time that the first is fixed.
 
-## What's proved, and what's only checked
-The numbers are those of the rules in NOTES.md, and under each is the part of it that's proved. Most of that
-holds for every route and job, by the rules in src/rules.stet, which are checked on each write as well.
+## What's proved, and what's only tested
+What's proved holds for every input, and what's tested holds for the inputs that were tried.
 
-1. **Signing.** No terms come into force without both signatures. Only a side's sponsor signs for it, and only
-   a sponsor declines. A sponsor can't change the other side's sponsor or people, or the currency. What an order
-   says never changes, and nothing about it does once it's signed or declined. Its terms are the earlier ones
-   with just its change applied.
-2. **Judging.** A delivery keeps the terms, warranty and holdback that were in force when it was made, and its
-   complaints go by those. A complaint is proposed as a defect exactly when it reports a failure or a missed
-   limit of a signed requirement, on a device that the requirement covers. A new defect under warranty has to
-   break the latest delivery's terms too. A fix is only reopened within one review period, by a result that
-   breaks the terms. If only the sponsors made it a defect, the result may meet them.
-3. **Silence.** Only the client's sponsor or a full period on the review's clock accepts a delivery, and that's
-   final. The clock stands still while one of the delivery's blocking defects is open, or has a fix that can
-   still be reopened. No complaint is taken after acceptance or the deadline, except during a warranty.
-4. **Extra work.** Nothing but such a blocking defect pauses a review. No other complaint puts the deadline
-   off, and nor does a dispute, unless the verdict changes.
-5. **Verdicts.** A verdict changes only when both sides' sponsors have given the same one, each while they
-   were sponsor. A reopening leaves no ruling of the client's that's milder than the verdict, so it takes a new
-   one to lower it.
-6. **Prices.** A delivery's amount is the signed price less what was delivered before, and never changes. An
-   order for a complaint only comes into force for undisputed extra work, and only once for that complaint. A
-   complaint only counts as ordered once both sides have signed for it. That nothing is billable before
-   acceptance is only tested.
-7. **Outsiders.** Only someone who is on a project now can open or change its records, and anyone else gets
-   the same refusal as for one that doesn't exist. Acceptance and release by silence need no caller.
-8. **The record.** Each draft, signature, decline, delivery, complaint and step has who made it and when it was
-   saved, and so does a sponsor's acceptance or release. So a fix can't be dated back. A delivery's note and a
-   complaint's report never change. Each change to a complaint adds to its history, which is never rewritten.
-   Only the agency delivers and fixes, and only the client complains, reopens and closes, though either side
-   can end a complaint by marking it as a duplicate.
-9. **Room to complain.** After a blocking defect is reported in time, its delivery has no `deadline`, however
-   many complaints it has. After one under warranty, it has no `release_at`. That leaves out a report that gets
-   `already_ruled` or `superseded`, or that the store doesn't save. It doesn't say that the report is kept, since
-   one can be refused while another is open (see "When the server is full").
-10. **Lowered verdicts.** Only the client's sponsor files a new defect with the same delivery, requirement and
-    device as a complaint that the sponsors have lowered.
-11. **Holdbacks.** Only the client's sponsor releases one early, and only after acceptance. Otherwise it waits
-    for the warranty's end, and until none of its delivery's blocking defects is open or has a fix that can still
-    be reopened. Nothing that's done after that stops it, and a release is final. A holdback under warranty only
-    lacks a `release_at` while a blocking defect is unfixed.
-12. **Billable lines.** A line never changes or goes. A delivery's first is its amount less its holdback. Its
-    second is the holdback, and never comes before the release.
-13. **Warranties.** A complaint is only under warranty on an accepted delivery. It can't undo that acceptance,
-    or pause another delivery's review.
-14. **Marking a duplicate.** A marking leaves the original as it was, and the duplicate's report and verdict too.
-    Only an open, undisputed complaint is marked, and it never changes again. Its original is another complaint
-    with the same delivery, requirement and device, which isn't a duplicate at the time.
-15. **Charging for a duplicate.** An order never gets its second signature for a duplicate, and an ordered
-    complaint never becomes one.
-16. **Names.** This is only tested.
-17. **The agency's markings.** The original is open, and its verdict is no milder. If the duplicate is a defect,
-    the original was filed as `failed`, or with a measurement in the same unit that's no better than any that the
-    defect was filed or reopened with.
-18. **Other accounts' reports.** This is only tested.
+### Proved
+Most of this holds for every route and job, by the rules in src/rules.stet, which are checked on each write as well.
 
-**A duplicate counts as closed in all of these, even if nobody has fixed it.** Rule 17 is about the moment of the
-marking alone. If the sponsors lower the original later, its duplicates don't come back.
+- **Signing.** No terms come into force without both signatures. Only a side's sponsor signs for it, and only
+  a sponsor declines. A sponsor can't change the other side's sponsor or people, or the currency. What an order
+  says never changes, and nothing about it does once it's signed or declined. Its terms are the earlier ones
+  with just its change applied.
+- **Judging.** A delivery keeps the terms, warranty and holdback that were in force when it was made, and its
+  complaints go by those. A complaint is proposed as a defect exactly when it reports a failure or a missed
+  limit of a signed requirement, on a device that the requirement covers. A new defect under warranty has to
+  break the latest delivery's terms too. A fix is only reopened within one review period, by a result that
+  breaks the terms. If only the sponsors made it a defect, the result may meet them.
+- **Silence.** Only the client's sponsor or a full period on the review's clock accepts a delivery, and that's
+  final. The clock stands still while one of the delivery's blocking defects is open, or has a fix that can
+  still be reopened. No complaint is taken after acceptance or the deadline, except during a warranty.
+- **Extra work.** Nothing but such a blocking defect pauses a review. No other complaint puts the deadline
+  off, and nor does a dispute, unless the verdict changes.
+- **Warranties.** A complaint is only under warranty on an accepted delivery. It can't undo that acceptance,
+  or pause another delivery's review.
+- **Verdicts.** A verdict changes only when both sides' sponsors have given the same one, each while they
+  were sponsor. A reopening leaves no ruling of the client's that's milder than the verdict, so it takes a new
+  one to lower it. Only the client's sponsor files a new defect with the same delivery, requirement and
+  device as a complaint that the sponsors have lowered.
+- **Prices.** A delivery's amount is the signed price less what was delivered before, and never changes. An
+  order for a complaint only comes into force for undisputed extra work, and only once for that complaint. A
+  complaint only counts as ordered once both sides have signed for it. An order never gets its second
+  signature for a duplicate, and an ordered complaint never becomes one.
+- **Billable lines.** A line never changes or goes. A delivery's first is its amount less its holdback. Its
+  second is the holdback, and never comes before the release.
+- **Holdbacks.** Only the client's sponsor releases one early, and only after acceptance. Otherwise it waits
+  for the warranty's end, and until none of its delivery's blocking defects is open or has a fix that can still
+  be reopened. Nothing that's done after that stops it, and a release is final. A holdback under warranty only
+  lacks a `release_at` while a blocking defect is unfixed.
+- **Outsiders.** Only someone who is on a project now can open or change its records, and anyone else gets
+  the same refusal as for one that doesn't exist. Acceptance and release by silence need no caller.
+- **The record.** Each draft, signature, decline, delivery, complaint and step has who made it and when it was
+  saved, and so does a sponsor's acceptance or release. So a fix can't be dated back. A delivery's note and a
+  complaint's report never change. Each change to a complaint adds to its history, which is never rewritten.
+  Only the agency delivers and fixes, and only the client complains, reopens and closes, though either side
+  can end a complaint by marking it as a duplicate.
+- **Room to complain.** After a blocking defect is reported in time, its delivery has no `deadline`, however
+  many complaints it has. After one under warranty, it has no `release_at`. That leaves out a report that gets
+  `already_ruled` or `superseded`, or that the store doesn't save. It doesn't say that the report is kept, since
+  one can be refused while another is open (see "When the server is full").
+- **Marking a duplicate.** A marking leaves the original as it was, and the duplicate's report and verdict too.
+  Only an open, undisputed complaint is marked, and it never changes again. Its original is another complaint
+  with the same delivery, requirement and device, which isn't a duplicate at the time.
+- **The agency's markings.** When the agency marks a duplicate, the original is open, and its verdict is no
+  milder. If the duplicate is a defect, the original was filed as `failed`, or with a measurement in the same
+  unit that's no better than any that the defect was filed or reopened with. That's only so at the moment of the
+  marking. If the sponsors lower the original later, its duplicates don't come back.
+
+**A duplicate counts as closed in all of these, even if nobody has fixed it.**
 
 **Where the proofs stop.** They trust the store to save what it's given and to index it as it's told, the
 machine's clock, and the library to say who is signed in. They're about changes, so they say nothing of
 rows that an earlier build saved. They don't show that a route saves what the request asked for, that it
 accepts a valid request, or that its reply shows what's saved.
 
-**Only checked, on every write:** each account's quota, and the sum of a milestone's deliveries
-against what it counts as delivered, which follows from rule 6 but isn't proved as a sum.
+### Only checked, on every write
+The server refuses a write that takes an account past its quota. It also refuses one after which a milestone's
+deliveries wouldn't add up to what it counts as delivered. Each delivery's amount is proved, but their sum isn't.
 
-**Only tested:**
+### Only tested
 - Each route works for everyone who may use it, and saves and shows the right values.
-- A line appears at its acceptance or release, with that time. The billable list has just the project's lines,
-  in order, and each on one page.
+- Nothing is billable before acceptance. A line appears at its acceptance or release, with that time. The
+  billable list has just the project's lines, in order, and each on one page.
 - A holdback is released at the very first moment that it may be, and `release_at` foretells that.
 - Outsiders learn nothing from a list, a count, a repeated request or an order that names a complaint.
-- A review ends and a holdback is released on time with no request, even on a full server, and a fix shows as closed after a period.
-- A repeat's refusal and its message, which code a late or superseded report gets, and that an order
-  shows as stale in just the right cases.
-- Which code a refused marking gets, and the rest of `not_covered`: the client's ruling in the original's
-  dispute, and a defect that only the sponsors made.
-- Matching the names of devices, a verdict's `payer`, `covered_by` and a milestone's status.
-- A full server and a used-up quota take the reports of rule 9, and no other write on a complaint.
-- A delivery's room is real memory, and more than its report takes, so others' reports can't use it up.
-- The limits, and that a quota is charged about as much memory as its account's orders take.
-- Any name that can join can be named as a sponsor, added and removed.
+- A review ends and a holdback is released on time with no request, even on a full server. A fix shows as
+  closed after one review period.
+- A repeated, late or superseded report gets the right refusal, and an order shows as stale in just the
+  right cases.
+- A refused marking gets the right code. The agency can't mark a defect if the client has given a milder ruling
+  in the original's dispute, or trade one that only the sponsors made for one that breaks the terms.
+- The names of devices are matched correctly, and a verdict's `payer`, a complaint's `covered_by` and a
+  milestone's status are right.
+- A full server and a used-up quota take the blocking defect or reopening that ends a `deadline` or a
+  `release_at`, and no other write on a complaint.
+- A delivery's room is real memory, and more than its report takes, so other accounts' reports can't use it up.
+- The limits on sizes are kept, and a quota is charged about as much memory as its account's orders take.
+- Anyone who can join, whatever their name, can be made a sponsor, added to a side and removed from it.
 - Joining needs the code, if there is one, and the code isn't logged or saved.
-- What happens in a race or a crash.
+- Requests that race each other take effect one at a time, and a crash saves all of a write or none of it.
