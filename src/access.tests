@@ -1,9 +1,9 @@
 // README.md's table of who may use each route, tried by every kind of person.
 import server/scenarios { Reply, TestClient }
-import ./scenes {
-  created, duplicate_of, first_order, is_refused, named, new_deal, note, retest, ruling, sign_up,
-  slow_search, warranty_order, with_server,
+import ./requests {
+  duplicate_of, first_order, named, note, retest, ruling, slow_search, warranty_order,
 }
+import ./scenes { created, is_refused, new_deal, sign_up, with_server }
 
 type Role = agency_sponsor | developer | client_sponsor | tester | leaver | other_sponsor
 
@@ -52,7 +52,7 @@ test "each route works for just the people who may use it" with scenarios {
     order = created("orders", cast.post(everyone, "{milestone}/orders", first_order))
     _ = cast.post(sponsors, "{order}/sign", "")
     _ = cast.post(sponsors, "{order}/decline", "")
-    _ = deal.agree(milestone, warranty_order())
+    _ = deal.agree(milestone, warranty_order)
 
     delivery = created("deliveries", cast.post(agency, "{milestone}/deliveries", note("Build")))
     complaint = created("complaints", cast.post(client, "{delivery}/complaints", slow_search))

@@ -1,8 +1,9 @@
 import server/scenarios { wait }
-import ./scenes {
-  android_crash, android_order, day, failed_login, first_order, is_refused, new_deal, no_logo, note,
-  retest, slow_search, with_server,
+import ./requests {
+  ChangeBody, android_crash, android_order, failed_login, first_change, first_order, no_logo, note,
+  order_of, retest, search_within, slow_search,
 }
+import ./scenes { day, is_refused, new_deal, with_server }
 
 test "a complaint is judged by the terms that were signed before its delivery" with scenarios {
   with_server(() => {
@@ -53,7 +54,7 @@ test "a requirement that's dropped after a delivery still counts for it" with sc
   with_server(() => {
     deal = new_deal()
     (milestone, delivery) = deal.new_delivery()
-    _ = deal.agree(milestone, `{"note": "Drop it", "change": {"remove": ["search"], "price": 0}}`)
+    _ = deal.agree(milestone, order_of(ChangeBody { remove: ["search"] }))
     expect deal.verdict(deal.complain(delivery, slow_search)) == "blocking_defect"
   })
 }
@@ -64,7 +65,10 @@ test "a reopening is judged by the delivery's limit, and not by a later one" wit
     (milestone, delivery) = deal.new_delivery()
     defect = deal.complain(delivery, slow_search)
     expect deal.agency.post("{defect}/fix", note("Done")).status() == 200
-    _ = deal.agree(milestone, first_order.replace("300", each("100", "500")))
+    _ = deal.agree(
+      milestone,
+      order_of(first_change.setting("search", search_within(each("100", "500")))),
+    )
     expect is_refused(deal.client.post("{defect}/reopen", retest(300)), 409, "meets_terms")
     expect deal.client.post("{defect}/reopen", retest(301)).text_at("status") == "open"
   })
@@ -75,8 +79,7 @@ test "a fix can be tried for the delivery's review period, and not a later one" 
     deal = new_deal()
     (milestone, delivery) = deal.new_delivery()
     (tried, ignored) = (deal.complain(delivery, slow_search), deal.complain(delivery, slow_search))
-    new_period = `{"note": "New period", "change": {"review_days": DAYS, "price": 0}}`
-    _ = deal.agree(milestone, new_period.replace("DAYS", each("1", "30")))
+    _ = deal.agree(milestone, order_of(ChangeBody { review_days: each(1, 30) }))
     wait(3 * day)
     for defect in [tried, ignored] {
       expect deal.agency.post("{defect}/fix", note("Done")).status() == 200

@@ -1,5 +1,6 @@
 import server/scenarios { kill, start, wait }
-import ./scenes { android_order, day, first_order, is_refused, new_deal, note, with_server }
+import ./requests { ChangeBody, android_order, first_order, note, order_of }
+import ./scenes { day, is_refused, new_deal, with_server }
 
 test "silence makes a delivery billable when the review period ends, and no sooner" with scenarios {
   with_server(() => {
@@ -71,7 +72,7 @@ test "a credit can't reach what's been delivered" with scenarios {
     deal = new_deal()
     milestone = deal.new_milestone()
     _ = deal.agree(milestone, first_order)
-    credit = `{"note": "Sorry", "change": {"price": -100}}`
+    credit = order_of(ChangeBody { price: -100 })
     late = deal.draft(milestone, credit)
     _ = deal.deliver(milestone)
     expect is_refused(deal.client.post("{late}/sign", ""), 409, "stale")

@@ -1,9 +1,10 @@
 import runtime { simulate_memory_shortage }
 import server/scenarios { start, wait }
-import ./scenes {
-  android_crash, created, day, failed_again, failed_login, is_refused, named, new_deal, new_launch,
-  no_logo, note, retest, ruling, search_took, slow_search, time_at, warranty_order, with_server,
+import ./requests {
+  android_crash, failed_again, failed_login, named, no_logo, note, report_of, retest, ruling,
+  search_took, slow_search, warranty_order,
 }
+import ./scenes { created, day, is_refused, new_deal, new_launch, time_at, with_server }
 
 test "a verdict stands until both sponsors give the same one" with scenarios {
   with_server(() => {
@@ -64,7 +65,7 @@ test "what only the sponsors made a defect is reopened even by a result that mee
   with_server(() => {
     deal = new_deal()
     (_, delivery) = deal.new_delivery()
-    complaint = deal.complain(delivery, slow_search.replace("450", "290"))
+    complaint = deal.complain(delivery, search_took(290))
     expect deal.verdict(complaint) == "extra_work"
     expect deal.client.post("{complaint}/dispute", note("It feels slow")).status() == 200
     for sponsor in [deal.agency, deal.client] {
@@ -161,7 +162,7 @@ test "a lowered verdict binds just its own delivery, requirement and device" wit
     expect is_refused(tess.post(complaints, no_logo), 409, "already_ruled")
 
     // Even a name that's all hyphens is a device.
-    on_a_device = no_logo.replace(`"result"`, `"device": "-", "result"`)
+    on_a_device = report_of("logo", device: "-")
     expect tess.post(complaints, on_a_device).status() == 201
     expect tess.post(complaints, slow_search).status() == 201
     expect tess.post("{deal.two_phone_delivery()}/complaints", no_logo).status() == 201
@@ -186,7 +187,7 @@ test "a ruling outlasts a restart, and binds whoever isn't the sponsor now, even
 
 test "the agency can't keep the client's ruling until a worse result comes in" with scenarios {
   with_server(() => {
-    var launch = new_launch(warranty_order())
+    var launch = new_launch(warranty_order)
     launch.go_to(1)
     defect = created("complaints", launch.report(search_took(301)))
     rule = "{defect}/rule"
@@ -217,7 +218,7 @@ test "the agency can't keep the client's ruling until a worse result comes in" w
 
 test "a reopening leaves the agency's ruling, and the client's if it's no milder" with scenarios {
   with_server(() => {
-    launch = new_launch(warranty_order())
+    launch = new_launch(warranty_order)
     (deal, defect) = (launch.deal, created("complaints", launch.report(no_logo)))
     given = each("blocking_defect", "minor_defect")
     expect deal.client.post("{defect}/dispute", note("It blocks us")).status() == 200

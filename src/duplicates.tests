@@ -1,10 +1,14 @@
 // Marking a complaint as a duplicate of another.
 import server/scenarios { start }
 import ./judging { Verdict }
+import ./requests {
+  ChangeBody, Requirement, android_crash, at_least, at_most, failed_again, failed_login,
+  failed_search, first_order, id_of, measured, no_logo, note, order_for, order_of, report_of,
+  retest, ruling, search_took, warranty_change, warranty_order,
+}
 import ./scenes {
-  Launch, accepted_launch, android_crash, created, failed_again, failed_login, failed_search,
-  first_order, free_order, id_of, is_refused, log_in, mark, new_deal, new_launch, no_logo, note,
-  order_for, retest, ruling, search_took, sign_up, time_at, warranty_order, with_server,
+  Launch, accepted_launch, created, is_refused, log_in, mark, new_deal, new_launch, sign_up,
+  time_at, with_server,
 }
 
 fn Launch.file(self, body: Str) -> Text { created("complaints", @report(body)) }
@@ -24,7 +28,7 @@ fn Launch.refuses(self, repeat: Str, original: Str, code: Str) -> Bool {
 
 test "only the original of a duplicate has to be dealt with" with scenarios {
   with_server(() => {
-    var launch = new_launch(warranty_order())
+    var launch = new_launch(warranty_order)
     _ = launch.deal.hire(launch.deal.agency, "dev")
     launch.go_to(1)
     first = launch.file(failed_login("iPhone 15"))
@@ -63,7 +67,7 @@ test "only the original of a duplicate has to be dealt with" with scenarios {
 
 test "a holdback waits for the original's fix, and not for its duplicate" with scenarios {
   with_server(() => {
-    var launch = accepted_launch(warranty_order())
+    var launch = accepted_launch(warranty_order)
     launch.go_to(30)
     repeat = launch.file(search_took(450))
     original = launch.deal.complain(launch.delivery, search_took(600))
@@ -82,7 +86,7 @@ test "a holdback waits for the original's fix, and not for its duplicate" with s
 test "a duplicate takes no further step, and still names an original that's marked later"
     with scenarios {
   with_server(() => {
-    var launch = new_launch(warranty_order())
+    var launch = new_launch(warranty_order)
     launch.go_to(1)
     (tess, ann) = (launch.tess, launch.deal.agency)
     (a, b, c) = (launch.file(no_logo), launch.file(no_logo), launch.file(no_logo))
@@ -108,15 +112,13 @@ test "a duplicate takes no further step, and still names an original that's mark
   })
 }
 
-fn order_of_500(complaint: Str) -> Text { order_for(complaint).replace("2500.5", "500") }
-
 test "a duplicate isn't charged for, even by an order that was drafted earlier" with scenarios {
   with_server(() => {
-    launch = new_launch(warranty_order())
+    launch = new_launch(warranty_order)
     (deal, milestone) = (launch.deal, launch.milestone)
     (first, repeat) = (launch.file(android_crash), launch.file(android_crash))
     (order, unsigned) =
-      (deal.draft(milestone, order_of_500(repeat)), deal.draft(milestone, order_of_500(repeat)))
+      (deal.draft(milestone, order_for(repeat, 500)), deal.draft(milestone, order_for(repeat, 500)))
     expect deal.agency.post("{order}/sign", "").status() == 200
     expect mark(launch.tess, repeat, first).status() == 200
 
@@ -125,14 +127,14 @@ test "a duplicate isn't charged for, even by an order that was drafted earlier" 
     }
 
     expect is_refused(
-      deal.agency.post("{milestone}/orders", order_of_500(repeat)),
+      deal.agency.post("{milestone}/orders", order_for(repeat, 500)),
       409,
       "duplicate",
     )
     expect deal.status(order) == "proposed"
     expect deal.client.post("{order}/decline", "").text_at("status") == "declined"
 
-    _ = deal.agree(milestone, order_of_500(first))
+    _ = deal.agree(milestone, order_for(first, 500))
     in_force = deal.client.get(milestone).text_at("order_in_force")
     expect deal.client.get("/orders/{in_force}").json_at("terms.price") == "9500.00"
   })
@@ -141,11 +143,11 @@ test "a duplicate isn't charged for, even by an order that was drafted earlier" 
 test "an original has to be another complaint with the same delivery, requirement and device"
     with scenarios {
   with_server(() => {
-    launch = new_launch(warranty_order())
+    launch = new_launch(warranty_order)
     a = launch.file(no_logo)
-    b = launch.file(failed_login("Pixel 8").replace("login", "logo"))
+    b = launch.file(report_of("logo", device: "Pixel 8"))
     c = launch.file(failed_login("iPhone 15"))
-    d = launch.file(failed_login("iPhone 15").replace("login", "search"))
+    d = launch.file(report_of("search", device: "iPhone 15"))
     e = launch.deal.complain(launch.deal.new_delivery("Other").1, no_logo)
     for (repeat, original) in [(a, a), (a, b), (a, e), (c, d)] {
       expect launch.refuses(repeat, original, "not_a_repeat")
@@ -172,7 +174,7 @@ test "an original has to be another complaint with the same delivery, requiremen
 test "only an open and undisputed complaint is marked, and the first refusal that fits is given"
     with scenarios {
   with_server(() => {
-    launch = new_launch(warranty_order())
+    launch = new_launch(warranty_order)
     (tess, ann) = (launch.tess, launch.deal.agency)
     (a, b, c, d) =
       (launch.file(no_logo), launch.file(no_logo), launch.file(no_logo), launch.file(no_logo))
@@ -209,7 +211,7 @@ fn Launch.file_as(self, verdict: Verdict) -> Text {
 test "the agency can't make a defect milder by marking it, but the client may give it up"
     with scenarios {
   with_server(() => {
-    launch = new_launch(warranty_order())
+    launch = new_launch(warranty_order)
     verdicts = (each(Verdict.all), each(Verdict.all))
     (repeat, original) = (launch.file_as(verdicts.0), launch.file_as(verdicts.1))
     if verdicts is (:blocking_defect, :minor_defect)
@@ -226,7 +228,7 @@ test "the agency can't make a defect milder by marking it, but the client may gi
 
 test "a result that meets the terms can't stand in for one that misses them" with scenarios {
   with_server(() => {
-    launch = new_launch(warranty_order())
+    launch = new_launch(warranty_order)
     (fast, slow) = (launch.file(search_took(250)), launch.file(search_took(450)))
     expect launch.refuses(slow, fast, "not_covered")
     expect mark(launch.deal.agency, fast, slow).status() == 200
@@ -236,7 +238,7 @@ test "a result that meets the terms can't stand in for one that misses them" wit
 
 test "the agency can't stretch the client's ruling on one complaint to another" with scenarios {
   with_server(() => {
-    launch = new_launch(warranty_order())
+    launch = new_launch(warranty_order)
     (original, repeat) = (launch.file(search_took(301)), launch.file(search_took(301)))
     expect launch.deal.agency.post("{original}/dispute", note("That's close")).status() == 200
     expect launch.deal.client.post("{original}/rule", ruling("minor_defect")).status() == 200
@@ -250,7 +252,7 @@ test "the agency can't stretch the client's ruling on one complaint to another" 
 test "the agency can't trade a defect that only the sponsors made for one that the terms limit"
     with scenarios {
   with_server(() => {
-    launch = new_launch(warranty_order())
+    launch = new_launch(warranty_order)
     (raised, slow) = (launch.file(search_took(290)), launch.file(search_took(450)))
     launch.deal.settle(raised, "blocking_defect")
     expect launch.refuses(raised, slow, "not_covered")
@@ -264,7 +266,7 @@ test "the agency can't trade a defect that only the sponsors made for one that t
 
 test "a lowered complaint still binds once it's a duplicate" with scenarios {
   with_server(() => {
-    launch = new_launch(warranty_order())
+    launch = new_launch(warranty_order)
     original = launch.file(search_took(450))
     expect mark(launch.tess, launch.file_as(:extra_work), original).status() == 200
     expect is_refused(launch.report(search_took(450)), 409, "already_ruled")
@@ -273,7 +275,7 @@ test "a lowered complaint still binds once it's a duplicate" with scenarios {
 
 // A delivery whose review is running, or whose holdback is waiting for its warranty.
 fn waiting_launch() -> Launch {
-  launch = new_launch(warranty_order())
+  launch = new_launch(warranty_order)
   if each(false, true) { _ = launch.accept() }
   launch
 }
@@ -326,7 +328,7 @@ test "a fix covers no other report, old or new, and the agency can mark one once
 
 test "the agency can't end a blocking defect once its holdback is released either" with scenarios {
   with_server(() => {
-    launch = new_launch(warranty_order())
+    launch = new_launch(warranty_order)
     (original, repeat) = (launch.file(search_took(450)), launch.file(search_took(450)))
     expect launch.tess.post("{original}/close", note("Fine")).status() == 200
     _ = launch.accept()
@@ -339,7 +341,7 @@ test "the agency can't end a complaint by marking it, even if no money is waitin
   with_server(() => {
     launch = new_launch(first_order)
     dev = launch.deal.hire(launch.deal.agency, "dev")
-    report = each(failed_login("iPhone 15"), no_logo, `{"note": "Odd", "result": "failed"}`)
+    report = each(failed_login("iPhone 15"), no_logo, report_of(none))
     original = launch.file(report)
     expect launch.tess.post("{original}/close", note("It works")).status() == 200
     repeat = launch.file(report)
@@ -355,7 +357,7 @@ test "the agency can't end a complaint by marking it, even if no money is waitin
 test "the agency can't release a holdback by a marking, just before the original's fix lapses"
     with scenarios {
   with_server(() => {
-    var launch = accepted_launch(warranty_order())
+    var launch = accepted_launch(warranty_order)
     launch.go_to(30)
     (original, repeat) = (launch.file(failed_search), launch.file(failed_search))
     launch.go_to(31)
@@ -371,7 +373,7 @@ test "the agency can't release a holdback by a marking, just before the original
 
 test "a ruling on a near miss doesn't end a crash" with scenarios {
   with_server(() => {
-    var launch = new_launch(warranty_order())
+    var launch = new_launch(warranty_order)
     launch.go_to(1)
     (near_miss, crash) = (launch.file(search_took(301)), launch.file(failed_search))
     (slow, as_slow) = (launch.file(search_took(450)), launch.file(search_took(450)))
@@ -391,21 +393,18 @@ test "a ruling on a near miss doesn't end a crash" with scenarios {
   })
 }
 
-const scroll_requirement = `"scroll": {"text": "Scroll", "target": {"at_least": {"value": 60, "unit": "fps"}}, "blocking": true}`
-
-fn scrolled_at(fps: Int) -> Text {
-  search_took(fps).replace("search", "scroll").replace(`"ms"`, `"fps"`)
-}
+fn scrolled_at(fps: Int) -> Text { report_of("scroll", measured("{fps}", "fps")) }
 
 test "under a lower limit, the lower result is the worse" with scenarios {
   with_server(() => {
-    launch = new_launch(warranty_order().replace(`"logo"`, "{scroll_requirement}, \"logo\""))
+    smooth = Requirement { target: at_least("60", "fps") }
+    launch = new_launch(order_of(warranty_change.setting("scroll", smooth)))
     (jerky, smoother) = (launch.file(scrolled_at(30)), launch.file(scrolled_at(50)))
 
     // It's the delivery's own terms that count, and not those that are signed later.
-    turned = scroll_requirement.replace("at_least", "at_most")
+    turned = Requirement { target: at_most("60", "fps") }
     if each(false, true) {
-      _ = launch.deal.agree(launch.milestone, free_order("\"set\": \{{turned}}"))
+      _ = launch.deal.agree(launch.milestone, order_of(ChangeBody {}.setting("scroll", turned)))
     }
 
     expect launch.refuses(jerky, smoother, "not_covered")
@@ -420,7 +419,7 @@ fn Launch.fix_and_reopen(self, complaint: Str, retest_body: Str) {
 
 test "each of a defect's reopenings counts, and none of its original's" with scenarios {
   with_server(() => {
-    launch = new_launch(warranty_order())
+    launch = new_launch(warranty_order)
     (original, repeat) = (launch.file(search_took(450)), launch.file(search_took(400)))
     launch.fix_and_reopen(repeat, each(copy failed_again, retest(451)))
     if each(false, true) {
@@ -436,15 +435,16 @@ test "each of a defect's reopenings counts, and none of its original's" with sce
 
 test "results that the terms don't rank have to be equal, but only for a defect" with scenarios {
   with_server(() => {
-    launch = new_launch(warranty_order())
+    launch = new_launch(warranty_order)
 
     // The terms set no limit on these, so only the sponsors can make them defects.
-    subject = each(`"requirement": "logo",`, `"requirement": "unsigned",`, "")
-    took = search_took(450).replace(`"requirement": "search",`, subject)
-    others = [took.replace("450", "449"), took.replace("450", "451"), took.replace("ms", "s")]
-    original = launch.file(took)
+    subject: Text? = each(some("logo"), some("unsigned"), none)
+    others = [measured("449"), measured("451"), measured("450", "s")].map(
+      result => report_of(subject, result)
+    )
+    original = launch.file(report_of(subject, measured("450")))
     launch.deal.settle(original, "minor_defect")
-    for report in others[..] + [took.replace("450", "450.0")] {
+    for report in others[..] + [report_of(subject, measured("450.0"))] {
       expect mark(launch.deal.agency, launch.file(report), original).status() == 200
 
       defect = launch.file(report)

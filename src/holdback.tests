@@ -1,14 +1,17 @@
 // When a holdback is released, and what's billable before and after.
 import server/scenarios { kill, start, wait }
+import ./requests {
+  ChangeBody, android_crash, failed_again, failed_login, first_change, first_order, no_logo, note,
+  order_of, ruling, search_took, search_within, slow_search, warranty_change, warranty_order,
+}
 import ./scenes {
-  Launch, accepted_launch, android_crash, created, day, failed_login, first_order, is_refused,
-  log_in, new_deal, new_launch, no_logo, note, ruling, search_took, sign_up, slow_search, time_at,
-  warranty_order, with_server,
+  Launch, accepted_launch, created, day, is_refused, log_in, new_deal, new_launch, sign_up, time_at,
+  with_server,
 }
 
 test "silence releases the holdback when the warranty ends" with scenarios {
   with_server(() => {
-    var launch = new_launch(warranty_order())
+    var launch = new_launch(warranty_order)
     launch.go_to(9)
     expect launch.shown().json_at("amount") == "9000.00"
     expect launch.shown().json_at("holdback") == "900.00"
@@ -43,7 +46,7 @@ test "silence releases the holdback when the warranty ends" with scenarios {
 
 test "a blocking defect keeps the holdback until its fix can't be reopened" with scenarios {
   with_server(() => {
-    var launch = accepted_launch(warranty_order())
+    var launch = accepted_launch(warranty_order)
     launch.go_to(30)
     defect = created("complaints", launch.report(failed_login("iPhone 15")))
     expect launch.day_shown("release_at") is none
@@ -53,7 +56,7 @@ test "a blocking defect keeps the holdback until its fix can't be reopened" with
     expect launch.day_shown("release_at") == 45
     expect time_at(launch.shown(), "release_at") == time_at(fixed, "reopen_by")
     launch.go_to(44)
-    expect launch.tess.post("{defect}/reopen", `{"note": "No", "result": "failed"}`).status() == 200
+    expect launch.tess.post("{defect}/reopen", failed_again).status() == 200
     expect launch.day_shown("release_at") is none
     launch.go_to(46)
     expect launch.deal.agency.post("{defect}/fix", note("Done")).status() == 200
@@ -77,7 +80,7 @@ test "a blocking defect keeps the holdback until its fix can't be reopened" with
 test "minor defects, extra work and disputes don't delay a release, and a ruling doesn't undo it"
     with scenarios {
   with_server(() => {
-    var launch = accepted_launch(warranty_order())
+    var launch = accepted_launch(warranty_order)
     launch.go_to(5)
     extra = created("complaints", launch.report(android_crash))
     expect launch.deal.verdict(extra) == "extra_work"
@@ -100,7 +103,7 @@ test "minor defects, extra work and disputes don't delay a release, and a ruling
 test "a defect from the review keeps the holdback, and a ruling counts from when it's made"
     with scenarios {
   with_server(() => {
-    var launch = new_launch(warranty_order())
+    var launch = new_launch(warranty_order)
     launch.go_to(1)
     defect = created("complaints", launch.report(slow_search))
     launch.go_to(2)
@@ -125,7 +128,7 @@ test "a defect from the review keeps the holdback, and a ruling counts from when
 test "the client's sponsor may release it sooner, which doesn't shorten the warranty"
     with scenarios {
   with_server(() => {
-    var launch = new_launch(warranty_order())
+    var launch = new_launch(warranty_order)
     release = "{launch.delivery}/release"
     launch.go_to(1)
     expect is_refused(launch.deal.client.post(release, ""), 409, "not_accepted")
@@ -154,14 +157,12 @@ test "the client's sponsor may release it sooner, which doesn't shorten the warr
   })
 }
 
-const second_order = `
-  {"note": "Slower", "change": {"price": 333.39, "warranty_days": 60, "set": {
-    "search": {"text": "Search", "target": {"at_most": {"value": 500, "unit": "ms"}}, "blocking": true}}}}
-  `
+const second_order =
+  order_of(ChangeBody { price: 333.39, warranty_days: 60 }.setting("search", search_within("500")))
 
 test "each delivery has its own warranty and holdback" with scenarios {
   with_server(() => {
-    var launch = accepted_launch(warranty_order())
+    var launch = accepted_launch(warranty_order)
     launch.go_to(3)
     _ = launch.deal.agree(launch.milestone, second_order)
     expect launch.day_shown("warranty_until") == 32
@@ -186,8 +187,11 @@ test "each delivery has its own warranty and holdback" with scenarios {
 
 test "a holdback of 0.00 is never released" with scenarios {
   with_server(() => {
-    order =
-      each(copy first_order, warranty_order(percent: 0), warranty_order().replace("9000", "0.09"))
+    order = each(
+      copy first_order,
+      order_of(ChangeBody { ..warranty_change, holdback_percent: 0 }),
+      order_of(ChangeBody { ..warranty_change, price: 0.09 }),
+    )
     var launch = accepted_launch(order)
     expect launch.shown().json_at("holdback") == "0.00" and launch.day_shown("release_at") is none
     expect is_refused(launch.deal.client.post("{launch.delivery}/release", ""), 409, "nothing_held")
@@ -201,7 +205,7 @@ test "a holdback of 0.00 is never released" with scenarios {
 
 test "a line has its delivery's fields, and its own amount and time" with scenarios {
   with_server(() => {
-    var launch = accepted_launch(warranty_order())
+    var launch = accepted_launch(warranty_order)
     launch.go_to(33)
     (shown, page) = (launch.shown(), launch.tess.get("{launch.deal.project}/billable"))
     for i, (part, amount, event) in [
@@ -217,9 +221,14 @@ test "a line has its delivery's fields, and its own amount and time" with scenar
 
 test "each line is on one page, in the order that they became billable" with scenarios {
   with_server(() => {
-    var launch = accepted_launch(warranty_order())
+    var launch = accepted_launch(warranty_order)
     other = launch.deal.new_milestone()
-    _ = launch.deal.agree(other, warranty_order(days: 5, percent: 50))
+    _ = launch.deal.agree(other, order_of(ChangeBody {
+      ..first_change,
+      warranty_days: 5,
+      holdback_percent: 50,
+    }))
+
     _ = launch.deal.deliver(other)
     launch.go_to(33)
 
@@ -246,7 +255,7 @@ test "another project's cursor says nothing about its lines" with scenarios {
   with_server(() => {
     bank = new_deal("bank")
     expect bank.client.post("{bank.new_delivery().1}/accept", "").status() == 200
-    launch = accepted_launch(warranty_order())
+    launch = accepted_launch(warranty_order)
     cursor = "{launch.shown().text_at("id")}.acceptance"
     expect launch.tess.get("{launch.deal.project}/billable?from={cursor}").int_at("items.size") == 0
     expect log_in("bank-client").get("{bank.project}/billable?from={cursor}").int_at("items.size")

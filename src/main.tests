@@ -3,10 +3,11 @@ import server/access_test { Customer }
 import server/request_search
 import server/scenarios { anonymous }
 import server/two_worlds
-import ./scenes {
-  android_crash, android_order, created, new_launch, order_for, log_in, mark, named, new_deal,
-  no_logo, note, project_body, retest, ruling, sign_up, slow_search, warranty_order, with_server,
+import ./requests {
+  android_crash, android_order, measured, named, note, order_for, project_body, report_of, retest,
+  ruling, slow_search, warranty_order,
 }
+import ./scenes { created, log_in, mark, new_deal, new_launch, sign_up, with_server }
 
 // A customer is one project, with the people of both its sides.
 fn set_up_customer(name: Str) -> Customer {
@@ -17,16 +18,16 @@ fn set_up_customer(name: Str) -> Customer {
   expect deal.agency.delete("{deal.project}/people/{name}-intern").status() == 200
   expect deal.agency.put("{deal.project}/sponsor", named("{name}-agency")).status() == 200
   milestone = deal.new_milestone("{name} beta")
-  _ = deal.agree(milestone, warranty_order())
+  _ = deal.agree(milestone, warranty_order)
   delivery = deal.deliver(milestone)
-  minor = deal.complain(delivery, no_logo.replace("No logo", name))
+  minor = deal.complain(delivery, report_of("logo", note: name))
   expect developer.post("{minor}/fix", note(name)).status() == 200
   extra = deal.complain(delivery, android_crash)
   expect deal.client.post("{delivery}/accept", "").status() == 200
-  _ = deal.complain(delivery, slow_search.replace("Slow", name))
+  _ = deal.complain(delivery, report_of("search", measured("450"), note: name))
   _ = deal.agree(milestone, android_order)
   second = deal.deliver(milestone)
-  defect = deal.complain(second, slow_search.replace("Slow", name))
+  defect = deal.complain(second, report_of("search", measured("450"), note: name))
   expect mark(developer, deal.complain(second, slow_search), defect).status() == 200
   _ = deal.complain(second, slow_search)
   expect developer.post("{defect}/fix", note(name)).status() == 200
@@ -96,7 +97,7 @@ test "an outsider can't tell what happens on a project" with scenarios {
 test "an outsider can't tell what happens under a warranty" with scenarios {
   set_time_limit(5m)
   two_worlds.run(with_server, worlds => {
-    launch = new_launch(warranty_order())
+    launch = new_launch(warranty_order)
     _ = launch.accept()
     (owner, outsiders) = (launch.deal.client, [sign_up("eve"), anonymous()])
     complaint = worlds.secretly(owner, outsiders, () => launch.report(slow_search))

@@ -1,8 +1,9 @@
 import server/scenarios
-import ./scenes {
-  android_crash, android_order, created, first_order, free_order, warranty_order, is_refused, named,
-  new_deal, note, order_for, ruling, slow_search, with_server,
+import ./requests {
+  ChangeBody, android_crash, android_order, first_order, named, note, order_for, order_of, ruling,
+  slow_search, warranty_change, warranty_order,
 }
+import ./scenes { created, is_refused, new_deal, with_server }
 
 test "an order binds only once both sponsors have signed it" with scenarios {
   with_server(() => {
@@ -64,10 +65,8 @@ test "a credit that a delivery has overtaken is stale" with scenarios {
     milestone = deal.new_milestone()
     _ = deal.agree(milestone, first_order)
     orders = "{milestone}/orders"
-    credit =
-      created("orders", deal.client.post(orders, `{"note": "Less", "change": {"price": -500}}`))
-    extra =
-      created("orders", deal.client.post(orders, `{"note": "More", "change": {"price": 200}}`))
+    credit = created("orders", deal.client.post(orders, order_of(ChangeBody { price: -500 })))
+    extra = created("orders", deal.client.post(orders, order_of(ChangeBody { price: 200 })))
     expect deal.status(credit) == "proposed"
     _ = deal.deliver(milestone)
 
@@ -133,10 +132,10 @@ test "a warranty and a holdback are 0 until they're given, and then they stay" w
     milestone = deal.new_milestone()
     for (body, days, percent) in [
       (copy first_order, 0, 0),
-      (free_order(`"warranty_days": 365`), 365, 0),
-      (free_order(`"holdback_percent": 50`), 365, 50),
+      (order_of(ChangeBody { warranty_days: 365 }), 365, 0),
+      (order_of(ChangeBody { holdback_percent: 50 }), 365, 50),
       (copy android_order, 365, 50),
-      (free_order(`"warranty_days": 0, "holdback_percent": 0`), 0, 0),
+      (order_of(ChangeBody { warranty_days: 0, holdback_percent: 0 }), 0, 0),
     ] {
       order = deal.client.get(deal.agree(milestone, body))
       expect order.int_at("terms.warranty_days") == days
@@ -150,20 +149,24 @@ test "a warranty and a holdback have limits, and a holdback needs a warranty" wi
     deal = new_deal()
     milestone = deal.new_milestone()
     orders = "{milestone}/orders"
-    expect is_refused(deal.agency.post(orders, warranty_order(days: 0)), 400, "warranty_needed")
+    expect is_refused(
+      deal.agency.post(orders, order_of(ChangeBody { ..warranty_change, warranty_days: 0 })),
+      400,
+      "warranty_needed",
+    )
 
-    _ = deal.agree(milestone, warranty_order())
-    for field in [
-      `"warranty_days": 366`,
-      `"warranty_days": -1`,
-      `"holdback_percent": 51`,
-      `"holdback_percent": 2.5`,
-      `"holdback_percent": -1`,
+    _ = deal.agree(milestone, warranty_order)
+    for change in [
+      ChangeBody { warranty_days: 366 },
+      ChangeBody { warranty_days: -1 },
+      ChangeBody { holdback_percent: 51 },
+      ChangeBody { holdback_percent: 2.5 },
+      ChangeBody { holdback_percent: -1 },
     ] {
-      expect deal.agency.post(orders, free_order(field)).status() == 400
+      expect deal.agency.post(orders, order_of(change)).status() == 400
     }
 
-    no_warranty = free_order(`"warranty_days": 0`)
+    no_warranty = order_of(ChangeBody { warranty_days: 0 })
     expect is_refused(deal.agency.post(orders, no_warranty), 400, "warranty_needed")
   })
 }

@@ -1,5 +1,6 @@
 import server/scenarios { anonymous, as_user, start }
-import ./scenes { created, is_refused, named, new_deal, project_body, sign_up, with_server }
+import ./requests { named, project_body }
+import ./scenes { created, is_refused, new_deal, sign_up, with_server }
 
 test "a project is seen by its two sponsors and nobody else" with scenarios {
   with_server(() => {

@@ -2,10 +2,10 @@
 import tasks
 import time
 import server/scenarios { checkpoint, power_loss, start, wait }
-import ./scenes {
-  accepted_launch, android_crash, android_order, created, day, first_order, is_refused, new_deal,
-  order_for, mark, note, ruling, slow_search, time_at, warranty_order, with_server,
+import ./requests {
+  android_crash, android_order, first_order, note, order_for, ruling, slow_search, warranty_order,
 }
+import ./scenes { accepted_launch, created, day, is_refused, mark, new_deal, time_at, with_server }
 
 test "of two rival orders that are signed at once, one takes effect" with scenarios {
   with_server(() => {
@@ -137,7 +137,7 @@ test "whatever fails at the deadline, the delivery is billable once" with scenar
 test "of a release, a second one and the last defect's closing, one releases the holdback"
     with scenarios {
   with_server(() => {
-    var launch = accepted_launch(warranty_order())
+    var launch = accepted_launch(warranty_order)
     defect = created("complaints", launch.report(slow_search))
     launch.go_to(33)
     replies = simulate(only: [], () => tasks.map_index(3, i => {
@@ -158,7 +158,7 @@ test "of a release, a second one and the last defect's closing, one releases the
 test "whatever fails at the warranty's end, either a defect is filed or the holdback is released"
     with scenarios {
   with_server(() => {
-    var launch = accepted_launch(warranty_order())
+    var launch = accepted_launch(warranty_order)
     end = time_at(launch.shown(), "warranty_until")
     launch.wait_until(end - 1m)
     wait(end - Moment.from_ms(checkpoint().at) - 5ms)

@@ -1,8 +1,7 @@
 // What's saved is proved right, but a reply could still show something else.
 import server/scenarios { wait }
-import ./scenes {
-  day, first_order, new_deal, no_logo, note, retest, ruling, slow_search, time_at, with_server,
-}
+import ./requests { first_order, measured, no_logo, note, report_of, retest, ruling, slow_search }
+import ./scenes { day, new_deal, time_at, with_server }
 
 test "an order shows who drafted, signed and declined it" with scenarios {
   with_server(() => {
@@ -40,8 +39,7 @@ test "a complaint shows what was reported, and each step since" with scenarios {
   with_server(() => {
     deal = new_deal()
     (_, delivery) = deal.new_delivery()
-    complaint =
-      deal.complain(delivery, slow_search.replace(`"result"`, `"device": "iPad", "result"`))
+    complaint = deal.complain(delivery, report_of("search", measured("450"), "iPad"))
     expect deal.agency.get(complaint).json_at("report")
       == `{"requirement":"search","device":"iPad","result":{"measured":{"value":450.000000,"unit":"ms"}}}`
 

@@ -3,6 +3,7 @@ import json
 import time
 import server/scenarios { Reply, TestClient, anonymous, as_user, checkpoint, wait }
 import ./main
+import ./requests { duplicate_of, first_order, named, note, project_body, ruling, two_phone_order }
 
 pub fn with_server(scene: fn()) { scenarios.run(main.main, scene) }
 
@@ -29,14 +30,6 @@ pub fn created(kind: Str, reply: Reply) -> Text {
   "/{kind}/{reply.text_at("id")}"
 }
 
-pub fn project_body(name: Str, client_sponsor: Str) -> Text {
-  json.object()
-    .put("name", name)
-    .put("currency", "EUR")
-    .put("client_sponsor", client_sponsor)
-    .finish()
-}
-
 // A project's path, and its two sponsors.
 pub data Deal { project: Text, agency: TestClient, client: TestClient }
 
@@ -46,38 +39,11 @@ pub fn new_deal(name: Str = "shop") -> Deal {
   Deal { project, agency, client }
 }
 
-pub fn named(name: Str) -> Text { json.object().put("name", name).finish() }
-
 // Signs someone up, and puts them on the sponsor's side.
 pub fn Deal.hire(self, sponsor: TestClient, name: Str) -> TestClient {
   person = sign_up(name)
   expect sponsor.post("{@project}/people", named(name)).status() == 200
   person
-}
-
-pub const first_order = `
-  {"note": "Version 1", "change": {"review_days": 10, "price": 9000, "set": {
-    "login": {"text": "Log in", "target": "works", "devices": ["iPhone 15"], "blocking": true},
-    "search": {"text": "Search", "target": {"at_most": {"value": 300, "unit": "ms"}}, "blocking": true},
-    "logo": {"text": "Show the logo", "target": "works", "blocking": false}}}}
-  `
-
-pub const android_order = `
-  {"note": "Android too", "change": {"price": 2500.5, "set": {
-    "login": {"text": "Log in", "target": "works", "devices": ["iPhone 15", "Pixel 8"], "blocking": true}}}}
-  `
-
-// `first_order`, with a warranty and a holdback.
-pub fn warranty_order(days: Int = 30, percent: Int = 10) -> Text {
-  first_order.replace(
-    `"price"`,
-    "\"warranty_days\": {days}, \"holdback_percent\": {percent}, \"price\"",
-  )
-}
-
-// An order whose change has just these fields, and costs nothing.
-pub fn free_order(fields: Str) -> Text {
-  "\{\"note\": \"No charge\", \"change\": \{\"price\": 0, {fields}}}"
 }
 
 pub fn Deal.new_milestone(self, title: Str = "Beta") -> Text {
@@ -99,8 +65,6 @@ pub fn Deal.agree(self, milestone: Str, body: Str) -> Text {
 
 pub const day = 24h
 
-pub fn note(text: Str) -> Text { json.object().put("note", text).finish() }
-
 pub fn Deal.deliver(self, milestone: Str) -> Text {
   created("deliveries", @agency.post("{milestone}/deliveries", note("A new build")))
 }
@@ -115,7 +79,7 @@ pub fn Deal.new_delivery(self, title: Str = "Beta") -> (Text, Text) {
 // Returns the path of a delivery whose `login` has to work on a Pixel 8 too.
 pub fn Deal.two_phone_delivery(self) -> Text {
   milestone = @new_milestone()
-  _ = @agree(milestone, first_order.replace(`"iPhone 15"`, `"iPhone 15", "Pixel 8"`))
+  _ = @agree(milestone, two_phone_order)
   @deliver(milestone)
 }
 
@@ -125,36 +89,11 @@ pub fn Deal.has_deadline(self, delivery: Str) -> Bool {
 
 pub fn Deal.status(self, path: Str) -> Text { @client.get(path).text_at("status") }
 
-// Under `first_order`, these are a blocking defect, a minor one and extra work.
-pub const slow_search =
-  `{"note": "Slow", "requirement": "search", "result": {"measured": {"value": 450, "unit": "ms"}}}`
-
-pub const no_logo = `{"note": "No logo", "requirement": "logo", "result": "failed"}`
-
-pub const android_crash =
-  `{"note": "Crash", "requirement": "login", "device": "Pixel 8", "result": "failed"}`
-
-pub const failed_search = `{"note": "Crash", "requirement": "search", "result": "failed"}`
-
-pub fn failed_login(device: Str) -> Text { android_crash.replace("Pixel 8", device) }
-
-pub fn search_took(ms: Int) -> Text { slow_search.replace("450", "{ms}") }
-
 pub fn Deal.complain(self, delivery: Str, body: Str) -> Text {
   created("complaints", @client.post("{delivery}/complaints", body))
 }
 
 pub fn Deal.verdict(self, complaint: Str) -> Text { @agency.get(complaint).text_at("verdict") }
-
-pub fn retest(ms: Int) -> Text {
-  "\{\"note\": \"Tried it\", \"result\": \{\"measured\": \{\"value\": {ms}, \"unit\": \"ms\"}}}"
-}
-
-pub const failed_again = `{"note": "Still broken", "result": "failed"}`
-
-pub fn ruling(verdict: Str) -> Text {
-  json.object().put("note", "My view").put("verdict", verdict).finish()
-}
 
 // Disputes a complaint, and has both sponsors give it this verdict.
 pub fn Deal.settle(self, complaint: Str, verdict: Str) {
@@ -163,19 +102,8 @@ pub fn Deal.settle(self, complaint: Str, verdict: Str) {
   expect @client.post("{complaint}/rule", ruling(verdict)).text_at("verdict") == verdict
 }
 
-pub fn id_of(complaint: Str) -> Text { complaint.trim_prefix("/complaints/") }
-
-pub fn duplicate_of(original: Str) -> Text {
-  json.object().put("note", "The same again").put("of", id_of(original)).finish()
-}
-
 pub fn mark(person: TestClient, repeat: Str, original: Str) -> Reply {
   person.post("{repeat}/duplicate", duplicate_of(original))
-}
-
-// `android_order`, as the price of a complaint's extra work.
-pub fn order_for(complaint: Str) -> Text {
-  android_order.replace(`"note"`, "\"complaint\": \"{id_of(complaint)}\", \"note\"")
 }
 
 // A milestone and its first delivery, which was made on day 0. Tess is on the client's side.

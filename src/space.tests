@@ -2,10 +2,11 @@
 import runtime { simulate_memory_shortage }
 import server/scenarios { wait }
 import ./judging { Verdict }
-import ./scenes {
-  Launch, accepted_launch, day, duplicate_of, failed_again, failed_login, first_order, new_deal,
-  new_launch, no_logo, note, ruling, search_took, slow_search, warranty_order, with_server,
+import ./requests {
+  ChangeBody, duplicate_of, failed_again, failed_login, first_change, first_order, no_logo, note,
+  order_of, ruling, search_took, slow_search, warranty_order,
 }
+import ./scenes { Launch, accepted_launch, day, new_deal, new_launch, with_server }
 
 test "a full server takes the reopening that stops the clock, and no more" with scenarios {
   with_server(() => {
@@ -36,7 +37,7 @@ test "a full server takes a blocking defect, but not extra work" with scenarios 
 
 test "a full server takes the blocking defect that stops a release, and no more" with scenarios {
   with_server(() => {
-    var launch = accepted_launch(warranty_order())
+    var launch = accepted_launch(warranty_order)
     launch.go_to(5)
     simulate_memory_shortage(true)
     expect launch.report(no_logo).status() == 507
@@ -52,7 +53,12 @@ test "a full server takes the blocking defect that stops a release, and no more"
 
 test "a full server still accepts a delivery, and releases its holdback" with scenarios {
   with_server(() => {
-    launch = new_launch(warranty_order(days: 5, percent: each(0, 10)))
+    launch = new_launch(order_of(ChangeBody {
+      ..first_change,
+      warranty_days: 5,
+      holdback_percent: each(0.0, 10.0),
+    }))
+
     has_holdback = launch.shown().json_at("holdback") != "0.00"
     simulate_memory_shortage(true)
     if each(false, true) { _ = launch.accept() }
@@ -87,7 +93,7 @@ test "a full server takes just the client's reports of blocking defects that are
   with_server(() => {
     (write, stage, verdict) = (each(Write.all), each(Stage.all), each(Verdict.all))
     is_under_warranty = each(false, true)
-    launch = new_launch(if is_under_warranty { warranty_order() } else { copy first_order })
+    launch = new_launch(if is_under_warranty { warranty_order } else { copy first_order })
     (deal, delivery) = (launch.deal, launch.delivery)
     if is_under_warranty and stage is not :fixed_and_accepted { _ = launch.accept() }
     complaint = deal.complain(delivery, report_for(verdict))

@@ -1,14 +1,14 @@
 // Complaints after acceptance.
 import server/scenarios
-import ./scenes {
-  accepted_launch, android_crash, created, day, failed_login, first_order, free_order, is_refused,
-  new_launch, no_logo, note, order_for, retest, search_took, slow_search, time_at, warranty_order,
-  with_server,
+import ./requests {
+  ChangeBody, Requirement, android_crash, failed_login, first_order, no_logo, note, order_for,
+  order_of, retest, search_took, search_within, slow_search, warranty_order,
 }
+import ./scenes { accepted_launch, created, day, is_refused, new_launch, time_at, with_server }
 
 test "a warranty runs from acceptance, by either means, to its very end" with scenarios {
   with_server(() => {
-    var launch = new_launch(warranty_order())
+    var launch = new_launch(warranty_order)
     expect launch.report(no_logo).json_at("under_warranty") == "false"
     launch.go_to(9)
     expect launch.shown().json_at("warranty_until") == "null"
@@ -47,7 +47,7 @@ test "with no warranty, an accepted delivery takes no complaint" with scenarios 
 
 test "a warranty covers defects, and extra work still needs an order" with scenarios {
   with_server(() => {
-    launch = accepted_launch(warranty_order())
+    launch = accepted_launch(warranty_order)
     deal = launch.deal
     expect is_refused(deal.agency.post("{launch.delivery}/complaints", no_logo), 403, "not_allowed")
     expect launch.report(no_logo).text_at("payer") == "agency"
@@ -60,7 +60,7 @@ test "a warranty covers defects, and extra work still needs an order" with scena
 
 test "a ruling in the review binds the warranty's reports" with scenarios {
   with_server(() => {
-    launch = new_launch(warranty_order())
+    launch = new_launch(warranty_order)
     launch.deal.settle(created("complaints", launch.report(slow_search)), "extra_work")
     _ = launch.accept()
     expect is_refused(launch.report(search_took(900)), 409, "already_ruled")
@@ -70,18 +70,18 @@ test "a ruling in the review binds the warranty's reports" with scenarios {
 }
 
 // Changes after which a search of 450 ms is no defect, or can't be judged.
-const overtaking_changes: List<Text> = [
-  `"set": {"search": {"text": "S", "target": {"at_most": {"value": 450, "unit": "ms"}}, "blocking": true}}`,
-  `"set": {"search": {"text": "S", "target": {"at_most": {"value": 0.1, "unit": "s"}}, "blocking": true}}`,
-  `"set": {"search": {"text": "S", "target": "works", "devices": ["iPad"], "blocking": true}}`,
-  `"remove": ["search"]`,
+const overtaking_changes: List<ChangeBody> = [
+  ChangeBody {}.setting("search", search_within("450")),
+  ChangeBody {}.setting("search", search_within("0.1", "s")),
+  ChangeBody {}.setting("search", Requirement { devices: ["iPad"] }),
+  ChangeBody { remove: ["search"] },
 ]
 
 test "a later delivery supersedes a report, and an undelivered order doesn't" with scenarios {
   with_server(() => {
-    launch = accepted_launch(warranty_order())
+    launch = accepted_launch(warranty_order)
     deal = launch.deal
-    _ = deal.agree(launch.milestone, free_order(each(overtaking_changes)))
+    _ = deal.agree(launch.milestone, order_of(each(overtaking_changes)))
     (lowered, fixed) = (
       created("complaints", launch.report(slow_search)),
       deal.complain(launch.delivery, slow_search),
@@ -104,14 +104,14 @@ test "a later delivery supersedes a report, and an undelivered order doesn't" wi
 
 test "only the latest delivery supersedes, and a report's own terms still judge it" with scenarios {
   with_server(() => {
-    launch = accepted_launch(warranty_order())
+    launch = accepted_launch(warranty_order)
     deal = launch.deal
-    _ = deal.agree(launch.milestone, free_order(`"remove": ["search", "logo"]`))
+    _ = deal.agree(launch.milestone, order_of(ChangeBody { remove: ["search", "logo"] }))
     expect deal.client.post("{deal.deliver(launch.milestone)}/accept", "").status() == 200
     expect is_refused(launch.report(no_logo), 409, "superseded")
 
-    minor_search = `"set": {"search": {"text": "S", "target": {"at_most": {"value": 100, "unit": "ms"}}, "blocking": false}}`
-    _ = deal.agree(launch.milestone, free_order(minor_search))
+    minor_search = Requirement { ..search_within("100"), blocking: false }
+    _ = deal.agree(launch.milestone, order_of(ChangeBody {}.setting("search", minor_search)))
     _ = deal.deliver(launch.milestone)
     expect launch.report(slow_search).text_at("verdict") == "blocking_defect"
     expect launch.report(search_took(250)).text_at("verdict") == "extra_work"
@@ -122,7 +122,7 @@ test "the limit of 2,000 counts the review's complaints, and lets past one that 
     with scenarios {
   set_time_limit(5m)
   with_server(() => {
-    launch = new_launch(warranty_order())
+    launch = new_launch(warranty_order)
     for _ in 0..1_999 { expect launch.report(android_crash).status() == 201 }
     _ = launch.accept()
     expect launch.report(no_logo).status() == 201
