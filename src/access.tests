@@ -3,7 +3,7 @@ import server/scenarios { Reply, TestClient }
 import ./requests {
   duplicate_of, first_order, named, note, retest, ruling, slow_search, warranty_order,
 }
-import ./scenes { created, is_refused, new_deal, sign_up, with_server }
+import ./scenes { complain, created, is_refused, new_deal, sign_up, with_server }
 
 type Role = agency_sponsor | developer | client_sponsor | tester | leaver | other_sponsor
 
@@ -39,11 +39,11 @@ fn Cast.post(self, allowed: [Role], path: Str, body: Str) -> Reply {
 test "each route works for just the people who may use it" with scenarios {
   with_server(() => {
     deal = new_deal()
-    (developer, tester) = (deal.hire(deal.agency, "dev"), deal.hire(deal.client, "tess"))
+    developer = deal.hire(deal.agency, "dev")
     leaver = deal.hire(deal.client, "lee")
     expect deal.client.delete("{deal.project}/people/lee").status() == 200
     cast = Cast {
-      people: [deal.agency, developer, deal.client, tester, leaver, new_deal("bank").client],
+      people: [deal.agency, developer, deal.client, deal.tester, leaver, new_deal("bank").client],
       role: each(Role.all),
     }
 
@@ -56,7 +56,7 @@ test "each route works for just the people who may use it" with scenarios {
 
     delivery = created("deliveries", cast.post(agency, "{milestone}/deliveries", note("Build")))
     complaint = created("complaints", cast.post(client, "{delivery}/complaints", slow_search))
-    repeat = deal.complain(delivery, slow_search)
+    repeat = complain(deal.client, delivery, slow_search)
     _ = cast.post(everyone, "{repeat}/duplicate", duplicate_of(complaint))
     _ = cast.post(agency, "{complaint}/fix", note("Done"))
     _ = cast.post(client, "{complaint}/reopen", retest(400))

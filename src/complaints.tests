@@ -1,9 +1,9 @@
 import server/scenarios { wait }
 import ./requests {
   ChangeBody, android_crash, android_order, failed_login, first_change, first_order, no_logo, note,
-  order_of, retest, search_within, slow_search,
+  order_of, retest, search_within, slow_search, two_phone_order,
 }
-import ./scenes { day, is_refused, new_deal, with_server }
+import ./scenes { complain, day, is_refused, new_deal, with_server }
 
 test "a complaint is judged by the terms that were signed before its delivery" with scenarios {
   with_server(() => {
@@ -35,7 +35,7 @@ test "a device is the same whatever its spaces and hyphens, and shows as it was 
     with scenarios {
   with_server(() => {
     deal = new_deal()
-    complaints = "{deal.two_phone_delivery()}/complaints"
+    complaints = "{deal.new_delivery(two_phone_order).1}/complaints"
     for device in ["iPhone15", "iphone-15", "iPhone\u{a0}15"] {
       filed = deal.client.post(complaints, failed_login(device))
       expect filed.text_at("verdict") == "blocking_defect"
@@ -55,7 +55,7 @@ test "a requirement that's dropped after a delivery still counts for it" with sc
     deal = new_deal()
     (milestone, delivery) = deal.new_delivery()
     _ = deal.agree(milestone, order_of(ChangeBody { remove: ["search"] }))
-    expect deal.verdict(deal.complain(delivery, slow_search)) == "blocking_defect"
+    expect deal.verdict(complain(deal.client, delivery, slow_search)) == "blocking_defect"
   })
 }
 
@@ -63,7 +63,7 @@ test "a reopening is judged by the delivery's limit, and not by a later one" wit
   with_server(() => {
     deal = new_deal()
     (milestone, delivery) = deal.new_delivery()
-    defect = deal.complain(delivery, slow_search)
+    defect = complain(deal.client, delivery, slow_search)
     expect deal.agency.post("{defect}/fix", note("Done")).status() == 200
     _ = deal.agree(
       milestone,
@@ -78,7 +78,8 @@ test "a fix can be tried for the delivery's review period, and not a later one" 
   with_server(() => {
     deal = new_deal()
     (milestone, delivery) = deal.new_delivery()
-    (tried, ignored) = (deal.complain(delivery, slow_search), deal.complain(delivery, slow_search))
+    tried = complain(deal.client, delivery, slow_search)
+    ignored = complain(deal.client, delivery, slow_search)
     _ = deal.agree(milestone, order_of(ChangeBody { review_days: each(1, 30) }))
     wait(3 * day)
     for defect in [tried, ignored] {
@@ -98,8 +99,8 @@ test "extra work and minor defects don't stop the clock" with scenarios {
     (_, delivery) = deal.new_delivery()
     deadline = deal.client.get(delivery).text_at("deadline")
     wait(9 * day)
-    expect deal.verdict(deal.complain(delivery, android_crash)) == "extra_work"
-    expect deal.verdict(deal.complain(delivery, no_logo)) == "minor_defect"
+    expect deal.verdict(complain(deal.client, delivery, android_crash)) == "extra_work"
+    expect deal.verdict(complain(deal.client, delivery, no_logo)) == "minor_defect"
     wait(day + 1m)
     expect deal.client.get(delivery).text_at("accepted.at") == deadline
     expect is_refused(deal.client.post("{delivery}/complaints", slow_search), 409, "accepted")
@@ -112,7 +113,7 @@ test "a blocking defect stops the clock for as long as it's open" with scenarios
     (_, delivery) = deal.new_delivery()
     expect is_refused(deal.agency.post("{delivery}/complaints", slow_search), 403, "not_allowed")
     wait(10 * day - 1m)
-    _ = deal.complain(delivery, slow_search)
+    _ = complain(deal.client, delivery, slow_search)
     wait(15 * day)
     expect deal.status(delivery) == "paused"
       and deal.client.get(delivery).json_at("deadline") == "null"
@@ -124,7 +125,7 @@ test "the review resumes where it paused when the client closes a fix" with scen
     deal = new_deal()
     (_, delivery) = deal.new_delivery()
     wait(4 * day)
-    defect = deal.complain(delivery, slow_search)
+    defect = complain(deal.client, delivery, slow_search)
     expect is_refused(deal.client.post("{defect}/fix", note("Done")), 403, "not_allowed")
     expect is_refused(deal.client.post("{defect}/reopen", retest(400)), 409, "not_fixed")
     expect deal.agency.post("{defect}/fix", note("Added an index")).text_at("status") == "fixed"
@@ -155,7 +156,7 @@ test "a fix that the client ignores for a whole period lets the clock resume" wi
     deal = new_deal()
     (_, delivery) = deal.new_delivery()
     wait(4 * day)
-    defect = deal.complain(delivery, slow_search)
+    defect = complain(deal.client, delivery, slow_search)
     expect deal.agency.post("{defect}/fix", note("Done")).status() == 200
     wait(10 * day - 1m)
     expect deal.status(delivery) == "paused" and deal.status(defect) == "fixed"
@@ -171,7 +172,8 @@ test "a defect is still fixed for free after acceptance, and extra work never is
   with_server(() => {
     deal = new_deal()
     (_, delivery) = deal.new_delivery()
-    (defect, extra) = (deal.complain(delivery, slow_search), deal.complain(delivery, android_crash))
+    defect = complain(deal.client, delivery, slow_search)
+    extra = complain(deal.client, delivery, android_crash)
     accepted = deal.client.post("{delivery}/accept", "").json_at("accepted")
     expect is_refused(deal.agency.post("{extra}/fix", note("Done")), 409, "not_a_defect")
     expect deal.agency.post("{defect}/fix", note("Done")).text_at("payer") == "agency"
@@ -186,23 +188,23 @@ test "requests for extra work can't crowd out a blocking defect" with scenarios 
     deal = new_deal()
     (_, delivery) = deal.new_delivery()
     complaints = "{delivery}/complaints"
-    for _ in 0..2_000 { _ = deal.complain(delivery, android_crash) }
+    for _ in 0..2_000 { _ = complain(deal.client, delivery, android_crash) }
     expect is_refused(deal.client.post(complaints, no_logo), 409, "quota")
 
-    defect = deal.complain(delivery, slow_search)
+    defect = complain(deal.client, delivery, slow_search)
     wait(11 * day)
     expect deal.status(delivery) == "paused"
 
     // Another can wait until the clock runs again.
     expect is_refused(deal.client.post(complaints, slow_search), 409, "quota")
     expect deal.client.post("{defect}/close", note("Fast now")).status() == 200
-    second = deal.complain(delivery, slow_search)
+    second = complain(deal.client, delivery, slow_search)
 
     // A fix leaves the review paused, but silence would now end it.
     expect deal.agency.post("{second}/fix", note("Done")).status() == 200
     expect deal.status(delivery) == "paused" and deal.has_deadline(delivery)
     expect is_refused(deal.client.post(complaints, no_logo), 409, "quota")
-    _ = deal.complain(delivery, slow_search)
+    _ = complain(deal.client, delivery, slow_search)
     expect not deal.has_deadline(delivery)
   })
 }

@@ -43,7 +43,7 @@ test "the agency delivers what's signed, and the client's sponsor accepts it" wi
     expect is_refused(deal.client.post(deliveries, note("Mine")), 403, "not_allowed")
 
     delivery = deal.deliver(milestone)
-    for other in [deal.agency, deal.hire(deal.client, "tess")] {
+    for other in [deal.agency, deal.tester] {
       expect is_refused(other.post("{delivery}/accept", ""), 403, "not_allowed")
     }
 

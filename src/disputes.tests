@@ -2,15 +2,16 @@ import runtime { simulate_memory_shortage }
 import server/scenarios { start, wait }
 import ./requests {
   android_crash, failed_again, failed_login, named, no_logo, note, report_of, retest, ruling,
-  search_took, slow_search, warranty_order,
+  search_took, slow_search, two_phone_order, warranty_order,
 }
-import ./scenes { created, day, is_refused, new_deal, new_launch, time_at, with_server }
+import ./scenes { complain, day, is_refused, new_deal, time_at, with_server }
 
 test "a verdict stands until both sponsors give the same one" with scenarios {
   with_server(() => {
     deal = new_deal()
     (_, delivery) = deal.new_delivery()
-    (defect, developer) = (deal.complain(delivery, slow_search), deal.hire(deal.agency, "dev"))
+    defect = complain(deal.client, delivery, slow_search)
+    developer = deal.hire(deal.agency, "dev")
     rule = "{defect}/rule"
     expect is_refused(deal.agency.post(rule, ruling("extra_work")), 409, "not_disputed")
     expect developer.post("{defect}/dispute", note("That was on hotel wifi")).status() == 200
@@ -47,7 +48,7 @@ test "disputed extra work stops the clock only if it's ruled a blocking defect i
     deal = new_deal()
     (_, delivery) = deal.new_delivery()
     deadline = deal.client.get(delivery).text_at("deadline")
-    request = deal.complain(delivery, android_crash)
+    request = complain(deal.client, delivery, android_crash)
     expect deal.client.post("{request}/dispute", note("You promised Android")).status() == 200
     expect deal.client.post("{request}/rule", ruling("blocking_defect")).status() == 200
     expect deal.client.get(delivery).text_at("deadline") == deadline
@@ -65,7 +66,7 @@ test "what only the sponsors made a defect is reopened even by a result that mee
   with_server(() => {
     deal = new_deal()
     (_, delivery) = deal.new_delivery()
-    complaint = deal.complain(delivery, search_took(290))
+    complaint = complain(deal.client, delivery, search_took(290))
     expect deal.verdict(complaint) == "extra_work"
     expect deal.client.post("{complaint}/dispute", note("It feels slow")).status() == 200
     for sponsor in [deal.agency, deal.client] {
@@ -82,7 +83,7 @@ test "a closed complaint can be disputed, but not closed again or reopened" with
   with_server(() => {
     deal = new_deal()
     (_, delivery) = deal.new_delivery()
-    request = deal.complain(delivery, android_crash)
+    request = complain(deal.client, delivery, android_crash)
     expect deal.client.post("{request}/close", note("Never mind")).status() == 200
     expect is_refused(deal.client.post("{request}/close", note("Again")), 409, "closed")
     expect deal.client.post("{request}/dispute", note("For the record")).status() == 200
@@ -99,26 +100,26 @@ test "only the client's sponsor can file again what the sponsors have ruled extr
     with scenarios {
   with_server(() => {
     deal = new_deal()
-    (delivery, tess) = (deal.two_phone_delivery(), deal.hire(deal.client, "tess"))
+    (_, delivery) = deal.new_delivery(two_phone_order)
     complaints = "{delivery}/complaints"
-    first = created("complaints", tess.post(complaints, failed_login("iPhone 15")))
+    first = complain(deal.tester, delivery, failed_login("iPhone 15"))
     deal.settle(first, "extra_work")
-    deadline = tess.get(delivery).text_at("deadline")
+    deadline = deal.tester.get(delivery).text_at("deadline")
 
-    again = tess.post(complaints, failed_login("iphone15"))
+    again = deal.tester.post(complaints, failed_login("iphone15"))
     expect is_refused(again, 409, "already_ruled")
     expect again.text_at("message").contains(first.trim_prefix("/complaints/"))
     expect again.text_at("message").contains("client's sponsor")
-    expect tess.get(complaints).int_at("items.size") == 1
-    expect tess.get(delivery).text_at("deadline") == deadline
+    expect deal.tester.get(complaints).int_at("items.size") == 1
+    expect deal.tester.get(delivery).text_at("deadline") == deadline
 
-    for (filer, device) in [(tess, "Pixel 8"), (deal.client, "iPhone 15")] {
-      filed = created("complaints", filer.post(complaints, failed_login(device)))
+    for (filer, device) in [(deal.tester, "Pixel 8"), (deal.client, "iPhone 15")] {
+      filed = complain(filer, delivery, failed_login(device))
       expect deal.verdict(filed) == "blocking_defect"
     }
 
     // The sponsor's own report doesn't lift the ruling.
-    expect is_refused(tess.post(complaints, failed_login("iPhone 15")), 409, "already_ruled")
+    expect is_refused(deal.tester.post(complaints, failed_login("iPhone 15")), 409, "already_ruled")
   })
 }
 
@@ -126,46 +127,44 @@ test "a lowered verdict binds whatever its status or the result, until it's rais
     with scenarios {
   with_server(() => {
     deal = new_deal()
-    (delivery, tess) = (deal.two_phone_delivery(), deal.hire(deal.client, "tess"))
+    (_, delivery) = deal.new_delivery(two_phone_order)
     complaints = "{delivery}/complaints"
-    first = created("complaints", tess.post(complaints, search_took(450)))
+    first = complain(deal.tester, delivery, search_took(450))
     deal.settle(first, "minor_defect")
-    expect tess.post("{first}/close", note("Never mind")).status() == 200
+    expect deal.tester.post("{first}/close", note("Never mind")).status() == 200
 
-    expect is_refused(tess.post(complaints, search_took(900)), 409, "already_ruled")
-    expect deal.verdict(created("complaints", tess.post(complaints, search_took(250))))
-      == "extra_work"
+    expect is_refused(deal.tester.post(complaints, search_took(900)), 409, "already_ruled")
+    expect deal.verdict(complain(deal.tester, delivery, search_took(250))) == "extra_work"
 
     deal.settle(first, "blocking_defect")
-    expect deal.verdict(created("complaints", tess.post(complaints, search_took(900))))
-      == "blocking_defect"
+    expect deal.verdict(complain(deal.tester, delivery, search_took(900))) == "blocking_defect"
   })
 }
 
 test "a ruling that agrees with the proposal lowers nothing" with scenarios {
   with_server(() => {
     deal = new_deal()
-    (delivery, tess) = (deal.two_phone_delivery(), deal.hire(deal.client, "tess"))
+    (_, delivery) = deal.new_delivery(two_phone_order)
     complaints = "{delivery}/complaints"
-    deal.settle(created("complaints", tess.post(complaints, search_took(250))), "extra_work")
-    expect deal.verdict(created("complaints", tess.post(complaints, search_took(450))))
-      == "blocking_defect"
+    deal.settle(complain(deal.tester, delivery, search_took(250)), "extra_work")
+    expect deal.verdict(complain(deal.tester, delivery, search_took(450))) == "blocking_defect"
   })
 }
 
 test "a lowered verdict binds just its own delivery, requirement and device" with scenarios {
   with_server(() => {
     deal = new_deal()
-    (delivery, tess) = (deal.two_phone_delivery(), deal.hire(deal.client, "tess"))
+    (_, delivery) = deal.new_delivery(two_phone_order)
     complaints = "{delivery}/complaints"
-    deal.settle(deal.complain(delivery, no_logo), "extra_work")
-    expect is_refused(tess.post(complaints, no_logo), 409, "already_ruled")
+    deal.settle(complain(deal.client, delivery, no_logo), "extra_work")
+    expect is_refused(deal.tester.post(complaints, no_logo), 409, "already_ruled")
 
     // Even a name that's all hyphens is a device.
     on_a_device = report_of("logo", device: "-")
-    expect tess.post(complaints, on_a_device).status() == 201
-    expect tess.post(complaints, slow_search).status() == 201
-    expect tess.post("{deal.two_phone_delivery()}/complaints", no_logo).status() == 201
+    expect deal.tester.post(complaints, on_a_device).status() == 201
+    expect deal.tester.post(complaints, slow_search).status() == 201
+    expect deal.tester.post("{deal.new_delivery(two_phone_order).1}/complaints", no_logo).status()
+      == 201
   })
 }
 
@@ -173,60 +172,64 @@ test "a ruling outlasts a restart, and binds whoever isn't the sponsor now, even
     with scenarios {
   with_server(() => {
     deal = new_deal()
-    (delivery, tess) = (deal.two_phone_delivery(), deal.hire(deal.client, "tess"))
+    (_, delivery) = deal.new_delivery(two_phone_order)
     complaints = "{delivery}/complaints"
-    deal.settle(deal.complain(delivery, slow_search), "minor_defect")
-    expect deal.client.put("{deal.project}/sponsor", named("tess")).status() == 200
+    deal.settle(complain(deal.client, delivery, slow_search), "minor_defect")
+    expect deal.client.put("{deal.project}/sponsor", named("shop-tester")).status() == 200
     start([])
 
     simulate_memory_shortage(true)
     expect is_refused(deal.client.post(complaints, slow_search), 409, "already_ruled")
-    expect tess.post(complaints, slow_search).status() == 201
+    expect deal.tester.post(complaints, slow_search).status() == 201
   })
 }
 
 test "the agency can't keep the client's ruling until a worse result comes in" with scenarios {
   with_server(() => {
-    var launch = new_launch(warranty_order)
-    launch.go_to(1)
-    defect = created("complaints", launch.report(search_took(301)))
+    var deal = new_deal()
+    (_, delivery) = deal.new_delivery(warranty_order)
+    delivered = deal.delivered_at(delivery)
+    deal.go_to(1)
+    defect = complain(deal.tester, delivery, search_took(301))
     rule = "{defect}/rule"
-    expect launch.deal.agency.post("{defect}/dispute", note("That's 1 ms")).status() == 200
-    expect launch.deal.client.post(rule, ruling("extra_work")).status() == 200
-    launch.go_to(2)
-    expect launch.deal.agency.post("{defect}/fix", note("Done")).status() == 200
+    expect deal.agency.post("{defect}/dispute", note("That's 1 ms")).status() == 200
+    expect deal.client.post(rule, ruling("extra_work")).status() == 200
+    deal.go_to(2)
+    expect deal.agency.post("{defect}/fix", note("Done")).status() == 200
 
-    launch.go_to(3)
-    expect launch.tess.post("{defect}/reopen", failed_again).status() == 200
+    deal.go_to(3)
+    expect deal.tester.post("{defect}/reopen", failed_again).status() == 200
     if each(false, true) { start([]) }
-    expect launch.tess.get(defect).json_at("dispute")
+    expect deal.tester.get(defect).json_at("dispute")
       == `{"agency_ruling":null,"client_ruling":null}`
-    history = launch.tess.get("{defect}/history")
+    history = deal.tester.get("{defect}/history")
     expect history.text_at("items.1.step.rule") == "extra_work"
       and history.text_at("items.1.taken.by") == "shop-client"
 
-    expect launch.deal.agency.post(rule, ruling("extra_work")).status() == 200
-    launch.go_to(11)
-    expect launch.deal.verdict(defect) == "blocking_defect"
-    expect launch.deal.status(launch.delivery) == "paused"
+    expect deal.agency.post(rule, ruling("extra_work")).status() == 200
+    deal.go_to(11)
+    expect deal.verdict(defect) == "blocking_defect"
+    expect deal.status(delivery) == "paused"
 
-    launch.go_to(12)
-    expect launch.deal.client.post(rule, ruling("extra_work")).text_at("verdict") == "extra_work"
-    expect (time_at(launch.shown(), "deadline") - launch.day(21)).seconds().abs() < 60
+    deal.go_to(12)
+    expect deal.client.post(rule, ruling("extra_work")).text_at("verdict") == "extra_work"
+    deadline = time_at(deal.agency.get(delivery), "deadline")
+    expect (deadline - (delivered + 21 * day)).seconds().abs() < 60
   })
 }
 
 test "a reopening leaves the agency's ruling, and the client's if it's no milder" with scenarios {
   with_server(() => {
-    launch = new_launch(warranty_order)
-    (deal, defect) = (launch.deal, created("complaints", launch.report(no_logo)))
+    deal = new_deal()
+    (_, delivery) = deal.new_delivery(warranty_order)
+    defect = complain(deal.tester, delivery, no_logo)
     given = each("blocking_defect", "minor_defect")
     expect deal.client.post("{defect}/dispute", note("It blocks us")).status() == 200
     expect deal.client.post("{defect}/rule", ruling(given)).status() == 200
     expect deal.agency.post("{defect}/rule", ruling("extra_work")).status() == 200
     expect deal.agency.post("{defect}/fix", note("Done")).status() == 200
 
-    reopened = launch.tess.post("{defect}/reopen", failed_again)
+    reopened = deal.tester.post("{defect}/reopen", failed_again)
     expect reopened.text_at("dispute.client_ruling") == given
     expect reopened.text_at("dispute.agency_ruling") == "extra_work"
     expect reopened.text_at("verdict") == "minor_defect"

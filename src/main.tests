@@ -7,12 +7,12 @@ import ./requests {
   android_crash, android_order, measured, named, note, order_for, project_body, report_of, retest,
   ruling, slow_search, warranty_order,
 }
-import ./scenes { created, log_in, mark, new_deal, new_launch, sign_up, with_server }
+import ./scenes { complain, created, log_in, mark, new_deal, sign_up, with_server }
 
 // A customer is one project, with the people of both its sides.
 fn set_up_customer(name: Str) -> Customer {
   deal = new_deal(name)
-  (developer, tester) = (deal.hire(deal.agency, "{name}-dev"), deal.hire(deal.client, "{name}-qa"))
+  (developer, tester) = (deal.hire(deal.agency, "{name}-dev"), deal.tester)
   (spare, temp) = (log_in("{name}-agency"), deal.hire(deal.client, "{name}-temp"))
   _ = deal.hire(deal.agency, "{name}-intern")
   expect deal.agency.delete("{deal.project}/people/{name}-intern").status() == 200
@@ -20,16 +20,16 @@ fn set_up_customer(name: Str) -> Customer {
   milestone = deal.new_milestone("{name} beta")
   _ = deal.agree(milestone, warranty_order)
   delivery = deal.deliver(milestone)
-  minor = deal.complain(delivery, report_of("logo", note: name))
+  minor = complain(deal.client, delivery, report_of("logo", note: name))
   expect developer.post("{minor}/fix", note(name)).status() == 200
-  extra = deal.complain(delivery, android_crash)
+  extra = complain(deal.client, delivery, android_crash)
   expect deal.client.post("{delivery}/accept", "").status() == 200
-  _ = deal.complain(delivery, report_of("search", measured("450"), note: name))
+  _ = complain(deal.client, delivery, report_of("search", measured("450"), note: name))
   _ = deal.agree(milestone, android_order)
   second = deal.deliver(milestone)
-  defect = deal.complain(second, report_of("search", measured("450"), note: name))
-  expect mark(developer, deal.complain(second, slow_search), defect).status() == 200
-  _ = deal.complain(second, slow_search)
+  defect = complain(deal.client, second, report_of("search", measured("450"), note: name))
+  expect mark(developer, complain(deal.client, second, slow_search), defect).status() == 200
+  _ = complain(deal.client, second, slow_search)
   expect developer.post("{defect}/fix", note(name)).status() == 200
   expect tester.post("{defect}/reopen", retest(400)).status() == 200
   expect developer.post("{defect}/dispute", note(name)).status() == 200
@@ -66,7 +66,7 @@ test "an outsider can't tell what happens on a project" with scenarios {
     (deal, bank) = (new_deal(), new_deal("bank"))
     (milestone, delivery) = deal.new_delivery()
     (bank_milestone, bank_delivery) = bank.new_delivery()
-    bank_complaint = bank.complain(bank_delivery, slow_search)
+    bank_complaint = complain(bank.client, bank_delivery, slow_search)
     leaver = deal.hire(deal.client, "lee")
     expect deal.client.delete("{deal.project}/people/lee").status() == 200
 
@@ -97,12 +97,17 @@ test "an outsider can't tell what happens on a project" with scenarios {
 test "an outsider can't tell what happens under a warranty" with scenarios {
   set_time_limit(5m)
   two_worlds.run(with_server, worlds => {
-    launch = new_launch(warranty_order)
-    _ = launch.accept()
-    (owner, outsiders) = (launch.deal.client, [sign_up("eve"), anonymous()])
-    complaint = worlds.secretly(owner, outsiders, () => launch.report(slow_search))
-    _ = worlds.secretly(owner, outsiders, () => owner.post("{launch.delivery}/release", ""))
-    order = launch.shown().text_at("order")
+    deal = new_deal()
+    (_, delivery) = deal.new_delivery(warranty_order)
+    _ = deal.accept(delivery)
+    (owner, outsiders) = (deal.client, [sign_up("eve"), anonymous()])
+    complaint = worlds.secretly(
+      owner,
+      outsiders,
+      () => deal.tester.post("{delivery}/complaints", slow_search),
+    )
+    _ = worlds.secretly(owner, outsiders, () => owner.post("{delivery}/release", ""))
+    order = deal.agency.get(delivery).text_at("order")
     for outsider in outsiders {
       _ = outsider.post("/orders/{order}/decline", "")
       _ = outsider.post("{created("complaints", complaint)}/reopen", retest(400))

@@ -3,15 +3,14 @@ import ./requests {
   ChangeBody, android_crash, android_order, first_order, named, note, order_for, order_of, ruling,
   slow_search, warranty_change, warranty_order,
 }
-import ./scenes { created, is_refused, new_deal, with_server }
+import ./scenes { complain, created, is_refused, new_deal, with_server }
 
 test "an order binds only once both sponsors have signed it" with scenarios {
   with_server(() => {
     deal = new_deal()
     milestone = deal.new_milestone()
     order = deal.draft(milestone, first_order)
-    tester = deal.hire(deal.client, "tess")
-    expect is_refused(tester.post("{order}/sign", ""), 403, "not_allowed")
+    expect is_refused(deal.tester.post("{order}/sign", ""), 403, "not_allowed")
     expect deal.agency.post("{order}/sign", "").text_at("agency_signed.by") == "shop-agency"
     expect is_refused(deal.agency.post("{order}/sign", ""), 409, "already_signed")
 
@@ -19,10 +18,10 @@ test "an order binds only once both sponsors have signed it" with scenarios {
     heir = deal.hire(deal.agency, "al")
     expect deal.agency.put("{deal.project}/sponsor", named("al")).status() == 200
     expect is_refused(heir.post("{order}/sign", ""), 409, "already_signed")
-    expect tester.get(milestone).json_at("order_in_force") == "null"
+    expect deal.tester.get(milestone).json_at("order_in_force") == "null"
 
     expect deal.client.post("{order}/sign", "").text_at("status") == "signed"
-    expect "/orders/{tester.get(milestone).text_at("order_in_force")}" == order
+    expect "/orders/{deal.tester.get(milestone).text_at("order_in_force")}" == order
     expect is_refused(deal.client.post("{order}/decline", ""), 409, "already_signed")
   })
 }
@@ -89,8 +88,8 @@ test "extra work is ordered once, and can't be disputed afterward" with scenario
     deal = new_deal()
     (milestone, delivery) = deal.new_delivery()
     deadline = deal.client.get(delivery).text_at("deadline")
-    request = deal.complain(delivery, android_crash)
-    (other_milestone, _) = deal.new_delivery("Launch")
+    request = complain(deal.client, delivery, android_crash)
+    (other_milestone, _) = deal.new_delivery()
     rival = deal.draft(other_milestone, order_for(request))
 
     order = deal.agree(milestone, order_for(request))
@@ -106,10 +105,10 @@ test "an order can't charge for a defect, or for what may turn out to be one" wi
   with_server(() => {
     deal = new_deal()
     (milestone, delivery) = deal.new_delivery()
-    for_defect = order_for(deal.complain(delivery, slow_search))
+    for_defect = order_for(complain(deal.client, delivery, slow_search))
     expect is_refused(deal.agency.post("{milestone}/orders", for_defect), 409, "not_extra_work")
 
-    request = deal.complain(delivery, android_crash)
+    request = complain(deal.client, delivery, android_crash)
     order = deal.draft(milestone, order_for(request))
     expect deal.client.post("{order}/sign", "").status() == 200
     expect deal.client.post("{request}/dispute", note("On second thoughts")).status() == 200

@@ -2,12 +2,12 @@ import server/scenarios { anonymous, as_user, start }
 import ./requests { named, project_body }
 import ./scenes { created, is_refused, new_deal, sign_up, with_server }
 
-test "a project is seen by its two sponsors and nobody else" with scenarios {
+test "a project is seen by its people and nobody else" with scenarios {
   with_server(() => {
     deal = new_deal()
-    for sponsor in [deal.agency, deal.client] {
-      expect sponsor.get("/projects").text_at("items.0.name") == "shop"
-      expect sponsor.get(deal.project).json_at("people.1")
+    for person in [deal.agency, deal.client, deal.tester] {
+      expect person.get("/projects").text_at("items.0.name") == "shop"
+      expect person.get(deal.project).json_at("people.1")
         == `{"name":"shop-client","side":"client","sponsor":true}`
     }
 
@@ -28,18 +28,26 @@ test "the client's sponsor has to be someone else who has signed up" with scenar
 test "a sponsor adds and removes the people of their own side" with scenarios {
   with_server(() => {
     deal = new_deal()
-    tester = deal.hire(deal.client, "tess")
-    expect tester.get(deal.project).text_at("people.2.side") == "client"
-    expect is_refused(tester.post("{deal.project}/people", named("tess")), 403, "not_allowed")
-    expect is_refused(deal.agency.delete("{deal.project}/people/tess"), 409, "not_on_side")
+    expect deal.tester.get(deal.project).text_at("people.2.side") == "client"
+    expect is_refused(
+      deal.tester.post("{deal.project}/people", named("shop-tester")),
+      403,
+      "not_allowed",
+    )
+    expect is_refused(deal.agency.delete("{deal.project}/people/shop-tester"), 409, "not_on_side")
 
-    expect deal.client.delete("{deal.project}/people/tess").int_at("people.size") == 2
-    expect tester.get(deal.project).status() == 404
-    expect tester.get("/projects").int_at("items.size") == 0
+    expect deal.client.delete("{deal.project}/people/shop-tester").int_at("people.size") == 2
+    expect deal.tester.get(deal.project).status() == 404
+    expect deal.tester.get("/projects").int_at("items.size") == 0
 
     // She may come back, but not for the agency.
-    expect is_refused(deal.agency.post("{deal.project}/people", named("tess")), 409, "other_side")
-    expect deal.client.post("{deal.project}/people", named("tess")).int_at("people.size") == 3
+    expect is_refused(
+      deal.agency.post("{deal.project}/people", named("shop-tester")),
+      409,
+      "other_side",
+    )
+    expect deal.client.post("{deal.project}/people", named("shop-tester")).int_at("people.size")
+      == 3
   })
 }
 
@@ -52,7 +60,7 @@ test "a sponsor can leave after handing over to someone on their side" with scen
     expect is_refused(deal.agency.put(sponsor, named("shop-client")), 409, "not_on_side")
     expect is_refused(heir.put(sponsor, named("al")), 403, "not_allowed")
 
-    expect deal.agency.put(sponsor, named("al")).json_at("people.2.sponsor") == "true"
+    expect deal.agency.put(sponsor, named("al")).json_at("people.3.sponsor") == "true"
     expect is_refused(deal.agency.put(sponsor, named("shop-agency")), 403, "not_allowed")
     expect heir.delete("{deal.project}/people/shop-agency").status() == 200
   })
@@ -61,13 +69,13 @@ test "a sponsor can leave after handing over to someone on their side" with scen
 test "someone who has left can't have an old reply sent again" with scenarios {
   with_server(() => {
     deal = new_deal()
-    tester = deal.hire(deal.client, "tess").with_header("idempotency-key", "one")
+    tester = deal.tester.with_header("idempotency-key", "one")
     (milestones, body) = ("{deal.project}/milestones", `{"title": "Secret plan"}`)
     for _ in 0..2 {
       expect tester.post(milestones, body).text_at("title") == "Secret plan"
     }
 
-    expect deal.client.delete("{deal.project}/people/tess").status() == 200
+    expect deal.client.delete("{deal.project}/people/shop-tester").status() == 200
     expect not tester.post(milestones, body).contains("Secret plan")
     expect deal.client.get(milestones).int_at("items.size") == 1
   })

@@ -5,7 +5,7 @@ import server/scenarios { checkpoint, power_loss, start, wait }
 import ./requests {
   android_crash, android_order, first_order, note, order_for, ruling, slow_search, warranty_order,
 }
-import ./scenes { accepted_launch, created, day, is_refused, mark, new_deal, time_at, with_server }
+import ./scenes { complain, day, is_refused, mark, new_deal, time_at, with_server }
 
 test "of two rival orders that are signed at once, one takes effect" with scenarios {
   with_server(() => {
@@ -48,7 +48,7 @@ test "a delivery that races an order is judged and billed by the same terms" wit
     delivery = "/deliveries/{deal.client.get(milestone).text_at("latest_delivery")}"
     outcome = (
       deal.client.get(delivery).json_at("amount"),
-      deal.verdict(deal.complain(delivery, android_crash)),
+      deal.verdict(complain(deal.client, delivery, android_crash)),
     )
     expect outcome == ("9000.00", "extra_work") or outcome == ("11500.50", "blocking_defect")
   })
@@ -58,12 +58,12 @@ test "a defect that's reported as another is closed keeps the review paused" wit
   with_server(() => {
     deal = new_deal()
     (_, delivery) = deal.new_delivery()
-    (first, tester) = (deal.complain(delivery, slow_search), deal.hire(deal.client, "tess"))
+    first = complain(deal.client, delivery, slow_search)
     replies = simulate(only: [], () => tasks.map_index(2, i => {
       if i == 0 {
         deal.client.post("{first}/close", note("Fine"))
       } else {
-        tester.post("{delivery}/complaints", slow_search)
+        deal.tester.post("{delivery}/complaints", slow_search)
       }
     }))
 
@@ -77,14 +77,14 @@ test "a repeat that races the second ruling is filed before it, or refused" with
   with_server(() => {
     deal = new_deal()
     (_, delivery) = deal.new_delivery()
-    (first, tester) = (deal.complain(delivery, slow_search), deal.hire(deal.client, "tess"))
+    first = complain(deal.client, delivery, slow_search)
     expect deal.agency.post("{first}/dispute", note("Why")).status() == 200
     expect deal.agency.post("{first}/rule", ruling("extra_work")).status() == 200
     replies = simulate(only: [], () => tasks.map_index(2, i => {
       if i == 0 {
         deal.client.post("{first}/rule", ruling("extra_work"))
       } else {
-        tester.post("{delivery}/complaints", slow_search)
+        deal.tester.post("{delivery}/complaints", slow_search)
       }
     }))
 
@@ -112,7 +112,7 @@ test "whatever fails, a complaint is saved once, together with its pause" with s
     expect deal.status(delivery) == if saved == 1 { "paused" } else { "in_review" }
     if first_try.end is :status(201) { expect saved == 1 }
 
-    _ = created("complaints", client.post(complaints, slow_search))
+    _ = complain(client, delivery, slow_search)
     power_loss()
     start([])
     expect deal.agency.get(complaints).int_at("items.size") == 1
@@ -137,38 +137,43 @@ test "whatever fails at the deadline, the delivery is billable once" with scenar
 test "of a release, a second one and the last defect's closing, one releases the holdback"
     with scenarios {
   with_server(() => {
-    var launch = accepted_launch(warranty_order)
-    defect = created("complaints", launch.report(slow_search))
-    launch.go_to(33)
+    var deal = new_deal()
+    (_, delivery) = deal.accepted_delivery(warranty_order)
+    defect = complain(deal.tester, delivery, slow_search)
+    deal.go_to(33)
     replies = simulate(only: [], () => tasks.map_index(3, i => {
       if i == 0 {
-        launch.tess.post("{defect}/close", note("Fine"))
+        deal.tester.post("{defect}/close", note("Fine"))
       } else {
-        launch.deal.client.post("{launch.delivery}/release", "")
+        deal.client.post("{delivery}/release", "")
       }
     }))
 
-    by_sponsor = launch.shown().json_at("released.by") != "null"
+    by_sponsor = deal.agency.get(delivery).json_at("released.by") != "null"
     expect replies.map(reply => reply.status()).sorted()
       == if by_sponsor { [200, 200, 409] } else { [200, 409, 409] }
-    expect launch.lines() == ["acceptance 8100.00 on day 2", "holdback 900.00 on day 33"]
+    expect deal.lines() == ["acceptance 8100.00 on day 2", "holdback 900.00 on day 33"]
   })
 }
 
 test "whatever fails at the warranty's end, either a defect is filed or the holdback is released"
     with scenarios {
   with_server(() => {
-    var launch = accepted_launch(warranty_order)
-    end = time_at(launch.shown(), "warranty_until")
-    launch.wait_until(end - 1m)
+    var deal = new_deal()
+    (_, delivery) = deal.accepted_delivery(warranty_order)
+    complaints = "{delivery}/complaints"
+    end = time_at(deal.agency.get(delivery), "warranty_until")
+    deal.wait_until(end - 1m)
     wait(end - Moment.from_ms(checkpoint().at) - 5ms)
-    filed = simulate(() => launch.report(slow_search))
+    filed = simulate(() => deal.tester.post(complaints, slow_search))
     wait(1h)
 
-    saved = launch.tess.get("{launch.delivery}/complaints").int_at("items.size")
+    saved = deal.tester.get(complaints).int_at("items.size")
     if filed.end is :status(201) { expect saved == 1 }
-    expect launch.lines().size == 2 - saved
-    if saved == 0 { expect time_at(launch.shown(), "released.at") == end }
+    expect deal.lines().size == 2 - saved
+    if saved == 0 {
+      expect time_at(deal.agency.get(delivery), "released.at") == end
+    }
   })
 }
 
@@ -177,7 +182,10 @@ test "of two defects that are marked as each other's duplicates at once, one sta
   with_server(() => {
     deal = new_deal()
     (_, delivery) = deal.new_delivery()
-    defects = [deal.complain(delivery, slow_search), deal.complain(delivery, slow_search)]
+    defects = [
+      complain(deal.client, delivery, slow_search),
+      complain(deal.client, delivery, slow_search),
+    ]
     people = [deal.agency, deal.client]
     replies =
       simulate(only: [], () => tasks.map_index(2, i => mark(people[i], defects[i], defects[1 - i])))
@@ -192,8 +200,8 @@ test "a complaint that's marked as its order is signed is either a duplicate or 
   with_server(() => {
     deal = new_deal()
     (milestone, delivery) = deal.new_delivery()
-    (first, repeat) =
-      (deal.complain(delivery, android_crash), deal.complain(delivery, android_crash))
+    first = complain(deal.client, delivery, android_crash)
+    repeat = complain(deal.client, delivery, android_crash)
     order = deal.draft(milestone, order_for(repeat))
     expect deal.agency.post("{order}/sign", "").status() == 200
     replies = simulate(only: [], () => tasks.map_index(2, i => {

@@ -1,14 +1,14 @@
 // What's saved is proved right, but a reply could still show something else.
 import server/scenarios { wait }
 import ./requests { first_order, measured, no_logo, note, report_of, retest, ruling, slow_search }
-import ./scenes { day, new_deal, time_at, with_server }
+import ./scenes { complain, day, new_deal, time_at, with_server }
 
 test "an order shows who drafted, signed and declined it" with scenarios {
   with_server(() => {
     deal = new_deal()
-    body = deal.hire(deal.client, "tess").post("{deal.new_milestone()}/orders", first_order)
+    body = deal.tester.post("{deal.new_milestone()}/orders", first_order)
     order = "/orders/{body.text_at("id")}"
-    expect body.text_at("drafted.by") == "tess" and body.text_at("note") == "Version 1"
+    expect body.text_at("drafted.by") == "shop-tester" and body.text_at("note") == "Version 1"
 
     signed = deal.client.post("{order}/sign", "")
     expect signed.text_at("client_signed.by") == "shop-client"
@@ -39,7 +39,7 @@ test "a complaint shows what was reported, and each step since" with scenarios {
   with_server(() => {
     deal = new_deal()
     (_, delivery) = deal.new_delivery()
-    complaint = deal.complain(delivery, report_of("search", measured("450"), "iPad"))
+    complaint = complain(deal.client, delivery, report_of("search", measured("450"), "iPad"))
     expect deal.agency.get(complaint).json_at("report")
       == `{"requirement":"search","device":"iPad","result":{"measured":{"value":450.000000,"unit":"ms"}}}`
 
@@ -64,11 +64,11 @@ test "the billable list has the project's accepted deliveries, each once" with s
   with_server(() => {
     (deal, bank) = (new_deal(), new_deal("bank"))
     expect bank.client.post("{bank.new_delivery().1}/accept", "").status() == 200
-    (silent, paused) = (deal.new_delivery("Silent").1, deal.new_delivery("Paused").1)
-    _ = (deal.complain(silent, no_logo), deal.complain(paused, slow_search))
+    (silent, paused) = (deal.new_delivery().1, deal.new_delivery().1)
+    _ = (complain(deal.client, silent, no_logo), complain(deal.client, paused, slow_search))
     wait(day)
-    (early, _running) = (deal.new_delivery("Early").1, deal.new_delivery("Running").1)
-    defect = deal.complain(early, slow_search)
+    (early, _running) = (deal.new_delivery().1, deal.new_delivery().1)
+    defect = complain(deal.client, early, slow_search)
     expect deal.client.post("{early}/accept", "").status() == 200
     wait(9 * day + 1m)
     expect deal.agency.post("{defect}/fix", note("Done")).status() == 200

@@ -3,7 +3,7 @@ import json
 import time
 import server/scenarios { Reply, TestClient, anonymous, as_user, checkpoint, wait }
 import ./main
-import ./requests { duplicate_of, first_order, named, note, project_body, ruling, two_phone_order }
+import ./requests { duplicate_of, first_order, named, note, project_body, ruling }
 
 pub fn with_server(scene: fn()) { scenarios.run(main.main, scene) }
 
@@ -30,13 +30,23 @@ pub fn created(kind: Str, reply: Reply) -> Text {
   "/{kind}/{reply.text_at("id")}"
 }
 
-// A project's path, and its two sponsors.
-pub data Deal { project: Text, agency: TestClient, client: TestClient }
+// A project's path, its two sponsors, and a tester on the client's side. Its day 0 starts at
+// `began`.
+pub data Deal {
+  name: Text,
+  project: Text,
+  agency: TestClient,
+  client: TestClient,
+  tester: TestClient,
+  began: Moment,
+}
 
 pub fn new_deal(name: Str = "shop") -> Deal {
   (agency, client) = (sign_up("{name}-agency"), sign_up("{name}-client"))
   project = created("projects", agency.post("/projects", project_body(name, "{name}-client")))
-  Deal { project, agency, client }
+  tester = sign_up("{name}-tester")
+  expect client.post("{project}/people", named("{name}-tester")).status() == 200
+  Deal { name, project, agency, client, tester, began: now() }
 }
 
 // Signs someone up, and puts them on the sponsor's side.
@@ -63,37 +73,39 @@ pub fn Deal.agree(self, milestone: Str, body: Str) -> Text {
   order
 }
 
-pub const day = 24h
-
 pub fn Deal.deliver(self, milestone: Str) -> Text {
   created("deliveries", @agency.post("{milestone}/deliveries", note("A new build")))
 }
 
-// Returns the paths of a milestone with `first_order`'s terms, and of its delivery.
-pub fn Deal.new_delivery(self, title: Str = "Beta") -> (Text, Text) {
-  milestone = @new_milestone(title)
-  _ = @agree(milestone, first_order)
+// Returns the paths of a new milestone with this order's terms, and of its delivery.
+pub fn Deal.new_delivery(self, order: Str = first_order) -> (Text, Text) {
+  milestone = @new_milestone()
+  _ = @agree(milestone, order)
   (milestone, @deliver(milestone))
 }
 
-// Returns the path of a delivery whose `login` has to work on a Pixel 8 too.
-pub fn Deal.two_phone_delivery(self) -> Text {
-  milestone = @new_milestone()
-  _ = @agree(milestone, two_phone_order)
-  @deliver(milestone)
+pub fn Deal.accept(self, delivery: Str) -> Reply {
+  accepted = @client.post("{delivery}/accept", "")
+  expect accepted.status() == 200
+  accepted
 }
 
-pub fn Deal.has_deadline(self, delivery: Str) -> Bool {
-  @client.get(delivery).json_at("deadline") != "null"
+// A `new_delivery` that the client's sponsor accepts on day 2.
+pub fn Deal.accepted_delivery(edit self, order: Str) -> (Text, Text) {
+  (milestone, delivery) = @new_delivery(order)
+  @go_to(2)
+  _ = @accept(delivery)
+  (milestone, delivery)
 }
 
-pub fn Deal.status(self, path: Str) -> Text { @client.get(path).text_at("status") }
-
-pub fn Deal.complain(self, delivery: Str, body: Str) -> Text {
-  created("complaints", @client.post("{delivery}/complaints", body))
+// Files a complaint, and returns its path.
+pub fn complain(person: TestClient, delivery: Str, body: Str) -> Text {
+  created("complaints", person.post("{delivery}/complaints", body))
 }
 
-pub fn Deal.verdict(self, complaint: Str) -> Text { @agency.get(complaint).text_at("verdict") }
+pub fn mark(person: TestClient, repeat: Str, original: Str) -> Reply {
+  person.post("{repeat}/duplicate", duplicate_of(original))
+}
 
 // Disputes a complaint, and has both sponsors give it this verdict.
 pub fn Deal.settle(self, complaint: Str, verdict: Str) {
@@ -102,74 +114,51 @@ pub fn Deal.settle(self, complaint: Str, verdict: Str) {
   expect @client.post("{complaint}/rule", ruling(verdict)).text_at("verdict") == verdict
 }
 
-pub fn mark(person: TestClient, repeat: Str, original: Str) -> Reply {
-  person.post("{repeat}/duplicate", duplicate_of(original))
-}
+pub const day = 24h
 
-// A milestone and its first delivery, which was made on day 0. Tess is on the client's side.
-pub data Launch { deal: Deal, tess: TestClient, milestone: Text, delivery: Text, began: Moment }
-
-pub fn new_launch(order: Str) -> Launch {
-  deal = new_deal()
-  (tess, milestone) = (deal.hire(deal.client, "tess"), deal.new_milestone())
-  _ = deal.agree(milestone, order)
-  delivery = deal.deliver(milestone)
-  began = time_at(deal.client.get(delivery), "delivered.at")
-  Launch { deal, tess, milestone, delivery, began }
-}
-
-// The client's sponsor accepts it on day 2.
-pub fn accepted_launch(order: Str) -> Launch {
-  var launch = new_launch(order)
-  launch.go_to(2)
-  _ = launch.accept()
-  launch
-}
-
-pub fn Launch.day(self, n: Int) -> Moment { @began + n * day }
-
-fn Launch.day_of(self, moment: Moment) -> Int { (moment - @began).seconds() / day.seconds() }
+fn now() -> Moment { Moment.from_ms(checkpoint().at) }
 
 // Waits until a minute into this day.
-pub fn Launch.go_to(edit self, n: Int) { @wait_until(@day(n) + 1m) }
+pub fn Deal.go_to(edit self, n: Int) { @wait_until(@began + n * day + 1m) }
 
 // A session doesn't last as long as a warranty, so everyone logs in again afterward.
-pub fn Launch.wait_until(edit self, moment: Moment) {
-  wait(moment - Moment.from_ms(checkpoint().at))
-  @log_in()
+pub fn Deal.wait_until(edit self, moment: Moment) {
+  wait(moment - now())
+  @agency = log_in("{@name}-agency")
+  @client = log_in("{@name}-client")
+  @tester = log_in("{@name}-tester")
 }
 
-pub fn Launch.log_in(edit self) {
-  @deal.agency = log_in("shop-agency")
-  @deal.client = log_in("shop-client")
-  @tess = log_in("tess")
+fn Deal.day_of(self, moment: Moment) -> Int { (moment - @began).seconds() / day.seconds() }
+
+pub fn Deal.status(self, path: Str) -> Text { @client.get(path).text_at("status") }
+
+pub fn Deal.verdict(self, complaint: Str) -> Text { @agency.get(complaint).text_at("verdict") }
+
+pub fn Deal.delivered_at(self, delivery: Str) -> Moment {
+  time_at(@agency.get(delivery), "delivered.at")
 }
 
-pub fn Launch.accept(self) -> Reply {
-  accepted = @deal.client.post("{@delivery}/accept", "")
-  expect accepted.status() == 200
-  accepted
-}
-
-pub fn Launch.shown(self) -> Reply { @deal.agency.get(@delivery) }
-
-// The day that the first delivery shows in this field, or none if it's null.
-pub fn Launch.day_shown(self, field: Str) -> Int? {
-  shown = @shown()
+// The day that a delivery shows in this field, or none if it's null.
+pub fn Deal.day_shown(self, delivery: Str, field: Str) -> Int? {
+  shown = @agency.get(delivery)
   if shown.json_at(field) == "null" { return none }
   @day_of(time_at(shown, field))
 }
 
-pub fn Launch.is_released(self) -> Bool { @shown().json_at("released") != "null" }
+pub fn Deal.has_deadline(self, delivery: Str) -> Bool {
+  @client.get(delivery).json_at("deadline") != "null"
+}
+
+pub fn Deal.is_released(self, delivery: Str) -> Bool {
+  @agency.get(delivery).json_at("released") != "null"
+}
 
 // The project's billable lines, such as "holdback 900.00 on day 32".
-pub fn Launch.lines(self) -> List<Text> {
-  page = @deal.agency.get("{@deal.project}/billable")
+pub fn Deal.lines(self) -> List<Text> {
+  page = @agency.get("{@project}/billable")
   List.filled_by(page.int_at("items.size"), i => {
     on = @day_of(time_at(page, "items.{i}.billable_at"))
     "{page.text_at("items.{i}.part")} {page.json_at("items.{i}.amount")} on day {on}"
   })
 }
-
-// Tess files a complaint on the first delivery.
-pub fn Launch.report(self, body: Str) -> Reply { @tess.post("{@delivery}/complaints", body) }

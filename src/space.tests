@@ -4,68 +4,69 @@ import server/scenarios { wait }
 import ./judging { Verdict }
 import ./requests {
   ChangeBody, duplicate_of, failed_again, failed_login, first_change, first_order, no_logo, note,
-  order_of, ruling, search_took, slow_search, warranty_order,
+  order_of, ruling, search_took, slow_search, two_phone_order, warranty_order,
 }
-import ./scenes { Launch, accepted_launch, day, new_deal, new_launch, with_server }
+import ./scenes { Deal, complain, day, new_deal, with_server }
 
 test "a full server takes the reopening that stops the clock, and no more" with scenarios {
   with_server(() => {
     deal = new_deal()
-    delivery = deal.two_phone_delivery()
-    defect = deal.complain(delivery, failed_login("iPhone 15"))
+    (_, delivery) = deal.new_delivery(two_phone_order)
+    complaints = "{delivery}/complaints"
+    defect = complain(deal.client, delivery, failed_login("iPhone 15"))
     expect deal.agency.post("{defect}/fix", note("Done")).status() == 200
 
     simulate_memory_shortage(true)
-    expect deal.client.post("{delivery}/complaints", failed_again).status() == 507
+    expect deal.client.post(complaints, failed_again).status() == 507
     expect deal.client.post("{defect}/reopen", failed_again).status() == 200
     expect deal.status(delivery) == "paused" and not deal.has_deadline(delivery)
-    expect deal.client.post("{delivery}/complaints", search_took(450)).status() == 507
+    expect deal.client.post(complaints, search_took(450)).status() == 507
   })
 }
 
 test "a full server takes a blocking defect, but not extra work" with scenarios {
   with_server(() => {
     deal = new_deal()
-    (delivery, tess) = (deal.two_phone_delivery(), deal.hire(deal.client, "tess"))
+    (_, delivery) = deal.new_delivery(two_phone_order)
+    complaints = "{delivery}/complaints"
 
     simulate_memory_shortage(true)
-    expect tess.post("{delivery}/complaints", search_took(250)).status() == 507
-    expect tess.post("{delivery}/complaints", search_took(450)).status() == 201
+    expect deal.tester.post(complaints, search_took(250)).status() == 507
+    expect deal.tester.post(complaints, search_took(450)).status() == 201
     expect deal.status(delivery) == "paused"
   })
 }
 
 test "a full server takes the blocking defect that stops a release, and no more" with scenarios {
   with_server(() => {
-    var launch = accepted_launch(warranty_order)
-    launch.go_to(5)
+    var deal = new_deal()
+    (_, delivery) = deal.accepted_delivery(warranty_order)
+    complaints = "{delivery}/complaints"
+    deal.go_to(5)
     simulate_memory_shortage(true)
-    expect launch.report(no_logo).status() == 507
-    expect launch.report(failed_login("iPhone 15")).status() == 201
-    expect launch.day_shown("release_at") is none
-    expect launch.report(slow_search).status() == 507
+    expect deal.tester.post(complaints, no_logo).status() == 507
+    expect deal.tester.post(complaints, failed_login("iPhone 15")).status() == 201
+    expect deal.day_shown(delivery, "release_at") is none
+    expect deal.tester.post(complaints, slow_search).status() == 507
 
     simulate_memory_shortage(false)
-    launch.go_to(33)
-    expect launch.lines() == ["acceptance 8100.00 on day 2"]
+    deal.go_to(33)
+    expect deal.lines() == ["acceptance 8100.00 on day 2"]
   })
 }
 
 test "a full server still accepts a delivery, and releases its holdback" with scenarios {
   with_server(() => {
-    launch = new_launch(order_of(ChangeBody {
-      ..first_change,
-      warranty_days: 5,
-      holdback_percent: each(0.0, 10.0),
-    }))
-
-    has_holdback = launch.shown().json_at("holdback") != "0.00"
+    change = ChangeBody { ..first_change, warranty_days: 5, holdback_percent: each(0.0, 10.0) }
+    deal = new_deal()
+    (_, delivery) = deal.new_delivery(order_of(change))
+    has_holdback = deal.agency.get(delivery).json_at("holdback") != "0.00"
     simulate_memory_shortage(true)
-    if each(false, true) { _ = launch.accept() }
+    if each(false, true) { _ = deal.accept(delivery) }
     wait(10 * day + 1m)
-    expect launch.deal.status(launch.delivery) == "accepted"
+    expect deal.status(delivery) == "accepted"
     wait(5 * day)
-    expect launch.is_released() == has_holdback
+    expect deal.is_released(delivery) == has_holdback
   })
 }
 
@@ -83,8 +84,8 @@ fn report_for(verdict: Verdict) -> Text {
   }
 }
 
-fn is_counting_down(launch: Launch) -> Bool {
-  ["deadline", "release_at"].any(field => launch.day_shown(field) is not none)
+fn is_counting_down(deal: Deal, delivery: Str) -> Bool {
+  ["deadline", "release_at"].any(field => deal.day_shown(delivery, field) is not none)
 }
 
 test "a full server takes just the client's reports of blocking defects that are urgent"
@@ -93,13 +94,19 @@ test "a full server takes just the client's reports of blocking defects that are
   with_server(() => {
     (write, stage, verdict) = (each(Write.all), each(Stage.all), each(Verdict.all))
     is_under_warranty = each(false, true)
-    launch = new_launch(if is_under_warranty { warranty_order } else { copy first_order })
-    (deal, delivery) = (launch.deal, launch.delivery)
-    if is_under_warranty and stage is not :fixed_and_accepted { _ = launch.accept() }
-    complaint = deal.complain(delivery, report_for(verdict))
-    repeat = if write is :duplicate { deal.complain(delivery, report_for(verdict)) } else { "" }
+    deal = new_deal()
+    (_, delivery) =
+      deal.new_delivery(if is_under_warranty { warranty_order } else { copy first_order })
+    if is_under_warranty and stage is not :fixed_and_accepted { _ = deal.accept(delivery) }
+    complaint = complain(deal.client, delivery, report_for(verdict))
+    repeat = if write is :duplicate {
+      complain(deal.client, delivery, report_for(verdict))
+    } else {
+      ""
+    }
+
     if stage is not :open { _ = deal.agency.post("{complaint}/fix", note("Done")) }
-    if stage is :fixed_beside_a_defect { _ = deal.complain(delivery, slow_search) }
+    if stage is :fixed_beside_a_defect { _ = complain(deal.client, delivery, slow_search) }
     if stage is :fixed_and_accepted { _ = deal.client.post("{delivery}/accept", "") }
     if write is :rule {
       _ = deal.client.post("{complaint}/dispute", note("It blocks us"))
@@ -116,12 +123,12 @@ test "a full server takes just the client's reports of blocking defects that are
     }
 
     is_urgent =
-      write is :file | :reopen and verdict is :blocking_defect and is_counting_down(launch)
+      write is :file | :reopen and verdict is :blocking_defect and is_counting_down(deal, delivery)
     simulate_memory_shortage(true)
     status = sender.post(path, body).status()
     simulate_memory_shortage(false)
     if is_urgent {
-      expect status is 200 | 201 and not is_counting_down(launch)
+      expect status is 200 | 201 and not is_counting_down(deal, delivery)
     } else {
       // It's refused for lack of room, unless it would have been refused anyway.
       expect status == if sender.post(path, body).status() == 409 { 409 } else { 507 }
