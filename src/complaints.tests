@@ -24,7 +24,7 @@ test "a complaint is judged by the terms that were signed before its delivery" w
     expect "/orders/{early.text_at("covered_by")}" == change
     expect deal.client.post("{first}/complaints", no_logo).json_at("covered_by") == "null"
 
-    expect deal.client.post("{first}/accept", "").status() == 200
+    _ = deal.accept(first)
     late = deal.client.post("{deal.deliver(milestone)}/complaints", android_crash)
     expect late.text_at("verdict") == "blocking_defect" and late.text_at("payer") == "agency"
     expect deal.client.get("{first}/complaints").text_at("items.0.verdict") == "extra_work"
@@ -64,7 +64,7 @@ test "a reopening is judged by the delivery's limit, and not by a later one" wit
     deal = new_deal()
     (milestone, delivery) = deal.new_delivery()
     defect = complain(deal.client, delivery, slow_search)
-    expect deal.agency.post("{defect}/fix", note("Done")).status() == 200
+    deal.fix(defect)
     _ = deal.agree(
       milestone,
       order_of(first_change.setting("search", search_within(each("100", "500")))),
@@ -82,9 +82,7 @@ test "a fix can be tried for the delivery's review period, and not a later one" 
     ignored = complain(deal.client, delivery, slow_search)
     _ = deal.agree(milestone, order_of(ChangeBody { review_days: each(1, 30) }))
     wait(3 * day)
-    for defect in [tried, ignored] {
-      expect deal.agency.post("{defect}/fix", note("Done")).status() == 200
-    }
+    for defect in [tried, ignored] { deal.fix(defect) }
 
     wait(10 * day - 1m)
     expect deal.client.post("{tried}/reopen", retest(400)).text_at("status") == "open"
@@ -157,7 +155,7 @@ test "a fix that the client ignores for a whole period lets the clock resume" wi
     (_, delivery) = deal.new_delivery()
     wait(4 * day)
     defect = complain(deal.client, delivery, slow_search)
-    expect deal.agency.post("{defect}/fix", note("Done")).status() == 200
+    deal.fix(defect)
     wait(10 * day - 1m)
     expect deal.status(delivery) == "paused" and deal.status(defect) == "fixed"
     wait(6 * day)
@@ -201,7 +199,7 @@ test "requests for extra work can't crowd out a blocking defect" with scenarios 
     second = complain(deal.client, delivery, slow_search)
 
     // A fix leaves the review paused, but silence would now end it.
-    expect deal.agency.post("{second}/fix", note("Done")).status() == 200
+    deal.fix(second)
     expect deal.status(delivery) == "paused" and deal.has_deadline(delivery)
     expect is_refused(deal.client.post(complaints, no_logo), 409, "quota")
     _ = complain(deal.client, delivery, slow_search)

@@ -68,11 +68,7 @@ test "what only the sponsors made a defect is reopened even by a result that mee
     (_, delivery) = deal.new_delivery()
     complaint = complain(deal.client, delivery, search_took(290))
     expect deal.verdict(complaint) == "extra_work"
-    expect deal.client.post("{complaint}/dispute", note("It feels slow")).status() == 200
-    for sponsor in [deal.agency, deal.client] {
-      expect sponsor.post("{complaint}/rule", ruling("blocking_defect")).status() == 200
-    }
-
+    deal.settle(complaint, "blocking_defect")
     expect deal.agency.post("{complaint}/fix", note("Done")).text_at("status") == "fixed"
     expect deal.client.post("{complaint}/reopen", retest(290)).text_at("status") == "open"
     expect deal.client.get(delivery).json_at("deadline") == "null"
@@ -86,11 +82,7 @@ test "a closed complaint can be disputed, but not closed again or reopened" with
     request = complain(deal.client, delivery, android_crash)
     expect deal.client.post("{request}/close", note("Never mind")).status() == 200
     expect is_refused(deal.client.post("{request}/close", note("Again")), 409, "closed")
-    expect deal.client.post("{request}/dispute", note("For the record")).status() == 200
-    for sponsor in [deal.agency, deal.client] {
-      expect sponsor.post("{request}/rule", ruling("blocking_defect")).status() == 200
-    }
-
+    deal.settle(request, "blocking_defect")
     expect is_refused(deal.client.post("{request}/reopen", retest(400)), 409, "not_fixed")
     expect deal.verdict(request) == "blocking_defect" and deal.status(delivery) == "in_review"
   })
@@ -195,7 +187,7 @@ test "the agency can't keep the client's ruling until a worse result comes in" w
     expect deal.agency.post("{defect}/dispute", note("That's 1 ms")).status() == 200
     expect deal.client.post(rule, ruling("extra_work")).status() == 200
     deal.go_to(2)
-    expect deal.agency.post("{defect}/fix", note("Done")).status() == 200
+    deal.fix(defect)
 
     deal.go_to(3)
     expect deal.tester.post("{defect}/reopen", failed_again).status() == 200
@@ -227,7 +219,7 @@ test "a reopening leaves the agency's ruling, and the client's if it's no milder
     expect deal.client.post("{defect}/dispute", note("It blocks us")).status() == 200
     expect deal.client.post("{defect}/rule", ruling(given)).status() == 200
     expect deal.agency.post("{defect}/rule", ruling("extra_work")).status() == 200
-    expect deal.agency.post("{defect}/fix", note("Done")).status() == 200
+    deal.fix(defect)
 
     reopened = deal.tester.post("{defect}/reopen", failed_again)
     expect reopened.text_at("dispute.client_ruling") == given

@@ -63,7 +63,7 @@ test "only the original of a duplicate has to be dealt with" with scenarios {
     expect deal.status(delivery) == "paused"
 
     deal.go_to(4)
-    expect deal.agency.post("{first}/fix", note("Done")).status() == 200
+    deal.fix(first)
     deal.go_to(5)
     expect deal.tester.post("{first}/close", note("It works")).status() == 200
     if restarts { start([]) }
@@ -84,7 +84,7 @@ test "a holdback waits for the original's fix, and not for its duplicate" with s
     expect deal.day_shown(delivery, "release_at") is none
 
     deal.go_to(35)
-    expect deal.agency.post("{original}/fix", note("Done")).status() == 200
+    deal.fix(original)
     expect deal.day_shown(delivery, "release_at") == 45
     deal.go_to(46)
     expect deal.lines() == ["acceptance 8100.00 on day 2", "holdback 900.00 on day 45"]
@@ -195,7 +195,7 @@ test "only an open and undisputed complaint is marked, and the first refusal tha
     b = complain(tess, delivery, no_logo)
     c = complain(tess, delivery, no_logo)
     d = complain(tess, delivery, no_logo)
-    expect ann.post("{b}/fix", note("Done")).status() == 200
+    deal.fix(b)
     expect tess.post("{c}/close", note("Fine")).status() == 200
     expect ann.post("{d}/dispute", note("Why")).status() == 200
     e = complain(tess, delivery, android_crash)
@@ -318,10 +318,6 @@ fn Deal.is_held_up(self, delivery: Str) -> Bool {
   @due_times(delivery) == ("null", "null") and @lines().size < 2
 }
 
-fn Deal.fix(self, complaint: Str) {
-  expect @agency.post("{complaint}/fix", note("Done")).status() == 200
-}
-
 test "the agency can't end a blocking defect by marking it as a duplicate of a closed one"
     with scenarios {
   with_server(() => {
@@ -429,11 +425,7 @@ test "a ruling on a near miss doesn't end a crash" with scenarios {
       expect mark(deal.agency, repeat, original).status() == 200
     }
 
-    expect deal.agency.post("{near_miss}/dispute", note("That's 1 ms")).status() == 200
-    for sponsor in [deal.agency, deal.client] {
-      expect sponsor.post("{near_miss}/rule", ruling("extra_work")).status() == 200
-    }
-
+    deal.settle(near_miss, "extra_work")
     deal.go_to(11)
     expect deal.status(crash) == "open" and deal.status(delivery) == "paused"
     expect deal.lines().is_empty()

@@ -2,7 +2,7 @@
 import server/scenarios { kill, start, wait }
 import ./requests {
   ChangeBody, android_crash, failed_again, failed_login, first_change, first_order, no_logo, note,
-  order_of, ruling, search_took, search_within, slow_search, warranty_change, warranty_order,
+  order_of, search_took, search_within, slow_search, warranty_change, warranty_order,
 }
 import ./scenes { complain, day, is_refused, log_in, new_deal, sign_up, time_at, with_server }
 
@@ -60,7 +60,7 @@ test "a blocking defect keeps the holdback until its fix can't be reopened" with
     expect deal.tester.post("{defect}/reopen", failed_again).status() == 200
     expect deal.day_shown(delivery, "release_at") is none
     deal.go_to(46)
-    expect deal.agency.post("{defect}/fix", note("Done")).status() == 200
+    deal.fix(defect)
     expect deal.day_shown(delivery, "release_at") == 56
 
     deal.go_to(47)
@@ -92,12 +92,9 @@ test "minor defects, extra work and disputes don't delay a release, and a ruling
     deal.go_to(33)
     expect deal.day_shown(delivery, "released.at") == 32
     released = deal.agency.get(delivery).body
-    for sponsor in [deal.agency, deal.client] {
-      expect sponsor.post("{extra}/rule", ruling("blocking_defect")).status() == 200
-    }
-
+    deal.rule_together(extra, "blocking_defect")
     expect deal.verdict(extra) == "blocking_defect" and deal.agency.get(delivery).body == released
-    expect deal.agency.post("{extra}/fix", note("Done")).status() == 200
+    deal.fix(extra)
     expect deal.lines() == ["acceptance 8100.00 on day 2", "holdback 900.00 on day 32"]
   })
 }
@@ -272,7 +269,7 @@ test "each line is on one page, in the order that they became billable" with sce
 test "another project's cursor says nothing about its lines" with scenarios {
   with_server(() => {
     bank = new_deal("bank")
-    expect bank.client.post("{bank.new_delivery().1}/accept", "").status() == 200
+    _ = bank.accept(bank.new_delivery().1)
     var deal = new_deal()
     (_, delivery) = deal.accepted_delivery(warranty_order)
     cursor = "{deal.agency.get(delivery).text_at("id")}.acceptance"

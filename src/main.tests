@@ -23,7 +23,7 @@ fn set_up_customer(name: Str) -> Customer {
   minor = complain(deal.client, delivery, report_of("logo", note: name))
   expect developer.post("{minor}/fix", note(name)).status() == 200
   extra = complain(deal.client, delivery, android_crash)
-  expect deal.client.post("{delivery}/accept", "").status() == 200
+  _ = deal.accept(delivery)
   _ = complain(deal.client, delivery, report_of("search", measured("450"), note: name))
   _ = deal.agree(milestone, android_order)
   second = deal.deliver(milestone)

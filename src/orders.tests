@@ -1,6 +1,6 @@
 import server/scenarios
 import ./requests {
-  ChangeBody, android_crash, android_order, first_order, named, note, order_for, order_of, ruling,
+  ChangeBody, android_crash, android_order, first_order, named, note, order_for, order_of,
   slow_search, warranty_change, warranty_order,
 }
 import ./scenes { complain, created, is_refused, new_deal, with_server }
@@ -113,10 +113,7 @@ test "an order can't charge for a defect, or for what may turn out to be one" wi
     expect deal.client.post("{order}/sign", "").status() == 200
     expect deal.client.post("{request}/dispute", note("On second thoughts")).status() == 200
     expect is_refused(deal.agency.post("{order}/sign", ""), 409, "disputed")
-    for sponsor in [deal.agency, deal.client] {
-      expect sponsor.post("{request}/rule", ruling("minor_defect")).status() == 200
-    }
-
+    deal.rule_together(request, "minor_defect")
     expect is_refused(deal.agency.post("{order}/sign", ""), 409, "not_extra_work")
 
     stranger = new_deal("bank")

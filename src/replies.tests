@@ -63,15 +63,15 @@ test "a complaint shows what was reported, and each step since" with scenarios {
 test "the billable list has the project's accepted deliveries, each once" with scenarios {
   with_server(() => {
     (deal, bank) = (new_deal(), new_deal("bank"))
-    expect bank.client.post("{bank.new_delivery().1}/accept", "").status() == 200
+    _ = bank.accept(bank.new_delivery().1)
     (silent, paused) = (deal.new_delivery().1, deal.new_delivery().1)
     _ = (complain(deal.client, silent, no_logo), complain(deal.client, paused, slow_search))
     wait(day)
     (early, _running) = (deal.new_delivery().1, deal.new_delivery().1)
     defect = complain(deal.client, early, slow_search)
-    expect deal.client.post("{early}/accept", "").status() == 200
+    _ = deal.accept(early)
     wait(9 * day + 1m)
-    expect deal.agency.post("{defect}/fix", note("Done")).status() == 200
+    deal.fix(defect)
 
     first = deal.agency.get("{deal.project}/billable?limit=1")
     rest = deal.agency.get("{deal.project}/billable?from={first.text_at("next")}")

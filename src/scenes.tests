@@ -107,11 +107,20 @@ pub fn mark(person: TestClient, repeat: Str, original: Str) -> Reply {
   person.post("{repeat}/duplicate", duplicate_of(original))
 }
 
+pub fn Deal.fix(self, complaint: Str) {
+  expect @agency.post("{complaint}/fix", note("Done")).status() == 200
+}
+
+// Has both sponsors give a disputed complaint this verdict.
+pub fn Deal.rule_together(self, complaint: Str, verdict: Str) {
+  expect @agency.post("{complaint}/rule", ruling(verdict)).status() == 200
+  expect @client.post("{complaint}/rule", ruling(verdict)).text_at("verdict") == verdict
+}
+
 // Disputes a complaint, and has both sponsors give it this verdict.
 pub fn Deal.settle(self, complaint: Str, verdict: Str) {
   expect @client.post("{complaint}/dispute", note("Let's look at this")).status() == 200
-  expect @agency.post("{complaint}/rule", ruling(verdict)).status() == 200
-  expect @client.post("{complaint}/rule", ruling(verdict)).text_at("verdict") == verdict
+  @rule_together(complaint, verdict)
 }
 
 pub const day = 24h

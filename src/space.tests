@@ -14,7 +14,7 @@ test "a full server takes the reopening that stops the clock, and no more" with 
     (_, delivery) = deal.new_delivery(two_phone_order)
     complaints = "{delivery}/complaints"
     defect = complain(deal.client, delivery, failed_login("iPhone 15"))
-    expect deal.agency.post("{defect}/fix", note("Done")).status() == 200
+    deal.fix(defect)
 
     simulate_memory_shortage(true)
     expect deal.client.post(complaints, failed_again).status() == 507

@@ -33,7 +33,7 @@ test "a warranty runs from acceptance, by either means, to its very end" with sc
     deal.wait_until(end + 1ms)
     expect is_refused(deal.tester.post(complaints, failed_login("iPhone 15")), 409, "warranty_over")
     defect = created("complaints", filed)
-    expect deal.agency.post("{defect}/fix", note("Done")).status() == 200
+    deal.fix(defect)
     expect deal.tester.post("{defect}/reopen", retest(400)).text_at("status") == "open"
     expect time_at(deal.agency.get(delivery), "warranty_until") == end
   })
@@ -104,7 +104,7 @@ test "a later delivery supersedes a report, and an undelivered order doesn't" wi
     // It doesn't touch extra work, another requirement or a defect that's been filed.
     expect deal.tester.post(complaints, search_took(250)).text_at("verdict") == "extra_work"
     expect deal.tester.post(complaints, no_logo).text_at("verdict") == "minor_defect"
-    expect deal.agency.post("{fixed}/fix", note("Done")).status() == 200
+    deal.fix(fixed)
     expect deal.tester.post("{fixed}/reopen", retest(450)).text_at("status") == "open"
   })
 }
@@ -115,7 +115,7 @@ test "only the latest delivery supersedes, and a report's own terms still judge 
     (milestone, delivery) = deal.accepted_delivery(warranty_order)
     complaints = "{delivery}/complaints"
     _ = deal.agree(milestone, order_of(ChangeBody { remove: ["search", "logo"] }))
-    expect deal.client.post("{deal.deliver(milestone)}/accept", "").status() == 200
+    _ = deal.accept(deal.deliver(milestone))
     expect is_refused(deal.tester.post(complaints, no_logo), 409, "superseded")
 
     minor_search = Requirement { ..search_within("100"), blocking: false }
@@ -143,7 +143,7 @@ test "the limit of 2,000 counts the review's complaints, and lets past one that 
 
     defect = complain(deal.tester, delivery, slow_search)
     expect is_refused(deal.tester.post(complaints, slow_search), 409, "quota")
-    expect deal.agency.post("{defect}/fix", note("Done")).status() == 200
+    deal.fix(defect)
     expect deal.tester.post(complaints, slow_search).status() == 201
     expect deal.day_shown(delivery, "release_at") is none
   })
