@@ -1,9 +1,10 @@
 import server/scenarios { wait }
 import ./requests {
-  ChangeBody, android_crash, android_order, failed_login, first_change, first_order, no_logo, note,
-  order_of, retest, search_within, slow_search, two_phone_order,
+  ChangeBody, android_crash, android_order, failed_login, first_change, first_order, id_of, no_logo,
+  note, order_of, report_of, retest, search_took, search_within, slow_search, two_phone_order,
+  warranty_order,
 }
-import ./scenes { complain, day, is_refused, new_deal, with_server }
+import ./scenes { complain, day, is_refused, new_deal, time_at, with_server }
 
 test "a complaint is judged by the terms that were signed before its delivery" with scenarios {
   with_server(() => {
@@ -204,5 +205,66 @@ test "requests for extra work can't crowd out a blocking defect" with scenarios 
     expect is_refused(deal.client.post(complaints, no_logo), 409, "quota")
     _ = complain(deal.client, delivery, slow_search)
     expect not deal.has_deadline(delivery)
+  })
+}
+
+test "complaints are listed 50 at a time, in the order that they were filed" with scenarios {
+  with_server(() => {
+    deal = new_deal()
+    (_, delivery) = deal.new_delivery(warranty_order)
+    complaints = "{delivery}/complaints"
+    filed = List.filled_by(51, _ => id_of(complain(deal.tester, delivery, no_logo)))
+
+    first = deal.tester.get(complaints)
+    expect List.filled_by(first.int_at("items.size"), i => first.text_at("items.{i}.id"))
+      == filed[..50]
+    last = deal.tester.get("{complaints}?from={first.text_at("next")}")
+    expect last.int_at("items.size") == 1 and last.text_at("items.0.id") == filed[50]
+    expect last.json_at("next") == "null"
+
+    for limit in [0, 201] {
+      expect has_bad_field(deal.tester.get("{complaints}?limit={limit}"), "limit")
+    }
+  })
+}
+
+fn has_bad_field(reply: scenarios.Reply, field: Str) -> Bool {
+  is_refused(reply, 400, "bad_request") and reply.text_at("field") == field
+}
+
+test "a report's limits count bytes, and its refusal names the field" with scenarios {
+  with_server(() => {
+    deal = new_deal()
+    (_, delivery) = deal.new_delivery(warranty_order)
+    (complaints, longest) = ("{delivery}/complaints", "\u{e9}".repeat(2000))
+    _ = complain(deal.tester, delivery, report_of("logo", note: longest))
+    for (body, field) in [
+      (report_of("logo", note: "{longest}x"), "note"),
+      (report_of("logo", note: "   "), "note"),
+      (report_of("Logo"), "requirement"),
+      (report_of("logo", device: "d".repeat(201)), "device"),
+    ] {
+      expect has_bad_field(deal.tester.post(complaints, body), field)
+    }
+
+    expect deal.tester.get(complaints).int_at("items.size") == 1
+  })
+}
+
+test "a reopening in another unit is refused, and leaves the fix as it was" with scenarios {
+  with_server(() => {
+    deal = new_deal()
+    (_, delivery) = deal.new_delivery(warranty_order)
+    defect = complain(deal.tester, delivery, search_took(450))
+    deal.fix(defect)
+    reopen_by = time_at(deal.tester.get(defect), "reopen_by")
+    for unit in ["s", "MS"] {
+      expect is_refused(deal.tester.post("{defect}/reopen", retest(450, unit)), 400, "wrong_unit")
+    }
+
+    expect deal.status(defect) == "fixed"
+    expect time_at(deal.tester.get(defect), "reopen_by") == reopen_by
+    history = deal.tester.get("{defect}/history")
+    expect history.int_at("items.size") == 1 and history.text_at("items.0.step") == "fix"
   })
 }

@@ -1,7 +1,7 @@
 import runtime { simulate_memory_shortage }
 import server/scenarios { start, wait }
 import ./requests {
-  android_crash, failed_again, failed_login, named, no_logo, note, report_of, retest, ruling,
+  android_crash, failed_again, failed_login, id_of, named, no_logo, note, report_of, retest, ruling,
   search_took, slow_search, two_phone_order, warranty_order,
 }
 import ./scenes { complain, day, is_refused, new_deal, time_at, with_server }
@@ -225,5 +225,52 @@ test "a reopening leaves the agency's ruling, and the client's if it's no milder
     expect reopened.text_at("dispute.client_ruling") == given
     expect reopened.text_at("dispute.agency_ruling") == "extra_work"
     expect reopened.text_at("verdict") == "minor_defect"
+  })
+}
+
+test "a repeat's refusal names the first complaint that's lowered now" with scenarios {
+  with_server(() => {
+    deal = new_deal()
+    (_, delivery) = deal.new_delivery(warranty_order)
+    complaints = "{delivery}/complaints"
+    first = complain(deal.tester, delivery, search_took(450))
+    second = complain(deal.tester, delivery, search_took(600))
+    deal.settle(second, "extra_work")
+    for (verdict, lowered) in [("minor_defect", first), ("blocking_defect", second)] {
+      deal.settle(first, verdict)
+      refusal = deal.tester.post(complaints, search_took(900))
+      expect is_refused(refusal, 409, "already_ruled")
+      expect refusal.text_at("message")
+        == "Both sponsors have lowered the verdict on complaint {id_of(lowered)}, which has the "
+          + "same requirement and device. Only the client's sponsor may file it again."
+    }
+  })
+}
+
+test "a ruling that's given again after a reopening counts, even once its sponsor has left"
+    with scenarios {
+  with_server(() => {
+    deal = new_deal()
+    (_, delivery) = deal.new_delivery(warranty_order)
+    defect = complain(deal.tester, delivery, search_took(450))
+    rule = "{defect}/rule"
+    expect deal.agency.post("{defect}/dispute", note("Why")).status() == 200
+    expect deal.client.post(rule, ruling("minor_defect")).status() == 200
+    expect deal.agency.post(rule, ruling("extra_work")).status() == 200
+    deal.fix(defect)
+    expect deal.tester.post("{defect}/reopen", retest(400)).json_at("dispute")
+      == `{"agency_ruling":"extra_work","client_ruling":null}`
+
+    expect deal.client.post(rule, ruling("minor_defect")).status() == 200
+    expect deal.client.put("{deal.project}/sponsor", named("shop-tester")).status() == 200
+    expect deal.tester.delete("{deal.project}/people/shop-client").status() == 200
+    expect deal.agency.post(rule, ruling("minor_defect")).text_at("verdict") == "minor_defect"
+    expect deal.agency.get(delivery).text_at("status") == "in_review"
+
+    history = deal.agency.get("{defect}/history")
+    for i in [1, 5] {
+      expect history.text_at("items.{i}.step.rule") == "minor_defect"
+      expect history.text_at("items.{i}.taken.by") == "shop-client"
+    }
   })
 }

@@ -501,3 +501,26 @@ test "results that the terms don't rank have to be equal, but only for a defect"
     }
   })
 }
+
+test "the agency is told why an original can't take a defect's place" with scenarios {
+  with_server(() => {
+    deal = new_deal()
+    (_, delivery) = deal.new_delivery(warranty_order)
+    closed = complain(deal.tester, delivery, search_took(450))
+    expect deal.tester.post("{closed}/close", note("Fine")).status() == 200
+    repeat = complain(deal.tester, delivery, search_took(450))
+    fast = complain(deal.tester, delivery, search_took(250))
+    near_miss = complain(deal.tester, delivery, search_took(301))
+    for (original, message) in [
+      (closed, "The original isn't open, so only the client can mark this."),
+      (fast, "The original may oblige the agency to less, so only the client can mark this."),
+      (
+        near_miss,
+        "This has a result that may be worse than the original's, so only the client can mark it.",
+      ),
+    ] {
+      refusal = mark(deal.agency, repeat, original)
+      expect is_refused(refusal, 409, "not_covered") and refusal.text_at("message") == message
+    }
+  })
+}

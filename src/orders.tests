@@ -1,7 +1,7 @@
 import server/scenarios
 import ./requests {
   ChangeBody, android_crash, android_order, first_order, named, note, order_for, order_of,
-  slow_search, warranty_change, warranty_order,
+  report_of, slow_search, warranty_change, warranty_order,
 }
 import ./scenes { complain, created, is_refused, new_deal, with_server }
 
@@ -164,5 +164,25 @@ test "a warranty and a holdback have limits, and a holdback needs a warranty" wi
 
     no_warranty = order_of(ChangeBody { warranty_days: 0 })
     expect is_refused(deal.agency.post(orders, no_warranty), 400, "warranty_needed")
+  })
+}
+
+test "closing a request doesn't take back a signature on its order" with scenarios {
+  with_server(() => {
+    deal = new_deal()
+    (milestone, delivery) = deal.new_delivery(warranty_order)
+    other_milestone = deal.new_milestone()
+    _ = deal.agree(other_milestone, warranty_order)
+    request = complain(deal.tester, delivery, report_of(none))
+    order = deal.draft(milestone, order_for(request, 500))
+    rival = deal.draft(other_milestone, order_for(request, 500))
+    expect deal.client.post("{order}/sign", "").status() == 200
+    expect deal.client.post("{request}/close", note("We don't want this")).status() == 200
+
+    signed = deal.agency.post("{order}/sign", "")
+    expect signed.status() == 200 and signed.json_at("terms.price") == "9500.00"
+    expect deal.status(request) == "ordered" and deal.status(rival) == "proposed"
+    expect is_refused(deal.agency.post("{rival}/sign", ""), 409, "ordered")
+    expect deal.agency.post("{rival}/decline", "").status() == 200
   })
 }

@@ -1,8 +1,9 @@
 // Complaints after acceptance.
 import server/scenarios
 import ./requests {
-  ChangeBody, Requirement, android_crash, failed_login, first_order, no_logo, note, order_for,
-  order_of, retest, search_took, search_within, slow_search, warranty_order,
+  ChangeBody, Requirement, android_crash, failed_login, failed_search, first_order, measured,
+  no_logo, note, order_for, order_of, report_of, retest, search_took, search_within, slow_search,
+  warranty_order,
 }
 import ./scenes { complain, created, day, is_refused, new_deal, time_at, with_server }
 
@@ -146,5 +147,24 @@ test "the limit of 2,000 counts the review's complaints, and lets past one that 
     deal.fix(defect)
     expect deal.tester.post(complaints, slow_search).status() == 201
     expect deal.day_shown(delivery, "release_at") is none
+  })
+}
+
+test "once a later delivery changes a unit, the earlier warranty takes only a failure as a defect"
+    with scenarios {
+  with_server(() => {
+    deal = new_deal()
+    (milestone, delivery) = deal.new_delivery(warranty_order)
+    complaints = "{delivery}/complaints"
+    _ = deal.accept(delivery)
+    _ = deal.agree(milestone, order_of(ChangeBody {}.setting("search", search_within("0.3", "s"))))
+    _ = deal.deliver(milestone)
+
+    in_seconds = report_of("search", measured("5", "s"))
+    expect is_refused(deal.tester.post(complaints, search_took(5000)), 409, "superseded")
+    expect is_refused(deal.tester.post(complaints, in_seconds), 400, "wrong_unit")
+    filed = deal.tester.post(complaints, failed_search)
+    expect filed.status() == 201 and filed.text_at("verdict") == "blocking_defect"
+    expect filed.json_at("under_warranty") == "true"
   })
 }
