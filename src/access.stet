@@ -4,9 +4,9 @@ import error
 import server/http { SignedIn }
 import server/private_rows { Private, Reader }
 import server/saved_state { Tx }
-import ./order { Stamp }
 import ./project { Project, Side }
 import ./rows { opened }
+import ./stamp { Stamp }
 import ./state { State }
 
 // Someone who is on a project.

@@ -2,9 +2,9 @@
 import error
 import server/store
 import ./judging { Judgment, Observed, Report, Verdict, device_key, judge }
-import ./order { Stamp }
 import ./project { Side }
 import ./review { Hold, Period, Time }
+import ./stamp { Stamp }
 import ./terms { Terms }
 import ./words { Prose }
 
@@ -90,13 +90,7 @@ fn Complaint.concedes_below(self, verdict: Verdict) -> Bool {
 }
 
 // Whether the sponsors have given it a milder verdict than the one that was proposed.
-pub fn Complaint.is_lowered(self) -> Bool {
-  match @proposed.verdict {
-    :blocking_defect => @verdict is not :blocking_defect
-    :minor_defect => @verdict is :extra_work
-    :extra_work => false
-  }
-}
+pub fn Complaint.is_lowered(self) -> Bool { @verdict.is_milder_than(@proposed.verdict) }
 
 // What this complaint does to its delivery's review clock, and to the release of its holdback.
 pub fn Complaint.hold(self) -> Hold? {

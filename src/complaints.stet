@@ -9,13 +9,13 @@ import ./complaint { Complaint, Event, Filing, Step, Topic, topic_of }
 import ./delivery { Delivery }
 import ./holds { holds_agree }
 import ./judging { Observed, Reason, Report, Verdict, is_breach, judge }
-import ./order { Stamp }
 import ./orders
 import ./paging { Page, Wanted }
 import ./project { Side }
 import ./review { Time }
 import ./rows { only_puts, opened }
 import ./rules
+import ./stamp { Stamp }
 import ./state { State, database }
 import ./terms { Key, Terms }
 import ./words { Prose, Title }

@@ -9,11 +9,11 @@ import server/verbs { Verbs }
 import ./access { Byline, Viewer }
 import ./delivery { Delivery, Part, Status, charge, holdback_of, order_to_deliver }
 import ./holds { holds_agree }
-import ./order { Stamp }
 import ./orders
 import ./paging { Page, Wanted }
-import ./review { Acceptance, Review }
+import ./review { Approval, Review }
 import ./rows { only_puts, opened }
+import ./stamp { Stamp }
 import ./state { LineKey, State, database }
 import ./terms { Amount, Price }
 import ./words { Prose }
@@ -31,16 +31,16 @@ pub fn add_routes(edit router: http.Router<Text>) {
 }
 
 // `by` is none if it was accepted, or released, by silence.
-data AcceptanceView { by: Text?, at: Moment }
-AcceptanceView is Json { writes_null = true }
+data ApprovalView { by: Text?, at: Moment }
+ApprovalView is Json { writes_null = true }
 
-fn acceptance_view(viewer: Viewer, acceptance: Acceptance) -> AcceptanceView {
-  by = match acceptance {
+fn approval_view(viewer: Viewer, approval: Approval) -> ApprovalView {
+  by = match approval {
     :by_silence(_) => none
     :by_sponsor(stamp) => some(viewer.named(stamp).by)
   }
 
-  AcceptanceView { by, at: acceptance.at() }
+  ApprovalView { by, at: approval.at() }
 }
 
 data DeliveryView {
@@ -55,10 +55,10 @@ data DeliveryView {
   status: Status,
   seconds_left: time.Seconds?,
   deadline: Moment?,
-  accepted: AcceptanceView?,
+  accepted: ApprovalView?,
   warranty_until: Moment?,
   release_at: Moment?,
-  released: AcceptanceView?,
+  released: ApprovalView?,
 }
 
 DeliveryView is Json { writes_null = true }
@@ -77,10 +77,10 @@ fn view(viewer: Viewer, id: Str, delivery: Delivery, now: Moment) -> DeliveryVie
     status: delivery.status(now),
     seconds_left: if delivery.review.acceptance is none { time.Seconds(left) } else { none },
     deadline: delivery.review.deadline(),
-    accepted: delivery.review.acceptance.map(acceptance => acceptance_view(viewer, acceptance)),
+    accepted: delivery.review.acceptance.map(acceptance => approval_view(viewer, acceptance)),
     warranty_until: delivery.warranty_until(),
     release_at: delivery.release_at(),
-    released: delivery.released.map(released => acceptance_view(viewer, released)),
+    released: delivery.released.map(released => approval_view(viewer, released)),
   }
 }
 

@@ -1,12 +1,10 @@
 // A delivery of a milestone, which is judged and billed by the terms in force when it was made.
 import error
-import ./order { Milestone, Stamp }
-import ./review { Acceptance, Hold, Review, Time }
+import ./order { Milestone }
+import ./review { Approval, Hold, Review, Time }
+import ./stamp { Stamp }
 import ./terms { Amount, HoldbackPercent, Price, Terms, WarrantyDays }
 import ./words { Prose }
-
-// Like an acceptance, a release comes from the client's sponsor or from the client's silence.
-pub type Release = Acceptance
 
 // `order` has the terms, and `amount` is the part of their price that no earlier delivery has.
 // `holdback` is the part of that amount which waits for a release.
@@ -21,7 +19,7 @@ pub data Delivery {
   has_used_room: Bool = false,
   warranty_days: WarrantyDays = 0,
   holdback: Price = 0,
-  released: Release? = none,
+  released: Approval? = none,
 } where holdback <= amount
 
 // Returns none before acceptance, or if there's no warranty.
@@ -96,7 +94,7 @@ spec fn Delivery.is_released_when_due(self, earlier: Delivery, now: Time) -> Boo
 
   if earlier.released is not none { return true }
   @released
-    == if @release_due(earlier, now) is some(at) { some(Release.by_silence(at)) } else { none }
+    == if @release_due(earlier, now) is some(at) { some(Approval.by_silence(at)) } else { none }
 }
 
 // Records the acceptance and the release, if their times have come.

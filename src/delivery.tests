@@ -80,7 +80,7 @@ test "a holdback is released at the first moment after its warranty with no defe
 
     var seen = copy delivery
     seen.advance(day(now))
-    expect seen.released == released_on.map(on => Release.by_silence(day(on)))
+    expect seen.released == released_on.map(on => Approval.by_silence(day(on)))
     expect seen.release_at()
       == if accepted_on is some(start)
           and released_on is none

@@ -2,6 +2,7 @@
 import error
 import server/store
 import ./project { Side }
+import ./stamp { Stamp }
 import ./terms { Change, Price, Terms }
 import ./words { Prose, Title }
 
@@ -20,9 +21,6 @@ pub fn Milestone.require_no_refund(self, terms: Terms) {
     fail error.conflict("The total would be less than what's been delivered.", code: "refund")
   }
 }
-
-// Who did something, by their account's id, and when.
-pub data Stamp { by: Text, at: Moment }
 
 // What the sponsors are asked to sign. `amends` is the order that was in force when it was drafted,
 // and `terms` is the whole of what would be in force afterward. `complaint` is the extra work that

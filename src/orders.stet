@@ -6,10 +6,11 @@ import server/http { Created, Reply, Request, Response, SignedIn }
 import server/verbs { Verbs }
 import ./access { Byline, Viewer }
 import ./complaints
-import ./order { Milestone, Order, Proposal, Stamp, Status }
+import ./order { Milestone, Order, Proposal, Status }
 import ./paging { Page, Wanted }
 import ./rows { only_puts, opened }
 import ./space { order_bytes }
+import ./stamp { Stamp }
 import ./state { State, database }
 import ./terms { Change, Terms, amend }
 import ./words { Prose }

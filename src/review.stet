@@ -3,7 +3,7 @@
 // they also delay the release of a holdback.
 import error
 import server/store
-import ./order { Stamp }
+import ./stamp { Stamp }
 
 // Any time that a server's clock can show.
 pub type Time = Moment where -(1 << 58) <= it.micros() <= 1 << 58
@@ -14,9 +14,10 @@ pub type Period = Duration where 0s < it <= 8760h
 // to try it, and then the hold lapses.
 pub type Hold = open | fixed(Time)
 
-pub type Acceptance = by_silence(Moment) | by_sponsor(Stamp)
+// How a delivery was accepted, or its holdback released: by the client's silence or their sponsor.
+pub type Approval = by_silence(Moment) | by_sponsor(Stamp)
 
-pub fn Acceptance.at(self) -> Moment {
+pub fn Approval.at(self) -> Moment {
   match self {
     :by_silence(at) => at
     :by_sponsor(stamp) => stamp.at
@@ -30,7 +31,7 @@ pub type Review {
   pub readonly holds: Map<Text, Hold> = Map(),
   counted: Duration = 0s,
   as_of: Time,
-  pub readonly acceptance: Acceptance? = none,
+  pub readonly acceptance: Approval? = none,
 }
   claim 0s <= @counted < @period
 

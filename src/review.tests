@@ -78,7 +78,7 @@ test "silence accepts after exactly the period's hours with no defect open" (ste
 
     var seen = copy review
     seen.advance(hour(now))
-    expect seen.acceptance == accepted_at.map(at => Acceptance.by_silence(hour(at)))
+    expect seen.acceptance == accepted_at.map(at => Approval.by_silence(hour(at)))
     if accepted_at is none { expect review.is_paused(hour(now)) == not open.is_empty() }
   }
 }

@@ -5,9 +5,9 @@ import server/saved_state { Tx }
 import ./complaint { Complaint }
 import ./delivery { Delivery, Part }
 import ./judging { Report, is_breach, judge }
-import ./order { Stamp }
 import ./project { Side }
 import ./rows { open, opened }
+import ./stamp { Stamp }
 import ./state { State }
 import ./terms { Terms }
 

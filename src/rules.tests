@@ -5,10 +5,11 @@ import server/saved_state
 import ./complaint { Complaint, Event, Filing, Step }
 import ./delivery { Delivery }
 import ./judging { Observed, Report, Verdict }
-import ./order { Milestone, Order, Proposal, Stamp }
+import ./order { Milestone, Order, Proposal }
 import ./project { Account, Currency, Project, Side }
 import ./review { Review, Time }
 import ./space { quota_bytes }
+import ./stamp { Stamp }
 import ./state { State }
 import ./terms { Change, Price, Quantity, Requirement, Terms, WarrantyDays, amend }
 
