@@ -14,6 +14,7 @@ import ./access
 import ./accounts
 import ./complaints
 import ./deliveries
+import ./errors
 import ./milestones
 import ./orders
 import ./projects
@@ -62,7 +63,7 @@ fn main() {
         port,
         http_config,
         sign_in,
-        complaints.errors,
+        errors.reply,
         add_routes,
         store: database.upkeep(),
       )

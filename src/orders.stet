@@ -6,6 +6,7 @@ import server/http { Created, Reply, Request, Response, SignedIn }
 import server/verbs { Verbs }
 import ./access { Byline, Viewer }
 import ./complaints
+import ./complaints/saving
 import ./order { Milestone, Order, Proposal, Status }
 import ./paging { Page, Wanted }
 import ./rows { only_puts, opened }
@@ -140,7 +141,7 @@ fn sign(caller: SignedIn<Text>, request: Request, id: Str) -> Response {
     // Its `order` step is refused for the same reasons.
     if order.proposal.complaint is some(complaint_id) {
       if order.is_signed() {
-        _ = complaints.record(
+        _ = saving.record(
           edit state,
           edit tx,
           viewer,
