@@ -76,7 +76,8 @@ pub fn Viewer.named(self, stamp: Stamp) -> Byline {
 
 type Rank = sponsor | member
 
-// To `refile` is to report as a defect what looks like one that the sponsors have lowered.
+// To `refile` is to report as a defect what looks like one that the sponsors have lowered. To
+// `give_up` a complaint is to mark it as a duplicate even if the original can't take its place.
 pub type Action =
   | manage_team
   | draft
@@ -90,12 +91,13 @@ pub type Action =
   | dispute
   | rule
   | mark_duplicate
+  | give_up
 
 table may(side: Side, rank: Rank, action: Action) -> Bool {
   _       | :sponsor | :manage_team or :sign or :rule        => true
   _       | _        | :draft or :dispute or :mark_duplicate => true
   :agency | _        | :deliver or :fix                      => true
-  :client | _        | :complain                             => true
+  :client | _        | :complain or :give_up                 => true
   :client | :sponsor | :accept or :release or :refile        => true
   _       | _        | _                                     => false
 }

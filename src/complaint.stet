@@ -85,7 +85,7 @@ pub fn Complaint.ruling(self, side: Side) -> Verdict? {
 
 // Whether the agency's sponsor could get a milder verdict than this by matching the client's
 // ruling.
-fn Complaint.concedes_below(self, verdict: Verdict) -> Bool {
+pub fn Complaint.concedes_below(self, verdict: Verdict) -> Bool {
   @ruling(:client) is some(given) and given.is_milder_than(verdict)
 }
 
@@ -154,18 +154,6 @@ fn Complaint.require_undisputed(self) {
 
 pub fn Complaint.is_repeat_of(self, original: Complaint) -> Bool {
   @filing.topic() == original.filing.topic() and original.progress is not :duplicate(_)
-}
-
-// Whether the agency owes at least as much for this as for `repeat`, and can't change that alone.
-pub fn Complaint.weighs_as_much_as(self, repeat: Complaint) -> Bool {
-  if repeat.verdict is :extra_work { return true }
-  if @verdict.is_milder_than(repeat.verdict) { return false }
-
-  // That ruling wasn't given with `repeat` in mind.
-  if @concedes_below(repeat.verdict) { return false }
-
-  // If only the sponsors made `repeat` a defect, a fix that just meets the terms isn't enough.
-  repeat.proposed.reason.is_breach or not @proposed.reason.is_breach
 }
 
 // What someone can do about a complaint. To reopen one, the client reports a new result.

@@ -17,12 +17,12 @@ import ./saving { is_saved, save }
 // Past this, a delivery only takes a complaint that ends its deadline or stops its release.
 const max_per_delivery = 2_000
 
-// Finds out if what's asked for has been ordered since the delivery, so that it isn't quoted again.
-fn later_cover(state: State, viewer: Viewer, delivery: Delivery, report: Report) -> Text? {
+// The order that has asked for this since the delivery, if any, so that it isn't quoted again.
+fn later_order_for(state: State, viewer: Viewer, delivery: Delivery, report: Report) -> Text? {
   latest = try viewer.read(state.milestones.get(delivery.milestone)).in_force
-  is_covered = is_breach(orders.terms_of(state, viewer, latest), report)
+  is_ordered = is_breach(orders.terms_of(state, viewer, latest), report)
     and not is_breach(orders.terms_of(state, viewer, delivery.order), report)
-  if is_covered { latest } else { none }
+  if is_ordered { latest } else { none }
 }
 
 // The agency doesn't warrant what it has since been told to change, once it has delivered that.
@@ -85,7 +85,7 @@ pub fn add_complaint(
     delivery: delivery_id,
     note,
     report,
-    covered_by: later_cover(state, viewer, delivery, report),
+    covered_by: later_order_for(state, viewer, delivery, report),
     filed: Stamp { by: tx.user_id, at: tx.now },
     under_warranty: delivery.review.acceptance is not none,
   }

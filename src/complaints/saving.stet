@@ -152,7 +152,7 @@ spec fn adds_event(before: State, after: State, viewer: Viewer, id: Str, event: 
   }
 }
 
-pub fn action_for(step: Step) -> Action {
+fn action_for(step: Step) -> Action {
   match step {
     :fix => :fix
     :reopen(_) | :close => :complain
