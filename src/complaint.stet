@@ -105,11 +105,6 @@ pub fn Complaint.hold(self) -> Hold? {
   }
 }
 
-// Whether the client has just filed or reopened this as a blocking defect. A ruling isn't either.
-pub fn Complaint.is_newly_blocking(self, earlier: Complaint?) -> Bool {
-  @hold() == some(:open) and earlier?.progress != some(:open)
-}
-
 // A fix closes its complaint once the client has let a whole review period pass.
 pub fn Complaint.progress_at(self, now: Moment, period: Period) -> Progress {
   if @progress is :fixed(at) and now >= at + period { :closed } else { @progress }

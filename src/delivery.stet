@@ -8,7 +8,7 @@ import ./words { Prose }
 
 // `order` has the terms, and `amount` is the part of their price that no earlier delivery has.
 // `holdback` is the part of that amount which waits for a release.
-// `has_used_room` is true if a client's report took away its last `due` time (see src/space.stet).
+// `has_used_room` is true if a client's report took away its last `due` time (see src/room.stet).
 pub data Delivery {
   milestone: Text,
   order: Text,

@@ -325,15 +325,6 @@ pub fn warranty_defects_are_current(before: State, after: State) -> Bool {
   })
 }
 
-// Whether a client reports a blocking defect on a delivery that shows a deadline or a release time.
-pub fn is_urgent_report(before: State, after: State) -> Bool {
-  not after.complaints.all_changes(before.complaints, (_, was, now) => {
-    complaint = opened(now) else return true
-    not complaint.is_newly_blocking(opened(was))
-      or opened(before.deliveries.get(complaint.filing.delivery))?.due() is none
-  })
-}
-
 pub fn sponsors_overturn(before: State, after: State, tx: Tx) -> Bool {
   after.complaints.all_changes(before.complaints, (_, was, now) => {
     stored = now else return false

@@ -7,8 +7,9 @@ import ./delivery { Delivery, Part }
 import ./holds { holds_agree }
 import ./order { Milestone, Order }
 import ./project { Project }
+import ./room
 import ./rules
-import ./space { quota_bytes, report_bytes, room_for_report, row_bytes }
+import ./space { quota_bytes, row_bytes }
 
 // Each row is private to its project, whose id is the row's owner.
 pub type State {
@@ -59,8 +60,7 @@ pub OrderIndexes is store.Indexes<Text, Private<Order>> {
 // A billable line's project, its time, its delivery's id and its part's position.
 pub type LineKey = (Text, Moment, Text, Int)
 
-// Nothing looks in `room`, whose keys only take up the memory that's set aside for a report. As an
-// index, it isn't saved, and is there from each start.
+// Nothing looks in `room`, whose keys only take up memory (see src/room.stet).
 pub data DeliveryIndexes {
   milestone: store.Index<Text>,
   billable: store.Index<LineKey>,
@@ -77,12 +77,7 @@ pub DeliveryIndexes is store.Indexes<Text, Private<Delivery>> {
       if delivery.line(part) is some(line) { @billable.add((stored.owner, line.at, id, Int(part))) }
     }
 
-    // It's in pieces, since a key can't be much longer. Each begins with what sets it apart, since
-    // the store may keep what neighboring keys begin with only once.
-    room = room_for_report(delivery)
-    for at in 0..room by report_bytes {
-      @room.add((id, at, " ".repeat(min(room - at, report_bytes))))
-    }
+    room.set_aside(edit @room, id, delivery)
   }
 }
 
@@ -133,7 +128,7 @@ pub State is saved_state.Stored {
     added = after.row_count() - before.row_count()
     delivered = after.deliveries.size() - before.deliveries.size()
     if added > 0 {
-      after.use_space(tx.user_id, added * row_bytes + delivered * report_bytes)
+      after.use_space(tx.user_id, added * row_bytes + delivered * room.report_bytes)
     }
   }
 
@@ -351,7 +346,7 @@ pub State is saved_state.Stored {
     )
 
     // A client who reports a blocking defect in time isn't treated as silent for lack of room.
-    is_urgent = rules.is_urgent_report(before, after)
+    is_urgent = room.has_urgent_report(before, after)
     if is_urgent { tx.allow_when_full() }
 
     fits = bytes_used.all_new_values(before.bytes_used, used => used, used => used <= quota_bytes)

@@ -8,13 +8,14 @@ import ../errors
 import ../judging { Report, is_breach, judge }
 import ../orders
 import ../review { Time }
+import ../room
 import ../rows { opened }
 import ../stamp { Stamp }
 import ../state { State }
 import ../words { Prose }
 import ./saving { is_saved, save }
 
-// Past this, a delivery only takes a complaint that ends its deadline or stops its release.
+// Past this, a delivery only takes an urgent report (see src/room.stet).
 const max_per_delivery = 2_000
 
 // The order that has asked for this since the delivery, if any, so that it isn't quoted again.
@@ -103,8 +104,7 @@ pub fn add_complaint(
   }
 
   is_full = state.complaints.count_by(it => it.delivery, delivery_id) >= max_per_delivery
-  is_urgent = complaint.hold() is not none and delivery.due() is not none
-  if is_full and not is_urgent {
+  if is_full and not room.is_urgent(delivery, complaint, none) {
     fail error.conflict("This delivery has as many complaints as it may.", code: "quota")
   }
 

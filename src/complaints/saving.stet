@@ -5,6 +5,7 @@ import ../complaint { Complaint, Event, Step }
 import ../holds { holds_agree }
 import ../orders
 import ../review { Time }
+import ../room
 import ../rows { only_puts, opened }
 import ../stamp { Stamp }
 import ../state { State }
@@ -29,10 +30,7 @@ pub fn save(edit state: State, viewer: Viewer, id: Str, complaint: Complaint, no
 
   spec before = state
   var delivery = viewer.read(state.deliveries.get(complaint.filing.delivery))
-  if delivery.due() is not none {
-    delivery.has_used_room = complaint.is_newly_blocking(viewer.find(state.complaints.get(id)))
-  }
-
+  room.note_complaint(edit delivery, complaint, viewer.find(state.complaints.get(id)))
   state.complaints.put(id, viewer.own(complaint))
   delivery.track(id, complaint.hold(), now)
   state.deliveries.put(complaint.filing.delivery, viewer.own(delivery))
