@@ -1,6 +1,7 @@
 // A tester uses up her quota, and then a stranger fills the server. Her blocking defects still have
 // to stop the clock or a holdback's release, however large they are.
-import ./deals { Attempt, Made, fill, join, new_deal, report_of, status_of, with_server }
+import ./deals { Attempt, new_deal, report_of }
+import ./server { Made, join, over_limit, server_full, status_of, with_server }
 
 // What a write adds depends on its note, and on whether its reply is kept for a retry. With a power
 // of two of fixes, one more defect also doubles the room for its review's holds.
@@ -25,19 +26,19 @@ fn report_past_limits() {
   (deal, strangers, tess) = (new_deal("shop"), new_deal("stranger"), join("tess"))
   _ = deal.client.post_json<Made>("/projects/{deal.project}/people", `{"name": "tess"}`)
   attempts = every_attempt()
-  for_quota = attempts.map(attempt => deal.deliver(attempt.fixes, attempt.is_accepted))
-  for_memory = attempts.map(attempt => deal.deliver(attempt.fixes, attempt.is_accepted))
-  accepted_when_full = deal.deliver(0, false)
+  for_quota = attempts.map(attempt => attempt.prepare(deal))
+  for_memory = attempts.map(attempt => attempt.prepare(deal))
+  accepted_when_full = deal.deliver()
 
-  fill(tess, deal.project, deal.new_milestone(), 409)
+  deal.fill(tess, deal.new_milestone(), over_limit)
   for i, attempt in attempts {
     complaints: Url = "/deliveries/{for_quota[i].delivery}/complaints"
-    if status_of(tess, complaints, report_of(250, 1)) != 409 {
+    if status_of(tess, complaints, report_of(250)) != over_limit {
       panic("extra work got past a quota")
     }
 
     attempt.expect_taken(tess, for_quota[i])
-    if status_of(tess, complaints, report_of(450, 1)) != 409 {
+    if status_of(tess, complaints, report_of(450)) != over_limit {
       panic("a defect got past a quota, though its delivery had no deadline")
     }
   }
@@ -45,13 +46,13 @@ fn report_past_limits() {
   // The strangers take any room that comes free.
   drafts = strangers.new_milestone()
   for i, attempt in attempts {
-    fill(strangers.agency, strangers.project, drafts, 507)
+    strangers.fill(strangers.agency, drafts, server_full)
     attempt.expect_taken(tess, for_memory[i])
   }
 
-  fill(strangers.agency, strangers.project, drafts, 507)
+  strangers.fill(strangers.agency, drafts, server_full)
   deal.accept(accepted_when_full.delivery)
-  fill(strangers.agency, strangers.project, drafts, 507)
+  strangers.fill(strangers.agency, drafts, server_full)
   Attempt {
     fixes: 0,
     reopens: false,

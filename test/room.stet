@@ -1,7 +1,8 @@
 // A report that a full server lets through has to free more real memory than it takes. If any kind
 // didn't, enough of them would push the server to where it refuses everyone's.
 import tasks
-import ./deals { Attempt, Deal, Running, fill, new_deal, status_of, with_server }
+import ./deals { Attempt, Deal, Running, new_deal }
+import ./server { server_full, status_of, with_server }
 
 // Enough that what they free is more than a server can be overfilled by.
 const reports_per_kind = 2_400
@@ -18,15 +19,12 @@ data Crowd { attempt: Attempt, deal: Deal, deliveries: List<Running> }
 
 fn gather(name: Str, attempt: Attempt) -> Crowd {
   deal = new_deal(name)
-  deliveries = tasks.map_index(reports_per_kind, max_tasks: 16, _ => {
-    deal.deliver(attempt.fixes, attempt.is_accepted)
-  })
-
+  deliveries = tasks.map_index(reports_per_kind, max_tasks: 16, _ => attempt.prepare(deal))
   Crowd { attempt, deal, deliveries }
 }
 
 fn Crowd.expect_to_free_memory(self, filler: Deal, drafts: Str) {
-  fill(filler.agency, filler.project, drafts, 507)
+  filler.fill(filler.agency, drafts, server_full)
   _ = tasks.map(@deliveries, max_tasks: 16, running => @attempt.expect_taken(@deal.client, running))
   if status_of(@deal.agency, "/projects/{@deal.project}/milestones", `{"title": "More"}`) != 201 {
     panic("the server is still full after many of {@attempt}")

@@ -1,40 +1,22 @@
 // Tries the built server, with real sockets and files.
 import exec
-import json { Json }
-import settings
 import unix
-import web
-
-data Login is Json { name: Text, password: Text }
-data Joined is Json { token: Text }
-data Made is Json { id: Text }
-
-// Starts the server, and waits until it says that it's ready.
-fn start() -> exec.Child {
-  program = settings.program("PROGRAM") else panic("PROGRAM isn't set")
-  options = exec.Start { output: :pipe, error: :inherit, overrides: exec.any_environment() }
-  :started(server) = exec.start(program, options) else panic("the server didn't start")
-  if Exec.stream(server, :output)?.next() is none { panic("the server didn't start") }
-  server
-}
+import ./deals { new_deal }
+import ./server { Made, kill, start }
 
 fn main() {
-  url = settings.url("URL") else panic("URL isn't set")
-  var api = web.Client { site: web.site(url) }, server = start()
-  _ = api.post_json<Joined>("/join", json.encode(Login { name: "cy", password: "a long password" }))
-  login = Login { name: "ann", password: "a long password" }
-  token = api.post_json<Joined>("/join", json.encode(login)).token
-  api.auth = web.bearer_from_secret(copy token, url)
-  project =
-    api.post_json<Made>("/projects", `{"name":"App","currency":"EUR","client_sponsor":"cy"}`)
+  first = start(log: :inherit)
+  deal = new_deal("shop")
 
   // The project is really on the disk.
-  _ = exec.stop(server, :kill, 0s)
-  server = start()
-  if api.get_json<Made>("/projects/{project.id}") != project { panic("the project is lost") }
+  kill(first)
+  second = start(log: :inherit)
+  if deal.agency.get_json<Made>("/projects/{deal.project}").id != deal.project {
+    panic("the project is lost")
+  }
 
   // On Windows, :term is a kill.
-  stopped = exec.stop(server, :term, 10s)
+  stopped = exec.stop(second, :term, 10s)
   if stopped is not :exited(0) and Process.system() is not :windows {
     panic("the server didn't stop cleanly")
   }
