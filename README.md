@@ -1,24 +1,40 @@
 # Defect or Extra Work
 
-An HTTP service that takes an app agency's deliveries through client acceptance. The two sides sign
-measurable requirements, and amend them by priced change orders. Each complaint is compared with the
-terms that were signed for its delivery, to propose who pays: the agency for a defect, or the client
-for extra work. Disputes go to the two sponsors. The review clock pauses while a blocking defect is
-open, and an accepted delivery is billable. The terms may add a warranty after that, and hold part of
-the amount back until it has passed. NOTES.md has the finer rules.
+This is an HTTP service that takes an app agency's deliveries through client acceptance. It settles
+whether a complaint is a defect, which the agency fixes for free, or extra work, which the client pays for.
+
+A project has two sides, the agency and the client, and each has one *sponsor* who signs for it. The work
+on each of its milestones goes like this:
+1. Both sponsors sign an *order*, which has a price and measurable requirements. Later orders can amend it.
+2. The agency makes a *delivery*, which starts a review of a set number of days.
+3. The client files *complaints*. The service compares each with the terms that were signed for that
+   delivery, and proposes a *verdict*. Either side can dispute it, and it then changes if both sponsors agree.
+4. The review's clock pauses while a *blocking* defect is open, and resumes where it paused. After the agency
+   reports a fix, the defect counts as open until the client closes it, or lets one whole review period pass
+   without reopening it.
+5. The delivery is accepted by the client's sponsor, or by silence when the clock runs out. It's then *billable*.
+6. The terms may add a *warranty* after that, and hold part of the amount back. That *holdback* is released, and
+   billable, once the warranty has passed and no blocking defect is open.
+
+NOTES.md has the finer rules.
 
 ## Running it
-`stet build` writes the server to `tmp/main`. Run that, and it listens on `HOST:PORT`
-(127.0.0.1:8080) and keeps its data in the folder `DATA` (`data`). Anyone may join, unless you set
-`JOIN_CODE`. Choose a long one, since wrong guesses aren't limited. Then, with curl and jq:
+`stet build` writes the server to `tmp/main`, which takes a few minutes the first time. Run that, and it
+listens on `HOST:PORT` (127.0.0.1:8080) and keeps its data in the folder `DATA` (`data`). Anyone may join,
+unless you set `JOIN_CODE`. Choose a long one, since wrong guesses aren't limited.
+
+This example takes one milestone from its first order to a billable line. It needs curl and jq, and a server
+that has no data yet. The comments show what it prints.
 
 ```sh
 url=http://127.0.0.1:8080
-post() { curl -s "$url$2" -H "authorization: Bearer $1" -H 'content-type: application/json' -d "$3"; }
 join() { curl -s "$url/join" -d "name=$1&password=a+long+password" | jq -r .token; }
-ann=$(join ann)  # the agency's sponsor
-cy=$(join cy)    # the client's
+get() { curl -s "$url$2" -H "authorization: Bearer $1"; }
+post() { curl -s "$url$2" -H "authorization: Bearer $1" -H 'content-type: application/json' -d "$3"; }
+ann=$(join ann)  # Ann is the agency's sponsor.
+cy=$(join cy)    # Cy is the client's.
 
+# They both sign the requirements, and Ann delivers.
 project=$(post $ann /projects '{"name": "Shop", "currency": "EUR", "client_sponsor": "cy"}' | jq -r .id)
 milestone=$(post $ann /projects/$project/milestones '{"title": "Beta"}' | jq -r .id)
 order=$(post $ann /milestones/$milestone/orders '{"note": "Version 1", "change": {
@@ -30,18 +46,30 @@ post $ann /orders/$order/sign '{}' | jq .status  # "proposed"
 post $cy /orders/$order/sign '{}' | jq .status   # "signed"
 delivery=$(post $ann /milestones/$milestone/deliveries '{"note": "Build 41"}' | jq -r .id)
 
+# Nobody signed for a Pixel 8, so that's extra work. The slow search is a defect, and pauses the review.
 post $cy /deliveries/$delivery/complaints '{"note": "It crashes", "requirement": "login",
   "device": "Pixel 8", "result": "failed"}' | jq -c '[.verdict, .payer]'  # ["extra_work","client"]
-post $cy /deliveries/$delivery/complaints '{"note": "It is slow", "requirement": "search",
-  "result": {"measured": {"value": 450, "unit": "ms"}}}' | jq -c '[.verdict, .payer]'  # ["blocking_defect","agency"]
-curl -s $url/deliveries/$delivery -H "authorization: Bearer $cy" | jq .status  # "paused"
+defect=$(post $cy /deliveries/$delivery/complaints '{"note": "It is slow", "requirement": "search",
+  "result": {"measured": {"value": 450, "unit": "ms"}}}' | jq -r .id)
+get $cy /complaints/$defect | jq -c '[.verdict, .payer]'  # ["blocking_defect","agency"]
+get $cy /deliveries/$delivery | jq .status                # "paused"
+
+# Ann fixes it and Cy closes it, so the review resumes.
+post $ann /complaints/$defect/fix '{"note": "Added an index"}' | jq .status  # "fixed"
+post $cy /complaints/$defect/close '{"note": "It is fast now"}' | jq .status  # "closed"
+get $cy /deliveries/$delivery | jq .status                                   # "in_review"
+
+# Cy accepts without waiting for the ten days to pass, so the work is billable.
+post $cy /deliveries/$delivery/accept '{}' | jq .status  # "accepted"
+get $ann /projects/$project/billable | jq -c '.items[] | [.part, .amount, .currency]'
+# ["acceptance",9000,"EUR"], or 9000.00 with a jq that keeps a number's digits
 ```
 
 ## Routes
 | Route | Who | Body |
 |-|-|-|
 | `POST /join` | Anyone. If `JOIN_CODE` is set, it goes in a `join-code` header | `name`, `password`. Send the reply's `token` as a bearer token, until `POST /logout` |
-| `POST /login` | Anyone | The same |
+| `POST /login` | Anyone | `name`, `password` |
 | `POST /projects` | Becomes the agency's sponsor | `name`, `currency`, `client_sponsor` |
 | `POST /projects/:id/people`, `DELETE /projects/:id/people/:name` | A sponsor, for their side | `name`, to add |
 | `PUT /projects/:id/sponsor` | A sponsor, to hand over | `name` |
@@ -58,40 +86,58 @@ curl -s $url/deliveries/$delivery -H "authorization: Bearer $cy" | jq .status  #
 | `POST /complaints/:id/rule` | A sponsor | `note`, `verdict` |
 | `POST /complaints/:id/duplicate` | Either side | `note`, and the original's id in `of` |
 
-- A person's `name` may be an email address, which is a name like any other. **Nobody checks who owns it,**
-  so ask someone what name they joined with before you put them on a project.
-- A `change` has a `price`, which is added to the milestone's. It may `set` requirements by key,
-  `remove` a list of keys, and give `review_days`, which the first order has to. It may also give
-  `warranty_days` (0 to 365) and `holdback_percent` (0 to 50), which are 0 at first.
-- A delivery shows its `holdback`, and once it's accepted, its `warranty_until`. A complaint that's filed
-  after acceptance shows `under_warranty`. `release_at` is when the holdback will be released if nobody acts,
-  and is null while a blocking defect is open. Afterward, `released` has `by` and `at`.
-- A billable line has its delivery's fields, with `part`, `billable_at` and that part's own `amount`. The
-  part `acceptance` is the amount less the holdback, and `holdback` appears on release.
-- A `target` is `"works"`, or `at_most` or `at_least` a quantity. A requirement with no `devices`
-  holds on all of them. A `result` is `"failed"`, or a `measured` quantity.
-- A `verdict` is `blocking_defect`, `minor_defect` or `extra_work`. If the client's sponsor has given a milder
-  one in a dispute, reopening the complaint withdraws that ruling, and they can give it again.
-- Once both sponsors have lowered a complaint's verdict, a new defect with its requirement and device
-  on that delivery gets 409 `already_ruled`. The service can't tell a repeat from a new fault that looks
-  the same, so the client's sponsor may still file one, and it's judged afresh. A report that names
-  another device isn't a repeat, even if its requirement holds on all of them, and nor is one that was
-  filed before the ruling.
-- An open complaint that repeats another's delivery, requirement and device can be marked as its duplicate.
-  Its `status` is then `duplicate`, and its `duplicate_of`, which is otherwise null, names the original. It
-  counts as closed, can't be charged for, and takes no further step, so a marking can't be undone. The agency
-  gets 409 `not_covered` if the original isn't `open`, or wouldn't take a defect's place, as when its verdict
-  is milder, or it was filed with a better result than one that the defect was filed or reopened with. The client
-  can still mark those. **Notes aren't compared,** so the agency can mark two different faults as one if their
-  results allow it, as when both are `failed`.
-- Everyone on a project can `GET` its `/projects/:id`, `/milestones/:id`, `/orders/:id` (with the
-  whole terms), `/deliveries/:id` and `/complaints/:id`.
-- The lists are `/projects`, `/projects/:id/milestones`, `/projects/:id/disputes`,
-  `/projects/:id/billable`, `/milestones/:id/orders`, `/milestones/:id/deliveries`,
-  `/deliveries/:id/complaints` and `/complaints/:id/history`. Pass a page's `next` as `?from=` until
-  it's null. A page has up to `?limit=` items (50, and at most 200).
-- A refusal is `{"error": CODE, "message": …}`. A write can be retried with an `idempotency-key`
-  header, apart from the three for accounts.
+Everyone on a project can `GET` its `/projects/:id`, `/milestones/:id`, `/orders/:id` (with the whole terms),
+`/deliveries/:id` and `/complaints/:id`. The lists are `/projects`, `/projects/:id/milestones`,
+`/projects/:id/disputes`, `/projects/:id/billable`, `/milestones/:id/orders`, `/milestones/:id/deliveries`,
+`/deliveries/:id/complaints` and `/complaints/:id/history`. Pass a page's `next` as `?from=` until it's null.
+A page has up to `?limit=` items, which is 50 unless you give it, and at most 200.
+
+A refusal is `{"error": CODE, "message": …}`. A write can be retried with an `idempotency-key` header, apart
+from the three for accounts.
+
+### People
+A person's `name` may be an email address, which is a name like any other. **Nobody checks who owns it,** so
+ask someone what name they joined with before you put them on a project.
+
+### Orders
+A `change` has a `price`, which is added to the milestone's. It may `set` requirements by key, `remove` a list
+of keys, and give `review_days`, which the first order has to. It may also give `warranty_days` (0 to 365) and
+`holdback_percent` (0 to 50), which are 0 until an order gives them.
+
+A requirement's `target` is `"works"`, or `at_most` or `at_least` a quantity. A requirement with no `devices`
+holds on all of them.
+
+### Deliveries
+A delivery shows its `holdback`, and once it's accepted, its `warranty_until`. Its `release_at` is when the
+holdback will be released if nobody acts, and is null while a blocking defect is unfixed. Afterward, `released`
+has `by` and `at`.
+
+A billable line has its delivery's fields, with `part`, `billable_at` and that part's own `amount`. The part
+`acceptance` is the amount less the holdback, and `holdback` appears on release.
+
+### Complaints and disputes
+A `result` is `"failed"`, or a `measured` quantity. A `verdict` is `blocking_defect`, `minor_defect` or
+`extra_work`, from the most severe to the mildest. A complaint that's filed after acceptance shows
+`under_warranty`.
+
+If the client's sponsor has given a milder verdict in a dispute, reopening the complaint withdraws that ruling,
+and they can give it again.
+
+Once both sponsors have lowered a complaint's verdict, a new defect with its requirement and device on that
+delivery gets 409 `already_ruled`. The service can't tell a repeat from a new fault that looks the same, so the
+client's sponsor may still file one, and it's judged afresh. Two reports that name no device have the same one.
+A report that names another device isn't a repeat, even if its requirement holds on all of them, and nor is one
+that was filed before the ruling.
+
+### Duplicates
+An open complaint that repeats another's delivery, requirement and device can be marked as its duplicate. Its
+`status` is then `duplicate`, and its `duplicate_of`, which is otherwise null, names the original. It counts as
+closed, can't be charged for, and takes no further step, so a marking can't be undone.
+
+The agency gets 409 `not_covered` if the original isn't `open`, or wouldn't take a defect's place, as when its
+verdict is milder, or it was filed with a better result than one that the defect was filed or reopened with. The
+client can still mark those. **Notes aren't compared,** so the agency can mark two different faults as one if
+their results allow it, as when both are `failed`.
 
 ## Known limits
 - One account can fill a server of 500 MB within its quota of 300 MB, by sending large orders with idempotency keys.
@@ -105,12 +151,16 @@ curl -s $url/deliveries/$delivery -H "authorization: Bearer $cy" | jq .status  #
 - A stranger can put anyone on a project without asking them, and a sponsor can't leave without a successor.
 
 ## When the server is full
-At 75% of its memory (`STET_MEMORY`, or the machine's), a write that adds data gets 507. But each
-delivery that shows a `deadline` or a `release_at` has memory of its own set aside, 8 KB or more, for
-the blocking defect or reopening that would end it. No other delivery or account can use that up. The
-room counts toward the 75%, so a server of 200 MB holds about 11,000 such deliveries. It's set aside
-again at each start, and the server won't start if that doesn't fit. Earlier builds set aside far less, so
-**an upgrade may need more memory.** The error says how high `STET_MEMORY` has to be, and no data is lost.
+An account may add 300 MB, and a delivery takes 2,000 complaints. At 75% of the server's memory (`STET_MEMORY`,
+or the machine's), any write that adds data gets 507.
+
+None of those should silence a client. So while a delivery shows a `deadline` or a `release_at`, even one that a
+fix has put off, it still takes the blocking defect or reopening that would end it. It has memory of its own set
+aside for that report, 8 KB or more, which no other delivery or account can use up. This room counts toward the
+75%, so a server of 200 MB holds about 11,000 such deliveries.
+
+The room is set aside again at each start, and the server won't start if that doesn't fit. Earlier builds set aside
+far less, so **an upgrade may need more memory.** The error says how high `STET_MEMORY` has to be, and no data is lost.
 
 The report can still be refused, with the clock running, in these cases:
 - The disk is full.
