@@ -28,7 +28,7 @@ pub spec fn holds_agree(state: State) -> Bool {
 pub proof fn holds_agree_at_first() { claim holds_agree(State {}) }
 
 // Silence never accepts a delivery over a blocking defect that the client can still reopen, or that
-// nobody has fixed. For a duplicate, see `rules.markings_drop_no_defect`.
+// nobody has fixed. For a duplicate, see `rules.markings_drop_no_complaint`.
 pub proof fn no_deadline_during_a_defect(state: State, id: Text) {
   require holds_agree(state)
   claim if opened(state.complaints.row(id)) is some(complaint)

@@ -132,6 +132,10 @@ pub State is saved_state.Stored {
     }
   }
 
+  // A `keeps_rule` is checked on every write, and proved for every route and job. A `guard_rule` is
+  // only checked. They're all in this one function, since the proofs for the steps on a complaint
+  // aren't found if each subject has a function of its own. A change that breaks several is logged
+  // under the first, which is the one that src/rules.tests expects.
   fn rules(before: State, after: State, edit tx: Tx) {
     // A new table won't compile until it's listed here.
     State {
@@ -144,211 +148,233 @@ pub State is saved_state.Stored {
       bytes_used,
     } = after
 
-    kept_projects = tx.keeps_rule(
+    // --- Projects (src/rules/projects.stet) ---
+
+    projects_change_by_sponsors = tx.keeps_rule(
       "only its sponsors change a project",
       rules.projects_change_by_sponsors(before, after, tx),
     )
-    proved require kept_projects
+    proved require projects_change_by_sponsors
 
-    kept_teams = tx.keeps_rule(
+    sponsors_keep_to_their_side = tx.keeps_rule(
       "a sponsor changes only their own side's team",
       rules.sponsors_keep_to_their_side(before, after, tx),
     )
-    proved require kept_teams
+    proved require sponsors_keep_to_their_side
 
-    kept_signatures =
-      tx.keeps_rule("only a side's sponsor signs for it", rules.sponsors_sign(before, after, tx))
-    proved require kept_signatures
-
-    kept_terms = tx.keeps_rule(
-      "terms are only replaced by an order that both sides signed",
-      rules.terms_are_agreed(before, after),
-    )
-    proved require kept_terms
-
-    kept_deliveries = tx.keeps_rule(
-      "a delivery keeps the terms that were in force when it was made",
-      rules.deliveries_are_pinned(before, after, tx),
-    )
-    proved require kept_deliveries
-
-    kept_charges = tx.keeps_rule(
-      "a complaint is charged for only as extra work, and only once",
-      rules.only_extra_work_is_charged(before, after),
-    )
-    proved require kept_charges
-
-    kept_ordering = tx.keeps_rule(
-      "a complaint is only ordered once both sides have signed for it",
-      rules.ordered_work_is_signed(before, after),
-    )
-    proved require kept_ordering
-
-    kept_acceptance = tx.keeps_rule(
-      "only the client's sponsor or the full period accepts a delivery, for good",
-      rules.acceptance_is_earned(before, after, tx),
-    )
-    proved require kept_acceptance
-
-    kept_judgments = tx.keeps_rule(
-      "a complaint is judged against its delivery's terms",
-      rules.complaints_are_judged(before, after),
-    )
-    proved require kept_judgments
-
-    kept_verdicts = tx.keeps_rule(
-      "only the two sponsors together overturn a verdict",
-      rules.sponsors_overturn(before, after, tx),
-    )
-    proved require kept_verdicts
-
-    kept_rulings = tx.keeps_rule(
-      "only the client's sponsor makes a new defect of what the sponsors have lowered",
-      rules.rulings_bind_repeats(before, after, tx),
-    )
-    proved require kept_rulings
-
-    kept_closing =
-      tx.keeps_rule("only the client closes a complaint", rules.clients_close(before, after, tx))
-    proved require kept_closing
-
-    kept_history = tx.keeps_rule(
-      "every change to a complaint stays in its history",
-      rules.history_is_kept(before, after),
-    )
-    proved require kept_history
-
-    kept_orders = tx.keeps_rule(
-      "what an order says never changes, and nor does a signed or declined one",
-      rules.orders_are_fixed(before, after),
-    )
-    proved require kept_orders
-
-    kept_changes = tx.keeps_rule(
-      "an order's terms are the earlier ones with its change applied",
-      rules.terms_follow_changes(before, after),
-    )
-    proved require kept_changes
-
-    kept_records = tx.keeps_rule(
-      "a delivery keeps its note, and who made it and when",
-      rules.delivery_records_are_fixed(before, after),
-    )
-    proved require kept_records
-
-    kept_stamps = tx.keeps_rule(
-      "a new row says who made it and when",
-      rules.new_rows_are_stamped(before, after, tx),
-    )
-    proved require kept_stamps
-
-    kept_fixes = tx.keeps_rule(
-      "only the agency reports a fix, and its time is when it does",
-      rules.fixes_are_dated(before, after, tx),
-    )
-    proved require kept_fixes
-
-    kept_reopenings = tx.keeps_rule(
-      "only the client reopens a fix, in time and by its delivery's terms",
-      rules.reopenings_are_judged(before, after, tx),
-    )
-    proved require kept_reopenings
-
-    kept_declines =
-      tx.keeps_rule("only a sponsor declines an order", rules.sponsors_decline(before, after, tx))
-    proved require kept_declines
-
-    kept_sides = tx.keeps_rule(
-      "only the agency delivers, and only the client complains",
-      rules.sides_add_their_own(before, after, tx),
-    )
-    proved require kept_sides
-
-    kept_outsiders = tx.keeps_rule(
+    outsiders_change_nothing = tx.keeps_rule(
       "only someone on a project changes its rows",
       rules.outsiders_change_nothing(before, after, tx),
     )
-    proved require kept_outsiders
+    proved require outsiders_change_nothing
 
-    kept_amounts = tx.keeps_rule(
-      "a delivery is billed for what no earlier one was",
-      rules.work_is_billed_once(before, after),
+    // --- Orders (src/rules/orders.stet) ---
+
+    sponsors_sign =
+      tx.keeps_rule("only a side's sponsor signs for it", rules.sponsors_sign(before, after, tx))
+    proved require sponsors_sign
+
+    terms_are_agreed = tx.keeps_rule(
+      "terms are only replaced by an order that both sides signed",
+      rules.terms_are_agreed(before, after),
     )
-    proved require kept_amounts
+    proved require terms_are_agreed
 
-    kept_deadline = tx.keeps_rule(
-      "a complaint is filed before its review or its warranty ends",
-      rules.complaints_come_in_time(before, after, tx),
+    orders_are_fixed = tx.keeps_rule(
+      "what an order says never changes, and nor does a signed or declined one",
+      rules.orders_are_fixed(before, after),
     )
-    proved require kept_deadline
+    proved require orders_are_fixed
 
-    kept_warranty = tx.keeps_rule(
-      "a new defect under warranty also breaks the terms of the latest delivery",
-      rules.warranty_defects_are_current(before, after),
+    terms_follow_changes = tx.keeps_rule(
+      "an order's terms are the earlier ones with its change applied",
+      rules.terms_follow_changes(before, after),
     )
-    proved require kept_warranty
+    proved require terms_follow_changes
 
-    kept_releases = tx.keeps_rule(
-      "a holdback is released when it's due or by the client's sponsor, for good",
-      rules.releases_are_earned(before, after, tx),
+    sponsors_decline =
+      tx.keeps_rule("only a sponsor declines an order", rules.sponsors_decline(before, after, tx))
+    proved require sponsors_decline
+
+    only_extra_work_is_charged = tx.keeps_rule(
+      "a complaint is charged for only as extra work, and only once",
+      rules.only_extra_work_is_charged(before, after),
     )
-    proved require kept_releases
+    proved require only_extra_work_is_charged
 
-    kept_lines = tx.keeps_rule(
-      "what's billable stays so, and is never more than its delivery's amount",
-      rules.lines_stand(before, after),
+    ordered_work_is_signed = tx.keeps_rule(
+      "a complaint is only ordered once both sides have signed for it",
+      rules.ordered_work_is_signed(before, after),
     )
-    proved require kept_lines
+    proved require ordered_work_is_signed
 
-    kept_figures = tx.keeps_rule(
+    // --- Deliveries (src/rules/deliveries.stet) ---
+
+    deliveries_are_pinned = tx.keeps_rule(
+      "a delivery keeps the terms that were in force when it was made",
+      rules.deliveries_are_pinned(before, after, tx),
+    )
+    proved require deliveries_are_pinned
+
+    warranties_are_pinned = tx.keeps_rule(
       "a delivery keeps the warranty and the holdback of its own order",
       rules.warranties_are_pinned(before, after),
     )
-    proved require kept_figures
+    proved require warranties_are_pinned
 
-    kept_duplicates = tx.keeps_rule(
-      "a duplicate repeats an original that's left as it was, and never changes again",
-      rules.duplicates_repeat_originals(before, after),
+    acceptance_is_earned = tx.keeps_rule(
+      "only the client's sponsor or the full period accepts a delivery, for good",
+      rules.acceptance_is_earned(before, after, tx),
     )
-    proved require kept_duplicates
+    proved require acceptance_is_earned
 
-    kept_defects = tx.keeps_rule(
-      "only the client gives up a complaint by marking it as a duplicate",
-      rules.markings_drop_no_defect(before, after, tx),
+    releases_are_earned = tx.keeps_rule(
+      "a holdback is released when it's due or by the client's sponsor, for good",
+      rules.releases_are_earned(before, after, tx),
     )
-    proved require kept_defects
+    proved require releases_are_earned
 
-    kept_results = tx.keeps_rule(
-      "the agency only marks a defect as a duplicate of a report that's at least as bad",
-      rules.markings_hide_no_result(before, after, tx),
+    // --- Billing (src/rules/billing.stet) ---
+
+    work_is_billed_once = tx.keeps_rule(
+      "a delivery is billed for what no earlier one was",
+      rules.work_is_billed_once(before, after),
     )
-    proved require kept_results
+    proved require work_is_billed_once
 
-    kept_concessions = tx.keeps_rule(
-      "a verdict isn't lowered by a ruling that the client gave before a reopening",
-      rules.reopenings_leave_no_concession(before, after),
+    lines_stand = tx.keeps_rule(
+      "what's billable stays so, and is never more than its delivery's amount",
+      rules.lines_stand(before, after),
     )
-    proved require kept_concessions
+    proved require lines_stand
 
-    // `rules.holds_match`, below, checks the same on each write.
-    if not tx.skips_proof {
-      proved require if holds_agree(before) { holds_agree(after) }
-    }
-
-    // The rest are checked on every change, but not proved.
     tx.guard_rule(
       "a milestone's deliveries add up to its delivered price",
       rules.amounts_add_up(before, after),
     )
+
+    // --- Complaints (src/rules/complaints.stet) ---
+
+    complaints_are_judged = tx.keeps_rule(
+      "a complaint is judged against its delivery's terms",
+      rules.complaints_are_judged(before, after),
+    )
+    proved require complaints_are_judged
+
+    complaints_come_in_time = tx.keeps_rule(
+      "a complaint is filed before its review or its warranty ends",
+      rules.complaints_come_in_time(before, after, tx),
+    )
+    proved require complaints_come_in_time
+
+    warranty_defects_are_current = tx.keeps_rule(
+      "a new defect under warranty also breaks the terms of the latest delivery",
+      rules.warranty_defects_are_current(before, after),
+    )
+    proved require warranty_defects_are_current
+
+    fixes_are_dated = tx.keeps_rule(
+      "only the agency reports a fix, and its time is when it does",
+      rules.fixes_are_dated(before, after, tx),
+    )
+    proved require fixes_are_dated
+
+    reopenings_are_judged = tx.keeps_rule(
+      "only the client reopens a fix, in time and by its delivery's terms",
+      rules.reopenings_are_judged(before, after, tx),
+    )
+    proved require reopenings_are_judged
+
+    clients_close =
+      tx.keeps_rule("only the client closes a complaint", rules.clients_close(before, after, tx))
+    proved require clients_close
+
+    // --- Verdicts (src/rules/verdicts.stet) ---
+
+    sponsors_overturn = tx.keeps_rule(
+      "only the two sponsors together overturn a verdict",
+      rules.sponsors_overturn(before, after, tx),
+    )
+    proved require sponsors_overturn
+
+    rulings_bind_repeats = tx.keeps_rule(
+      "only the client's sponsor makes a new defect of what the sponsors have lowered",
+      rules.rulings_bind_repeats(before, after, tx),
+    )
+    proved require rulings_bind_repeats
+
+    reopenings_leave_no_concession = tx.keeps_rule(
+      "a verdict isn't lowered by a ruling that the client gave before a reopening",
+      rules.reopenings_leave_no_concession(before, after),
+    )
+    proved require reopenings_leave_no_concession
+
+    // --- Duplicates (src/rules/duplicates.stet) ---
+
+    duplicates_repeat_originals = tx.keeps_rule(
+      "a duplicate repeats an original that's left as it was, and never changes again",
+      rules.duplicates_repeat_originals(before, after),
+    )
+    proved require duplicates_repeat_originals
+
+    markings_drop_no_complaint = tx.keeps_rule(
+      "only the client gives up a complaint by marking it as a duplicate",
+      rules.markings_drop_no_complaint(before, after, tx),
+    )
+    proved require markings_drop_no_complaint
+
+    markings_hide_no_result = tx.keeps_rule(
+      "the agency only marks a defect as a duplicate of a report that's at least as bad",
+      rules.markings_hide_no_result(before, after, tx),
+    )
+    proved require markings_hide_no_result
+
+    // --- The record (src/rules/record.stet) ---
+
+    sides_add_their_own = tx.keeps_rule(
+      "only the agency delivers, and only the client complains",
+      rules.sides_add_their_own(before, after, tx),
+    )
+    proved require sides_add_their_own
+
+    delivery_records_are_fixed = tx.keeps_rule(
+      "a delivery keeps its note, and who made it and when",
+      rules.delivery_records_are_fixed(before, after),
+    )
+    proved require delivery_records_are_fixed
+
+    new_rows_are_stamped = tx.keeps_rule(
+      "a new row says who made it and when",
+      rules.new_rows_are_stamped(before, after, tx),
+    )
+    proved require new_rows_are_stamped
+
+    history_is_kept = tx.keeps_rule(
+      "every change to a complaint stays in its history",
+      rules.history_is_kept(before, after),
+    )
+    proved require history_is_kept
+
+    // --- The clock (src/rules/clock.stet) ---
+
+    // This is one rule in two forms. `holds_agree` is about every row, so it's proved but never
+    // runs. `holds_match` reads just the rows that changed, so it's checked on every write.
+    if not tx.skips_proof {
+      proved require if holds_agree(before) { holds_agree(after) }
+    }
+
     tx.guard_rule(
       "the clock stops for open blocking defects, and for nothing else",
       rules.holds_match(before, after),
     )
 
+    // --- Room (src/room.stet) ---
+
     // A client who reports a blocking defect in time isn't treated as silent for lack of room.
     is_urgent = room.has_urgent_report(before, after)
     if is_urgent { tx.allow_when_full() }
 
+    // This is last, so that its 409 doesn't hide a broken rule.
     fits = bytes_used.all_new_values(before.bytes_used, used => used, used => used <= quota_bytes)
     tx.guard_rule(
       "each account has a quota",

@@ -1,0 +1,73 @@
+// What may be marked as a duplicate, and by whom.
+part of rules
+
+// With `only_extra_work_is_charged`, this also keeps a duplicate from being charged for.
+pub fn duplicates_repeat_originals(before: State, after: State) -> Bool {
+  after.complaints.all_changes(before.complaints, (id, was, now) => {
+    if opened(was)?.progress is some(:duplicate(_)) { return false }
+    later = opened(now) else return true
+    :duplicate(original_id) = later.progress else return true
+    opened(was) is some(earlier)
+      and earlier.progress is :open
+      and earlier.dispute is none
+      and later.verdict == earlier.verdict
+      and original_id != id
+      and opened(before.complaints.get(original_id)) is some(original)
+      and opened(after.complaints.get(original_id)) == original
+      and original.progress is not :duplicate(_)
+      and original.filing.topic() == earlier.filing.topic()
+  })
+}
+
+// A duplicate has no hold, and is never fixed or ruled on. So unless the client gives a complaint
+// up, its original has to be still waiting for that, with a verdict that's no milder.
+pub fn markings_drop_no_complaint(before: State, after: State, tx: Tx) -> Bool {
+  after.complaints.all_changes(before.complaints, (_, _, now) => {
+    stored = now else return true
+    repeat = open(stored)
+    :duplicate(original_id) = repeat.progress else return true
+    if is_on(before, stored.owner, :client, tx.user_id) { return true }
+    original = opened(before.complaints.get(original_id)) else return false
+    original.progress is :open and match repeat.verdict {
+      :extra_work => true
+      :minor_defect => original.verdict is not :extra_work
+      :blocking_defect => original.verdict is :blocking_defect
+    }
+  })
+}
+
+// The sponsors' ruling on an original ends its duplicates too, so it has to show them the worst.
+pub fn markings_hide_no_result(before: State, after: State, tx: Tx) -> Bool {
+  after.complaints.all_changes(before.complaints, (id, _, now) => {
+    stored = now else return true
+    repeat = open(stored)
+    :duplicate(original_id) = repeat.progress else return true
+    if repeat.verdict is :extra_work or is_on(before, stored.owner, :client, tx.user_id) {
+      return true
+    }
+
+    shown = opened(before.complaints.get(original_id))?.filing.report else return false
+    terms = delivered_terms(before, repeat) else return false
+    shown.is_as_bad_as(repeat.filing.report.result, terms)
+      and has_no_worse_reopening(before, id, shown, terms)
+  })
+}
+
+fn has_no_worse_reopening(state: State, id: Str, shown: Report, terms: Terms) -> Bool {
+  claim result == is_never_reopened_worse(state, id, shown, terms)
+
+  state.events.all().under(id).keys().all(key => {
+    some(:reopen(found)) = opened(state.events.get(key))?.step else return true
+    shown.is_as_bad_as(found, terms)
+  })
+}
+
+pub spec fn is_never_reopened_worse(state: State, id: Str, shown: Report, terms: Terms) -> Bool {
+  opaque
+
+  every event_id: Text {
+    if opened(state.events.row((id, event_id)))?.step is some(:reopen(found)) {
+      shown.is_as_bad_as(found, terms)
+    }
+  }
+}
