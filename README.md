@@ -178,7 +178,7 @@ warranty runs on, so it may be too late to file the second by the time that the 
 What's proved holds for every input, and what's tested holds for the inputs that were tried.
 
 ### Proved
-Most of this holds for every route and job, by the rules in src/rules.stet, which are checked on each write as well.
+Most of this holds for every route and job, by the rules in src/rules/, which are checked on each write as well.
 
 - **Signing.** No terms come into force without both signatures. Only a side's sponsor signs for it, and only
   a sponsor declines. A sponsor can't change the other side's sponsor or people, or the currency. What an order
