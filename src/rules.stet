@@ -1,5 +1,9 @@
 // The rules that every change to the stored data follows, whichever route or job made it. Each part
-// has one subject. `State.rules` names them in the same order, and saves nothing if one is broken.
+// has one subject, and `State.rules` goes through them in this order. A change that breaks a rule
+// isn't saved, and the log names the first that it breaks, which is what src/rules.tests looks at.
+//
+// A `keeps_rule` is checked on every write, and also proved for every route and job. A `guard_rule`
+// is only checked.
 import server/private_rows { Private }
 import server/saved_state { Tx }
 import ./complaint { Complaint }
@@ -11,14 +15,14 @@ import ./stamp { Stamp }
 import ./state { State }
 import ./terms { Terms }
 
-part rules/projects
-part rules/orders
 part rules/deliveries
 part rules/billing
+part rules/record
+part rules/projects
+part rules/orders
 part rules/complaints
 part rules/verdicts
 part rules/duplicates
-part rules/record
 part rules/clock
 
 fn is_sponsor(state: State, project_id: Str, side: Side, user: Str) -> Bool {

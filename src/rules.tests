@@ -642,7 +642,7 @@ test "a duplicate has to repeat another complaint that isn't one" {
     == true_duplicate
 }
 
-// This is checked after the rules for complaints and verdicts, which would hide it.
+// This is checked after the rules for histories and verdicts, which would hide it.
 test "a marking changes neither the original nor a verdict, and is final" {
   var start = repeated([])
   slip = each(0..3)

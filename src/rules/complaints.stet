@@ -1,7 +1,43 @@
 // How a complaint is filed, fixed, reopened and closed.
 part of rules
 
-pub fn complaints_are_judged(before: State, after: State) -> Bool {
+pub fn keep_complaint_rules(before: State, after: State, edit tx: Tx) {
+  kept_complaints_are_judged = tx.keeps_rule(
+    "a complaint is judged against its delivery's terms",
+    complaints_are_judged(before, after),
+  )
+  proved require kept_complaints_are_judged
+
+  kept_complaints_come_in_time = tx.keeps_rule(
+    "a complaint is filed before its review or its warranty ends",
+    complaints_come_in_time(before, after, tx),
+  )
+  proved require kept_complaints_come_in_time
+
+  kept_warranty_defects_are_current = tx.keeps_rule(
+    "a new defect under warranty also breaks the terms of the latest delivery",
+    warranty_defects_are_current(before, after),
+  )
+  proved require kept_warranty_defects_are_current
+
+  kept_fixes_are_dated = tx.keeps_rule(
+    "only the agency reports a fix, and its time is when it does",
+    fixes_are_dated(before, after, tx),
+  )
+  proved require kept_fixes_are_dated
+
+  kept_reopenings_are_judged = tx.keeps_rule(
+    "only the client reopens a fix, in time and by its delivery's terms",
+    reopenings_are_judged(before, after, tx),
+  )
+  proved require kept_reopenings_are_judged
+
+  kept_clients_close =
+    tx.keeps_rule("only the client closes a complaint", clients_close(before, after, tx))
+  proved require kept_clients_close
+}
+
+fn complaints_are_judged(before: State, after: State) -> Bool {
   after.complaints.all_changes(before.complaints, (_, was, now) => {
     complaint = opened(now) else return false
     if opened(was) is some(earlier) {
@@ -15,7 +51,7 @@ pub fn complaints_are_judged(before: State, after: State) -> Bool {
 }
 
 // The job that ends a review may not have run yet, so this goes by the clock.
-pub fn complaints_come_in_time(before: State, after: State, tx: Tx) -> Bool {
+fn complaints_come_in_time(before: State, after: State, tx: Tx) -> Bool {
   after.complaints.all_changes(before.complaints, (_, was, now) => {
     if was is not none { return true }
     filing = opened(now)?.filing else return true
@@ -29,7 +65,7 @@ pub fn complaints_come_in_time(before: State, after: State, tx: Tx) -> Bool {
   })
 }
 
-pub fn warranty_defects_are_current(before: State, after: State) -> Bool {
+fn warranty_defects_are_current(before: State, after: State) -> Bool {
   after.complaints.all_changes(before.complaints, (_, was, now) => {
     if was is not none { return true }
     complaint = opened(now) else return true
@@ -43,7 +79,7 @@ pub fn warranty_defects_are_current(before: State, after: State) -> Bool {
 }
 
 // An earlier time would close the defect, and restart the clock, without the client.
-pub fn fixes_are_dated(before: State, after: State, tx: Tx) -> Bool {
+fn fixes_are_dated(before: State, after: State, tx: Tx) -> Bool {
   after.complaints.all_changes(before.complaints, (_, was, now) => {
     stored = now else return false
     :fixed(at) = open(stored).progress else return true
@@ -55,7 +91,7 @@ pub fn fixes_are_dated(before: State, after: State, tx: Tx) -> Bool {
 }
 
 // `history_is_kept` says that there is an event, which has the result that was reported.
-pub fn reopenings_are_judged(before: State, after: State, tx: Tx) -> Bool {
+fn reopenings_are_judged(before: State, after: State, tx: Tx) -> Bool {
   after.events.all_changes(before.events, ((id, _), _, now) => {
     stored = before.complaints.get(id) else return true
     complaint = open(stored)
@@ -73,7 +109,7 @@ pub fn reopenings_are_judged(before: State, after: State, tx: Tx) -> Bool {
   })
 }
 
-pub fn clients_close(before: State, after: State, tx: Tx) -> Bool {
+fn clients_close(before: State, after: State, tx: Tx) -> Bool {
   after.complaints.all_changes(before.complaints, (_, was, now) => {
     stored = now else return false
     open(stored).progress is not :closed

@@ -1,7 +1,33 @@
 // What a delivery keeps, and when it's accepted and its holdback is released.
 part of rules
 
-pub fn deliveries_are_pinned(before: State, after: State, tx: Tx) -> Bool {
+pub fn keep_delivery_rules(before: State, after: State, edit tx: Tx) {
+  kept_deliveries_are_pinned = tx.keeps_rule(
+    "a delivery keeps the terms that were in force when it was made",
+    deliveries_are_pinned(before, after, tx),
+  )
+  proved require kept_deliveries_are_pinned
+
+  kept_warranties_are_pinned = tx.keeps_rule(
+    "a delivery keeps the warranty and the holdback of its own order",
+    warranties_are_pinned(before, after),
+  )
+  proved require kept_warranties_are_pinned
+
+  kept_acceptance_is_earned = tx.keeps_rule(
+    "only the client's sponsor or the full period accepts a delivery, for good",
+    acceptance_is_earned(before, after, tx),
+  )
+  proved require kept_acceptance_is_earned
+
+  kept_releases_are_earned = tx.keeps_rule(
+    "a holdback is released when it's due or by the client's sponsor, for good",
+    releases_are_earned(before, after, tx),
+  )
+  proved require kept_releases_are_earned
+}
+
+fn deliveries_are_pinned(before: State, after: State, tx: Tx) -> Bool {
   after.deliveries.all_changes(before.deliveries, (_, was, now) => {
     delivery = opened(now) else return false
     if opened(was) is some(earlier) {
@@ -18,7 +44,7 @@ pub fn deliveries_are_pinned(before: State, after: State, tx: Tx) -> Bool {
   })
 }
 
-pub fn warranties_are_pinned(before: State, after: State) -> Bool {
+fn warranties_are_pinned(before: State, after: State) -> Bool {
   after.deliveries.all_changes(before.deliveries, (_, was, now) => {
     delivery = opened(now) else return false
     if opened(was) is some(earlier) {
@@ -32,7 +58,7 @@ pub fn warranties_are_pinned(before: State, after: State) -> Bool {
   })
 }
 
-pub fn acceptance_is_earned(before: State, after: State, tx: Tx) -> Bool {
+fn acceptance_is_earned(before: State, after: State, tx: Tx) -> Bool {
   after.deliveries.all_changes(before.deliveries, (_, was, now) => {
     stored = was else return true
     (earlier, later) = (open(stored).review, opened(now)?.review else return false)
@@ -47,7 +73,7 @@ pub fn acceptance_is_earned(before: State, after: State, tx: Tx) -> Bool {
   })
 }
 
-pub fn releases_are_earned(before: State, after: State, tx: Tx) -> Bool {
+fn releases_are_earned(before: State, after: State, tx: Tx) -> Bool {
   after.deliveries.all_changes(before.deliveries, (_, was, now) => {
     later = opened(now) else return false
     stored = was else return later.released is none

@@ -1,8 +1,28 @@
 // What may be marked as a duplicate, and by whom.
 part of rules
 
+pub fn keep_duplicate_rules(before: State, after: State, edit tx: Tx) {
+  kept_duplicates_repeat_originals = tx.keeps_rule(
+    "a duplicate repeats an original that's left as it was, and never changes again",
+    duplicates_repeat_originals(before, after),
+  )
+  proved require kept_duplicates_repeat_originals
+
+  kept_markings_drop_no_complaint = tx.keeps_rule(
+    "only the client gives up a complaint by marking it as a duplicate",
+    markings_drop_no_complaint(before, after, tx),
+  )
+  proved require kept_markings_drop_no_complaint
+
+  kept_markings_hide_no_result = tx.keeps_rule(
+    "the agency only marks a defect as a duplicate of a report that's at least as bad",
+    markings_hide_no_result(before, after, tx),
+  )
+  proved require kept_markings_hide_no_result
+}
+
 // With `only_extra_work_is_charged`, this also keeps a duplicate from being charged for.
-pub fn duplicates_repeat_originals(before: State, after: State) -> Bool {
+fn duplicates_repeat_originals(before: State, after: State) -> Bool {
   after.complaints.all_changes(before.complaints, (id, was, now) => {
     if opened(was)?.progress is some(:duplicate(_)) { return false }
     later = opened(now) else return true
@@ -21,7 +41,7 @@ pub fn duplicates_repeat_originals(before: State, after: State) -> Bool {
 
 // A duplicate has no hold, and is never fixed or ruled on. So unless the client gives a complaint
 // up, its original has to be still waiting for that, with a verdict that's no milder.
-pub fn markings_drop_no_complaint(before: State, after: State, tx: Tx) -> Bool {
+fn markings_drop_no_complaint(before: State, after: State, tx: Tx) -> Bool {
   after.complaints.all_changes(before.complaints, (_, _, now) => {
     stored = now else return true
     repeat = open(stored)
@@ -37,7 +57,7 @@ pub fn markings_drop_no_complaint(before: State, after: State, tx: Tx) -> Bool {
 }
 
 // The sponsors' ruling on an original ends its duplicates too, so it has to show them the worst.
-pub fn markings_hide_no_result(before: State, after: State, tx: Tx) -> Bool {
+fn markings_hide_no_result(before: State, after: State, tx: Tx) -> Bool {
   after.complaints.all_changes(before.complaints, (id, _, now) => {
     stored = now else return true
     repeat = open(stored)

@@ -1,14 +1,34 @@
 // Who may change a project, and the rows that belong to it.
 part of rules
 
-pub fn projects_change_by_sponsors(before: State, after: State, tx: Tx) -> Bool {
+pub fn keep_project_rules(before: State, after: State, edit tx: Tx) {
+  kept_projects_change_by_sponsors = tx.keeps_rule(
+    "only its sponsors change a project",
+    projects_change_by_sponsors(before, after, tx),
+  )
+  proved require kept_projects_change_by_sponsors
+
+  kept_sponsors_keep_to_their_side = tx.keeps_rule(
+    "a sponsor changes only their own side's team",
+    sponsors_keep_to_their_side(before, after, tx),
+  )
+  proved require kept_sponsors_keep_to_their_side
+
+  kept_outsiders_change_nothing = tx.keeps_rule(
+    "only someone on a project changes its rows",
+    outsiders_change_nothing(before, after, tx),
+  )
+  proved require kept_outsiders_change_nothing
+}
+
+fn projects_change_by_sponsors(before: State, after: State, tx: Tx) -> Bool {
   after.projects.all_changes(before.projects, (id, was, _) => {
     Side.all.any(side => is_sponsor(if was is none { after } else { before }, id, side, tx.user_id))
   })
 }
 
 // A sponsor who could name the other's could sign and rule for both sides.
-pub fn sponsors_keep_to_their_side(before: State, after: State, tx: Tx) -> Bool {
+fn sponsors_keep_to_their_side(before: State, after: State, tx: Tx) -> Bool {
   after.projects.all_changes(before.projects, (_, was, now) => {
     earlier = opened(was) else return true
     side = earlier.side_of(tx.user_id) else return false
@@ -16,7 +36,7 @@ pub fn sponsors_keep_to_their_side(before: State, after: State, tx: Tx) -> Bool 
   })
 }
 
-pub fn outsiders_change_nothing(before: State, after: State, tx: Tx) -> Bool {
+fn outsiders_change_nothing(before: State, after: State, tx: Tx) -> Bool {
   after.milestones.all_changes(before.milestones, (_, was, now) => is_insider(before, was, now, tx))
     and after.orders.all_changes(before.orders, (_, was, now) => is_insider(before, was, now, tx))
     and after.complaints.all_changes(

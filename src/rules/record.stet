@@ -1,7 +1,31 @@
 // The record of who did what, and when, is true and stays.
 part of rules
 
-pub fn sides_add_their_own(before: State, after: State, tx: Tx) -> Bool {
+pub fn keep_record_rules(before: State, after: State, edit tx: Tx) {
+  kept_sides_add_their_own = tx.keeps_rule(
+    "only the agency delivers, and only the client complains",
+    sides_add_their_own(before, after, tx),
+  )
+  proved require kept_sides_add_their_own
+
+  kept_delivery_records_are_fixed = tx.keeps_rule(
+    "a delivery keeps its note, and who made it and when",
+    delivery_records_are_fixed(before, after),
+  )
+  proved require kept_delivery_records_are_fixed
+
+  kept_new_rows_are_stamped =
+    tx.keeps_rule("a new row says who made it and when", new_rows_are_stamped(before, after, tx))
+  proved require kept_new_rows_are_stamped
+
+  kept_history_is_kept = tx.keeps_rule(
+    "every change to a complaint stays in its history",
+    history_is_kept(before, after),
+  )
+  proved require kept_history_is_kept
+}
+
+fn sides_add_their_own(before: State, after: State, tx: Tx) -> Bool {
   after.deliveries.all_changes(before.deliveries, (_, was, now) => {
     was is not none or (now is some(stored) and is_on(before, stored.owner, :agency, tx.user_id))
   })
@@ -11,7 +35,7 @@ pub fn sides_add_their_own(before: State, after: State, tx: Tx) -> Bool {
 }
 
 // The stamp is the evidence of when the review began.
-pub fn delivery_records_are_fixed(before: State, after: State) -> Bool {
+fn delivery_records_are_fixed(before: State, after: State) -> Bool {
   after.deliveries.all_changes(before.deliveries, (_, was, now) => {
     earlier = opened(was) else return true
     opened(now) is some(later)
@@ -20,7 +44,7 @@ pub fn delivery_records_are_fixed(before: State, after: State) -> Bool {
   })
 }
 
-pub fn new_rows_are_stamped(before: State, after: State, tx: Tx) -> Bool {
+fn new_rows_are_stamped(before: State, after: State, tx: Tx) -> Bool {
   after.orders.all_new_values(
     before.orders,
     row => open(row).proposal.drafted,
@@ -43,7 +67,7 @@ pub fn new_rows_are_stamped(before: State, after: State, tx: Tx) -> Bool {
     )
 }
 
-pub fn history_is_kept(before: State, after: State) -> Bool {
+fn history_is_kept(before: State, after: State) -> Bool {
   after.events.all_old_rows(before.events, _ => false)
     and after.complaints.all_changes(before.complaints, (id, was, _) => {
       was is none or after.events.count_under(id) > before.events.count_under(id)
